@@ -1,0 +1,45 @@
+// A trail is a chain of clips that plays as one animation.
+import json { Json }
+import ./clips { Move, Stance }
+
+pub type Trail { pub readonly start: Stance, pub readonly moves: List<Move> }
+  // Each clip starts in the pose and the facing direction where the last one ended.
+  claim every i, move in @moves {
+    move.start() == if i == 0 { @start } else { @moves[i - 1].end() }
+  }
+
+pub Trail is Json
+
+pub fn Trail.new(start: Stance) -> Trail { Trail { start, moves: [] } }
+
+pub fn Trail.end(self) -> Stance {
+  if @moves.last() is some(last) { last.end() } else { @start }
+}
+
+pub fn Trail.frames(self) -> Int {
+  // All the clips' frames, less one for each join. A trail with no clips is one still frame.
+  claim result == @moves.sum(move => move.clip.frames) - (@moves.size - 1)
+
+  1 + @moves.sum(move => move.added_frames())
+}
+
+// Whether it ends as it began, so that it can play round and round.
+pub fn Trail.is_loop(self) -> Bool { not @moves.is_empty() and @end() == @start }
+
+// Returns false, and changes nothing, if the move doesn't start where the trail ends.
+pub fn Trail.add(edit self, move: Move) -> ignorable Bool {
+  claim result == (move.start() == (old self).end())
+  claim @start == old @start
+  claim @moves == if result { old @moves + [move] } else { old @moves }
+
+  if move.start() != @end() { return false }
+  @moves.push(move)
+  true
+}
+
+// The trail as far as its first `count` clips.
+pub fn Trail.up_to(self, count: Size) -> Trail {
+  claim result.start == @start and result.moves == @moves[..min(count, @moves.size)]
+
+  Trail { start: @start, moves: @moves[..min(count, @moves.size)] }
+}
