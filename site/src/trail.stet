@@ -43,3 +43,8 @@ pub fn Trail.up_to(self, count: Size) -> Trail {
 
   Trail { start: @start, moves: @moves[..min(count, @moves.size)] }
 }
+
+// Whether every one of its clips is played in one of these ways.
+pub spec fn Trail.is_made_of(self, allowed: [Move]) -> Bool {
+  every move in @moves { allowed.has(move) }
+}
