@@ -1,0 +1,155 @@
+// Finds a route that lasts exactly as many frames as were asked for.
+import random
+import ./clips { Move, Stance }
+import ./trail { Trail }
+
+// A minute at 24 frames a second.
+pub const max_route_frames = 1440
+
+pub type RouteFrames = Int where 1 <= it <= max_route_frames
+
+// Where a route has to end.
+pub type Goal = anywhere | at(Stance)
+
+pub data Request { start: Stance, goal: Goal, frames: RouteFrames }
+
+pub fn Goal.accepts(self, stance: Stance) -> Bool {
+  match self {
+    :anywhere => true
+    :at(wanted) => stance == wanted
+  }
+}
+
+pub spec fn Request.is_met_by(self, route: Trail, moves: [Move]) -> Bool {
+  route.start == @start
+    and route.frames() == @frames
+    and @goal.accepts(route.end())
+    and route.is_made_of(moves)
+}
+
+// Each `variation` makes its own choices wherever several clips would fit.
+pub fn find_route(moves: [Move], request: Request, variation: u64 = 0) -> Trail? {
+  claim if result is some(route) { request.is_met_by(route, moves) }
+
+  // It gives up only if there's no such route at all.
+  claim if result is none {
+    every route: Trail { not request.is_met_by(route, moves) }
+  }
+
+  countdown = Countdown(moves, request.goal, request.frames - 1)
+  if not countdown.can_finish(request.start, request.frames - 1) {
+    prove every route: Trail { not request.is_met_by(route, moves) } by {
+      if request.is_met_by(route, moves) { covers_route(countdown, moves, route, 0) }
+    }
+
+    return none
+  }
+
+  var route = Trail(request.start), frames_left: Int = request.frames - 1
+  var dice = random.new(variation)
+  while frames_left > 0 {
+    invariant route.start == request.start and route.is_made_of(moves)
+    invariant route.frames() + frames_left == request.frames
+    invariant 0 <= frames_left < request.frames and countdown.can_finish(route.end(), frames_left)
+
+    options =
+      moves.filter(move => move.start() == route.end() and countdown.fits(move, frames_left))
+    next = least_used(options, route, edit dice)
+    route.add(next)
+    frames_left -= next.added_frames()
+  }
+
+  route
+}
+
+// A route looks livelier if it doesn't repeat a clip while another would do.
+fn least_used(take options: List<Move>, route: Trail, edit dice: random.Rng) -> Move {
+  claim (old options).has(result)
+
+  dice.shuffle(edit options)
+  options.min_by(option => route.moves.count(move => move.clip.id == option.clip.id))
+    else panic("the countdown promised a move")
+}
+
+// The closest lengths below and above the one that was asked for that do have a route.
+pub fn nearest_lengths(moves: [Move], request: Request) -> (Int?, Int?) {
+  countdown = Countdown(moves, request.goal, max_route_frames - 1)
+  lengths = List
+    .filled_by(max_route_frames, i => i + 1)
+    .filter(frames => countdown.can_finish(request.start, frames - 1))
+  (
+    lengths.last_where(frames => frames < request.frames),
+    lengths.first_where(frames => frames > request.frames),
+  )
+}
+
+// `starts[n]` has the stances from which some clips end at the goal after exactly n more frames.
+// The first set isn't used, since with no frames left only the goal itself will do.
+type Countdown { goal: Goal, starts: List<Set<Stance>> }
+
+fn Countdown.new(moves: [Move], goal: Goal, most_frames: Size) -> Countdown {
+  claim result.goal == goal and result.starts.size == most_frames + 1 and result.is_exact(moves)
+
+  var countdown = Countdown { goal, starts: [Set<Stance>()] }
+  for frames_left in 1..most_frames + 1 {
+    invariant countdown.goal == goal and countdown.starts.size == frames_left
+    invariant countdown.is_exact(moves)
+
+    spec before = countdown
+    countdown.starts.push(countdown.starts_for(moves, frames_left))
+    prove every left in 1..frames_left + 1 {
+      every move in moves { countdown.fits(move, left) == before.fits(move, left) }
+    }
+  }
+
+  countdown
+}
+
+fn Countdown.starts_for(self, moves: [Move], frames_left: Int) -> Set<Stance> {
+  claim @are_starts(result, moves, frames_left)
+
+  var starts = Set<Stance>()
+  for at, move in moves {
+    invariant @are_starts(starts, moves[..at], frames_left)
+
+    if @fits(move, frames_left) { starts.add(move.start()) }
+  }
+
+  starts
+}
+
+fn Countdown.can_finish(self, stance: Stance, frames_left: Int) -> Bool {
+  if frames_left == 0 { return @goal.accepts(stance) }
+  0 < frames_left < @starts.size and @starts[frames_left].has(stance)
+}
+
+// Whether the goal can still be met on time after this move.
+fn Countdown.fits(self, move: Move, frames_left: Int) -> Bool {
+  move.added_frames() <= frames_left and @can_finish(move.end(), frames_left - move.added_frames())
+}
+
+spec fn Countdown.is_exact(self, moves: [Move]) -> Bool {
+  every frames_left in 1..@starts.size { @are_starts(@starts[frames_left], moves, frames_left) }
+}
+
+spec fn Countdown.are_starts(self, starts: Set<Stance>, moves: [Move], frames_left: Int) -> Bool {
+  misses_none = every move in moves {
+    if @fits(move, frames_left) { starts.has(move.start()) }
+  }
+
+  invents_none = every stance in starts {
+    any move in moves { move.start() == stance and @fits(move, frames_left) }
+  }
+
+  misses_none and invents_none
+}
+
+// The countdown knows of what's left of any route, after its first `done` clips.
+proof fn covers_route(countdown: Countdown, moves: [Move], route: Trail, done: Size) {
+  require countdown.is_exact(moves) and route.is_made_of(moves) and done <= route.moves.size
+  require countdown.goal.accepts(route.end()) and route.frames() <= countdown.starts.size
+  claim countdown.can_finish(route.up_to(done).end(), route.frames() - route.up_to(done).frames())
+  decreases route.moves.size - done
+
+  if done < route.moves.size { covers_route(countdown, moves, route, done + 1) }
+}
