@@ -47,6 +47,8 @@ pub fn Stance.mirrored(self) -> Stance {
   Stance { pose: @pose, facing: if @facing == :right { :left } else { :right } }
 }
 
+pub fn Clip.touches(self, pose: Int) -> Bool { @from.pose == pose or @to.pose == pose }
+
 // Returns none if the clip can't be played that way.
 pub fn Clip.played(self, is_reversed: Bool = false, is_mirrored: Bool = false) -> Move? {
   claim (result is none) == (is_reversed and not @can_reverse or is_mirrored and not @can_mirror)

@@ -37,6 +37,18 @@ pub fn Trail.add(edit self, move: Move) -> ignorable Bool {
   true
 }
 
+// This trail and then the other, or none if the other doesn't start where this one ends.
+pub fn Trail.followed_by(self, next: Trail) -> Trail? {
+  claim (result is none) == (next.start != @end())
+  claim if result is some(both) { both.start == @start and both.moves == @moves + next.moves }
+
+  // The pose that they share counts once.
+  claim if result is some(both) { both.frames() == @frames() + next.frames() - 1 }
+
+  if next.start != @end() { return none }
+  Trail { start: @start, moves: @moves + next.moves }
+}
+
 // The trail as far as its first `count` clips.
 pub fn Trail.up_to(self, count: Size) -> Trail {
   claim result.start == @start and result.moves == @moves[..min(count, @moves.size)]

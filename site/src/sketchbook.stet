@@ -1,0 +1,104 @@
+// Everything that the animator has made: her poses, the clips between them, and her trail.
+import json { Json }
+import ./clips { Clip, Stance }
+import ./figure { Figure }
+import ./trail { Trail }
+
+pub data Pose is Json { key id: Int, name: Text, figure: Figure }
+
+pub type Sketchbook {
+  pub readonly poses: Map<Int, Pose>,
+  pub readonly clips: Map<Int, Clip>,
+  pub readonly trail: Trail,
+}
+  claim every id, pose in @poses { pose.id == id }
+  claim every id, clip in @clips {
+    clip.id == id and @poses.has(clip.from.pose) and @poses.has(clip.to.pose)
+  }
+  claim @poses.has(@trail.start.pose)
+  // The trail plays each clip as it is now, so it never relies on a permission that has gone.
+  claim is_current(@trail, @clips)
+
+pub Sketchbook is Json
+
+fn is_current(trail: Trail, clips: Map<Int, Clip>) -> Bool {
+  trail.moves.all(move => clips.get(move.clip.id) == move.clip)
+}
+
+// A sketchbook always has a pose, since the trail has to start somewhere.
+pub fn Sketchbook.new(first: Pose) -> Sketchbook {
+  var poses = Map<Int, Pose>()
+  poses[first.id] = first
+  Sketchbook { poses, clips: Map(), trail: Trail(Stance { pose: first.id, facing: :right }) }
+}
+
+pub fn Sketchbook.unused_pose_id(self) -> Int { (@poses.keys().max() else 0) + 1 }
+pub fn Sketchbook.unused_clip_id(self) -> Int { (@clips.keys().max() else 0) + 1 }
+
+// Adds a pose, or replaces the one that has its id.
+pub fn Sketchbook.put_pose(edit self, pose: Pose) { @poses[pose.id] = pose }
+
+// Removes a pose along with its clips. Returns false, and does nothing, if it's the only one.
+pub fn Sketchbook.remove_pose(edit self, id: Int) -> ignorable Bool {
+  claim if result { not @poses.has(id) } else { identical(self, old self) }
+
+  // No other drawing is lost, and nor is any clip between other drawings.
+  claim every other, pose in old @poses { other == id or @poses.get(other) == pose }
+  claim every clip_id, clip in old @clips { clip.touches(id) or @clips.get(clip_id) == clip }
+
+  survivor = @poses.keys().first_where(other => other != id) else return false
+  @poses.retain((other, _) => other != id)
+  @clips.retain((_, clip) => not clip.touches(id))
+  if @trail.start.pose == id { @trail = Trail(Stance { pose: survivor, facing: :right }) }
+  @trail = replayed(@trail, @clips)
+  true
+}
+
+// Adds a clip, or replaces the one that has its id. Returns false if either of its poses is gone.
+pub fn Sketchbook.put_clip(edit self, clip: Clip) -> ignorable Bool {
+  claim result == (@poses.has(clip.from.pose) and @poses.has(clip.to.pose))
+  claim if result { @clips.get(clip.id) == clip } else { identical(self, old self) }
+
+  if not @poses.has(clip.from.pose) or not @poses.has(clip.to.pose) { return false }
+  @clips[clip.id] = clip
+  @trail = replayed(@trail, @clips)
+  true
+}
+
+pub fn Sketchbook.remove_clip(edit self, id: Int) {
+  @clips.retain((other, _) => other != id)
+  @trail = replayed(@trail, @clips)
+}
+
+// Returns false, and does nothing, if the trail has a pose or a clip that isn't in the sketchbook.
+pub fn Sketchbook.set_trail(edit self, trail: Trail) -> ignorable Bool {
+  claim result == (@poses.has(trail.start.pose) and is_current(trail, @clips))
+  claim @trail == if result { trail } else { old @trail }
+
+  if not @poses.has(trail.start.pose) or not is_current(trail, @clips) { return false }
+  @trail = trail
+  true
+}
+
+// Returns false, and does nothing, unless the route starts where the trail ends.
+pub fn Sketchbook.extend_trail(edit self, route: Trail) -> ignorable Bool {
+  claim @trail.start == old @trail.start
+  claim @trail.moves == if result { old @trail.moves + route.moves } else { old @trail.moves }
+
+  @set_trail(@trail.followed_by(route) else return false)
+}
+
+// Plays a trail again with the clips as they are now, and stops at the first that no longer fits.
+fn replayed(trail: Trail, clips: Map<Int, Clip>) -> Trail {
+  require every id, clip in clips { clip.id == id }
+  claim result.start == trail.start and is_current(result, clips)
+
+  var again = Trail(trail.start)
+  for move in trail.moves {
+    clip = clips.get(move.clip.id) else break
+    updated = clip.played(is_reversed: move.is_reversed, is_mirrored: move.is_mirrored) else break
+    if not again.add(updated) { break }
+  }
+
+  again
+}

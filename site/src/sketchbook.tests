@@ -1,0 +1,65 @@
+import ./clips { all_moves }
+import ./fixtures { clip, left, right }
+
+const there = Clip { ..clip(1, right(1), right(2), 5), can_reverse: true }
+const onward = clip(2, right(1), right(3), 4)
+
+// Its trail goes from pose 1 to 2, back in reverse, and on to 3.
+fn example() -> Sketchbook {
+  var book = Sketchbook(Pose { id: 1, name: "One", figure: Figure {} })
+  for id in [2, 3] {
+    book.put_pose(Pose { id, name: "Pose {id}", figure: Figure {} })
+  }
+
+  for drawn in [there, onward] { book.put_clip(drawn) }
+  var trail = Trail(right(1))
+  for move in all_moves([there, onward]) { trail.add(move) }
+  book.set_trail(trail)
+  book
+}
+
+test "changing a clip's length retimes the trail" {
+  var book = example()
+  expect book.trail.frames() == 12
+  book.put_clip(Clip { ..there, frames: 10 })
+  expect book.trail.moves.size == 3 and book.trail.frames() == 22
+}
+
+test "the trail is cut where it reversed a clip that no longer allows that" {
+  var book = example()
+  book.put_clip(Clip { ..there, can_reverse: false })
+  expect book.trail.moves.size == 1 and book.trail.end() == right(2)
+}
+
+test "the trail is cut where a clip now starts facing the other way" {
+  var book = example()
+  book.put_clip(Clip { ..onward, from: left(1) })
+  expect book.trail.moves.size == 2
+}
+
+test "removing a clip cuts the trail at its first use" {
+  var book = example()
+  book.remove_clip(2)
+  expect book.clips.keys() == [1] and book.trail.moves.size == 2
+}
+
+test "removing a pose takes its clips, and the last pose stays" {
+  var book = example()
+  expect book.remove_pose(3) and book.clips.keys() == [1] and book.trail.moves.size == 2
+  expect book.remove_pose(1) and book.clips.is_empty() and book.trail == Trail(right(2))
+  expect not book.remove_pose(2) and book.poses.keys() == [2]
+}
+
+test "a route that was found before its clip changed is refused" {
+  var book = example()
+  stale = copy book.trail
+  book.put_clip(Clip { ..there, can_reverse: false })
+  expect not book.set_trail(stale) and not book.extend_trail(Trail(right(1)))
+}
+
+test "a sketchbook reads back, unless it has been made to break a rule" {
+  saved = json.encode(example())
+  expect json.try_decode<Sketchbook>(saved) == example()
+  (before, after) = saved.cut_text(`"can_reverse":true`)
+  expect json.try_decode<Sketchbook>(before + `"can_reverse":false` + (after else "")) is none
+}
