@@ -1,7 +1,7 @@
 // Everything that the animator has made: her poses, the clips between them, and her trail.
 import json { Json }
 import ./clips { Clip, Stance }
-import ./figure { Figure }
+import ../art/figure { Figure }
 import ./trail { Trail }
 
 pub data Pose is Json { key id: Int, name: Text, figure: Figure }

@@ -1,5 +1,5 @@
 // The pencil strokes for a figure. The floor is at y = 0.
-import ./clips { Facing }
+import ../rules/clips { Facing }
 import ./figure { Bone, Figure, Point, Skeleton, toward }
 
 pub const head_radius = 15.0
