@@ -1,0 +1,111 @@
+// Lays out the current pose among those that it can reach.
+import ../rules/clips { Move, Stance }
+import ../rules/reach
+import ../rules/trail { Trail }
+import ./figure { Point, toward }
+
+// What can be reached from a stance, each as the route that leads there.
+pub data Surroundings {
+  here: Stance,
+  // There's one for each way to play a clip from here.
+  next: List<Trail>,
+  // There's one for each other drawing in reach, with the quickest first.
+  farther: List<Trail>,
+}
+
+pub fn Surroundings.new(moves: [Move], here: Stance) -> Surroundings {
+  var around = Surroundings { here, next: [], farther: [] }
+  for move in moves {
+    var route = Trail(here)
+    if route.add(move) { around.next.push(route) }
+  }
+
+  for route in reach.quickest_trails(moves, here).values().sorted_by(trail => trail.frames()) {
+    if not around.has(route.end().pose) { around.farther.push(route) }
+  }
+
+  around
+}
+
+pub fn Surroundings.has(self, pose: Int) -> Bool {
+  pose == @here.pose
+    or @next.any(route => route.end().pose == pose)
+    or @farther.any(route => route.end().pose == pose)
+}
+
+pub type Ring = center | inner | outer
+
+// `at` is in percent of the wheel's width and height. A card's `id` is its drawing and a number
+// that tells repeats apart, so a drawing keeps its card, and glides, as the wheel changes.
+pub data Card { key id: (Int, Int), route: Trail, ring: Ring, at: Point }
+
+// The routes in `left_over` didn't fit on their rings.
+pub data Wheel { cards: List<Card> = [], left_over: List<Trail> = [] }
+
+pub const middle = Point { x: 50.0, y: 50.0 }
+const most_inner_cards = 8
+const most_outer_cards = 12
+
+// A narrow wheel has no room for an outer ring.
+pub fn Wheel.new(around: Surroundings, is_narrow: Bool) -> Wheel {
+  inner_count = min(around.next.size, most_inner_cards)
+  outer_count = if is_narrow { 0 } else { min(around.farther.size, most_outer_cards) }
+
+  var wheel = Wheel { left_over: around.next[inner_count..] + around.farther[outer_count..] }
+  wheel.place(Trail(around.here), :center, middle)
+  for i in 0..inner_count {
+    wheel.place(around.next[i], :inner, inner_spot(i, inner_count, is_narrow))
+  }
+
+  for i in 0..outer_count {
+    wheel.place(around.farther[i], :outer, outer_spot(i, outer_count))
+  }
+
+  // A browser doesn't animate an element that has changed places with another.
+  wheel.cards.sort_by(card => card.id)
+  wheel
+}
+
+fn Wheel.place(edit self, route: Trail, ring: Ring, at: Point) {
+  pose = route.end().pose
+  id = (pose, Int(@cards.count(card => card.id.0 == pose)))
+  @cards.push(Card { id, route, ring, at })
+}
+
+pub fn inner_radius(is_narrow: Bool) -> Point {
+  Point { x: if is_narrow { 37.0 } else { 25.0 }, y: 36.0 }
+}
+
+// They go clockwise from the top.
+fn inner_spot(index: Int, count: Int, is_narrow: Bool) -> Point {
+  way = toward(180.0 - 360.0 * F64(index) / F64(count), 1.0)
+  radius = inner_radius(is_narrow)
+  middle + Point { x: way.x * radius.x, y: way.y * radius.y }
+}
+
+// They go down an arc on the right, and then down one on the left.
+fn outer_spot(index: Int, count: Int) -> Point {
+  on_right = count.ceil_div(2)
+  (side, row, rows) = if index < on_right {
+    (1.0, index, on_right)
+  } else {
+    (-1.0, index - on_right, count - on_right)
+  }
+
+  y = (F64(row) - F64(rows - 1) / 2.0) * min(98.0 / F64(rows), 22.0)
+  middle + Point { x: side * (44.0 - y * y / 300.0), y }
+}
+
+// The spots that a route passes through on its way out from the middle.
+pub fn Wheel.path_of(self, card: Card) -> List<Point> {
+  var path: List<Point> = [middle]
+  for i, move in card.route.moves {
+    if i == card.route.moves.size - 1 { break }
+    stop = @cards.first_where(other => other.route.moves.last() == move)
+      else @cards.first_where(other => other.id == (move.end().pose, 0))
+      else continue
+    path.push(stop.at)
+  }
+
+  path + [card.at]
+}

@@ -1,0 +1,40 @@
+import test_tabs { css, open_tab }
+
+with test_tabs
+
+test "the current pose sits among those that it can reach" {
+  tab = open_tab("/")
+  expect tab.is_visible("You're at Stand, facing right")
+  expect tab.texts(css(".card-inner strong")) == ["Stand", "Stride", "Crouch", "Wave", "High kick"]
+  expect tab.texts(css(".card-inner .cost")) == ["+3", "+4", "+3", "+5", "+4"]
+  expect tab.texts(css(".card-outer strong"))
+    == ["Run", "Jump", "Hero landing", "Handstand", "Sit", "Nap", "Faceplant"]
+  expect tab.texts(css(".card-outer .cost")) == ["+7", "+6", "+15", "+11", "+8", "+18", "+13"]
+  expect tab.texts(css(".beyond .clipped")) == ["Disco up", "Disco down"]
+}
+
+test "after a turn, only the clips that can be mirrored are offered" {
+  tab = open_tab("/")
+  tab.click("Go to Stand by Turn")
+  expect tab.is_visible("You're at Stand, facing left")
+  expect tab.texts(css(".beyond .clipped")) == ["Disco up", "Disco down"]
+  expect tab.is_visible("Go to Crouch by Duck (mirrored)")
+  expect tab.is_visible("Go to Wave by Turn (reversed) → Say hi")
+}
+
+test "pointing at a far pose tells the way, and picking it goes there" {
+  tab = open_tab("/")
+  tab.hover("Go to Nap by Duck → Sit down → Doze off")
+  expect tab.texts(css(".caption")) == ["Duck → Sit down → Doze off adds 18 frames."]
+  tab.click("Go to Nap by Duck → Sit down → Doze off")
+  expect tab.is_visible("You're at Nap, facing right") and tab.count(css(".card-inner")) == 0
+}
+
+test "on a phone, the far poses are on a shelf" {
+  tab = open_tab("/")
+  tab.resize(390, 800)
+  expect tab.count(css(".card-outer")) == 0 and tab.count(css(".also button")) == 7
+  tab.click("Go to Jump by Duck → Spring")
+  expect tab.is_visible("You're at Jump, facing right")
+  expect not tab.overflows_horizontally(css("html"))
+}

@@ -1,0 +1,28 @@
+// How clips and routes are put into words.
+import icons { Icon }
+import ../rules/clips { Move }
+import ../rules/trail { Trail }
+
+pub fn frames(count: Int) -> Text { count.with_noun("frame", "frames") }
+
+pub fn move_name(move: Move) -> Text {
+  match (move.is_reversed, move.is_mirrored) {
+    (false, false) => move.clip.name
+    (true, false) => "{move.clip.name} (reversed)"
+    (false, true) => "{move.clip.name} (mirrored)"
+    (true, true) => "{move.clip.name} (reversed and mirrored)"
+  }
+}
+
+pub fn route_name(route: Trail) -> Text { route.moves.map(move_name).join(" → ") }
+
+// The same as `move_name` in less room.
+pub view MoveName(move: Move) {
+  <span class="move-name" title={move_name(move)}>
+    <span class="clipped">{move.clip.name}</span>
+    if move.is_reversed { <Icon name={icons.rewind} aria-label="reversed"/> }
+    if move.is_mirrored {
+      <Icon name={icons.flip_horizontal_2} aria-label="mirrored"/>
+    }
+  </span>
+}
