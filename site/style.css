@@ -26,6 +26,12 @@ body { background: var(--desk); }
 .masthead h1 { font-size: 1.4rem; white-space: nowrap; }
 .masthead h1 em { color: var(--primary-text); }
 
+.light-table { display: grid; grid-template-columns: minmax(0, 1fr) clamp(21rem, 30%, 27rem); gap: 0.75rem; }
+
+@media (width < 1000px) {
+  .light-table { grid-template-columns: minmax(0, 1fr); }
+}
+
 .panel { min-width: 0; padding: 0.75rem 1rem; border: 1px solid var(--border); border-radius: 14px; background: var(--panel); }
 .panel > header { display: flex; align-items: baseline; gap: 0.2rem 0.75rem; }
 .panel > header h2 { flex: none; font-size: 1.05rem; }
@@ -51,7 +57,7 @@ body { background: var(--desk); }
 
 .stick-figure { color: var(--graphite); fill: none; stroke: currentColor; stroke-width: 6; stroke-linecap: round; stroke-linejoin: round; }
 .stick-figure .far { stroke: color-mix(in srgb, currentColor 45%, var(--paper)); }
-.stick-figure .ponytail { stroke: var(--red-pencil); stroke-width: 7; }
+.stick-figure .ponytail { stroke: var(--hair, var(--red-pencil)); stroke-width: 7; }
 .stick-figure .head { fill: var(--paper); stroke-width: 5; }
 .stick-figure .eye { fill: currentColor; stroke: none; }
 

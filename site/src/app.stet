@@ -1,9 +1,13 @@
 // From Pose to Pose, an animator's pose browser.
 import ./views/pose_browser { PoseBrowser }
+import ./views/stage { Player }
 
 view Page() {
   <div class="app">
     <header class="masthead"><h1>"From Pose " <em>"to Pose"</em></h1></header>
-    <main><PoseBrowser/></main>
+    <main class="light-table">
+      <PoseBrowser/>
+      <Player/>
+    </main>
   </div>
 }

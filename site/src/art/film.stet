@@ -1,0 +1,72 @@
+// Turns a trail into the frames that are played, and roughs in the ones between its poses.
+import ../rules/clips { Clip, Move }
+import ../rules/sketchbook { Pose }
+import ../rules/trail { Trail }
+import ./drawing { Drawing, around_hips, hip_height, posed, sign }
+import ./figure { Point, mix }
+
+// The drawing has its hips at x = 0, and `x` is how far they've come along the floor.
+pub data Frame { drawing: Drawing, x: F64 }
+
+pub fn frames_of(trail: Trail, poses: Map<Int, Pose>) -> List<Frame> {
+  // What's played is exactly as long as the trail says.
+  claim result.size == trail.frames()
+
+  opening = posed(poses[trail.start.pose].figure, facing: trail.start.facing)
+  var frames: List<Frame> = [Frame { drawing: opening, x: 0.0 }]
+  for move in trail.moves {
+    start_x = frames[frames.size - 1].x
+
+    // The move's own first frame is left out, since it's the one that's there already.
+    frames.append(List.filled_by(move.added_frames(), i => {
+      Frame { drawing: drawing_at(move, i + 1, poses), x: start_x + distance_at(move, i + 1) }
+    }))
+  }
+
+  frames
+}
+
+// How many frames go by before the trail is shown again. A loop's two ends are one more join.
+pub fn cycle_length(trail: Trail) -> Int {
+  if trail.is_loop() { trail.frames() - 1 } else { trail.frames() }
+}
+
+// How far through its clip a move is after this many frames, from 0 to 1 as the clip was drawn.
+fn progress(move: Move, step: Int) -> F64 {
+  F64(if move.is_reversed { move.added_frames() - step } else { step }) / F64(move.added_frames())
+}
+
+fn distance_at(move: Move, step: Int) -> F64 {
+  ahead = sign(move.clip.from.facing) * mirror_sign(move)
+  ahead * F64(move.clip.motion.travel) * (progress(move, step) - progress(move, 0))
+}
+
+fn mirror_sign(move: Move) -> F64 {
+  if move.is_mirrored { -1.0 } else { 1.0 }
+}
+
+fn drawing_at(move: Move, step: Int, poses: Map<Int, Pose>) -> Drawing {
+  in_between(move.clip, progress(move, step), poses).placed(Point {}, width: mirror_sign(move))
+}
+
+fn in_between(clip: Clip, time: F64, poses: Map<Int, Pose>) -> Drawing {
+  (from, to) = (poses[clip.from.pose].figure, poses[clip.to.pose].figure)
+  share = eased(time)
+  body = around_hips(from.skeleton().blended(to.skeleton(), share, spin_degrees(clip) * share))
+  arc = F64(clip.motion.hop) * 4.0 * time * (1.0 - time)
+
+  // A limb that swings low lifts the body, so nothing goes through the floor.
+  height = max(mix(hip_height(from), hip_height(to), share) + arc, body.bounds().bottom)
+  body.placed(Point { y: -height }, width: mix(sign(clip.from.facing), sign(clip.to.facing), share))
+}
+
+// This is halfway to a full ease in and out, so that a chain of clips doesn't halt at each pose.
+fn eased(time: F64) -> F64 { mix(time, time * time * (3.0 - 2.0 * time), 0.5) }
+
+fn spin_degrees(clip: Clip) -> F64 {
+  match clip.motion.spin {
+    :no_spin => 0.0
+    :forward => -360.0
+    :backward => 360.0
+  }
+}

@@ -1,0 +1,63 @@
+import ../rules/clips { Motion, all_moves }
+import ../rules/fixtures { as_drawn, clip, left, right }
+import ../rules/samples
+import ./figure { Figure }
+
+fn looks_like(a: Drawing, b: Drawing) -> Bool {
+  (ours, theirs) = (points_of(a), points_of(b))
+  List.filled_by(ours.size, i => (ours[i] - theirs[i]).length()).all(gap => gap < 0.001)
+}
+
+fn points_of(drawn: Drawing) -> List<Point> {
+  (drawn.far + drawn.near).flat_map(stroke => copy stroke) + [drawn.head, drawn.eye]
+}
+
+fn film_of(move: Move, poses: Map<Int, Pose>) -> List<Frame> {
+  var trail = Trail(move.start())
+  trail.add(move)
+  frames_of(trail, poses)
+}
+
+test "every way to play a clip starts and ends on its poses, and stays above the floor" (
+  first: Figure,
+  second: Figure,
+  motion: Motion,
+  turns: Bool,
+) {
+  poses = Map.of([(0, first), (1, second)], ((id, figure)) => (id, Pose { id, name: "", figure }))
+  plain = clip(1, right(0), if turns { left(1) } else { right(1) }, 5)
+  for move in all_moves([Clip { ..plain, motion, can_reverse: true, can_mirror: true }]) {
+    for (step, stance) in [(0, move.start()), (4, move.end())] {
+      key_drawing = posed(poses[stance.pose].figure, facing: stance.facing)
+      expect looks_like(drawing_at(move, step, poses), key_drawing)
+    }
+
+    expect film_of(move, poses).all(frame => frame.drawing.bounds().bottom < 0.001)
+  }
+}
+
+test "a clip travels the way that it faces, and back when it's reversed" {
+  step = Clip {
+    ..clip(1, right(0), right(1), 4),
+    motion: Motion { travel: 30 },
+    can_reverse: true,
+    can_mirror: true,
+  }
+
+  poses = samples.example().poses
+  paths = all_moves([step])
+    .map(move => film_of(move, poses).map(frame => frame.x.round().to_int_clamped()))
+  expect paths == [[0, 10, 20, 30], [0, -10, -20, -30], [0, -10, -20, -30], [0, 10, 20, 30]]
+}
+
+test "the pose at a join is played once, and so is the one that closes a loop" {
+  poses = samples.example().poses
+  var trail = Trail(right(0))
+  trail.add(as_drawn(clip(1, right(0), right(3), 3)))
+  expect cycle_length(trail) == 3
+  trail.add(as_drawn(clip(2, right(3), right(0), 4)))
+  crouch = posed(poses[3].figure)
+  expect frames_of(trail, poses).map(frame => looks_like(frame.drawing, crouch))
+    == [false, false, true, false, false, false]
+  expect cycle_length(trail) == 5
+}

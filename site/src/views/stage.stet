@@ -1,0 +1,78 @@
+// The stage on which the trail plays, and its controls.
+import icons { Icon }
+import ../art/figure { Point }
+import ../art/film { Frame }
+import ../player
+import ./sketch { StickFigure }
+
+const onion_skins = 2
+const mark_spacing = 60.0
+
+pub view Player() {
+  var shows_onion_skin = true
+
+  <section class="panel player" aria-label="Player">
+    <Stage frames={player.frames} index={player.index} shows_onion_skin={@shows_onion_skin}/>
+    <div class="transport">
+      <button
+        class="primary icon"
+        aria-label={if player.is_playing { "Pause" } else { "Play" }}
+        disabled={player.frames.size == 1}
+        on.click={player.toggle()}
+      >
+        <Icon name={if player.is_playing { icons.pause } else { icons.play }}/>
+      </button>
+      <input
+        type="range"
+        aria-label="Frame"
+        min="1"
+        max={player.frames.size}
+        value={player.index + 1}
+        on.pointerdown={player.pause_at(player.index)}
+        on.input={player.pause_at(value - 1)}
+      />
+      <select
+        aria-label="Frame rate"
+        value={player.frame_rate}
+        on.change={player.set_frame_rate(value)}
+      >
+        for rate in player.frame_rates { <option value={rate}>"{rate} fps"</option> }
+      </select>
+      <button
+        class="ghost icon"
+        aria-label="Onion skin"
+        title="Onion skin"
+        aria-pressed={@shows_onion_skin}
+        on.click={@shows_onion_skin = not @shows_onion_skin}
+      >
+        <Icon name={icons.layers}/>
+      </button>
+    </div>
+  </section>
+}
+
+// The camera follows the figure, so it's the marks on the floor that move.
+pub view Stage(frames: [Frame], index: Int, shows_onion_skin: Bool = true) {
+  frame = frames.get(index) else return
+  skins = if shows_onion_skin { min(onion_skins, index) } else { 0 }
+
+  <svg class="stage paper" viewBox="-260 -280 520 305" role="img" aria-label="The animation">
+    <path class="floor" d="M-260 4H260"/>
+    <path class="floor marks" d={floor_marks(frame.x)}/>
+    for age in reverse 1..=skins {
+      earlier = frames[index - age]
+      <StickFigure
+        class="onion"
+        opacity={0.5 / F64(age)}
+        drawing={earlier.drawing.placed(Point { x: earlier.x - frame.x })}
+      />
+    }
+    <StickFigure class="actor" drawing={frame.drawing}/>
+    <text class="counter" x="246" y="-252">"{index + 1} / {frames.size}"</text>
+  </svg>
+}
+
+fn floor_marks(camera_x: F64) -> Text {
+  first = -260.0 - camera_x.floor_mod(mark_spacing)
+  List.filled_by(11, i => "M{(first + F64(i) * mark_spacing).to_fixed(1)} 9l-12 10").join("")
+}
