@@ -1,6 +1,7 @@
 // From Pose to Pose, an animator's pose browser.
 import ./views/pose_browser { PoseBrowser }
 import ./views/stage { Player }
+import ./views/trail_strip { TrailStrip }
 
 view Page() {
   <div class="app">
@@ -8,6 +9,7 @@ view Page() {
     <main class="light-table">
       <PoseBrowser/>
       <Player/>
+      <TrailStrip/>
     </main>
   </div>
 }

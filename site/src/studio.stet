@@ -19,3 +19,10 @@ pub fn figure_of(pose: Int) -> Figure { @poses.get(pose)?.figure else Figure {} 
 pub fn describe(stance: Stance) -> Text { "{name_of(stance.pose)}, facing {stance.facing.name}" }
 
 pub fn extend_trail(route: Trail) { @book.extend_trail(route) }
+pub fn set_trail(route: Trail) { @book.set_trail(route) }
+pub fn start_at(stance: Stance) { set_trail(Trail(stance)) }
+pub fn cut_trail(clip_count: Size) { set_trail(@trail.up_to(clip_count)) }
+
+pub fn step_back() {
+  if not @trail.moves.is_empty() { cut_trail(@trail.moves.size - 1) }
+}

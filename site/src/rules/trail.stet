@@ -23,6 +23,16 @@ pub fn Trail.frames(self) -> Int {
   1 + @moves.sum(move => move.added_frames())
 }
 
+// The frame, counted from 1, on which it starts, and then the one on which each clip ends.
+pub fn Trail.key_frames(self) -> List<Int> {
+  claim result.size == @moves.size + 1
+  claim every count, frame in result { frame == @up_to(count).frames() }
+
+  var keys: List<Int> = [1]
+  for i, move in @moves { keys.push(keys[i] + move.added_frames()) }
+  keys
+}
+
 // Whether it ends as it began, so that it can play round and round.
 pub fn Trail.is_loop(self) -> Bool { not @moves.is_empty() and @end() == @start }
 
