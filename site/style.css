@@ -27,9 +27,11 @@ body { background: var(--desk); }
 .masthead h1 em { color: var(--primary-text); }
 
 .light-table { display: grid; grid-template-columns: minmax(0, 1fr) clamp(21rem, 30%, 27rem); gap: 0.75rem; }
+.beside { display: grid; grid-template: auto 1fr / minmax(0, 1fr); gap: 0.75rem; }
 
 @media (width < 1000px) {
   .light-table { grid-template-columns: minmax(0, 1fr); }
+  .beside { grid-template: auto / repeat(auto-fit, minmax(min(20rem, 100%), 1fr)); order: 1; }
 }
 
 .panel { min-width: 0; padding: 0.75rem 1rem; border: 1px solid var(--border); border-radius: 14px; background: var(--panel); }

@@ -1,5 +1,6 @@
 // From Pose to Pose, an animator's pose browser.
 import ./views/pose_browser { PoseBrowser }
+import ./views/route_finder { RouteFinder }
 import ./views/stage { Player }
 import ./views/trail_strip { TrailStrip }
 
@@ -8,7 +9,10 @@ view Page() {
     <header class="masthead"><h1>"From Pose " <em>"to Pose"</em></h1></header>
     <main class="light-table">
       <PoseBrowser/>
-      <Player/>
+      <div class="beside">
+        <Player/>
+        <RouteFinder/>
+      </div>
       <TrailStrip/>
     </main>
   </div>

@@ -9,13 +9,14 @@ pub const max_route_frames = 1440
 pub type RouteFrames = Int where 1 <= it <= max_route_frames
 
 // Where a route has to end.
-pub type Goal = anywhere | at(Stance)
+pub type Goal = anywhere | either_way(pose: Int) | at(Stance)
 
 pub data Request { start: Stance, goal: Goal, frames: RouteFrames }
 
 pub fn Goal.accepts(self, stance: Stance) -> Bool {
   match self {
     :anywhere => true
+    :either_way(pose) => stance.pose == pose
     :at(wanted) => stance == wanted
   }
 }

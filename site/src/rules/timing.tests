@@ -25,6 +25,8 @@ test "a route ends in the pose and the facing that were asked for" {
   expect clip_ids(shuttle, :at(right(2)), 12) == [1, 2, 1]
   expect clip_ids(shuttle, :at(right(1)), 12) is none
   expect clip_ids(shuttle, :at(left(2)), 12) is none
+  expect clip_ids(shuttle, :either_way(2), 12) == [1, 2, 1]
+  expect clip_ids(shuttle, :either_way(1), 12) is none
 }
 
 test "the nearest lengths are offered on each side" {

@@ -1,0 +1,14 @@
+.finder { display: flex; flex-direction: column; gap: 0.45rem; font-size: 0.85rem; }
+
+.fields { display: flex; gap: 0.5rem; }
+.fields label { flex: 0 0 5.6rem; min-width: 0; gap: 0.1rem; font-size: 0.8rem; }
+.fields label:first-child { flex-basis: 4.4rem; }
+.fields label:nth-child(2) { flex: 1; }
+
+.route { display: flex; flex-wrap: wrap; gap: 0.25rem; max-height: 4.5rem; margin: 0; padding: 0; overflow-y: auto; list-style: none; }
+.route li { display: flex; align-items: baseline; gap: 0.3rem; max-width: 11rem; margin: 0; padding: 0 0.35rem; box-shadow: none; font-size: 0.76rem; }
+.route li > :global(.move-name) { min-width: 0; }
+
+.verdict { color: var(--muted-foreground); font-size: 0.8rem; }
+
+footer { display: flex; flex-wrap: wrap; gap: 0.4rem; margin-top: auto; }

@@ -1,0 +1,76 @@
+import test_tabs { css, open_tab }
+
+with test_tabs
+
+const verdict = css(".verdict")
+
+test "a route is shown with its sum, and can replace the trail" {
+  tab = open_tab("/")
+  tab.type("Frames", "9")
+  tab.type("Ending on", "Sit")
+  expect tab.texts(css(".route .clipped")) == ["Duck", "Sit down"]
+  expect tab.texts(css(".route small")) == ["4", "6"]
+  expect tab.texts(verdict) == ["10 − 1 shared = 9 frames, ending on Sit, facing right."]
+  tab.click("Replace trail")
+  expect tab.texts(css(".frame-number")) == ["1", "4", "9"]
+}
+
+test "a route that's added shares its first frame with the trail" {
+  tab = open_tab("/")
+  tab.click("Add to trail")
+  expect tab.texts(css(".total")) == ["84 frames · 7.0 s"]
+}
+
+test "every shuffle lasts as long as was asked" {
+  tab = open_tab("/")
+  var seen = Set<List<Text>>()
+  for _ in 0..6 {
+    lengths = tab.texts(css(".route small")).filter_map(text => text.to_int())
+    expect lengths.sum() - (lengths.size - 1) == 48
+    seen.add(tab.texts(css(".route .clipped")))
+    tab.click("Shuffle")
+  }
+
+  expect seen.size > 3
+}
+
+test "when no route fits, the nearest lengths are offered" {
+  tab = open_tab("/")
+  tab.type("Frames", "10")
+  tab.type("Ending on", "Sit")
+  expect tab.texts(verdict) == ["No route lasts exactly 10 frames."]
+  expect tab.texts(css(".finder footer button")) == ["Try 9 frames", "Try 15 frames"]
+  tab.click("Try 15 frames")
+  expect tab.value("Frames") == "15" and tab.is_visible("Add to trail")
+}
+
+test "a route turns round to end facing the way that was asked" {
+  tab = open_tab("/")
+  tab.type("Frames", "8")
+  tab.type("Ending on", "High kick")
+  tab.type("Facing", "left")
+  expect tab.texts(css(".route .clipped")) == ["Turn", "Kick"]
+  expect tab.count(css(`.route [aria-label="mirrored"]`)) == 1
+
+  // The wave can't be mirrored.
+  tab.type("Ending on", "Wave")
+  expect tab.texts(verdict) == ["No route of up to 1,440 frames leads there from here."]
+}
+
+test "a dead end has no route, and says why" {
+  tab = open_tab("/")
+  tab.click("Go to Nap by Duck → Sit down → Doze off")
+  expect tab.texts(verdict) == ["No clip starts here, so there's no route of any length."]
+}
+
+test "a length that can't be used gets a sentence, and no route" {
+  tab = open_tab("/")
+  for typed in ["", "0", "-3", "2.5", "many", "1441", "99999999999999999999"] {
+    tab.type("Frames", typed)
+    expect tab.texts(verdict) == ["Enter a whole number of frames, from 1 to 1440."]
+    expect not tab.is_visible("Add to trail")
+  }
+
+  tab.type("Frames", "1")
+  expect tab.texts(verdict) == ["One frame is just the pose that you're in."]
+}
