@@ -18,7 +18,8 @@
   --red-pencil: #dd4b39;
 }
 
-body { background: var(--desk); }
+html, body { background: var(--desk); }
+h1, h2, h3, p { margin: 0; }
 
 .app { display: grid; grid-template-columns: minmax(0, 1fr); gap: 0.75rem; max-width: 90rem; margin-inline: auto; padding: 0.6rem 1rem 1rem; }
 
