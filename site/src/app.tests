@@ -1,0 +1,59 @@
+import test_tabs { css, open_tab, wait }
+
+with test_tabs
+
+const total = css(".total")
+
+test "the trail is still there after a reload" {
+  tab = open_tab("/")
+  tab.click("Go to Wave by Say hi")
+  tab.reload()
+  expect tab.texts(total) == ["42 frames · 3.5 s"]
+    and tab.is_visible("You're at Wave, facing right")
+}
+
+test "each change can be undone and redone" {
+  tab = open_tab("/")
+  expect tab.is_disabled("Undo") and tab.is_disabled("Redo")
+  tab.click("Go to Jump by Duck → Spring")
+  tab.click("Clear")
+  tab.click("Undo")
+  expect tab.texts(total) == ["43 frames · 3.6 s"]
+  tab.click("Undo")
+  expect tab.texts(total) == ["37 frames · 3.1 s"] and tab.is_disabled("Undo")
+  tab.click("Redo")
+  expect tab.is_visible("You're at Jump, facing right")
+}
+
+test "two tabs take turns on one trail, and neither can undo the other's work" {
+  first = open_tab("/")
+  second = open_tab("/")
+  first.click("Go to Crouch by Duck")
+  wait(100ms)
+  second.click("Go to Jump by Spring")
+  wait(100ms)
+  expect first.texts(total) == ["43 frames · 3.6 s"] and second.texts(total) == first.texts(total)
+  expect first.is_disabled("Undo") and not second.is_disabled("Undo")
+}
+
+test "a saved sketchbook that breaks a rule is set aside, and not lost" {
+  tab = open_tab("/")
+  tab.click("Go to Wave by Say hi")
+  saved = tab.stored(:local, "sketchbook") else panic("nothing was saved")
+  broken = saved.replace(`"is_mirrored":false`, `"is_mirrored":true`)
+  tab.store(:local, "sketchbook", broken)
+  tab.reload()
+  expect tab.has_text(css(".alert"), "couldn't be read")
+    and tab.texts(total) == ["37 frames · 3.1 s"]
+  tab.click("Clear")
+  expect tab.stored(:local, "sketchbook.unread") == broken
+}
+
+test "the page goes on working when the browser has no room to save" {
+  tab = open_tab("/")
+  tab.set_storage_full(true)
+  tab.click("Go to Wave by Say hi")
+  expect tab.is_visible("You're at Wave, facing right")
+  tab.click("Undo")
+  expect tab.is_visible("You're at Stand, facing right")
+}
