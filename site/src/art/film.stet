@@ -26,6 +26,13 @@ pub fn frames_of(trail: Trail, poses: Map<Int, Pose>) -> List<Frame> {
   frames
 }
 
+// How high a picture has to be to show every frame whole, from the floor up.
+pub fn headroom(frames: [Frame]) -> F64 {
+  var height = 210.0
+  for frame in frames { height = max(height, 18.0 - frame.drawing.bounds().top) }
+  height
+}
+
 // How many frames go by before the trail is shown again. A loop's two ends are one more join.
 pub fn cycle_length(trail: Trail) -> Int {
   if trail.is_loop() { trail.frames() - 1 } else { trail.frames() }

@@ -57,9 +57,9 @@ pub fn Wheel.new(around: Surroundings, is_narrow: Bool) -> Wheel {
     wheel.place(around.next[i], :inner, inner_spot(i, inner_count, is_narrow))
   }
 
-  for i in 0..outer_count {
-    wheel.place(around.farther[i], :outer, outer_spot(i, outer_count))
-  }
+  // Routes that begin alike sit side by side.
+  outer = around.farther[..outer_count].sorted_by(route => route.moves.map(move => move.clip.id))
+  for i, route in outer { wheel.place(route, :outer, outer_spot(i, outer_count)) }
 
   // A browser doesn't animate an element that has changed places with another.
   wheel.cards.sort_by(card => card.id)

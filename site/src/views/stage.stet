@@ -6,6 +6,7 @@ import ../player
 import ./sketch { StickFigure }
 
 const onion_skins = 2
+const floor_depth = 25.0
 const mark_spacing = 60.0
 
 pub view Player() {
@@ -53,12 +54,21 @@ pub view Player() {
 
 // The camera follows the figure, so it's the marks on the floor that move.
 pub view Stage(frames: [Frame], index: Int, shows_onion_skin: Bool = true) {
+  live top = -film.headroom(frames).ceil()
+  live height = floor_depth - @top
+  live half_width = (@height * 0.84).round()
+
   frame = frames.get(index) else return
   skins = if shows_onion_skin { min(onion_skins, index) } else { 0 }
 
-  <svg class="stage paper" viewBox="-260 -280 520 305" role="img" aria-label="The animation">
-    <path class="floor" d="M-260 4H260"/>
-    <path class="floor marks" d={floor_marks(frame.x)}/>
+  <svg
+    class="stage paper"
+    viewBox="{-@half_width} {@top} {2.0 * @half_width} {@height}"
+    role="img"
+    aria-label="The animation"
+  >
+    <path class="floor" d="M{-@half_width} 4H{@half_width}"/>
+    <path class="floor marks" d={floor_marks(frame.x, @half_width)}/>
     for age in reverse 1..=skins {
       earlier = frames[index - age]
       <StickFigure
@@ -68,11 +78,13 @@ pub view Stage(frames: [Frame], index: Int, shows_onion_skin: Bool = true) {
       />
     }
     <StickFigure class="actor" drawing={frame.drawing}/>
-    <text class="counter" x="246" y="-252">"{index + 1} / {frames.size}"</text>
+    <text class="counter" x={@half_width - 10.0} y={@top + 22.0}>
+      "{index + 1} / {frames.size}"
+    </text>
   </svg>
 }
 
-fn floor_marks(camera_x: F64) -> Text {
-  first = -260.0 - camera_x.floor_mod(mark_spacing)
+fn floor_marks(camera_x: F64, half_width: F64) -> Text {
+  first = -half_width - camera_x.floor_mod(mark_spacing)
   List.filled_by(11, i => "M{(first + F64(i) * mark_spacing).to_fixed(1)} 9l-12 10").join("")
 }
