@@ -25,6 +25,9 @@ h1, h2, h3, p { margin: 0; }
 
 .masthead { display: flex; flex-wrap: wrap; align-items: center; gap: 0.4rem 1.5rem; }
 .masthead h1 { font-size: 1.4rem; white-space: nowrap; }
+.masthead .row { --gap: 0.1rem; }
+.masthead [role="tablist"] { border: 0; box-shadow: none; }
+[role="tabpanel"] { padding: 0; }
 .masthead h1 em { color: var(--primary-text); }
 
 .light-table { display: grid; grid-template-columns: minmax(0, 1fr) clamp(21rem, 30%, 27rem); gap: 0.75rem; }
@@ -50,15 +53,20 @@ h1, h2, h3, p { margin: 0; }
 
 .paper small { color: var(--soft-graphite); font-size: 0.88em; }
 
+dialog.editor { width: min(52rem, 100vw - 1rem); max-width: none; background: var(--panel); }
+dialog.editor form { max-width: none; }
+.editor-columns { display: grid; grid-template-columns: repeat(auto-fit, minmax(min(18rem, 100%), 1fr)); align-items: start; gap: 1.25rem; }
+
 .clipped { min-width: 0; overflow: hidden; text-overflow: ellipsis; white-space: nowrap; }
 
 .move-name { display: inline-flex; align-items: center; gap: 0.2em; max-width: 100%; }
 .move-name svg { flex: none; width: 1em; height: 1em; color: var(--red-pencil); }
 
-.thumbnail { display: block; height: auto; aspect-ratio: 1; }
+.thumbnail { display: block; height: auto; aspect-ratio: 1; overflow: visible; }
 .shadow { fill: var(--blue-pencil); opacity: 0.3; }
 
 .stick-figure { color: var(--graphite); fill: none; stroke: currentColor; stroke-width: 6; stroke-linecap: round; stroke-linejoin: round; }
+.stick-figure.onion { color: var(--blue-pencil); --hair: var(--blue-pencil); }
 .stick-figure .far { stroke: color-mix(in srgb, currentColor 45%, var(--paper)); }
 .stick-figure .ponytail { stroke: var(--hair, var(--red-pencil)); stroke-width: 7; }
 .stick-figure .head { fill: var(--paper); stroke-width: 5; }

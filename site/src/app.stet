@@ -1,50 +1,87 @@
 // From Pose to Pose, an animator's pose browser.
-import icons { Icon }
+import icons
+import widgets/dialog
+import widgets/tabs
+import widgets/toasts
 import ./studio
+import ./views/clip_editor { ClipEditor }
+import ./views/clip_table { ClipTable }
 import ./views/pose_browser { PoseBrowser }
+import ./views/pose_editor { PoseEditor }
+import ./views/pose_gallery { PoseGallery }
 import ./views/route_finder { RouteFinder }
 import ./views/stage { Player }
+import ./views/tool { Tool }
 import ./views/trail_strip { TrailStrip }
+
+table Screen | title: Str {
+  animate    | "Animate"
+  poses      | "Poses"
+  clips      | "Clips"
+}
+
+var screen = Screen.animate
 
 view Page() {
   <div class="app">
-    <header class="masthead">
-      <h1>"From Pose " <em>"to Pose"</em></h1>
-      <div class="row end"><UndoButtons/></div>
-    </header>
+    <Masthead/>
     if studio.is_unreadable {
       <p class="alert warning" role="alert">
         "The sketchbook that's saved in this browser couldn't be read, so this is the example."
       </p>
     }
-    <main class="light-table">
-      <PoseBrowser/>
-      <div class="beside">
-        <Player/>
-        <RouteFinder/>
-      </div>
-      <TrailStrip/>
+    <main>
+      <tabs.Panel id="screens">
+        match @screen {
+          :animate => <LightTable/>
+          :poses => <PoseGallery on.start_trail={@screen = :animate}/>
+          :clips => <ClipTable/>
+        }
+      </tabs.Panel>
     </main>
+    <PoseEditor/>
+    <ClipEditor/>
+    <dialog.ConfirmDialog/>
+    <toasts.ToastList/>
   </div>
 }
 
-view UndoButtons() {
-  <button
-    class="ghost icon"
-    aria-label="Undo"
-    title="Undo"
-    disabled={not studio.can_undo}
-    on.click={studio.undo_change()}
-  >
-    <Icon name={icons.undo_2}/>
-  </button>
-  <button
-    class="ghost icon"
-    aria-label="Redo"
-    title="Redo"
-    disabled={not studio.can_redo}
-    on.click={studio.redo_change()}
-  >
-    <Icon name={icons.redo_2}/>
-  </button>
+view Masthead() {
+  <header class="masthead">
+    <h1>"From Pose " <em>"to Pose"</em></h1>
+    <tabs.Tabs
+      id="screens"
+      aria-label="Screens"
+      items={Screen.all}
+      selected={@screen}
+      on.select={@screen = value}
+    >
+      view label(item) { {item.title} }
+    </tabs.Tabs>
+    <div class="row end">
+      <Tool
+        icon={icons.undo_2}
+        label="Undo"
+        disabled={not studio.can_undo}
+        on.click={studio.undo_change()}
+      />
+      <Tool
+        icon={icons.redo_2}
+        label="Redo"
+        disabled={not studio.can_redo}
+        on.click={studio.redo_change()}
+      />
+    </div>
+  </header>
+}
+
+view LightTable() {
+  <div class="light-table">
+    <PoseBrowser/>
+    <div class="beside">
+      <Player/>
+      <RouteFinder/>
+    </div>
+    <TrailStrip/>
+  </div>
 }

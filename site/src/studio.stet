@@ -2,10 +2,11 @@
 // through these functions, each of which is one step for Undo.
 import storage
 import extra/undo { History }
+import widgets/toasts
 import ./art/figure { Figure }
-import ./rules/clips { Stance, all_moves }
+import ./rules/clips { Clip, Stance, all_moves }
 import ./rules/samples
-import ./rules/sketchbook { Sketchbook }
+import ./rules/sketchbook { Pose, Sketchbook }
 import ./rules/trail { Trail }
 
 const undo_steps = 100
@@ -55,4 +56,44 @@ pub fn cut_trail(clip_count: Size) { set_trail(@trail.up_to(clip_count)) }
 
 pub fn step_back() {
   if not @trail.moves.is_empty() { cut_trail(@trail.moves.size - 1) }
+}
+
+// Pass no id for a new pose.
+pub fn save_pose(id: Int?, name: Str, figure: Figure) {
+  change(it => it.put_pose(Pose { id: id else it.unused_pose_id(), name, figure }))
+}
+
+pub fn delete_pose(id: Int) {
+  clip_count = @clips.count((_, clip) => clip.touches(id))
+  along_with = if clip_count == 0 { "" } else { " and its {clip_count.with_noun("clip", "clips")}" }
+  change_and_tell("Deleted {name_of(id)}{along_with}.", it => it.remove_pose(id))
+}
+
+// Returns false if either of the clip's poses has gone. A new clip is given its id here.
+pub fn save_clip(clip: Clip, is_new: Bool) -> Bool {
+  if not @poses.has(clip.from.pose) or not @poses.has(clip.to.pose) { return false }
+  change_and_tell("Saved {clip.name}.", it => {
+    it.put_clip(Clip { ..clip, id: if is_new { it.unused_clip_id() } else { clip.id } })
+  })
+
+  true
+}
+
+pub fn delete_clip(clip: Clip) {
+  change_and_tell("Deleted {clip.name}.", it => it.remove_clip(clip.id))
+}
+
+// This is for a change that may cut the trail, which shouldn't happen unnoticed.
+fn change_and_tell(message: Str, make_change: pure fn(edit Sketchbook)) {
+  clips_before = @trail.moves.size
+  change(make_change)
+  if @trail.moves.size < clips_before {
+    toasts.show(
+      "{message} Your trail no longer joined up, so it now stops at frame {@trail.frames()}.",
+      kind: :warning,
+      duration: 8s,
+    )
+  } else {
+    toasts.show(message)
+  }
 }

@@ -75,6 +75,16 @@ fn Figure.bend(edit self, bone: Bone, degrees: Int) {
   @bends[Int(bone)] = (@bends[Int(bone)] + degrees - bone.least).floor_mod(360) + bone.least
 }
 
+// The same pose on the other foot, as for the second step of a walk.
+pub fn Figure.with_limbs_swapped(self) -> Figure {
+  var swapped = copy self
+  swapped.bends.swap(Int(Bone.far_upper_arm), Int(Bone.near_upper_arm))
+  swapped.bends.swap(Int(Bone.far_forearm), Int(Bone.near_forearm))
+  swapped.bends.swap(Int(Bone.far_thigh), Int(Bone.near_thigh))
+  swapped.bends.swap(Int(Bone.far_shin), Int(Bone.near_shin))
+  swapped
+}
+
 // How far all the joints have to turn to get from one figure to the other.
 pub fn Figure.distance_to(self, other: Figure) -> Int {
   Bone.all.sum(bone => (@bends[Int(bone)] - other.bends[Int(bone)]).abs())

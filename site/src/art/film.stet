@@ -26,6 +26,14 @@ pub fn frames_of(trail: Trail, poses: Map<Int, Pose>) -> List<Frame> {
   frames
 }
 
+// A clip by itself, as it was drawn. It has no frames if either of its poses is missing.
+pub fn frames_of_clip(clip: Clip, poses: Map<Int, Pose>) -> List<Frame> {
+  if not poses.has(clip.from.pose) or not poses.has(clip.to.pose) { return [] }
+  var alone = Trail(clip.from)
+  alone.add(clip.played() else panic("any clip plays as drawn"))
+  frames_of(alone, poses)
+}
+
 // How high a picture has to be to show every frame whole, from the floor up.
 pub fn headroom(frames: [Frame]) -> F64 {
   var height = 210.0

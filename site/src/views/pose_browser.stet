@@ -1,10 +1,12 @@
 // The pose browser: the current pose, among those that it can reach.
+import icons { Icon }
 import viewport
 import ../art/svg
 import ../art/wheel { Card, Surroundings, Wheel }
 import ../rules/clips { Stance }
 import ../rules/trail { Trail }
 import ../studio
+import ./clip_editor
 import ./sketch { Thumbnail }
 import ./words { MoveName }
 
@@ -107,10 +109,17 @@ view Shelves() {
     <div class="shelf beyond">
       <h3>"Out of reach"</h3>
       for pose in @out_of_reach {
-        <span class="paper tag">
-          <Thumbnail stance={Stance { pose: pose.id, facing: studio.here.facing }}/>
+        stance = Stance { pose: pose.id, facing: studio.here.facing }
+        <button
+          class="plain paper tag"
+          aria-label="Add a clip to {pose.name}"
+          title="Add a clip to {pose.name}"
+          on.click={clip_editor.open_new(studio.here, stance)}
+        >
+          <Thumbnail stance={stance}/>
           <span class="clipped">{pose.name}</span>
-        </span>
+          <Icon name={icons.link}/>
+        </button>
       }
     </div>
   }

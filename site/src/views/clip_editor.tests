@@ -1,0 +1,79 @@
+import test_tabs { css, open_tab, wait }
+
+with test_tabs
+
+test "a pose that's out of reach can be linked, and then reached" {
+  tab = open_tab("/")
+  tab.click("Add a clip to Disco up")
+  tab.type("Frame count", "9")
+  tab.type("To, facing", "facing left")
+  tab.click("Save clip")
+  tab.click("Go to Disco up by Stand to Disco up")
+  expect tab.is_visible("You're at Disco up, facing left")
+  expect tab.texts(css(".total")) == ["45 frames · 3.8 s"]
+
+  // It wasn't marked as reversible.
+  expect tab.texts(css(".card-inner .clipped")) == ["Disco down", "Boogie"]
+}
+
+test "a frame count that can't be right is refused, and the rest of the form is kept" {
+  tab = open_tab("/")
+  tab.click("Add a clip to Disco up")
+  tab.type("Name", "Groove")
+  for typed in ["1", "", "1000", "4.5"] {
+    tab.type("Frame count", typed)
+    expect tab.count(css("dialog .alert")) == 0
+    tab.click("Save clip")
+    expect tab.is_visible("A clip has from 2 to 999 frames, counting both of its poses.")
+  }
+
+  tab.type("Frame count", "2")
+  tab.click("Save clip")
+  expect tab.is_visible("Go to Disco up by Groove")
+}
+
+test "the preview plays the clip as it's changed" {
+  tab = open_tab("/")
+  tab.click("Add a clip to Disco up")
+  tab.type("Frame count", "4")
+  expect tab.texts(css("dialog .counter")) == ["1 / 4"]
+  wait(700ms)
+  expect tab.texts(css("dialog .counter")) == ["4 / 4"]
+}
+
+test "taking away a permission cuts the trail that relied on it, and says so" {
+  tab = open_tab("/")
+  tab.click("Clips")
+  tab.click("Edit Say hi")
+  tab.click("Can be reversed")
+  tab.click("Save clip")
+  expect tab.is_visible("Saved Say hi. Your trail no longer joined up, so it now stops at frame 6.")
+  tab.click("Animate")
+  expect tab.texts(css(".frame-number")) == ["1", "6"]
+}
+
+test "a clip can't be saved to a pose that another tab has deleted" {
+  tab = open_tab("/")
+  other = open_tab("/")
+  tab.click("Add a clip to Disco up")
+  other.click("Poses")
+  other.click("Delete Disco up")
+  wait(100ms)
+  tab.click("Save clip")
+  expect tab.is_visible("One of these poses has been deleted. Choose another.")
+  tab.type("To", "Disco down")
+  tab.click("Save clip")
+  expect tab.is_visible("Go to Disco down by Stand to Disco down")
+}
+
+test "two tabs that are each adding a clip keep both" {
+  tab = open_tab("/")
+  other = open_tab("/")
+  tab.click("Add a clip to Disco up")
+  other.click("Add a clip to Disco down")
+  tab.click("Save clip")
+  other.click("Save clip")
+  wait(100ms)
+  expect tab.is_visible("Go to Disco up by Stand to Disco up")
+  expect tab.is_visible("Go to Disco down by Stand to Disco down")
+}

@@ -1,0 +1,21 @@
+import test_tabs { css, open_tab }
+
+with test_tabs
+
+test "the table says where each clip goes and how it may be played" {
+  tab = open_tab("/")
+  tab.click("Clips")
+  expect tab.count(css("tbody tr")) == 18
+  expect tab.texts(css("tbody tr:nth-child(5) td"))[..6]
+    == ["Turn", "Stand, facing right", "Stand, facing left", "4", "Yes", "No"]
+}
+
+test "deleting a clip that the trail doesn't use leaves the trail alone" {
+  tab = open_tab("/")
+  tab.click("Clips")
+  tab.click("Delete Trip")
+  expect tab.is_visible("Deleted Trip.") and tab.count(css("tbody tr")) == 17
+  tab.click("Animate")
+  expect tab.texts(css(".total")) == ["37 frames · 3.1 s"]
+  expect tab.texts(css(".beyond .clipped")) == ["Faceplant", "Disco up", "Disco down"]
+}

@@ -1,0 +1,80 @@
+// The dialog in which a pose is drawn.
+import unicode
+import ../art/figure { Figure }
+import ../rules/sketchbook { Pose }
+import ../studio
+import ./editor_dialog { EditorDialog }
+import ./figure_editor { FigureEditor }
+
+// A new pose has no id until it's saved.
+data Opened { id: Int?, name: Text, figure: Figure }
+
+var opened: Opened? = none
+
+pub fn open_new(traced_from: Figure) {
+  @opened = Opened { id: none, name: "", figure: traced_from }
+}
+
+pub fn open(pose: Pose) {
+  @opened = Opened { id: pose.id, name: pose.name, figure: pose.figure }
+}
+
+pub view PoseEditor() {
+  if @opened is some(opened) { <PoseForm original={opened}/> }
+}
+
+view PoseForm(original: Opened) {
+  var name = original.name
+  var figure = original.figure
+  var has_tried = false
+
+  fn save() {
+    @has_tried = true
+    if problem_with(@name, original.id) is not none { return }
+    studio.save_pose(original.id, unicode.trim(@name), @figure)
+    @opened = none
+  }
+
+  <EditorDialog
+    title={if original.id is none { "New pose" } else { "Edit pose" }}
+    save_label="Save pose"
+    problem={if @has_tried { problem_with(@name, original.id) } else { none }}
+    has_changed={@name != original.name or @figure != original.figure}
+    on.save={save()}
+    on.close={@opened = none}
+  >
+    <FigureEditor figure={edit @figure} original={original.figure}/>
+    <div class="stack">
+      <label>"Name" <input autofocus maxlength="40" value={edit @name}/></label>
+      <label>
+        "Off the ground" <input type="range" min="0" max="50" value={edit @figure.lift}/>
+      </label>
+      <p class="muted">
+        "Drag the blue joints, or tab to one and use the arrow keys. Draw her facing right. Each clip says which way she faces when it plays."
+      </p>
+      <div class="row">
+        <button type="button" class="small" on.click={@figure = @figure.with_limbs_swapped()}>
+          "Swap near and far limbs"
+        </button>
+        <button
+          type="button"
+          class="small"
+          disabled={@figure == original.figure}
+          on.click={@figure = original.figure}
+        >
+          "Reset"
+        </button>
+      </div>
+    </div>
+  </EditorDialog>
+}
+
+// Poses are chosen by name, so no two may have the same one.
+fn problem_with(name: Str, id: Int?) -> Text? {
+  if unicode.trim(name).is_empty() { return "Give the pose a name." }
+  twin = try studio.poses.values().first_where(pose => {
+    pose.id != id and unicode.name_key(pose.name) == unicode.name_key(name)
+  })
+
+  "You already have a pose called {twin.name}."
+}

@@ -1,0 +1,91 @@
+import test_tabs { css, open_tab }
+
+with test_tabs
+
+const joints = css(".sheet svg")
+
+fn open_editor(button: Str) -> test_tabs.BrowserTab {
+  tab = open_tab("/")
+  tab.click("Poses")
+  tab.click(button)
+  tab
+}
+
+fn bend_of(tab: test_tabs.BrowserTab, joint: Str) -> Text {
+  tab.attribute(joint, "aria-valuenow") else "missing"
+}
+
+test "a dragged elbow follows the pointer until it's let go, and the pose is saved" {
+  tab = open_editor("New pose")
+  tab.hover("Near elbow")
+  tab.pointer_down()
+  tab.point_at(joints, 100.0, -50.0)
+  tab.pointer_up()
+  tab.point_at(joints, 0.0, -110.0)
+  expect bend_of(tab, "Near elbow") == "90"
+  tab.type("Name", " Point ")
+  tab.click("Save pose")
+  tab.reload()
+  tab.click("Poses")
+  tab.click("Edit Point")
+  expect bend_of(tab, "Near elbow") == "90"
+}
+
+test "the arrow keys turn a joint, which can be swapped to the far side and reset" {
+  tab = open_editor("Edit Stand")
+  tab.press_in("Near knee", "right")
+  expect bend_of(tab, "Near knee") == "15" and bend_of(tab, "Far knee") == "-9"
+  tab.click("Swap near and far limbs")
+  expect bend_of(tab, "Near knee") == "-9" and bend_of(tab, "Far knee") == "15"
+  tab.click("Reset")
+  expect bend_of(tab, "Near knee") == "10"
+}
+
+test "a pose needs a name of its own" {
+  tab = open_editor("Trace a new pose from Wave")
+  tab.click("Save pose")
+  expect tab.is_visible("Give the pose a name.")
+  tab.type("Name", "high KICK ")
+  tab.click("Save pose")
+  expect tab.is_visible("You already have a pose called High kick.")
+  tab.type("Name", "Big wave")
+  tab.click("Save pose")
+  expect tab.count(css(".pose")) == 15 and tab.is_visible("Edit Wave")
+}
+
+test "Escape asks before it throws away work, and not otherwise" {
+  tab = open_editor("Edit Sit")
+  tab.press("escape")
+  expect not tab.is_visible("Save pose")
+  tab.click("Edit Sit")
+  tab.type("Name", "Slump")
+  tab.press("escape")
+  tab.click("Keep editing")
+  expect tab.value("Name") == "Slump"
+  tab.press("escape")
+  tab.click("Throw away")
+  expect not tab.is_visible("Save pose") and tab.is_visible("Edit Sit")
+}
+
+test "a redrawn pose changes the animation, and keeps the trail" {
+  tab = open_editor("Edit Stand")
+  tab.type("Off the ground", "40")
+  tab.click("Save pose")
+  tab.click("Animate")
+  tab.type("Frame", "37")
+  expect (tab.attribute(css(".actor .near"), "d") else "").starts_with("M0.0 -112.")
+}
+
+test "deleting a pose takes its clips, says that the trail was cut, and can be undone" {
+  tab = open_editor("Delete Run")
+  expect tab.is_visible(
+    "Deleted Run and its 5 clips. Your trail no longer joined up, so it now stops at frame 15."
+  )
+  tab.click("Undo")
+  expect tab.texts(css(".pose small"))[..3] == ["8 clips", "2 clips", "5 clips"]
+}
+
+test "a trail can start at any pose" {
+  tab = open_editor("Start a new trail at Disco up")
+  expect tab.is_visible("You're at Disco up, facing right") and tab.count(css(".beyond")) == 0
+}
