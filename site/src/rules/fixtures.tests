@@ -34,3 +34,40 @@ pub fn clips_of(sketches: [Sketch]) -> List<Clip> {
     }
   })
 }
+
+pub const four_poses: List<Int> = [1, 2, 3, 4]
+
+// The drawings that can be reached from a stance. It shares no code with the real search.
+pub fn plain_reach(drawn: [Clip], start: Stance) -> Set<Int> {
+  var seen: List<Stance> = [start]
+  for _ in 0..8 {
+    for (from, to) in drawn.flat_map(plain_ways) {
+      if seen.has(from) and not seen.has(to) { seen.push(to) }
+    }
+  }
+
+  Set.of(seen.map(stance => stance.pose))
+}
+
+pub fn plain_pairs(drawn: [Clip]) -> Set<(Int, Int)> {
+  var pairs = Set<(Int, Int)>()
+  for start in four_poses.flat_map(pose => [right(pose), left(pose)]) {
+    for end in plain_reach(drawn, start) {
+      if end != start.pose { pairs.add((start.pose, end)) }
+    }
+  }
+
+  pairs
+}
+
+// Where a clip may start and end, worked out from its own fields.
+pub fn plain_ways(one: Clip) -> List<(Stance, Stance)> {
+  var ways = List.filled(1, (one.from, one.to))
+  if one.can_reverse { ways.push((one.to, one.from)) }
+  if one.can_mirror { ways += ways.map(((a, b)) => (flipped(a), flipped(b))) }
+  ways
+}
+
+fn flipped(stance: Stance) -> Stance {
+  if stance == right(stance.pose) { left(stance.pose) } else { right(stance.pose) }
+}

@@ -1,5 +1,5 @@
 import ./clips { Clip, all_moves }
-import ./fixtures { Sketch, clip, clips_of, left, right }
+import ./fixtures { Sketch, clip, clips_of, left, plain_ways, right }
 
 // Out takes 5 frames and back takes 4, so each round trip adds 7.
 const shuttle = all_moves([clip(1, right(1), right(2), 5), clip(2, right(2), right(1), 4)])
@@ -54,20 +54,13 @@ fn ends_by_length(drawn: [Clip], most: Int) -> Set<(Int, Stance)> {
   var ends = Set.of([(1, right(1))])
   for frames in 1..most {
     for one in drawn {
-      var ways = List.filled(1, (one.from, one.to))
-      if one.can_reverse { ways.push((one.to, one.from)) }
-      if one.can_mirror { ways += ways.map(((a, b)) => (flipped(a), flipped(b))) }
-      for (from, to) in ways {
+      for (from, to) in plain_ways(one) {
         if ends.has((frames, from)) { ends.add((frames + one.frames - 1, to)) }
       }
     }
   }
 
   ends
-}
-
-fn flipped(stance: Stance) -> Stance {
-  if stance == right(stance.pose) { left(stance.pose) } else { right(stance.pose) }
 }
 
 test "a route is found just when a plain walk finds one" (sketches: List<Sketch>, variation: u64) {

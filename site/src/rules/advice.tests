@@ -1,0 +1,65 @@
+import ../art/figure { Figure }
+import ./clips { Clip, all_moves }
+import ./fixtures { Sketch, clip, clips_of, four_poses, left, plain_pairs, plain_reach, right }
+
+// Poses with close ids look alike.
+const poses =
+  Map.of(four_poses, id => (id, Pose { id, name: "", figure: Figure { bends: [id; 10] } }))
+
+fn connections_of(drawn: [Clip]) -> Connections { Connections(four_poses, all_moves(drawn)) }
+
+fn gain(drawn: [Clip], from: Stance, to: Stance) -> Int {
+  plain_pairs(drawn + [clip(99, from, to, 2)]).size - plain_pairs(drawn).size
+}
+
+test "closing a chain into a ring connects the most" {
+  chain = [1, 2, 3].map(id => clip(id, right(id), right(id + 1), 3))
+  expect best_ideas(connections_of(chain), poses, 1)
+    == [Idea { from: right(4), to: right(1), new_pairs: 6 }]
+}
+
+test "of clips with the same effect, the one between the most alike poses is offered" {
+  pairs = [1, 3].map(id => Clip {
+    ..clip(id, right(id), right(id + 1), 3),
+    can_reverse: true,
+    can_mirror: true,
+  })
+
+  expect Set.of(best_ideas(connections_of(pairs), poses, 3)) == Set.of([
+    Idea { from: right(2), to: right(3), new_pairs: 4 },
+    Idea { from: right(3), to: right(2), new_pairs: 4 },
+  ])
+}
+
+test "no clip connects more than the best idea, and each idea's count is true" (
+  sketches: List<Sketch>,
+) {
+  drawn = clips_of(sketches)
+  known = connections_of(drawn)
+  ideas = best_ideas(known, poses, 3)
+  most = known.stances.flat_map(from => known.stances.map(to => gain(drawn, from, to))).max()
+  expect (ideas.first()?.new_pairs else 0) == most
+  expect ideas.all(idea => idea.new_pairs == gain(drawn, idea.from, idea.to))
+}
+
+test "a rescue opens up what it says, and no other clip opens more" (sketches: List<Sketch>) {
+  drawn = clips_of(sketches)
+  known = connections_of(drawn)
+  for dead_end in known.dead_ends() {
+    stuck = dead_end.stance
+    expect plain_reach(drawn, stuck).size == 1
+    opened = Map.of(
+      known.stances,
+      to => (to, plain_reach(drawn + [clip(99, stuck, to, 2)], stuck).size - 1),
+    )
+    offered = rescues(known, poses, stuck, 3)
+    expect offered.size == 3
+      and offered.all(rescue => rescue.opens == opened[rescue.to] and rescue.opens > 0)
+    expect offered[0].opens == opened.values().max()
+  }
+}
+
+test "one pose by itself gets no advice" {
+  known = Connections([1], [])
+  expect best_ideas(known, poses, 3).is_empty() and rescues(known, poses, left(1), 3).is_empty()
+}

@@ -1,0 +1,39 @@
+import ./clips { Clip, all_moves }
+import ./fixtures { Sketch, clip, clips_of, four_poses, left, plain_pairs, right }
+
+fn connections_of(drawn: [Clip]) -> Connections { Connections(four_poses, all_moves(drawn)) }
+
+test "drawings aren't connected through a pose that's entered and left facing different ways" {
+  known = connections_of([clip(1, right(1), right(2), 3), clip(2, left(2), left(3), 3)])
+  expect known.connects(1, 2) and known.connects(2, 3) and not known.connects(1, 3)
+  expect known.pair_count() == 2 and known.possible_pairs() == 12
+  expect known.new_pairs(right(2), left(2)) == [(1, 3)]
+}
+
+test "a dead end is somewhere that a trail can get stuck" {
+  known = connections_of([
+    clip(1, right(1), right(2), 3),
+    clip(2, left(2), left(3), 3),
+    clip(3, left(3), right(3), 3),
+  ])
+
+  // Pose 1 is stuck facing left, but nothing leads there. Turning on the spot doesn't help pose 3.
+  expect known.dead_ends() == [
+    DeadEnd { stance: right(2), is_both_ways: false },
+    DeadEnd { stance: right(3), is_both_ways: true },
+    DeadEnd { stance: right(4), is_both_ways: true },
+  ]
+}
+
+test "the new pairs are those that adding the clip really connects" (
+  sketches: List<Sketch>,
+  extra: Sketch,
+) {
+  drawn = clips_of(sketches)
+  added = Clip { ..clips_of([extra])[0], can_reverse: false, can_mirror: false }
+  (before, after) = (plain_pairs(drawn), plain_pairs(drawn + [added]))
+  known = connections_of(drawn)
+  promised = known.new_pairs(added.from, added.to)
+  expect known.pair_count() == before.size and promised.size == after.size - before.size
+  expect promised.all(pair => after.has(pair) and not before.has(pair))
+}
