@@ -6,6 +6,7 @@ import widgets/toasts
 import ./studio
 import ./views/clip_editor { ClipEditor }
 import ./views/clip_table { ClipTable }
+import ./views/draw_next { DrawNext }
 import ./views/pose_browser { PoseBrowser }
 import ./views/pose_editor { PoseEditor }
 import ./views/pose_gallery { PoseGallery }
@@ -16,6 +17,7 @@ import ./views/trail_strip { TrailStrip }
 
 table Screen | title: Str {
   animate    | "Animate"
+  draw_next  | "Draw next"
   poses      | "Poses"
   clips      | "Clips"
 }
@@ -34,6 +36,7 @@ view Page() {
       <tabs.Panel id="screens">
         match @screen {
           :animate => <LightTable/>
+          :draw_next => <DrawNext/>
           :poses => <PoseGallery on.start_trail={@screen = :animate}/>
           :clips => <ClipTable/>
         }

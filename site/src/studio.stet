@@ -5,6 +5,7 @@ import extra/undo { History }
 import widgets/toasts
 import ./art/figure { Figure }
 import ./rules/clips { Clip, Stance, all_moves }
+import ./rules/connections { Connections }
 import ./rules/samples
 import ./rules/sketchbook { Pose, Sketchbook }
 import ./rules/trail { Trail }
@@ -26,6 +27,12 @@ pub live clips = @book.clips
 pub live trail = @book.trail
 pub live moves = all_moves(@clips.values())
 pub live here = @trail.end()
+
+live pose_ids = @poses.keys()
+pub live connections = Connections(@pose_ids, @moves)
+
+// With only one pose there's nowhere else to go, and so nothing to rescue.
+pub live dead_ends = if @pose_ids.size > 1 { @connections.dead_ends() } else { [] }
 
 // A view can outlive its pose for a moment, as when another tab deletes the pose.
 pub fn name_of(pose: Int) -> Text { @poses.get(pose)?.name else "A deleted pose" }

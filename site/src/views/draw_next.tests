@@ -1,0 +1,64 @@
+import test_tabs { css, open_tab }
+
+with test_tabs
+
+fn open_advice() -> test_tabs.BrowserTab {
+  tab = open_tab("/")
+  tab.click("Draw next")
+  tab
+}
+
+fn dots(tab: test_tabs.BrowserTab, kind: Str) -> List<Text> {
+  path = tab.attribute(css(".overview .{kind}"), "d") else ""
+  path.split_text("h0").list().filter(dot => not dot.is_empty()).map(dot => "{dot}")
+}
+
+// Ten drawings lead to each other and to the two dead ends, which is 10 × 11 pairs. The two disco
+// poses lead to everything, which is 2 × 13 more.
+test "the example's connections are counted and drawn" {
+  tab = open_advice()
+  expect tab.texts(css(".score")) == ["136 of 182 pairs are connected."]
+  expect dots(tab, "connected").size == 136 and dots(tab, "apart").size == 46
+
+  // Disco down is the last row and leads to Stand, which is the first, but not the other way.
+  expect dots(tab, "connected").has("M10 270") and dots(tab, "apart").has("M270 10")
+}
+
+// From a dead end to the disco, the dead end gains 13 drawings and the ten gain 2 each.
+test "the best idea is shown on the map, and adding it connects what it promised" {
+  tab = open_advice()
+  expect tab.texts(css(".ideas b"))[0] == "+33 pairs" and dots(tab, "promised").size == 33
+  tab.click(css(".ideas li:first-child button"))
+  tab.click("Save clip")
+  expect tab.texts(css(".score")) == ["169 of 182 pairs are connected."]
+}
+
+test "rescuing both dead ends leaves nothing to suggest" {
+  tab = open_advice()
+  expect tab.texts(css(".dead-ends figure:first-child strong")) == ["Nap", "Faceplant"]
+  expect tab.texts(css(".dead-ends b")) == ["Opens 13 drawings", "Opens 13 drawings"]
+  for _ in 0..2 {
+    tab.click(css(".dead-ends li:first-child button"))
+    tab.click("Save clip")
+  }
+
+  expect tab.is_visible("There are no dead ends.")
+  expect tab.is_visible("Every drawing already leads to every other. Time for a new pose!")
+  expect tab.texts(css(".score")) == ["182 of 182 pairs are connected."]
+}
+
+test "the map follows the suggestion that's pointed at" {
+  tab = open_advice()
+  for (place, row) in [(1, "210"), (2, "230")] {
+    tab.hover(css(".dead-ends li:nth-child({place})"))
+    expect dots(tab, "promised").count(dot => dot.ends_with(" {row}")) == 13
+  }
+}
+
+test "a rescue that can't be mirrored leaves the pose stuck facing the other way" {
+  tab = open_advice()
+  tab.click(css(".dead-ends li:last-child button"))
+  tab.click("Can be mirrored")
+  tab.click("Save clip")
+  expect tab.texts(css(".dead-ends .worth small")) == ["Stuck either way", "Stuck facing left"]
+}
