@@ -59,7 +59,14 @@ view Masthead() {
       selected={@screen}
       on.select={@screen = value}
     >
-      view label(item) { {item.title} }
+      view label(item) {
+        {item.title}
+        if item == :draw_next and not studio.dead_ends.is_empty() {
+          <span class="badge primary" title="Dead ends" aria-hidden="true">
+            "{studio.dead_ends.size}"
+          </span>
+        }
+      }
     </tabs.Tabs>
     <div class="row end">
       <Tool

@@ -39,22 +39,33 @@ pub type Ring = center | inner | outer
 // that tells repeats apart, so a drawing keeps its card, and glides, as the wheel changes.
 pub data Card { key id: (Int, Int), route: Trail, ring: Ring, at: Point }
 
-// The routes in `left_over` didn't fit on their rings.
-pub data Wheel { cards: List<Card> = [], left_over: List<Trail> = [] }
+// The routes in `left_over` didn't fit on their rings. The `spare_spots` are on the inner ring.
+pub data Wheel {
+  cards: List<Card> = [],
+  left_over: List<Trail> = [],
+  spare_spots: List<Point> = [],
+}
 
 pub const middle = Point { x: 50.0, y: 50.0 }
 const most_inner_cards = 8
 const most_outer_cards = 12
 
 // A narrow wheel has no room for an outer ring.
-pub fn Wheel.new(around: Surroundings, is_narrow: Bool) -> Wheel {
-  inner_count = min(around.next.size, most_inner_cards)
+pub fn Wheel.new(around: Surroundings, is_narrow: Bool, spare_count: Size = 0) -> Wheel {
+  require spare_count <= most_inner_cards
+
+  inner_count = min(around.next.size, most_inner_cards - spare_count)
   outer_count = if is_narrow { 0 } else { min(around.farther.size, most_outer_cards) }
 
   var wheel = Wheel { left_over: around.next[inner_count..] + around.farther[outer_count..] }
   wheel.place(Trail(around.here), :center, middle)
-  for i in 0..inner_count {
-    wheel.place(around.next[i], :inner, inner_spot(i, inner_count, is_narrow))
+  for i in 0..inner_count + spare_count {
+    spot = inner_spot(i, inner_count + spare_count, is_narrow)
+    if i < inner_count {
+      wheel.place(around.next[i], :inner, spot)
+    } else {
+      wheel.spare_spots.push(spot)
+    }
   }
 
   // Routes that begin alike sit side by side.

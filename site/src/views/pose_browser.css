@@ -20,6 +20,7 @@
 .spokes * { vector-effect: non-scaling-stroke; stroke-linecap: round; stroke-linejoin: round; }
 .orbit { stroke: var(--blue-pencil); stroke-width: 1.5; stroke-dasharray: 1 7; opacity: 0.7; }
 .spoke { stroke: var(--blue-pencil); stroke-width: 2; opacity: 0.6; }
+.spoke.missing { stroke: var(--red-pencil); stroke-dasharray: 4 7; }
 .way { stroke: var(--red-pencil); stroke-width: 3.5; stroke-dasharray: 7 8; }
 
 .wheel button {
@@ -40,7 +41,7 @@
 .wheel button :global(.thumbnail) { width: calc(var(--picture) * var(--unit)); transition: width 0.45s; }
 .wheel button:not(.card-center):is(:hover, :focus-visible) { z-index: 2; scale: 1.08; }
 
-.card-inner { --width: 10.6; --picture: 7.6; }
+.card-inner, .card-rescue { --width: 10.6; --picture: 7.6; }
 .wheel .card-outer { --width: 8.8; --picture: 5.6; font-size: max(0.62rem, 1.3 * var(--unit)); padding-inline: 1px; }
 
 .wheel .card-center {
@@ -78,7 +79,12 @@
   font-weight: 700;
 }
 
-.shelf { display: flex; flex-wrap: wrap; align-items: center; gap: 0.4rem; }
+.wheel .card-rescue { border: 2px dashed var(--red-pencil); }
+.card-rescue .cost { top: -0.9em; right: -0.9em; background: #bd3826; }
+
+/* A shelf keeps to one row, so that the trail under it doesn't jump about. */
+.shelf { display: flex; align-items: center; gap: 0.4rem; padding: 3px; overflow-x: auto; scrollbar-width: thin; }
+.shelf > * { flex: none; }
 .shelf h3 { margin-right: 0.3rem; color: var(--muted-foreground); font-size: 0.8rem; }
 
 .tag { display: flex; align-items: center; gap: 0.3rem; width: auto; max-width: 12rem; padding: 0.1rem 0.55rem 0.1rem 0.2rem; font-size: 0.8rem; }
@@ -87,5 +93,6 @@
 
 @media (width < 640px) {
   .caption { min-height: 2lh; white-space: normal; }
+  .shelf { flex-wrap: wrap; }
   .shelf h3 { width: 100%; }
 }

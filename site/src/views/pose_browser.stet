@@ -1,8 +1,10 @@
 // The pose browser: the current pose, among those that it can reach.
 import icons { Icon }
 import viewport
+import ../art/figure { Point }
 import ../art/svg
 import ../art/wheel { Card, Surroundings, Wheel }
+import ../rules/advice { Rescue }
 import ../rules/clips { Stance }
 import ../rules/trail { Trail }
 import ../studio
@@ -10,9 +12,19 @@ import ./clip_editor
 import ./sketch { Thumbnail }
 import ./words { MoveName }
 
+const rescues_shown = 3
+
 live around = Surroundings(studio.moves, studio.here)
 live is_narrow = viewport.width < 640
-live layout = Wheel(@around, @is_narrow)
+live is_stuck = studio.connections.is_stuck(studio.here)
+
+live rescues = if @is_stuck {
+  advice.rescues(studio.connections, studio.poses, studio.here, rescues_shown)
+} else {
+  []
+}
+
+live layout = Wheel(@around, @is_narrow, spare_count: @rescues.size)
 live out_of_reach = studio.poses.values().filter(pose => not @around.has(pose.id))
 
 pub view PoseBrowser() {
@@ -21,7 +33,9 @@ pub view PoseBrowser() {
 
   <section class="panel browser" aria-label="Pose browser">
     <header>
-      <h2>"Where to next?"</h2>
+      <h2>
+        if @rescues.is_empty() { "Where to next?" } else { "Dead end!" }
+      </h2>
       <p class="caption">{caption(@pointed?.route)}</p>
     </header>
     <div class="wheel" class.narrow={@is_narrow}>
@@ -35,6 +49,9 @@ pub view PoseBrowser() {
           on.blur={@pointed_id = none}
         />
       }
+      for i, rescue in @rescues key i {
+        <RescueCard rescue={rescue} at={@layout.spare_spots[i]}/>
+      }
     </div>
     <Shelves/>
   </section>
@@ -45,7 +62,15 @@ fn caption(pointed: Trail?) -> Text {
     return "{words.route_name(route)} adds {words.frames(route.frames() - 1)}."
   }
 
-  "Pick a pose to add it to your trail. The small ones are several clips away."
+  if studio.poses.size == 1 {
+    return "This is your only pose. Draw another under Poses, and link the two."
+  }
+
+  if @is_stuck {
+    return "No clips lead to another drawing. Step back, or add one of these ways out."
+  }
+
+  "Pick a pose to add it to your trail. The blue number is how many frames that adds."
 }
 
 fn label(route: Trail) -> Text {
@@ -61,6 +86,10 @@ view Spokes(pointed: Card?) {
     <ellipse class="orbit" cx="50" cy="50" rx={@radius.x} ry={@radius.y}/>
     if not @is_narrow { <ellipse class="orbit" cx="50" cy="50" rx="44" ry="82"/> }
     <path class="spoke" d={svg.path(@inner.map(card => @layout.path_of(card)))}/>
+    <path
+      class="spoke missing"
+      d={svg.path(@layout.spare_spots.map(spot => [wheel.middle, spot]))}
+    />
     if pointed is some(card) { <path class="way" d={svg.path([@layout.path_of(card)])}/> }
   </svg>
 }
@@ -85,6 +114,21 @@ view WheelCard(card: Card, ...button) {
       else => {}
     }
     if card.ring != :center { <span class="cost">"+{card.route.frames() - 1}"</span> }
+  </button>
+}
+
+view RescueCard(rescue: Rescue, at: Point) {
+  <button
+    class="plain paper card-rescue"
+    style.left="{at.x}%"
+    style.top="{at.y}%"
+    aria-label="Add a way out to {studio.name_of(rescue.to.pose)}"
+    on.click={clip_editor.open_new(studio.here, rescue.to)}
+  >
+    <Thumbnail stance={rescue.to}/>
+    <strong class="clipped">{studio.name_of(rescue.to.pose)}</strong>
+    <small>"opens {rescue.opens}"</small>
+    <span class="cost">"new clip"</span>
   </button>
 }
 

@@ -38,3 +38,29 @@ test "on a phone, the far poses are on a shelf" {
   expect tab.is_visible("You're at Jump, facing right")
   expect not tab.overflows_horizontally(css("html"))
 }
+
+test "a dead end offers ways out, and one that's added can be taken" {
+  tab = open_tab("/")
+  expect tab.count(css(".card-rescue")) == 0 and tab.texts(css("[role=tab] .badge")) == ["2"]
+  tab.click("Go to Nap by Duck → Sit down → Doze off")
+  expect tab.is_visible("Dead end!")
+  expect tab.texts(css(".card-rescue strong")) == ["Disco down", "Disco up", "Sit"]
+  expect tab.texts(css(".card-rescue small")) == ["opens 13", "opens 13", "opens 11"]
+  tab.click("Add a way out to Sit")
+  tab.click("Save clip")
+  expect not tab.is_visible("Dead end!")
+  expect tab.count(css(".card-inner")) + tab.count(css(".card-outer")) == 11
+  tab.click("Go to Sit by Nap to Sit")
+  expect tab.is_visible("You're at Sit, facing right")
+
+  // Mirrored, the new clip leads to Sit facing left, from which she can't get up.
+  tab.click("Draw next")
+  expect tab.texts(css(".dead-ends figure:first-child strong")) == ["Sit", "Faceplant"]
+  expect tab.texts(css(".dead-ends .worth small")) == ["Stuck facing left", "Stuck either way"]
+}
+
+test "a double click on a pose adds its clip once" {
+  tab = open_tab("/")
+  tab.double_click("Go to Crouch by Duck")
+  expect tab.texts(css(".total")) == ["40 frames · 3.3 s"]
+}
