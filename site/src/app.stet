@@ -4,6 +4,7 @@ import widgets/dialog
 import widgets/tabs
 import widgets/toasts
 import ./studio
+import ./views/book_menu { BookMenu }
 import ./views/clip_editor { ClipEditor }
 import ./views/clip_table { ClipTable }
 import ./views/draw_next { DrawNext }
@@ -81,6 +82,7 @@ view Masthead() {
         disabled={not studio.can_redo}
         on.click={studio.redo_change()}
       />
+      <BookMenu/>
     </div>
   </header>
 }

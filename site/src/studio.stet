@@ -56,6 +56,8 @@ pub fn redo_change() {
   if @history.redo(edit restored) { @saved.set(restored) }
 }
 
+pub fn replace_book(book: Sketchbook) { change(it => it = copy book) }
+
 pub fn extend_trail(route: Trail) { change(it => it.extend_trail(route)) }
 pub fn set_trail(route: Trail) { change(it => it.set_trail(route)) }
 pub fn start_at(stance: Stance) { set_trail(Trail(stance)) }
