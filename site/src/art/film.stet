@@ -2,8 +2,13 @@
 import ../rules/clips { Clip, Move }
 import ../rules/sketchbook { Pose }
 import ../rules/trail { Trail }
-import ./drawing { Drawing, around_hips, hip_height, posed, sign }
+import ./drawing { Drawing, Stroke, around_hips, hip_height, posed, sign }
 import ./figure { Point, mix }
+
+// How much of the scene is below the floor.
+pub const floor_depth = 25.0
+
+const mark_spacing = 60.0
 
 // The drawing has its hips at x = 0, and `x` is how far they've come along the floor.
 pub data Frame { drawing: Drawing, x: F64 }
@@ -39,6 +44,18 @@ pub fn headroom(frames: [Frame]) -> F64 {
   var height = 210.0
   for frame in frames { height = max(height, 18.0 - frame.drawing.bounds().top) }
   height
+}
+
+// The camera follows the figure, so it's the marks on the floor that move.
+pub fn floor(camera_x: F64, half_width: F64) -> List<Stroke> {
+  var strokes: List<Stroke> = [[Point { x: -half_width, y: 4.0 }, Point { x: half_width, y: 4.0 }]]
+  var x = -half_width - camera_x.floor_mod(mark_spacing)
+  while x < half_width + mark_spacing {
+    strokes.push([Point { x, y: 10.0 }, Point { x: x - 10.0, y: 18.0 }])
+    x += mark_spacing
+  }
+
+  strokes
 }
 
 // How many frames go by before the trail is shown again. A loop's two ends are one more join.

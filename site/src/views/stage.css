@@ -2,7 +2,6 @@
 
 .stage { display: block; width: 100%; aspect-ratio: 1.68; }
 .floor { fill: none; stroke: var(--blue-pencil); stroke-width: 2.5; stroke-linecap: round; }
-.marks { opacity: 0.6; }
 
 .counter { fill: var(--red-pencil); font: 700 16px var(--font-heading); font-variant-numeric: tabular-nums; text-anchor: end; }
 

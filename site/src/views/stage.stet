@@ -1,13 +1,12 @@
 // The stage on which the trail plays, and its controls.
 import icons { Icon }
 import ../art/figure { Point }
-import ../art/film { Frame }
+import ../art/film { Frame, floor_depth }
+import ../art/svg
 import ../player
 import ./sketch { StickFigure }
 
 const onion_skins = 2
-const floor_depth = 25.0
-const mark_spacing = 60.0
 
 pub view Player() {
   var shows_onion_skin = true
@@ -52,7 +51,6 @@ pub view Player() {
   </section>
 }
 
-// The camera follows the figure, so it's the marks on the floor that move.
 pub view Stage(frames: [Frame], index: Int, shows_onion_skin: Bool = true) {
   live top = -film.headroom(frames).ceil()
   live height = floor_depth - @top
@@ -67,8 +65,7 @@ pub view Stage(frames: [Frame], index: Int, shows_onion_skin: Bool = true) {
     role="img"
     aria-label="The animation"
   >
-    <path class="floor" d="M{-@half_width} 4H{@half_width}"/>
-    <path class="floor marks" d={floor_marks(frame.x, @half_width)}/>
+    <path class="floor" d={svg.path(film.floor(frame.x, @half_width))}/>
     for age in reverse 1..=skins {
       earlier = frames[index - age]
       <StickFigure
@@ -82,9 +79,4 @@ pub view Stage(frames: [Frame], index: Int, shows_onion_skin: Bool = true) {
       "{index + 1} / {frames.size}"
     </text>
   </svg>
-}
-
-fn floor_marks(camera_x: F64, half_width: F64) -> Text {
-  first = -half_width - camera_x.floor_mod(mark_spacing)
-  List.filled_by(11, i => "M{(first + F64(i) * mark_spacing).to_fixed(1)} 9l-12 10").join("")
 }

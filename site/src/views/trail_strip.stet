@@ -3,6 +3,7 @@ import icons { Icon }
 import ../player
 import ../rules/clips { Stance }
 import ../studio
+import ./gif_button { GifButton }
 import ./sketch { Thumbnail }
 import ./words { MoveName }
 
@@ -68,6 +69,7 @@ view TrailButtons() {
     >
       <Icon name={icons.eraser}/>"Clear"
     </button>
+    <GifButton/>
   </div>
 }
 

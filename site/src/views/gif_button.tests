@@ -1,0 +1,35 @@
+import test_tabs { open_tab, wait }
+
+with test_tabs
+
+// Walks the file's blocks, and gives each frame's delay.
+fn delays_in(file: [u8]) -> List<Int> {
+  var delays = List<Int>(), at = 13 + 16 * 3
+  while file[at] != 0x3B {
+    if file[at] == 0x21 and file[at + 1] == 0xF9 { delays.push(Int(file[at + 4])) }
+    at += if file[at] == 0x21 { 2 } else { 11 }
+    while file[at] != 0 { at += 1 + Int(file[at]) }
+    at += 1
+  }
+
+  delays
+}
+
+test "a loop's GIF has its shared pose once, and keeps the frame rate" {
+  tab = open_tab("/")
+  tab.click("Save GIF")
+  wait(1s)
+  delays = delays_in(tab.downloads()[0].body)
+  expect delays.size == 36 and delays.sum() == 300
+}
+
+test "a GIF has the trail as it was when it was asked for" {
+  tab = open_tab("/")
+  tab.click("Cut the trail after frame 6")
+  tab.type("Frame rate", "6")
+  tab.click("Save GIF")
+  tab.click("Clear")
+  wait(1s)
+  expect delays_in(tab.downloads()[0].body) == [16, 17, 17, 16, 17, 17]
+  expect tab.is_visible("Saved a GIF of 6 frames.") and tab.is_disabled("Save GIF")
+}
