@@ -6,9 +6,9 @@
 :root {
   --radius: 10px;
   --font-heading: ui-rounded, "Arial Rounded MT Bold", "Trebuchet MS", system-ui, sans-serif;
-  --desk: light-dark(#efe6d5, #17161f);
-  --panel: light-dark(#faf5ea, #23222e);
-  --glow: light-dark(#fff, #45425c);
+  --desk: light-dark(#efe6d5, #181512);
+  --panel: light-dark(#faf5ea, #26221e);
+  --glow: light-dark(#fff, #54483a);
   --paper: #fffdf7;
   --paper-edge: #d3c7b0;
   --graphite: #2c2a33;
@@ -74,6 +74,15 @@ dialog.editor form { max-width: none; }
 
 @media (width < 640px) {
   .app { padding-inline: 0.5rem; }
+  .masthead { column-gap: 0.3rem; }
+  .masthead h1 { font-size: 1.1rem; }
+  .masthead [role="tablist"] { order: 1; width: 100%; }
+
+  /* The stage goes above the wheel, so that a clip can be watched as it's picked. */
+  .beside { display: contents; }
+  .beside > :first-child { order: -1; }
+  .beside > :last-child { order: 1; }
+
   .panel { padding-inline: 0.65rem; }
   .panel > header { flex-wrap: wrap; }
 }

@@ -8,6 +8,7 @@ import ./views/book_menu { BookMenu }
 import ./views/clip_editor { ClipEditor }
 import ./views/clip_table { ClipTable }
 import ./views/draw_next { DrawNext }
+import ./views/help { HelpDialog }
 import ./views/pose_browser { PoseBrowser }
 import ./views/pose_editor { PoseEditor }
 import ./views/pose_gallery { PoseGallery }
@@ -26,7 +27,7 @@ table Screen | title: Str {
 var screen = Screen.animate
 
 view Page() {
-  <div class="app">
+  <div class="app" on.keydown={help.press(event, @screen == :animate)}>
     <Masthead/>
     if studio.is_unreadable {
       <p class="alert warning" role="alert">
@@ -45,6 +46,7 @@ view Page() {
     </main>
     <PoseEditor/>
     <ClipEditor/>
+    <HelpDialog/>
     <dialog.ConfirmDialog/>
     <toasts.ToastList/>
   </div>
@@ -82,6 +84,7 @@ view Masthead() {
         disabled={not studio.can_redo}
         on.click={studio.redo_change()}
       />
+      <Tool icon={icons.circle_question_mark} label="Help" on.click={help.open()}/>
       <BookMenu/>
     </div>
   </header>

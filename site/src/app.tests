@@ -57,3 +57,18 @@ test "the page goes on working when the browser has no room to save" {
   tab.click("Undo")
   expect tab.is_visible("You're at Stand, facing right")
 }
+
+test "every screen fits a phone" {
+  tab = open_tab("/")
+  tab.resize(360, 740)
+  for name in ["Draw next", "Poses", "Clips", "Animate"] {
+    tab.click(name)
+    expect not tab.overflows_horizontally(css("html"))
+  }
+}
+
+test "clicking and typing at random never breaks the page" {
+  set_time_limit(3m)
+  tab = open_tab("/")
+  tab.run_random_steps(80)
+}

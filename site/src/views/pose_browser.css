@@ -7,14 +7,14 @@
   container-type: inline-size;
   position: relative;
   width: 100%;
-  aspect-ratio: 100 / 54;
+  aspect-ratio: 100 / 59;
   margin-block: auto;
   border-radius: var(--radius);
   background: radial-gradient(closest-side, var(--glow), transparent);
   --unit: 1cqw;
 }
 
-.wheel.narrow { aspect-ratio: 100 / 112; --unit: 2.05cqw; }
+.wheel.narrow { aspect-ratio: 100 / 114; --unit: 2cqw; }
 
 .spokes { position: absolute; inset: 0; width: 100%; height: 100%; fill: none; }
 .spokes * { vector-effect: non-scaling-stroke; stroke-linecap: round; stroke-linejoin: round; }
@@ -55,7 +55,7 @@
   cursor: default;
 }
 
-.wheel.narrow .card-center { --width: 14.5; --picture: 11; }
+.wheel.narrow .card-center { --width: 13.5; --picture: 9.5; }
 
 /* These are the peg holes of animation paper. */
 .card-center::before {

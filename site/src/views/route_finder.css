@@ -5,7 +5,7 @@
 .fields label:first-child { flex-basis: 4.4rem; }
 .fields label:nth-child(2) { flex: 1; }
 
-.route { display: flex; flex-wrap: wrap; gap: 0.25rem; max-height: 4.5rem; margin: 0; padding: 0; overflow-y: auto; list-style: none; }
+.route { display: flex; flex-wrap: wrap; gap: 0.25rem; max-height: 6rem; margin: 0; padding: 0; overflow-y: auto; list-style: none; }
 .route li { display: flex; align-items: baseline; gap: 0.3rem; max-width: 11rem; margin: 0; padding: 0 0.35rem; box-shadow: none; font-size: 0.76rem; }
 .route li > :global(.move-name) { min-width: 0; }
 
