@@ -1,4 +1,9 @@
+import json
 import test_tabs { css, open_tab, wait }
+import ./rules/clips { Clip }
+import ./rules/fixtures { clip, right }
+import ./rules/samples
+import ./rules/sketchbook { Pose }
 
 with test_tabs
 
@@ -71,4 +76,34 @@ test "clicking and typing at random never breaks the page" {
   set_time_limit(3m)
   tab = open_tab("/")
   tab.run_random_steps(80)
+}
+
+// Each pose has three clips, and together they connect everything.
+fn open_large_sketchbook(size: Int) -> test_tabs.BrowserTab {
+  drawn = samples.example().poses
+  var book = samples.blank()
+  for id in 0..size {
+    book.put_pose(Pose { id, name: "Pose number {id}", figure: drawn[id % drawn.size].figure })
+  }
+
+  for id in 0..3 * size {
+    link = clip(id, right(id / 3), right((id / 3 + [1, 7, 16][id % 3]) % size), 3 + id % 11)
+    book.put_clip(Clip { ..link, can_reverse: true, can_mirror: true })
+  }
+
+  tab = open_tab("/")
+  tab.store(:local, "sketchbook", json.encode(book))
+  tab
+}
+
+test "a hundred poses can be browsed, and routed for a whole minute" {
+  set_time_limit(3m)
+  tab = open_large_sketchbook(100)
+  expect tab.count(css(".wheel button")) + tab.count(css(".also button")) == 100
+  tab.type("Frames", "1440")
+  tab.click("Replace trail")
+  expect tab.texts(total) == ["1,440 frames · 120.0 s"]
+  tab.click("Step back")
+  tab.click("Draw next")
+  expect tab.texts(css(".score")) == ["9,900 of 9,900 pairs are connected."]
 }

@@ -121,7 +121,9 @@ view Overview(shown: Link?) {
   <section class="panel stack overview">
     <header>
       <h2>"What leads where"</h2>
-      <p class="score">"{@known.pair_count()} of {@known.possible_pairs()} pairs are connected."</p>
+      <p class="score">
+        "{@known.pair_count().with_commas()} of {@known.possible_pairs().with_commas()} pairs are connected."
+      </p>
     </header>
     <ConnectionMap promised={@promised}/>
     <p class="legend blue">"The drawing in this row leads to the one in this column."</p>

@@ -12,7 +12,7 @@ const everywhere: List<Command<Shortcut>> = [
   Command { id: :help, label: "Help", keys: "?" },
 ]
 
-const while_animating: List<Command<Shortcut>> = [
+const while_animating: List<Command<Shortcut>> = everywhere + [
   Command { id: :play, label: "Play or pause", keys: "p" },
   Command { id: :previous_frame, label: "Previous frame", keys: "," },
   Command { id: :next_frame, label: "Next frame", keys: "." },
@@ -26,7 +26,7 @@ pub fn open() { @is_open = true }
 
 // The trail's keys work only while it can be seen.
 pub fn press(key: KeyEvent, is_animating: Bool) {
-  commands = if is_animating { while_animating + everywhere } else { everywhere }
+  commands = if is_animating { while_animating } else { everywhere }
   pressed = @listener.press(key, commands) else return
   match pressed {
     :play => player.toggle()
@@ -53,7 +53,7 @@ pub view HelpDialog() {
           <li>"A clip plays reversed or mirrored only if you've said that it can."</li>
           <li>"The pose at a join is one frame, so clips of 5 and 4 frames last 8 together."</li>
         </ul>
-        <shortcuts.Sheet commands={while_animating + everywhere}/>
+        <shortcuts.Sheet commands={while_animating}/>
         <button class="primary" on.click={@is_open = false}>"Got it"</button>
       </div>
     </dialog.Dialog>
