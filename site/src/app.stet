@@ -1,5 +1,6 @@
 // From Pose to Pose, an animator's pose browser.
 import icons
+import site
 import widgets/dialog
 import widgets/tabs
 import widgets/toasts
@@ -16,6 +17,9 @@ import ./views/route_finder { RouteFinder }
 import ./views/stage { Player }
 import ./views/tool { Tool }
 import ./views/trail_strip { TrailStrip }
+
+// The built page works from any folder.
+const config = site.Config { base: "./" }
 
 table Screen | title: Str {
   animate    | "Animate"

@@ -50,12 +50,17 @@ pub view ClipTable() {
         <Cell id={row.id} field={field} text={@table.cell_text(row, field)}/>
       }
       view buttons() {
-        <button class="primary" on.click={clip_editor.open_new(studio.here, studio.here)}>
+        <button class="primary" on.click={clip_editor.open_new(studio.here, newest_pose())}>
           <Icon name={icons.plus}/>"New clip"
         </button>
       }
     </DataTable>
   </section>
+}
+
+// The pose that was drawn last is the likeliest to need a clip.
+fn newest_pose() -> Stance {
+  Stance { ..studio.here, pose: studio.poses.keys().last() else studio.here.pose }
 }
 
 view Cell(id: Int, field: Str, text: Str) {
@@ -65,10 +70,10 @@ view Cell(id: Int, field: Str, text: Str) {
     "name" => <strong>{text}</strong>
     "from" => <StanceCell stance={clip.from}/>
     "to" => <StanceCell stance={clip.to}/>
-    "actions" => {
+    "actions" => <span class="actions">
       <Tool icon={icons.pencil} label="Edit {clip.name}" on.click={clip_editor.open(clip)}/>
       <Tool icon={icons.trash_2} label="Delete {clip.name}" on.click={studio.delete_clip(clip)}/>
-    }
+    </span>
     else => <span class.muted={text == "No"}>{text}</span>
   }
 }

@@ -19,3 +19,13 @@ test "deleting a clip that the trail doesn't use leaves the trail alone" {
   expect tab.texts(css(".total")) == ["37 frames · 3.1 s"]
   expect tab.texts(css(".beyond .clipped")) == ["Faceplant", "Disco up", "Disco down"]
 }
+
+test "a new clip starts out from the current pose to the newest one" {
+  tab = open_tab("/")
+  tab.click("Go to Stand by Turn")
+  tab.click("Clips")
+  tab.click("New clip")
+  tab.click("Save clip")
+  expect tab.texts(css("tbody tr:last-child td"))[..6]
+    == ["Stand to Disco down", "Stand, facing left", "Disco down, facing left", "6", "No", "Yes"]
+}

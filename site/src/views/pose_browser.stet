@@ -59,7 +59,8 @@ pub view PoseBrowser() {
 
 fn caption(pointed: Trail?) -> Text {
   if pointed is some(route) {
-    return "{words.route_name(route)} adds {words.frames(route.frames() - 1)}."
+    name = studio.name_of(route.end().pose)
+    return "To {name}: {words.route_name(route)} adds {words.frames(route.frames() - 1)}."
   }
 
   if studio.poses.size == 1 {

@@ -25,7 +25,7 @@ test "after a turn, only the clips that can be mirrored are offered" {
 test "pointing at a far pose tells the way, and picking it goes there" {
   tab = open_tab("/")
   tab.hover("Go to Nap by Duck → Sit down → Doze off")
-  expect tab.texts(css(".caption")) == ["Duck → Sit down → Doze off adds 18 frames."]
+  expect tab.texts(css(".caption")) == ["To Nap: Duck → Sit down → Doze off adds 18 frames."]
   tab.click("Go to Nap by Duck → Sit down → Doze off")
   expect tab.is_visible("You're at Nap, facing right") and tab.count(css(".card-inner")) == 0
 }

@@ -45,7 +45,7 @@ view PoseForm(original: Opened) {
   >
     <FigureEditor figure={edit @figure} original={original.figure}/>
     <div class="stack">
-      <label>"Name" <input autofocus maxlength="40" value={edit @name}/></label>
+      <label>"Name" <input maxlength="40" value={edit @name}/></label>
       <label>
         "Off the ground" <input type="range" min="0" max="50" value={edit @figure.lift}/>
       </label>

@@ -10,17 +10,18 @@ const onion_skins = 2
 
 pub view Player() {
   var shows_onion_skin = true
+  live is_moving = player.is_playing and player.frames.size > 1
 
   <section class="panel player" aria-label="Player">
     <Stage frames={player.frames} index={player.index} shows_onion_skin={@shows_onion_skin}/>
     <div class="transport">
       <button
         class="primary icon"
-        aria-label={if player.is_playing { "Pause" } else { "Play" }}
+        aria-label={if @is_moving { "Pause" } else { "Play" }}
         disabled={player.frames.size == 1}
         on.click={player.toggle()}
       >
-        <Icon name={if player.is_playing { icons.pause } else { icons.play }}/>
+        <Icon name={if @is_moving { icons.pause } else { icons.play }}/>
       </button>
       <input
         type="range"

@@ -51,7 +51,7 @@ view TrailButtons() {
   <div class="row end">
     if studio.trail.moves.is_empty() {
       <button class="ghost small" on.click={studio.start_at(studio.here.mirrored())}>
-        <Icon name={icons.flip_horizontal_2}/>
+        <Icon name={icons.flip_vertical_2}/>
         "Start facing {studio.here.mirrored().facing.name}"
       </button>
     }

@@ -22,7 +22,7 @@ pub view MoveName(move: Move) {
     <span class="clipped">{move.clip.name}</span>
     if move.is_reversed { <Icon name={icons.rewind} aria-label="reversed"/> }
     if move.is_mirrored {
-      <Icon name={icons.flip_horizontal_2} aria-label="mirrored"/>
+      <Icon name={icons.flip_vertical_2} aria-label="mirrored"/>
     }
   </span>
 }
