@@ -58,6 +58,7 @@ pub fn Sketchbook.remove_pose(edit self, id: Int) -> ignorable Bool {
 pub fn Sketchbook.put_clip(edit self, clip: Clip) -> ignorable Bool {
   claim result == (@poses.has(clip.from.pose) and @poses.has(clip.to.pose))
   claim if result { @clips.get(clip.id) == clip } else { identical(self, old self) }
+  claim if not old @trail.plays(clip.id) { @trail == old @trail }
 
   if not @poses.has(clip.from.pose) or not @poses.has(clip.to.pose) { return false }
   @clips[clip.id] = clip
@@ -66,6 +67,10 @@ pub fn Sketchbook.put_clip(edit self, clip: Clip) -> ignorable Bool {
 }
 
 pub fn Sketchbook.remove_clip(edit self, id: Int) {
+  claim not @clips.has(id)
+  claim every other, clip in old @clips { other == id or @clips.get(other) == clip }
+  claim if not old @trail.plays(id) { @trail == old @trail }
+
   @clips.retain((other, _) => other != id)
   @trail = replayed(@trail, @clips)
 }
@@ -93,8 +98,13 @@ fn replayed(trail: Trail, clips: Map<Int, Clip>) -> Trail {
   require every id, clip in clips { clip.id == id }
   claim result.start == trail.start and is_current(result, clips)
 
+  // A trail whose clips haven't changed loses nothing.
+  claim if is_current(trail, clips) { result.moves == trail.moves }
+
   var again = Trail(trail.start)
-  for move in trail.moves {
+  for at, move in trail.moves {
+    invariant if is_current(trail, clips) { again.moves == trail.moves[..at] }
+
     clip = clips.get(move.clip.id) else break
     updated = clip.played(is_reversed: move.is_reversed, is_mirrored: move.is_mirrored) else break
     if not again.add(updated) { break }

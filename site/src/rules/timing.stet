@@ -65,11 +65,12 @@ pub fn find_route(moves: [Move], request: Request, variation: u64 = 0) -> Trail?
 
 // A route looks livelier if it doesn't repeat a clip while another would do.
 fn least_used(take options: List<Move>, route: Trail, edit dice: random.Rng) -> Move {
+  proved require not options.is_empty()
   claim (old options).has(result)
 
   dice.shuffle(edit options)
   options.min_by(option => route.moves.count(move => move.clip.id == option.clip.id))
-    else panic("the countdown promised a move")
+    else panic("there are options")
 }
 
 // The closest lengths below and above the one that was asked for that do have a route.

@@ -70,3 +70,7 @@ pub fn Trail.up_to(self, count: Size) -> Trail {
 pub spec fn Trail.is_made_of(self, allowed: [Move]) -> Bool {
   every move in @moves { allowed.has(move) }
 }
+
+pub spec fn Trail.plays(self, clip_id: Int) -> Bool {
+  any move in @moves { move.clip.id == clip_id }
+}
