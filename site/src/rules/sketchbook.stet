@@ -103,6 +103,7 @@ fn replayed(trail: Trail, clips: Map<Int, Clip>) -> Trail {
 
   var again = Trail(trail.start)
   for at, move in trail.moves {
+    // With no clip changed, each move so far has been played again just as it was.
     invariant if is_current(trail, clips) { again.moves == trail.moves[..at] }
 
     clip = clips.get(move.clip.id) else break
