@@ -4,6 +4,7 @@ import site
 import widgets/dialog
 import widgets/tabs
 import widgets/toasts
+import widgets/tooltips
 import ./studio
 import ./views/book_menu { BookMenu }
 import ./views/clip_editor { ClipEditor }
@@ -53,6 +54,7 @@ view Page() {
     <HelpDialog/>
     <dialog.ConfirmDialog/>
     <toasts.ToastList/>
+    <tooltips.Tooltips/>
   </div>
 }
 
@@ -69,7 +71,7 @@ view Masthead() {
       view label(item) {
         {item.title}
         if item == :draw_next and not studio.dead_ends.is_empty() {
-          <span class="badge primary" title="Dead ends" aria-hidden="true">
+          <span class="badge primary" data-tip="Dead ends" aria-hidden="true">
             "{studio.dead_ends.size}"
           </span>
         }

@@ -107,3 +107,10 @@ test "a hundred poses can be browsed, and routed for a whole minute" {
   tab.click("Draw next")
   expect tab.texts(css(".score")) == ["9,900 of 9,900 pairs are connected."]
 }
+
+test "a button that's only an icon says what it does" {
+  tab = open_tab("/")
+  tab.hover("Onion skin")
+  wait(1s)
+  expect tab.texts(css("[role=tooltip]")) == ["Onion skin"]
+}

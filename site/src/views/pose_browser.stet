@@ -158,7 +158,7 @@ view Shelves() {
         <button
           class="plain paper tag"
           aria-label="Add a clip to {pose.name}"
-          title="Add a clip to {pose.name}"
+          data-tip="Add a clip to {pose.name}"
           on.click={clip_editor.open_new(studio.here, stance)}
         >
           <Thumbnail stance={stance}/>

@@ -42,7 +42,7 @@ pub view Player() {
       <button
         class="ghost icon"
         aria-label="Onion skin"
-        title="Onion skin"
+        data-tip="Onion skin"
         aria-pressed={@shows_onion_skin}
         on.click={@shows_onion_skin = not @shows_onion_skin}
       >

@@ -81,7 +81,7 @@ view KeyDrawing(stance: Stance, clip_count: Size) {
     <button
       class="plain paper"
       aria-label="Show frame {frame}: {studio.describe(stance)}"
-      title={studio.describe(stance)}
+      data-tip={studio.describe(stance)}
       on.click={player.pause_at(frame - 1)}
     >
       <span class="frame-number">"{frame}"</span>
@@ -91,7 +91,7 @@ view KeyDrawing(stance: Stance, clip_count: Size) {
       <button
         class="icon cut"
         aria-label="Cut the trail after frame {frame}"
-        title="Cut the trail here"
+        data-tip="Cut the trail here"
         on.click={studio.cut_trail(clip_count)}
       >
         <Icon name={icons.scissors}/>

@@ -18,7 +18,7 @@ pub fn route_name(route: Trail) -> Text { route.moves.map(move_name).join(" → 
 
 // The same as `move_name` in less room.
 pub view MoveName(move: Move) {
-  <span class="move-name" title={move_name(move)}>
+  <span class="move-name" data-tip={move_name(move)}>
     <span class="clipped">{move.clip.name}</span>
     if move.is_reversed { <Icon name={icons.rewind} aria-label="reversed"/> }
     if move.is_mirrored {
