@@ -77,3 +77,18 @@ test "two tabs that are each adding a clip keep both" {
   expect tab.is_visible("Go to Disco up by Stand to Disco up")
   expect tab.is_visible("Go to Disco down by Stand to Disco down")
 }
+
+test "a clip's hop is saved with it, and lifts her halfway through" {
+  tab = open_tab("/")
+  tab.click("Add a clip to Disco up")
+  tab.type("To", "Stand")
+  tab.type("Frame count", "3")
+  tab.type("Hop", "40")
+  tab.click("Save clip")
+  tab.click("Go to Stand by Stand to Stand")
+  for (frame, hips) in [("37", "M0.0 -72."), ("38", "M0.0 -112."), ("39", "M0.0 -72.")] {
+    tab.click("Show frame 1: Stand, facing right")
+    tab.type("Frame", frame)
+    expect (tab.attribute(css(".actor .near"), "d") else "").starts_with(hips)
+  }
+}

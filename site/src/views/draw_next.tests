@@ -27,7 +27,8 @@ test "the example's connections are counted and drawn" {
 // From a dead end to the disco, the dead end gains 13 drawings and the ten gain 2 each.
 test "the best idea is shown on the map, and adding it connects what it promised" {
   tab = open_advice()
-  expect tab.texts(css(".ideas b"))[0] == "+33 pairs" and dots(tab, "promised").size == 33
+  expect tab.texts(css(".ideas b")) == ["+33 pairs", "+33 pairs", "+20 pairs"]
+  expect tab.count(css(".ideas .badge")) == 2 and dots(tab, "promised").size == 33
   tab.click(css(".ideas li:first-child button"))
   tab.click("Save clip")
   expect tab.texts(css(".score")) == ["169 of 182 pairs are connected."]

@@ -34,6 +34,7 @@ test "on a phone, the far poses are on a shelf" {
   tab = open_tab("/")
   tab.resize(390, 800)
   expect tab.count(css(".card-outer")) == 0 and tab.count(css(".also button")) == 7
+  expect tab.texts(css(".also small")) == ["+6", "+7", "+8", "+11", "+13", "+15", "+18"]
   tab.click("Go to Jump by Duck → Spring")
   expect tab.is_visible("You're at Jump, facing right")
   expect not tab.overflows_horizontally(css("html"))
@@ -63,4 +64,14 @@ test "a double click on a pose adds its clip once" {
   tab = open_tab("/")
   tab.double_click("Go to Crouch by Duck")
   expect tab.texts(css(".total")) == ["40 frames · 3.3 s"]
+}
+
+test "a card shows the drawing that picking it leads to" {
+  tab = open_tab("/")
+  for way in ["Go to Stand by Turn", "Go to Run by Step off (mirrored) → Speed up (mirrored)"] {
+    before = tab.attribute(css(".card-center .near"), "d")
+    promised = tab.attribute(css("[aria-label='{way}'] .near"), "d")
+    tab.click(way)
+    expect promised != before and tab.attribute(css(".card-center .near"), "d") == promised
+  }
 }

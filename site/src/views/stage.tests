@@ -54,3 +54,17 @@ test "the onion skin shows the two frames before, until it's turned off" {
   tab.click("Onion skin")
   expect tab.count(css(".onion")) == 0
 }
+
+fn first_floor_mark(tab: test_tabs.BrowserTab) -> F64 {
+  floor = tab.attribute(css(".floor"), "d") else ""
+  floor.split('M').list()[2].cut(' ').0.to_float() else panic("the floor has no marks")
+}
+
+test "the floor slides back as she steps forward" {
+  tab = open_tab("/")
+  at_rest = first_floor_mark(tab)
+
+  // Step off starts on frame 11, and travels 30 in four frames.
+  tab.type("Frame", "12")
+  expect first_floor_mark(tab) == at_rest - 7.5
+}
