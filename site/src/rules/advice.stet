@@ -62,18 +62,20 @@ fn effort(from: Stance, to: Stance, poses: Map<Int, Pose>) -> (Bool, Int) {
 // Where a new clip out of a dead end could go, and how many other drawings it would put in reach.
 pub data Rescue { to: Stance, opens: Int }
 
-// The ways out that open up the most drawings, with the best first. Each goes to another drawing.
+// The ways out that open up the most drawings, with the best first and one for each drawing.
+// Turning round on the spot is one of them, if there are clips for the other facing.
 pub fn rescues(
   known: Connections,
   poses: Map<Int, Pose>,
   stuck: Stance,
   count: Size,
 ) -> List<Rescue> {
-  var options = known.stances.filter(to => to.pose != stuck.pose).map(to => {
+  var options = known.stances.map(to => {
     targets = known.targets_of(to)
     Rescue { to, opens: if targets.has(stuck.pose) { targets.size - 1 } else { targets.size } }
   })
 
+  options.retain(option => option.opens > 0)
   options.sort_by(option => (-option.opens, effort(stuck, option.to, poses)))
 
   var best = List<Rescue>()

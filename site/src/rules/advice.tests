@@ -59,6 +59,13 @@ test "a rescue opens up what it says, and no other clip opens more" (sketches: L
   }
 }
 
+test "turning round can be the best way out" {
+  drawn = [
+    clip(1, right(2), left(3), 2), clip(2, left(1), left(2), 2), clip(3, right(2), left(1), 2),
+  ]
+  expect rescues(connections_of(drawn), poses, left(2), 1) == [Rescue { to: right(2), opens: 2 }]
+}
+
 test "one pose by itself gets no advice" {
   known = Connections([1], [])
   expect best_ideas(known, poses, 3).is_empty() and rescues(known, poses, left(1), 3).is_empty()
