@@ -69,7 +69,13 @@ pub fn step_back() {
 
 // Pass no id for a new pose.
 pub fn save_pose(id: Int?, name: Str, figure: Figure) {
-  change(it => it.put_pose(Pose { id: id else it.unused_pose_id(), name, figure }))
+  change(it => {
+    if id is some(old_id) {
+      it.put_pose(Pose { id: old_id, name, figure })
+    } else {
+      it.add_pose(name, figure)
+    }
+  })
 }
 
 pub fn delete_pose(id: Int) {
@@ -82,7 +88,7 @@ pub fn delete_pose(id: Int) {
 pub fn save_clip(clip: Clip, is_new: Bool) -> Bool {
   if not @poses.has(clip.from.pose) or not @poses.has(clip.to.pose) { return false }
   change_and_tell("Saved {clip.name}.", it => {
-    it.put_clip(Clip { ..clip, id: if is_new { it.unused_clip_id() } else { clip.id } })
+    if is_new { it.add_clip(clip) } else { it.put_clip(clip) }
   })
 
   true

@@ -32,11 +32,57 @@ pub fn Sketchbook.new(first: Pose) -> Sketchbook {
   Sketchbook { poses, clips: Map(), trail: Trail(Stance { pose: first.id, facing: :right }) }
 }
 
-pub fn Sketchbook.unused_pose_id(self) -> Int { (@poses.keys().max() else 0) + 1 }
-pub fn Sketchbook.unused_clip_id(self) -> Int { (@clips.keys().max() else 0) + 1 }
+// A file can have any ids, so one more than the greatest could overflow.
+fn unused_id<T>(taken: Map<Int, T>) -> Int {
+  claim not taken.has(result)
+
+  var id: Int = taken.size
+  while taken.has(id) { id += 1 }
+  id
+}
+
+// Gives a new pose an id of its own, and returns that.
+pub fn Sketchbook.add_pose(edit self, name: Str, figure: Figure) -> ignorable Int {
+  claim @poses.get(result) is some(added) and added.name == name and added.figure == figure
+
+  // It never takes the place of anything that she has made.
+  claim @poses.size == old @poses.size + 1
+  claim every id, pose in old @poses { @poses.get(id) == pose }
+  claim identical(@clips, old @clips) and @trail == old @trail
+
+  id = unused_id(@poses)
+  @put_pose(Pose { id, name, figure })
+  id
+}
+
+// Gives a new clip an id of its own, and returns that. It's none if either of its poses is gone.
+pub fn Sketchbook.add_clip(edit self, clip: Clip) -> ignorable Int? {
+  claim (result is not none) == (@poses.has(clip.from.pose) and @poses.has(clip.to.pose))
+  claim if result is some(id) {
+    @clips.get(id) == Clip { ..clip, id } and @clips.size == old @clips.size + 1
+  } else {
+    identical(self, old self)
+  }
+
+  // It never takes the place of anything that she has made.
+  claim every id, other in old @clips { @clips.get(id) == other }
+  claim identical(@poses, old @poses) and @trail == old @trail
+
+  id = unused_id(@clips)
+  if @put_clip(Clip { ..clip, id }) { id } else { none }
+}
 
 // Adds a pose, or replaces the one that has its id.
-pub fn Sketchbook.put_pose(edit self, pose: Pose) { @poses[pose.id] = pose }
+pub fn Sketchbook.put_pose(edit self, pose: Pose) {
+  claim @poses.get(pose.id) == pose
+  claim every other: Int {
+    other == pose.id or @poses.get(other) == (old @poses).get(other)
+  }
+
+  claim identical(@clips, old @clips) and @trail == old @trail
+
+  @poses[pose.id] = pose
+}
 
 // Removes a pose along with its clips. Returns false, and does nothing, if it's the only one.
 pub fn Sketchbook.remove_pose(edit self, id: Int) -> ignorable Bool {
@@ -58,6 +104,11 @@ pub fn Sketchbook.remove_pose(edit self, id: Int) -> ignorable Bool {
 pub fn Sketchbook.put_clip(edit self, clip: Clip) -> ignorable Bool {
   claim result == (@poses.has(clip.from.pose) and @poses.has(clip.to.pose))
   claim if result { @clips.get(clip.id) == clip } else { identical(self, old self) }
+  claim every other: Int {
+    other == clip.id or @clips.get(other) == (old @clips).get(other)
+  }
+
+  claim identical(@poses, old @poses)
   claim if not old @trail.plays(clip.id) { @trail == old @trail }
 
   if not @poses.has(clip.from.pose) or not @poses.has(clip.to.pose) { return false }

@@ -63,3 +63,25 @@ test "a sketchbook reads back, unless it has been made to break a rule" {
   (before, after) = saved.cut_text(`"can_reverse":true`)
   expect json.try_decode<Sketchbook>(before + `"can_reverse":false` + (after else "")) is none
 }
+
+test "what's added after a deletion doesn't replace what's left" {
+  gone = each(1..=3)
+  var book = example()
+  book.put_clip(clip(3, right(2), right(3), 4))
+  book.remove_clip(gone)
+  book.add_clip(Clip { ..there, name: "New" })
+  expect book.clips.size == 3 and book.clips.values().last()?.name == "New"
+  book.remove_pose(gone)
+  book.add_pose("New", Figure {})
+  expect book.poses.size == 3 and book.poses.values().last()?.name == "New"
+}
+
+test "a file that has the greatest id can still be added to" {
+  var book = example()
+  book.put_pose(Pose { id: Int.max_value(), name: "Last", figure: Figure {} })
+  book.put_clip(Clip { ..there, id: Int.max_value() })
+  var opened = json.decode<Sketchbook>(json.encode(book))
+  opened.add_pose("New", Figure {})
+  opened.add_clip(there)
+  expect opened.poses.size == 5 and opened.clips.size == 4
+}
