@@ -67,15 +67,9 @@ pub fn step_back() {
   if not @trail.moves.is_empty() { cut_trail(@trail.moves.size - 1) }
 }
 
-// Pass no id for a new pose.
-pub fn save_pose(id: Int?, name: Str, figure: Figure) {
-  change(it => {
-    if id is some(old_id) {
-      it.put_pose(Pose { id: old_id, name, figure })
-    } else {
-      it.add_pose(name, figure)
-    }
-  })
+// `opened` is the pose as it was when the editor was opened, or none for a new one.
+pub fn save_pose(opened: Pose?, name: Str, figure: Figure) {
+  change(it => it.save_pose(opened, name, figure))
 }
 
 pub fn delete_pose(id: Int) {
@@ -85,12 +79,9 @@ pub fn delete_pose(id: Int) {
 }
 
 // Returns false if either of the clip's poses has gone. A new clip is given its id here.
-pub fn save_clip(clip: Clip, is_new: Bool) -> Bool {
+pub fn save_clip(opened: Clip?, clip: Clip) -> Bool {
   if not @poses.has(clip.from.pose) or not @poses.has(clip.to.pose) { return false }
-  change_and_tell("Saved {clip.name}.", it => {
-    if is_new { it.add_clip(clip) } else { it.put_clip(clip) }
-  })
-
+  change_and_tell("Saved {clip.name}.", it => it.save_clip(opened, clip))
   true
 }
 

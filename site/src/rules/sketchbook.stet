@@ -41,6 +41,48 @@ fn unused_id<T>(taken: Map<Int, T>) -> Int {
   id
 }
 
+// Saves a pose from the editor, which `opened` an old one or none. Another tab may since have
+// changed that one, or deleted it and used its id again, and then this is added as a new pose.
+pub fn Sketchbook.save_pose(edit self, opened: Pose?, name: Str, figure: Figure) -> ignorable Int {
+  claim @poses.get(result) is some(saved) and saved.name == name and saved.figure == figure
+  claim if opened is some(pose) and (old @poses).get(pose.id) == pose { result == pose.id }
+
+  // Nothing is overwritten but the very drawing that she was looking at.
+  claim every id, pose in old @poses { pose == opened or @poses.get(id) == pose }
+  claim identical(@clips, old @clips) and @trail == old @trail
+
+  if opened is some(pose) and @poses.get(pose.id) == pose {
+    @put_pose(Pose { id: pose.id, name, figure })
+    return pose.id
+  }
+
+  @add_pose(name, figure)
+}
+
+// The same for a clip, whose own id is ignored. It's none if either of its poses is gone.
+pub fn Sketchbook.save_clip(edit self, opened: Clip?, clip: Clip) -> ignorable Int? {
+  claim (result is not none) == (@poses.has(clip.from.pose) and @poses.has(clip.to.pose))
+  claim if result is some(id) {
+    @clips.get(id) == Clip { ..clip, id }
+  } else {
+    identical(self, old self)
+  }
+
+  claim if result is some(id) and opened is some(was) and (old @clips).get(was.id) == was {
+    id == was.id
+  }
+
+  // Nothing is overwritten but the very clip that she was looking at.
+  claim every id, other in old @clips { other == opened or @clips.get(id) == other }
+  claim identical(@poses, old @poses)
+
+  if opened is some(was) and @clips.get(was.id) == was {
+    return if @put_clip(Clip { ..clip, id: was.id }) { was.id } else { none }
+  }
+
+  @add_clip(clip)
+}
+
 // Gives a new pose an id of its own, and returns that.
 pub fn Sketchbook.add_pose(edit self, name: Str, figure: Figure) -> ignorable Int {
   claim @poses.get(result) is some(added) and added.name == name and added.figure == figure

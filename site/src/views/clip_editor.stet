@@ -40,10 +40,10 @@ view ClipForm(original: Clip, is_new: Bool) {
     name = unicode.trim(@draft.name)
     if @frames is none {
       @problem = "A clip has from 2 to {clips.max_clip_frames} frames, counting both of its poses."
-    } else if studio.save_clip(
-      Clip { ..@clip, name: if name.is_empty() { @usual_name } else { name } },
-      is_new,
-    ) {
+    } else if studio.save_clip(if is_new { none } else { some(original) }, Clip {
+      ..@clip,
+      name: if name.is_empty() { @usual_name } else { name },
+    }) {
       @opened = none
     } else {
       @problem = "One of these poses has been deleted. Choose another."

@@ -92,3 +92,17 @@ test "a clip's hop is saved with it, and lifts her halfway through" {
     expect (tab.attribute(css(".actor .near"), "d") else "").starts_with(hips)
   }
 }
+
+test "a clip that's being edited doesn't replace one that another tab has made in its place" {
+  tab = open_tab("/")
+  other = open_tab("/")
+  tab.click("Clips")
+  tab.click("Edit Take five")
+  other.click("Clips")
+  other.click("Delete Take five")
+  other.click("New clip")
+  other.click("Save clip")
+  wait(100ms)
+  tab.click("Save clip")
+  expect tab.texts(css("tbody strong"))[16..] == ["Boogie", "Stand to Disco down", "Take five"]
+}

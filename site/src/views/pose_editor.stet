@@ -6,17 +6,17 @@ import ../studio
 import ./editor_dialog { EditorDialog }
 import ./figure_editor { FigureEditor }
 
-// A new pose has no id until it's saved.
-data Opened { id: Int?, name: Text, figure: Figure }
+// There's no `pose` yet if it's a new one.
+data Opened { pose: Pose?, name: Text, figure: Figure }
 
 var opened: Opened? = none
 
 pub fn open_new(traced_from: Figure) {
-  @opened = Opened { id: none, name: "", figure: traced_from }
+  @opened = Opened { pose: none, name: "", figure: traced_from }
 }
 
 pub fn open(pose: Pose) {
-  @opened = Opened { id: pose.id, name: pose.name, figure: pose.figure }
+  @opened = Opened { pose, name: pose.name, figure: pose.figure }
 }
 
 pub view PoseEditor() {
@@ -30,15 +30,15 @@ view PoseForm(original: Opened) {
 
   fn save() {
     @has_tried = true
-    if problem_with(@name, original.id) is not none { return }
-    studio.save_pose(original.id, unicode.trim(@name), @figure)
+    if problem_with(@name, original.pose) is not none { return }
+    studio.save_pose(original.pose, unicode.trim(@name), @figure)
     @opened = none
   }
 
   <EditorDialog
-    title={if original.id is none { "New pose" } else { "Edit pose" }}
+    title={if original.pose is none { "New pose" } else { "Edit pose" }}
     save_label="Save pose"
-    problem={if @has_tried { problem_with(@name, original.id) } else { none }}
+    problem={if @has_tried { problem_with(@name, original.pose) } else { none }}
     has_changed={@name != original.name or @figure != original.figure}
     on.save={save()}
     on.close={@opened = none}
@@ -70,11 +70,15 @@ view PoseForm(original: Opened) {
 }
 
 // Poses are chosen by name, so no two may have the same one.
-fn problem_with(name: Str, id: Int?) -> Text? {
+fn problem_with(name: Str, opened: Pose?) -> Text? {
   if unicode.trim(name).is_empty() { return "Give the pose a name." }
   twin = try studio.poses.values().first_where(pose => {
-    pose.id != id and unicode.name_key(pose.name) == unicode.name_key(name)
+    pose != opened and unicode.name_key(pose.name) == unicode.name_key(name)
   })
+
+  if twin.id == opened?.id and twin.name == opened?.name {
+    return "{twin.name} has been changed meanwhile. Give this one another name to keep both."
+  }
 
   "You already have a pose called {twin.name}."
 }

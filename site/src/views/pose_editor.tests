@@ -1,4 +1,4 @@
-import test_tabs { css, open_tab }
+import test_tabs { css, open_tab, wait }
 
 with test_tabs
 
@@ -88,4 +88,29 @@ test "deleting a pose takes its clips, says that the trail was cut, and can be u
 test "a trail can start at any pose" {
   tab = open_editor("Start a new trail at Disco up")
   expect tab.is_visible("You're at Disco up, facing right") and tab.count(css(".beyond")) == 0
+}
+
+test "a pose that's being edited doesn't replace one that another tab has drawn in its place" {
+  tab = open_editor("Edit Disco down")
+  other = open_editor("Delete Disco down")
+  other.click("New pose")
+  other.type("Name", "Bow")
+  other.click("Save pose")
+  wait(100ms)
+  tab.click("Save pose")
+  expect tab.texts(css(".pose strong"))[12..] == ["Disco up", "Bow", "Disco down"]
+}
+
+test "two tabs that redraw one pose keep both drawings" {
+  tab = open_editor("Edit Sit")
+  other = open_editor("Edit Sit")
+  other.type("Off the ground", "40")
+  other.click("Save pose")
+  wait(100ms)
+  tab.click("Save pose")
+  expect tab.is_visible("Sit has been changed meanwhile. Give this one another name to keep both.")
+  tab.type("Name", "Slump")
+  tab.click("Save pose")
+  tab.click("Edit Sit")
+  expect tab.value("Off the ground") == "40" and tab.count(css(".pose")) == 15
 }
