@@ -49,6 +49,14 @@ pub fn Stance.mirrored(self) -> Stance {
 
 pub fn Clip.touches(self, pose: Int) -> Bool { @from.pose == pose or @to.pose == pose }
 
+// Whether it has the same ends as the other, and allows all that the other does.
+pub spec fn Clip.can_stand_in_for(self, other: Clip) -> Bool {
+  @from == other.from
+    and @to == other.to
+    and (@can_reverse or not other.can_reverse)
+    and (@can_mirror or not other.can_mirror)
+}
+
 // Returns none if the clip can't be played that way.
 pub fn Clip.played(self, is_reversed: Bool = false, is_mirrored: Bool = false) -> Move? {
   claim (result is none) == (is_reversed and not @can_reverse or is_mirrored and not @can_mirror)

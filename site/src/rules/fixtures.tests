@@ -1,5 +1,6 @@
 // Small sets of clips for the rules' tests.
 import ./clips { Clip, ClipFrames, Facing, Move, Stance }
+import ./trail { Trail }
 
 pub fn right(pose: Int) -> Stance { Stance { pose, facing: :right } }
 pub fn left(pose: Int) -> Stance { Stance { pose, facing: :left } }
@@ -9,6 +10,12 @@ pub fn clip(id: Int, from: Stance, to: Stance, frames: ClipFrames) -> Clip {
 }
 
 pub fn as_drawn(played: Clip) -> Move { played.played() else panic("any clip plays as drawn") }
+
+pub fn trail_of(played: Clip) -> Trail {
+  var trail = Trail(played.from)
+  trail.add(as_drawn(played))
+  trail
+}
 
 // A generated clip among four poses, which are few enough that clips often meet.
 pub type FewPoses = Int where 1 <= it <= 4

@@ -1,6 +1,6 @@
 // Everything that the animator has made: her poses, the clips between them, and her trail.
 import json { Json }
-import ./clips { Clip, Stance }
+import ./clips { Clip, Move, Stance }
 import ../art/figure { Figure }
 import ./trail { Trail }
 
@@ -74,7 +74,7 @@ pub fn Sketchbook.save_clip(edit self, opened: Clip?, clip: Clip) -> ignorable I
 
   // Nothing is overwritten but the very clip that she was looking at.
   claim every id, other in old @clips { other == opened or @clips.get(id) == other }
-  claim identical(@poses, old @poses)
+  claim identical(@poses, old @poses) and is_replay(@trail, old @trail, @clips)
 
   if opened is some(was) and @clips.get(was.id) == was {
     return if @put_clip(Clip { ..clip, id: was.id }) { was.id } else { none }
@@ -128,15 +128,31 @@ pub fn Sketchbook.put_pose(edit self, pose: Pose) {
 
 // Removes a pose along with its clips. Returns false, and does nothing, if it's the only one.
 pub fn Sketchbook.remove_pose(edit self, id: Int) -> ignorable Bool {
+  claim result == any other, _ in old @poses { other != id }
   claim if result { not @poses.has(id) } else { identical(self, old self) }
 
   // No other drawing is lost, and nor is any clip between other drawings.
   claim every other, pose in old @poses { other == id or @poses.get(other) == pose }
   claim every clip_id, clip in old @clips { clip.touches(id) or @clips.get(clip_id) == clip }
+  claim every other, _ in @poses { (old @poses).has(other) }
+  claim every clip_id, clip in @clips { (old @clips).get(clip_id) == clip }
+
+  // The trail is kept as far as the move that first leads to that pose.
+  claim if not old @trail.visits(id) { @trail == old @trail }
+  claim if old @trail.start.pose != id { is_replay(@trail, old @trail, @clips) }
+  claim if result and old @trail.start.pose == id { @trail.moves.is_empty() }
 
   survivor = @poses.keys().first_where(other => other != id) else return false
   @poses.retain((other, _) => other != id)
   @clips.retain((_, clip) => not clip.touches(id))
+
+  // Each clip that's left still has its poses. The proof is slow to find that out for itself.
+  prove every _, clip in @clips {
+    (old @poses).has(clip.from.pose) and (old @poses).has(clip.to.pose) and not clip.touches(id)
+  }
+
+  prove every other, _ in old @poses { other == id or @poses.has(other) }
+
   if @trail.start.pose == id { @trail = Trail(Stance { pose: survivor, facing: :right }) }
   @trail = replayed(@trail, @clips)
   true
@@ -152,6 +168,12 @@ pub fn Sketchbook.put_clip(edit self, clip: Clip) -> ignorable Bool {
 
   claim identical(@poses, old @poses)
   claim if not old @trail.plays(clip.id) { @trail == old @trail }
+  claim is_replay(@trail, old @trail, @clips)
+
+  // Renaming or retiming a clip, or allowing more, never costs her any of the trail.
+  claim if (old @clips).get(clip.id) is some(was) and clip.can_stand_in_for(was) {
+    @trail.moves.size == old @trail.moves.size
+  }
 
   if not @poses.has(clip.from.pose) or not @poses.has(clip.to.pose) { return false }
   @clips[clip.id] = clip
@@ -161,8 +183,10 @@ pub fn Sketchbook.put_clip(edit self, clip: Clip) -> ignorable Bool {
 
 pub fn Sketchbook.remove_clip(edit self, id: Int) {
   claim not @clips.has(id)
-  claim every other, clip in old @clips { other == id or @clips.get(other) == clip }
+  claim every other: Int { other == id or @clips.get(other) == (old @clips).get(other) }
+  claim identical(@poses, old @poses)
   claim if not old @trail.plays(id) { @trail == old @trail }
+  claim is_replay(@trail, old @trail, @clips)
 
   @clips.retain((other, _) => other != id)
   @trail = replayed(@trail, @clips)
@@ -172,30 +196,61 @@ pub fn Sketchbook.remove_clip(edit self, id: Int) {
 pub fn Sketchbook.set_trail(edit self, trail: Trail) -> ignorable Bool {
   claim result == (@poses.has(trail.start.pose) and is_current(trail, @clips))
   claim @trail == if result { trail } else { old @trail }
+  claim identical(@poses, old @poses) and identical(@clips, old @clips)
 
   if not @poses.has(trail.start.pose) or not is_current(trail, @clips) { return false }
   @trail = trail
   true
 }
 
-// Returns false, and does nothing, unless the route starts where the trail ends.
+// Returns false, and does nothing, unless the route starts where the trail ends and plays the clips
+// as they are now.
 pub fn Sketchbook.extend_trail(edit self, route: Trail) -> ignorable Bool {
+  claim result == (route.start == old @trail.end() and is_current(route, @clips))
+  claim identical(@poses, old @poses) and identical(@clips, old @clips)
   claim @trail.start == old @trail.start
   claim @trail.moves == if result { old @trail.moves + route.moves } else { old @trail.moves }
 
   @set_trail(@trail.followed_by(route) else return false)
 }
 
+// Whether `after` makes the same moves as `before`, up to the first that no longer fits these
+// clips.
+pub spec fn is_replay(after: Trail, before: Trail, clips: Map<Int, Clip>) -> Bool {
+  after.start == before.start
+    and begins_with(before, after)
+    and if before.moves.get(after.moves.size) is some(next) { not fits(next, after.end(), clips) }
+}
+
+// A move's clip may have been changed in between, so only its id is compared.
+spec fn begins_with(whole: Trail, part: Trail) -> Bool {
+  part.moves.size <= whole.moves.size and every i, move in part.moves {
+    was = whole.moves[i]
+    move.clip.id == was.clip.id
+      and move.is_reversed == was.is_reversed
+      and move.is_mirrored == was.is_mirrored
+  }
+}
+
+// Whether the move's clip is still there, and can still be played that way from this stance.
+spec fn fits(move: Move, stance: Stance, clips: Map<Int, Clip>) -> Bool {
+  clips.get(move.clip.id) is some(clip)
+    and clip.played(is_reversed: move.is_reversed, is_mirrored: move.is_mirrored) is some(again)
+    and again.start() == stance
+}
+
 // Plays a trail again with the clips as they are now, and stops at the first that no longer fits.
 fn replayed(trail: Trail, clips: Map<Int, Clip>) -> Trail {
   require every id, clip in clips { clip.id == id }
-  claim result.start == trail.start and is_current(result, clips)
+  claim is_replay(result, trail, clips) and is_current(result, clips)
 
   // A trail whose clips haven't changed loses nothing.
   claim if is_current(trail, clips) { result.moves == trail.moves }
 
   var again = Trail(trail.start)
   for at, move in trail.moves {
+    invariant again.moves.size == at and begins_with(trail, again)
+
     // With no clip changed, each move so far has been played again just as it was.
     invariant if is_current(trail, clips) { again.moves == trail.moves[..at] }
 

@@ -1,5 +1,5 @@
 import ./clips { all_moves }
-import ./fixtures { clip, left, right }
+import ./fixtures { clip, left, right, trail_of }
 
 const there = Clip { ..clip(1, right(1), right(2), 5), can_reverse: true }
 const onward = clip(2, right(1), right(3), 4)
@@ -35,6 +35,19 @@ test "the trail is cut where a clip now starts facing the other way" {
   var book = example()
   book.put_clip(Clip { ..onward, from: left(1) })
   expect book.trail.moves.size == 2
+}
+
+test "a trail isn't picked up again after the move that no longer fits" {
+  var book = example()
+  bounce = clip(3, right(3), right(3), 2)
+  hop = clip(4, right(3), right(3), 3)
+  for drawn in [bounce, hop] {
+    book.put_clip(drawn)
+    expect book.extend_trail(trail_of(drawn))
+  }
+
+  book.put_clip(Clip { ..bounce, from: left(3) })
+  expect book.trail.moves.map(move => move.clip.id) == [1, 1, 2]
 }
 
 test "removing a clip cuts the trail at its first use" {

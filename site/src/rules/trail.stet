@@ -74,3 +74,7 @@ pub spec fn Trail.is_made_of(self, allowed: [Move]) -> Bool {
 pub spec fn Trail.plays(self, clip_id: Int) -> Bool {
   any move in @moves { move.clip.id == clip_id }
 }
+
+pub spec fn Trail.visits(self, pose: Int) -> Bool {
+  @start.pose == pose or any move in @moves { move.end().pose == pose }
+}
