@@ -73,16 +73,56 @@ fn least_used(take options: List<Move>, route: Trail, edit dice: random.Rng) -> 
     else panic("there are options")
 }
 
+// Whether some route would meet the request, if it asked for this many frames.
+pub spec fn Request.has_route_of(self, frames: Int, moves: [Move]) -> Bool {
+  opaque
+
+  any route: Trail {
+    route.start == @start
+      and route.frames() == frames
+      and @goal.accepts(route.end())
+      and route.is_made_of(moves)
+  }
+}
+
 // The closest lengths below and above the one that was asked for that do have a route.
 pub fn nearest_lengths(moves: [Move], request: Request) -> (Int?, Int?) {
+  claim if result.0 is some(shorter) {
+    1 <= shorter < request.frames and request.has_route_of(shorter, moves)
+  }
+
+  claim if result.1 is some(longer) {
+    request.frames < longer <= max_route_frames and request.has_route_of(longer, moves)
+  }
+
+  // No other length between them has one. Where either is none, that goes for the whole side.
+  claim every frames in (result.0 else 0) + 1..(result.1 else max_route_frames + 1) {
+    frames == request.frames or not request.has_route_of(frames, moves)
+  }
+
   countdown = Countdown(moves, request.goal, max_route_frames - 1)
-  lengths = List
-    .filled_by(max_route_frames, i => i + 1)
-    .filter(frames => countdown.can_finish(request.start, frames - 1))
-  (
-    lengths.last_where(frames => frames < request.frames),
-    lengths.first_where(frames => frames > request.frames),
-  )
+  prove every frames in 1..max_route_frames + 1 {
+    countdown.can_finish(request.start, frames - 1) == request.has_route_of(frames, moves)
+  } by {
+    knows_every_length(countdown, moves, request, frames)
+  }
+
+  var shorter: Int? = none
+  for frames in 1..max_route_frames + 1 {
+    invariant if shorter is some(found) {
+      1 <= found < min(frames, request.frames) and request.has_route_of(found, moves)
+    }
+
+    invariant every other in (shorter else 0) + 1..frames {
+      other == request.frames or not request.has_route_of(other, moves)
+    }
+
+    if not countdown.can_finish(request.start, frames - 1) { continue }
+    if frames > request.frames { return (shorter, frames) }
+    if frames < request.frames { shorter = frames }
+  }
+
+  (shorter, none)
 }
 
 // `starts[n]` has the stances from which some clips end at the goal after exactly n more frames.
@@ -154,4 +194,44 @@ proof fn covers_route(countdown: Countdown, moves: [Move], route: Trail, done: S
   decreases route.moves.size - done
 
   if done < route.moves.size { covers_route(countdown, moves, route, done + 1) }
+}
+
+proof fn knows_every_length(countdown: Countdown, moves: [Move], request: Request, frames: Int) {
+  require countdown.is_exact(moves) and countdown.goal == request.goal
+  require 1 <= frames <= countdown.starts.size and frames <= max_route_frames
+  claim countdown.can_finish(request.start, frames - 1) == request.has_route_of(frames, moves)
+
+  if countdown.can_finish(request.start, frames - 1) {
+    completes_route(countdown, moves, request, Trail(request.start), frames)
+  } else {
+    prove every route: Trail {
+      if route.start == request.start and route.frames() == frames and route.is_made_of(moves) {
+        not request.goal.accepts(route.end())
+      }
+    } by {
+      if request.goal.accepts(route.end()) { covers_route(countdown, moves, route, 0) }
+    }
+  }
+}
+
+// Whatever the countdown says can be finished, can be.
+proof fn completes_route(
+  countdown: Countdown,
+  moves: [Move],
+  request: Request,
+  begun: Trail,
+  frames: Int,
+) {
+  require countdown.is_exact(moves) and countdown.goal == request.goal
+  require begun.start == request.start and begun.is_made_of(moves)
+  require begun.moves.size < begun.frames() <= frames <= max_route_frames
+  require countdown.can_finish(begun.end(), frames - begun.frames())
+  claim request.has_route_of(frames, moves)
+  decreases frames - begun.frames()
+
+  left = frames - begun.frames()
+  if moves.first_where(move => move.start() == begun.end() and countdown.fits(move, left))
+      is some(next) {
+    completes_route(countdown, moves, request, begun.then(next), frames)
+  }
 }

@@ -37,6 +37,12 @@ test "the nearest lengths are offered on each side" {
   expect nearest_lengths(shuttle, Request { ..request, goal: :at(left(2)) }) == (none, none)
 }
 
+test "the nearest lengths can be far off, up to the longest route" {
+  long = all_moves([clip(1, right(1), right(1), 720), clip(2, right(1), right(2), 2)])
+  request = Request { start: right(1), goal: :at(right(2)), frames: 800 }
+  expect nearest_lengths(long, request) == (some(721), some(1440))
+}
+
 test "variations differ, and none repeats a clip while another would do" {
   bounces = all_moves([1, 2, 3].map(id => clip(id, right(1), right(1), 3)))
   routes = List.filled_by(20, seed => clip_ids(bounces, :anywhere, 7, variation: u64(seed)) else [])

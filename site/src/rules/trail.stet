@@ -66,6 +66,13 @@ pub fn Trail.up_to(self, count: Size) -> Trail {
   Trail { start: @start, moves: @moves[..min(count, @moves.size)] }
 }
 
+// What `add` makes, for proofs that have to build a trail.
+pub spec fn Trail.then(self, move: Move) -> Trail {
+  require move.start() == @end() and @moves.size < 1_000_000
+
+  Trail { start: @start, moves: @moves + [move] }
+}
+
 // Whether every one of its clips is played in one of these ways.
 pub spec fn Trail.is_made_of(self, allowed: [Move]) -> Bool {
   every move in @moves { allowed.has(move) }
