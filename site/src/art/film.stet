@@ -1,5 +1,5 @@
 // Turns a trail into the frames that are played, and roughs in the ones between its poses.
-import ../rules/clips { Clip, Move }
+import ../rules/clips { Clip, Move, Stance }
 import ../rules/sketchbook { Pose }
 import ../rules/trail { Trail }
 import ./drawing { Drawing, Stroke, around_hips, hip_height, posed, sign }
@@ -17,18 +17,41 @@ pub fn frames_of(trail: Trail, poses: Map<Int, Pose>) -> List<Frame> {
   // What's played is exactly as long as the trail says.
   claim result.size == trail.frames()
 
-  opening = posed(poses[trail.start.pose].figure, facing: trail.start.facing)
-  var frames: List<Frame> = [Frame { drawing: opening, x: 0.0 }]
-  for move in trail.moves {
+  // Each key drawing is on the frame that the strip gives for it, facing the way that the trail
+  // does.
+  claim every count in 0..trail.moves.size + 1 { shows_end_of(result, trail.up_to(count), poses) }
+
+  var frames: List<Frame> = [Frame { drawing: key_drawing(trail.start, poses), x: 0.0 }]
+  for at, move in trail.moves {
+    invariant frames.size == trail.up_to(at).frames()
+    invariant every count in 0..at + 1 { shows_end_of(frames, trail.up_to(count), poses) }
+
     start_x = frames[frames.size - 1].x
+    last = move.added_frames()
 
     // The move's own first frame is left out, since it's the one that's there already.
-    frames.append(List.filled_by(move.added_frames(), i => {
+    frames.append(List.filled_by(last - 1, i => {
       Frame { drawing: drawing_at(move, i + 1, poses), x: start_x + distance_at(move, i + 1) }
     }))
+
+    frames.push(Frame {
+      drawing: key_drawing(move.end(), poses),
+      x: start_x + distance_at(move, last),
+    })
   }
 
   frames
+}
+
+fn key_drawing(stance: Stance, poses: Map<Int, Pose>) -> Drawing {
+  posed(poses[stance.pose].figure, facing: stance.facing)
+}
+
+// Whether the frame on which this much of a trail ends has the drawing that it ends on.
+pub spec fn shows_end_of(frames: [Frame], so_far: Trail, poses: Map<Int, Pose>) -> Bool {
+  frames.get(so_far.frames() - 1) is some(frame)
+    and poses.get(so_far.end().pose) is some(pose)
+    and identical(frame.drawing, posed(pose.figure, facing: so_far.end().facing))
 }
 
 // A clip by itself, as it was drawn. It has no frames if either of its poses is missing.
@@ -60,6 +83,10 @@ pub fn floor(camera_x: F64, half_width: F64) -> List<Stroke> {
 
 // How many frames go by before the trail is shown again. A loop's two ends are one more join.
 pub fn cycle_length(trail: Trail) -> Int {
+  // The only frame that's ever left out is a last one that shows what the first does.
+  claim result == trail.frames() - Int(trail.moves.size > 0 and trail.end() == trail.start)
+  claim result >= 1
+
   if trail.is_loop() { trail.frames() - 1 } else { trail.frames() }
 }
 

@@ -28,11 +28,31 @@ test "every way to play a clip starts and ends on its poses, and stays above the
   plain = clip(1, right(0), if turns { left(1) } else { right(1) }, 5)
   for move in all_moves([Clip { ..plain, motion, can_reverse: true, can_mirror: true }]) {
     for (step, stance) in [(0, move.start()), (4, move.end())] {
-      key_drawing = posed(poses[stance.pose].figure, facing: stance.facing)
-      expect looks_like(drawing_at(move, step, poses), key_drawing)
+      drawn = posed(poses[stance.pose].figure, facing: stance.facing)
+      expect looks_like(drawing_at(move, step, poses), drawn)
     }
 
     expect film_of(move, poses).all(frame => frame.drawing.bounds().bottom < 0.001)
+  }
+}
+
+test "a reversed clip is its own frames backward, and a mirrored one is their reflection" (
+  first: Figure,
+  second: Figure,
+  motion: Motion,
+  turns: Bool,
+) {
+  poses = Map.of([(0, first), (1, second)], ((id, figure)) => (id, Pose { id, name: "", figure }))
+  plain = clip(1, right(0), if turns { left(1) } else { right(1) }, 6)
+  drawn = frames_of_clip(Clip { ..plain, motion }, poses).map(frame => copy frame.drawing)
+  for move in all_moves([Clip { ..plain, motion, can_reverse: true, can_mirror: true }]) {
+    for at, frame in film_of(move, poses) {
+      original = points_of(drawn[if move.is_reversed { 5 - at } else { at }])
+      for i, point in points_of(frame.drawing) {
+        x = if move.is_mirrored { -original[i].x } else { original[i].x }
+        expect (point - Point { x, y: original[i].y }).length() < 0.001
+      }
+    }
   }
 }
 

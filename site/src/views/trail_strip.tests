@@ -40,3 +40,16 @@ test "only an empty trail can be turned to start the other way" {
   tab.click("Start facing left")
   expect tab.is_visible("You're at Stand, facing left")
 }
+
+test "each key drawing on the strip is what the stage shows on its frame" {
+  tab = open_tab("/")
+  tab.click("Go to Stand by Turn")
+  tab.click("Go to Hero landing by Duck (mirrored) → Spring (mirrored) → Backflip (mirrored)")
+  numbers = tab.texts(css(".frame-number"))
+  expect numbers[6..] == ["37", "40", "43", "46", "55"]
+  for i, number in numbers {
+    tab.type("Frame", number)
+    thumbnail = tab.attribute(css("#strip li:nth-child({i + 1}) .near"), "d")
+    expect thumbnail is not none and tab.attribute(css(".actor .near"), "d") == thumbnail
+  }
+}
