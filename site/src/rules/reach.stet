@@ -1,6 +1,7 @@
 // Finds where the clips can lead from a stance.
 import ./clips { Move, Stance }
 import ./trail { Trail }
+import ./walks { leads_to }
 
 // The trail with the fewest frames to each stance that can be reached, including `start` itself.
 pub fn quickest_trails(moves: [Move], start: Stance) -> Map<Stance, Trail> {
@@ -13,6 +14,8 @@ pub fn quickest_trails(moves: [Move], start: Stance) -> Map<Stance, Trail> {
       is_reached_within(result, other.end(), other.frames())
     }
   }
+
+  claim every end: Stance { result.has(end) == leads_to(moves, start, end) }
 
   var found = Map<Stance, Trail>()
   found[start] = Trail(start)
@@ -39,6 +42,13 @@ pub fn quickest_trails(moves: [Move], start: Stance) -> Map<Stance, Trail> {
     }
   } by {
     none_is_quicker(moves, found, other)
+  }
+
+  prove every end: Stance { found.has(end) == leads_to(moves, start, end) } by {
+    if found.get(end) is some(trail) { walks.trail_leads(moves, trail) }
+    if leads_to(moves, start, end) {
+      walks.stays_inside(moves, start, end, stance => found.has(stance))
+    }
   }
 
   found
