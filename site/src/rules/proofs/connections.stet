@@ -1,0 +1,76 @@
+// The lemmas behind the claims in connections.stet.
+part of connections
+
+// Whether the three maps have just what comes of the links that have been seen so far.
+spec fn are_filled_from(
+  targets: Map<Stance, Set<Int>>,
+  sources: Map<Stance, Set<Int>>,
+  onward: Map<Int, Set<Int>>,
+  is_seen: fn(Stance, Stance) -> Bool,
+) -> Bool {
+  has_targets = every from: Stance {
+    every pose: Int {
+      lists(targets, from, pose) == either_way(pose, to => is_seen(from, to))
+    }
+  }
+
+  has_sources = every to: Stance {
+    every pose: Int {
+      lists(sources, to, pose) == either_way(pose, from => is_seen(from, to))
+    }
+  }
+
+  has_onward = every pose: Int {
+    every to: Int {
+      lists(onward, pose, to) == either_way(pose, from => lists(targets, from, to))
+    }
+  }
+
+  has_targets and has_sources and has_onward
+}
+
+spec fn has_onward_count(known: Connections, from: Int) -> Bool {
+  known.onward.get(from) is some(set)
+    and set.size - 1 == known.poses.count(to => to != from and are_connected(known.moves, from, to))
+}
+
+proof fn onward_is_counted(known: Connections, from: Int) {
+  require known.poses.has(from)
+  claim has_onward_count(known, from)
+
+  walks.leads_to_itself(known.moves, Stance { pose: from, facing: :right })
+  prove every to in known.onward[from] { known.poses.has(to) } by {
+    stays_among(known.moves, known.poses, Stance { pose: from, facing: :right }, to)
+    stays_among(known.moves, known.poses, Stance { pose: from, facing: :left }, to)
+  }
+
+  size_without(
+    known.onward[from],
+    from,
+    known.poses,
+    to => to != from and are_connected(known.moves, from, to),
+  )
+}
+
+proof fn stays_among(moves: [Move], poses: [Int], from: Stance, pose: Int) {
+  require are_among(moves, poses) and poses.has(from.pose)
+  claim if leads_to_pose(moves, from, pose) { poses.has(pose) }
+
+  prove every to: Stance {
+    if leads_to(moves, from, to) { poses.has(to.pose) }
+  } by {
+    walks.stays_inside(moves, from, to, stance => poses.has(stance.pose))
+  }
+}
+
+// A set's size can be had by going through all the poses and counting.
+proof fn size_without(set: Set<Int>, left_out: Int, poses: [Int], is_counted: fn(Int) -> Bool) {
+  require poses.all_distinct(pose => pose) and every pose in set { poses.has(pose) }
+  require every pose in poses { is_counted(pose) == (pose != left_out and set.has(pose)) }
+  claim set.size - Int(set.has(left_out)) == poses.count(is_counted)
+
+  members = set.keys().filter(pose => pose != left_out)
+  counted = poses.filter(is_counted)
+  pigeonhole(members, pose => pose, counted)
+  pigeonhole(counted, pose => pose, members)
+}
