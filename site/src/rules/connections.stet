@@ -104,9 +104,7 @@ pub fn Connections.new(poses: [Int], moves: [Move]) -> Connections {
   Connections { poses, stances, moves: proof_only(moves), targets, sources, onward }
 }
 
-fn add_to<K: Key + Copy>(edit sets: Map<K, Set<Int>>, key: K, pose: Int) {
-  from key
-
+fn add_to<K: Key + Copy + Owned>(edit sets: Map<K, Set<Int>>, key: K, pose: Int) {
   claim every any_key: K {
     every any_pose: Int {
       lists(sets, any_key, any_pose)
@@ -168,25 +166,112 @@ pub fn Connections.new_pairs(self, from: Stance, to: Stance) -> List<(Int, Int)>
   pairs
 }
 
+// How many drawings this stance leads to, besides `pose`.
+pub fn Connections.targets_besides(self, stance: Stance, pose: Int) -> Int {
+  require @poses.has(stance.pose)
+  claim result == @poses.count(other => other != pose and leads_to_pose(@moves, stance, other))
+
+  proof targets_are_counted(self, stance, pose)
+
+  targets = @targets[stance]
+  if targets.has(pose) { targets.size - 1 } else { targets.size }
+}
+
+pub spec fn leads_nowhere(moves: [Move], stance: Stance) -> Bool {
+  every to: Stance {
+    if leads_to(moves, stance, to) { to.pose == stance.pose }
+  }
+}
+
 // Whether no clips lead from here to any other drawing.
-pub fn Connections.is_stuck(self, stance: Stance) -> Bool { @targets[stance].size == 1 }
+pub fn Connections.is_stuck(self, stance: Stance) -> Bool {
+  require @poses.has(stance.pose)
+  claim result == leads_nowhere(@moves, stance)
+
+  prove every to: Stance {
+    if leads_to(@moves, stance, to) { @poses.has(to.pose) }
+  } by {
+    stays_among(@moves, @poses, stance, to.pose)
+  }
+
+  @targets_besides(stance, stance.pose) == 0
+}
+
+// Whether some other drawing leads here.
+fn Connections.is_arrived_at(self, stance: Stance) -> Bool {
+  claim result == has_way_in(self, stance)
+
+  @sources[stance].any(pose => pose != stance.pose)
+}
+
+spec fn has_way_in(known: Connections, stance: Stance) -> Bool {
+  any pose in known.poses {
+    pose != stance.pose and pose_leads_to(known.moves, pose, stance)
+  }
+}
+
+// A drawing that's stuck facing just one way is a dead end only if a trail can get to it that way.
+pub spec fn Connections.is_dead_end(self, stance: Stance) -> Bool {
+  leads_nowhere(@moves, stance)
+    and (leads_nowhere(@moves, stance.mirrored()) or has_way_in(self, stance))
+}
 
 // A dead end is listed once for its drawing. `is_both_ways` says that it's stuck facing either way.
 pub data DeadEnd { key stance: Stance, is_both_ways: Bool }
 
-// A drawing that's stuck facing just one way is a dead end only if a trail can get to it that way.
 pub fn Connections.dead_ends(self) -> List<DeadEnd> {
-  var found = List<DeadEnd>()
-  for pose in @poses {
-    rightward = Stance { pose, facing: :right }
-    stuck = [rightward, rightward.mirrored()].filter(stance => @is_stuck(stance))
-    arrived_at = stuck.first_where(stance => @sources[stance].size > 1)
-    if stuck.size == 2 {
-      found.push(DeadEnd { stance: arrived_at else rightward, is_both_ways: true })
-    } else if arrived_at is some(stance) {
-      found.push(DeadEnd { stance, is_both_ways: false })
+  claim every listed in result { @poses.has(listed.stance.pose) and describes(self, listed) }
+  claim result.all_distinct(listed => listed.stance.pose)
+
+  // None is missed.
+  claim every stance in @stances {
+    if @is_dead_end(stance) {
+      any listed in result { listed.stance.pose == stance.pose }
     }
   }
 
+  var found = List<DeadEnd>()
+  for at, pose in @poses {
+    invariant every listed in found {
+      @poses[..at].has(listed.stance.pose) and describes(self, listed)
+    }
+
+    invariant found.all_distinct(listed => listed.stance.pose)
+    invariant every done in @poses[..at] {
+      if either_way(done, stance => @is_dead_end(stance)) {
+        any listed in found { listed.stance.pose == done }
+      }
+    }
+
+    if @dead_end_at(pose) is some(dead_end) { found.push(dead_end) }
+  }
+
   found
+}
+
+// It's listed facing a way in which a trail can arrive, if there is one.
+spec fn describes(known: Connections, listed: DeadEnd) -> Bool {
+  other_way = listed.stance.mirrored()
+  known.is_dead_end(listed.stance)
+    and listed.is_both_ways == leads_nowhere(known.moves, other_way)
+    and (has_way_in(known, listed.stance) or not has_way_in(known, other_way))
+}
+
+fn Connections.dead_end_at(self, pose: Int) -> DeadEnd? {
+  proved require @poses.has(pose)
+  claim (result is not none) == either_way(pose, stance => @is_dead_end(stance))
+  claim if result is some(found) { found.stance.pose == pose and describes(self, found) }
+
+  rightward = Stance { pose, facing: :right }
+  leftward = rightward.mirrored()
+  is_both_ways = @is_stuck(rightward) and @is_stuck(leftward)
+  if @is_stuck(rightward) and @is_arrived_at(rightward) {
+    return DeadEnd { stance: rightward, is_both_ways }
+  }
+
+  if @is_stuck(leftward) and @is_arrived_at(leftward) {
+    return DeadEnd { stance: leftward, is_both_ways }
+  }
+
+  if is_both_ways { DeadEnd { stance: rightward, is_both_ways } } else { none }
 }

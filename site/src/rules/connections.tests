@@ -1,5 +1,7 @@
 import ./clips { Clip, all_moves }
-import ./fixtures { Sketch, clip, clips_of, four_poses, left, plain_pairs, right }
+import ./fixtures {
+  Sketch, clip, clips_of, four_poses, larger_sketchbook, left, plain_pairs, plain_reach, right,
+}
 
 fn connections_of(drawn: [Clip]) -> Connections { Connections(four_poses, all_moves(drawn)) }
 
@@ -36,4 +38,27 @@ test "the new pairs are those that adding the clip really connects" (
   promised = known.new_pairs(added.from, added.to)
   expect known.pair_count() == before.size and promised.size == after.size - before.size
   expect promised.all(pair => after.has(pair) and not before.has(pair))
+}
+
+test "a larger sketchbook has the pairs and all the dead ends that a plain walk finds" (seed: u64) {
+  (poses, drawn) = larger_sketchbook(seed)
+  known = Connections(poses, all_moves(drawn))
+  pairs = plain_pairs(drawn, poses: poses)
+  expect known.pair_count() == pairs.size
+
+  // Another drawing leads to a stance if a clip from there to a new pose would connect it too.
+  var expected = List<(Int, Bool)>()
+  for pose in poses {
+    expect poses.all(to => known.connects(pose, to) == (to == pose or pairs.has((pose, to))))
+    stuck = [right(pose), left(pose)].filter(stance => plain_reach(drawn, stance).size == 1)
+    is_entered = stuck.any(stance => {
+      plain_pairs(drawn + [clip(99, stance, right(99), 2)], poses: poses)
+          .count(((_, to)) => to == 99)
+        > 1
+    })
+
+    if stuck.size == 2 or is_entered { expected.push((pose, stuck.size == 2)) }
+  }
+
+  expect known.dead_ends().map(found => (found.stance.pose, found.is_both_ways)) == expected
 }

@@ -1,4 +1,5 @@
 // Small sets of clips for the rules' tests.
+import random
 import ./clips { Clip, ClipFrames, Facing, Move, Stance }
 import ./trail { Trail }
 
@@ -44,21 +45,41 @@ pub fn clips_of(sketches: [Sketch]) -> List<Clip> {
 
 pub const four_poses: List<Int> = [1, 2, 3, 4]
 
+// Five to twelve poses, whose ids have gaps and are in no order, with up to twice as many clips.
+pub fn larger_sketchbook(seed: u64) -> (List<Int>, List<Clip>) {
+  var dice = random.new(seed)
+  var poses = List.filled_by(5 + dice.below(8), i => 3 * i - 4)
+  dice.shuffle(edit poses)
+  stances = stances_of(poses)
+  drawn = List.filled_by(dice.below(2 * poses.size + 1), id => Clip {
+    ..clip(id, stances[dice.below(stances.size)], stances[dice.below(stances.size)], 3),
+    can_reverse: dice.below(3) == 0,
+    can_mirror: dice.below(2) == 0,
+  })
+
+  (poses, drawn)
+}
+
+pub fn stances_of(poses: [Int]) -> List<Stance> { poses.flat_map(pose => [right(pose), left(pose)]) }
+
 // The drawings that can be reached from a stance. It shares no code with the real search.
 pub fn plain_reach(drawn: [Clip], start: Stance) -> Set<Int> {
-  var seen: List<Stance> = [start]
-  for _ in 0..8 {
-    for (from, to) in drawn.flat_map(plain_ways) {
-      if seen.has(from) and not seen.has(to) { seen.push(to) }
+  ways = drawn.flat_map(plain_ways)
+  var seen: List<Stance> = [start], done = 0
+  while done < seen.size {
+    for (from, to) in ways {
+      if from == seen[done] and not seen.has(to) { seen.push(to) }
     }
+
+    done += 1
   }
 
   Set.of(seen.map(stance => stance.pose))
 }
 
-pub fn plain_pairs(drawn: [Clip]) -> Set<(Int, Int)> {
+pub fn plain_pairs(drawn: [Clip], poses: [Int] = four_poses) -> Set<(Int, Int)> {
   var pairs = Set<(Int, Int)>()
-  for start in four_poses.flat_map(pose => [right(pose), left(pose)]) {
+  for start in stances_of(poses) {
     for end in plain_reach(drawn, start) {
       if end != start.pose { pairs.add((start.pose, end)) }
     }

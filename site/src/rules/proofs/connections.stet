@@ -52,6 +52,30 @@ proof fn onward_is_counted(known: Connections, from: Int) {
   )
 }
 
+proof fn targets_are_counted(known: Connections, stance: Stance, pose: Int) {
+  require known.poses.has(stance.pose)
+  claim known.targets.get(stance) is some(set)
+    and set.size - Int(set.has(pose))
+      == known.poses.count(other => other != pose and leads_to_pose(known.moves, stance, other))
+
+  walks.leads_to_itself(known.moves, stance)
+  prove lists(known.targets, stance, stance.pose)
+  prove every other: Int {
+    lists(known.targets, stance, other) == known.targets[stance].has(other)
+  }
+
+  prove every other in known.targets[stance] { known.poses.has(other) } by {
+    stays_among(known.moves, known.poses, stance, other)
+  }
+
+  size_without(
+    known.targets[stance],
+    pose,
+    known.poses,
+    other => other != pose and leads_to_pose(known.moves, stance, other),
+  )
+}
+
 proof fn stays_among(moves: [Move], poses: [Int], from: Stance, pose: Int) {
   require are_among(moves, poses) and poses.has(from.pose)
   claim if leads_to_pose(moves, from, pose) { poses.has(pose) }
