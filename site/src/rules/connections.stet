@@ -153,17 +153,96 @@ pub fn Connections.possible_pairs(self) -> Int {
   @poses.size * (@poses.size - 1)
 }
 
-// The pairs that a one-way clip between these stances would connect for the first time. A trail
-// never needs that clip twice, so they run from what leads to its start, to what its end leads to.
-pub fn Connections.new_pairs(self, from: Stance, to: Stance) -> List<(Int, Int)> {
-  var pairs = List<(Int, Int)>()
-  for source in @sources[from] {
-    for target in @targets[to] {
-      if not @connects(source, target) { pairs.push((source, target)) }
+// Whether a one-way clip between these stances would connect this pair for the first time.
+pub spec fn is_new_pair(moves: [Move], from: Stance, to: Stance, source: Int, target: Int) -> Bool {
+  pose_leads_to(moves, source, from) and is_new_target(moves, source, to, target)
+}
+
+// How many pairs that clip would connect for the first time.
+pub spec fn Connections.gain(self, from: Stance, to: Stance) -> Int {
+  opaque
+
+  @poses.sum(source => @poses.count(target => is_new_pair(@moves, from, to, source, target)))
+}
+
+// Those two say what really happens when the clip is added and the pairs are counted again.
+pub proof fn gain_is_real(known: Connections, extra: Move) {
+  spec more = known.moves + [extra]
+  claim connected_pairs(known.poses, more)
+    == connected_pairs(known.poses, known.moves) + known.gain(extra.start(), extra.end())
+  claim every source: Int {
+    every target: Int {
+      is_new_pair(known.moves, extra.start(), extra.end(), source, target)
+        == (are_connected(more, source, target) and not are_connected(known.moves, source, target))
     }
   }
 
+  prove every source: Int {
+    every target: Int { is_old_or_new(known.moves, extra, source, target) }
+  } by {
+    pair_is_old_or_new(known.moves, extra, source, target)
+  }
+
+  pairs_add_up(known.poses, known.poses, known.moves, extra)
+}
+
+// The pairs that a one-way clip between these stances would connect for the first time.
+pub fn Connections.new_pairs(self, from: Stance, to: Stance) -> List<(Int, Int)> {
+  require @poses.has(to.pose)
+  claim result.size == @gain(from, to)
+  claim every source: Int {
+    every target: Int {
+      result.has((source, target))
+        == (@poses.has(source)
+          and @poses.has(target)
+          and is_new_pair(@moves, from, to, source, target))
+    }
+  }
+
+  sources = @sources_of(from)
+  var pairs = List<(Int, Int)>()
+  for at, source in @poses {
+    invariant pairs.size == @poses[..at].sum(
+      done => @poses.count(target => is_new_pair(@moves, from, to, done, target))
+    )
+    invariant every done: Int {
+      every target: Int {
+        pairs.has((done, target))
+          == (@poses[..at].has(done)
+            and @poses.has(target)
+            and is_new_pair(@moves, from, to, done, target))
+      }
+    }
+
+    gained = if sources.has(source) { @new_targets(source, to) } else { [] }
+    prove gained.size == @poses.count(target => is_new_pair(@moves, from, to, source, target))
+    pairs.append(gained.map(target => (source, target)))
+  }
+
   pairs
+}
+
+pub spec fn is_new_target(moves: [Move], source: Int, to: Stance, target: Int) -> Bool {
+  leads_to_pose(moves, to, target) and not are_connected(moves, source, target)
+}
+
+// The drawings that `source` would be connected to for the first time, if it led to this stance.
+pub fn Connections.new_targets(self, source: Int, to: Stance) -> List<Int> {
+  proved require @poses.has(source) and @poses.has(to.pose)
+  claim result == @poses.filter(target => is_new_target(@moves, source, to, target))
+
+  targets = @targets[to]
+  already = @onward[source]
+  prove every target in @poses {
+    targets.has(target) == lists(@targets, to, target)
+      and already.has(target) == lists(@onward, source, target)
+  }
+
+  prove every target in @poses {
+    (targets.has(target) and not already.has(target)) == is_new_target(@moves, source, to, target)
+  }
+
+  @poses.filter(target => targets.has(target) and not already.has(target))
 }
 
 // How many drawings this stance leads to, besides `pose`.

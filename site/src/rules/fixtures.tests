@@ -60,7 +60,9 @@ pub fn larger_sketchbook(seed: u64) -> (List<Int>, List<Clip>) {
   (poses, drawn)
 }
 
-pub fn stances_of(poses: [Int]) -> List<Stance> { poses.flat_map(pose => [right(pose), left(pose)]) }
+pub fn stances_of(poses: [Int]) -> List<Stance> {
+  poses.flat_map(pose => [right(pose), left(pose)])
+}
 
 // The drawings that can be reached from a stance. It shares no code with the real search.
 pub fn plain_reach(drawn: [Clip], start: Stance) -> Set<Int> {

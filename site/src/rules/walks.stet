@@ -87,3 +87,63 @@ proof fn steps_stay_inside(
     steps_stay_inside(moves, steps[..steps.size - 1], from, last.start(), is_inside)
   }
 }
+
+pub proof fn leads_through(moves: [Move], from: Stance, middle: Stance, to: Stance) {
+  require leads_to(moves, from, middle) and leads_to(moves, middle, to)
+  claim leads_to(moves, from, to)
+
+  prove every move in moves {
+    if leads_to(moves, from, move.start()) { leads_to(moves, from, move.end()) }
+  } by {
+    leads_on(moves, from, move)
+  }
+
+  stays_inside(moves, middle, to, stance => leads_to(moves, from, stance))
+}
+
+pub proof fn more_moves_lose_nothing(moves: [Move], more: [Move], from: Stance, to: Stance) {
+  require leads_to(moves, from, to) and every move in moves { more.has(move) }
+  claim leads_to(more, from, to)
+
+  leads_to_itself(more, from)
+  prove every move in moves {
+    if leads_to(more, from, move.start()) { leads_to(more, from, move.end()) }
+  } by {
+    leads_on(more, from, move)
+  }
+
+  stays_inside(moves, from, to, stance => leads_to(more, from, stance))
+}
+
+// A walk never needs a new move twice. It leads to that move's start, and goes on from its end.
+pub proof fn one_more_move(moves: [Move], extra: Move, from: Stance, to: Stance) {
+  claim leads_to(moves + [extra], from, to) == leads_with(moves, extra, from, to)
+
+  more = moves + [extra]
+  if leads_to(more, from, to) {
+    leads_to_itself(moves, from)
+    leads_to_itself(moves, extra.end())
+    prove every move in more {
+      if leads_with(moves, extra, from, move.start()) { leads_with(moves, extra, from, move.end()) }
+    } by {
+      if moves.has(move) and leads_to(moves, from, move.start()) { leads_on(moves, from, move) }
+      if moves.has(move) and leads_to(moves, extra.end(), move.start()) {
+        leads_on(moves, extra.end(), move)
+      }
+    }
+
+    stays_inside(more, from, to, stance => leads_with(moves, extra, from, stance))
+  } else if leads_to(moves, from, to) {
+    more_moves_lose_nothing(moves, more, from, to)
+  } else if leads_with(moves, extra, from, to) {
+    more_moves_lose_nothing(moves, more, from, extra.start())
+    more_moves_lose_nothing(moves, more, extra.end(), to)
+    leads_on(more, from, extra)
+    leads_through(more, from, extra.end(), to)
+  }
+}
+
+pub spec fn leads_with(moves: [Move], extra: Move, from: Stance, to: Stance) -> Bool {
+  leads_to(moves, from, to)
+    or leads_to(moves, from, extra.start()) and leads_to(moves, extra.end(), to)
+}
