@@ -1,10 +1,15 @@
 import ../art/figure { Figure }
 import ./clips { Clip, all_moves }
-import ./fixtures { Sketch, clip, clips_of, four_poses, left, plain_pairs, plain_reach, right }
+import ./fixtures {
+  Sketch, clip, clips_of, four_poses, larger_sketchbook, left, plain_pairs, plain_reach, right,
+}
 
 // Poses with close ids look alike.
-const poses =
-  Map.of(four_poses, id => (id, Pose { id, name: "", figure: Figure { bends: [id; 10] } }))
+fn named(ids: [Int]) -> Map<Int, Pose> {
+  Map.of(ids, id => (id, Pose { id, name: "", figure: Figure { bends: [id; 10] } }))
+}
+
+const poses = named(four_poses)
 
 fn connections_of(drawn: [Clip]) -> Connections { Connections(four_poses, all_moves(drawn)) }
 
@@ -56,6 +61,24 @@ test "a rescue opens up what it says, and no other clip opens more" (sketches: L
     expect offered.size == 3
       and offered.all(rescue => rescue.opens == opened[rescue.to] and rescue.opens > 0)
     expect offered[0].opens == opened.values().max()
+  }
+}
+
+test "in a larger sketchbook, the rescues are the best way to each of the best drawings" (
+  seed: u64,
+) {
+  (ids, drawn) = larger_sketchbook(seed)
+  known = Connections(ids, all_moves(drawn))
+  for dead_end in known.dead_ends() {
+    stuck = dead_end.stance
+    opened = Map.of(
+      known.stances,
+      to => (to, plain_reach(drawn + [clip(99, stuck, to, 2)], stuck).size - 1),
+    )
+    best = ids.map(id => max(opened[right(id)], opened[left(id)])).sorted().reversed()
+    offered = rescues(known, named(ids), stuck, 4)
+    expect offered.map(rescue => rescue.opens) == best[..4]
+    expect offered.all(rescue => rescue.opens == opened[rescue.to])
   }
 }
 

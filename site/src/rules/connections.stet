@@ -247,7 +247,7 @@ pub fn Connections.new_targets(self, source: Int, to: Stance) -> List<Int> {
 
 // How many drawings this stance leads to, besides `pose`.
 pub fn Connections.targets_besides(self, stance: Stance, pose: Int) -> Int {
-  require @poses.has(stance.pose)
+  proved require @poses.has(stance.pose)
   claim result == @poses.count(other => other != pose and leads_to_pose(@moves, stance, other))
 
   proof targets_are_counted(self, stance, pose)
