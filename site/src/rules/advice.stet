@@ -1,54 +1,217 @@
 // Works out which new clips would be worth drawing.
 import ./clips { Move, Stance }
-import ./connections { Connections, leads_nowhere, leads_to_pose }
+import ./connections {
+  Connections, Side, are_connected, is_new_pair, is_new_target, leads_nowhere, leads_to_pose,
+}
 import ./sketchbook { Pose }
 import ./walks
+
+part proofs/advice
 
 // A clip that could be drawn, and how many more pairs of drawings it would connect.
 pub data Idea { from: Stance, to: Stance, new_pairs: Int }
 
-// The clips that would connect the most pairs, with the best first. Where several would have just
-// the same effect, only the easiest to draw is offered.
+// The clips that would connect the most pairs, with the best first. Where several have the same
+// drawings leading to them and on from them, only the easiest to draw is offered.
 pub fn best_ideas(known: Connections, poses: Map<Int, Pose>, count: Size) -> List<Idea> {
-  starts =
-    grouped(known.stances, stance => known.poses.map(pose => known.sources_of(stance).has(pose)))
-  ends =
-    grouped(known.stances, stance => known.poses.map(pose => known.targets_of(stance).has(pose)))
+  claim every idea in result { is_true(known, idea) }
+  claim result.size <= count and every later in 0..result.size {
+    every earlier in 0..later { result[earlier].new_pairs >= result[later].new_pairs }
+  }
 
-  var ranked = List<(Int, Size, Size)>()
-  for end_at, end in ends {
-    gains = gains_by_drawing(known, end[0])
-    for start_at, start in starts {
-      var new_pairs = 0
-      for source in known.sources_of(start[0]) { new_pairs += gains[source] }
-      if new_pairs > 0 { ranked.push((new_pairs, start_at, end_at)) }
+  // No better clip is passed over.
+  claim every from in known.stances {
+    every to in known.stances { leave_out_fairly(known, result, count, from, to) }
+  }
+
+  // She's told that there's nothing to draw only when every drawing leads to every other.
+  claim if count > 0 and result.is_empty() {
+    every from in known.poses {
+      every to in known.poses { are_connected(known.moves, from, to) }
     }
   }
 
-  ranked.sort_by(((new_pairs, _, _)) => -new_pairs)
-  ranked.truncate(count)
-  ranked.map(
-    ((new_pairs, start_at, end_at)) => easiest(starts[start_at], ends[end_at], new_pairs, poses)
-  )
+  starts = grouped(known, :sources)
+  ends = grouped(known, :targets)
+  var ranked = candidates(known, starts, ends)
+  ranked.sort_by(candidate => -candidate.new_pairs)
+  ideas = first_ideas(known, poses, starts, ends, ranked, count)
+
+  prove every from in known.stances {
+    every to in known.stances { leave_out_fairly(known, ideas, count, from, to) }
+  } by {
+    is_offered_or_outranked(known, starts, ends, ranked, ideas, count, from, to)
+  }
+
+  prove every from in known.poses {
+    every to in known.poses {
+      are_connected(known.moves, from, to) or count == 0 or ideas.size > 0
+    }
+  } by {
+    if not are_connected(known.moves, from, to) { direct_clip_gains(known, from, to) }
+  }
+
+  ideas
 }
 
-// Stances with equal keys can stand in for each other, so only one of each group has to be tried.
-fn grouped(stances: [Stance], key_of: fn(Stance) -> List<Bool>) -> List<List<Stance>> {
-  var groups = Map<List<Bool>, List<Stance>>()
-  for stance in stances { groups.get_or_insert(key_of(stance), []).push(stance) }
+pub spec fn is_true(known: Connections, idea: Idea) -> Bool {
+  known.poses.has(idea.from.pose)
+    and known.poses.has(idea.to.pose)
+    and idea.new_pairs == known.gain(idea.from, idea.to)
+    and idea.new_pairs > 0
+}
+
+// A clip is left out only if it connects nothing, if one that's offered connects the very same
+// pairs, or if the list is full of ones that are as good.
+pub spec fn leave_out_fairly(
+  known: Connections,
+  ideas: [Idea],
+  count: Int,
+  from: Stance,
+  to: Stance,
+) -> Bool {
+  gain = known.gain(from, to)
+  gain == 0
+    or ideas.any(idea => idea.new_pairs == gain and has_effect_of(known, idea, from, to))
+    or ideas.size == count and ideas.all(idea => idea.new_pairs >= gain)
+}
+
+spec fn has_effect_of(known: Connections, idea: Idea, from: Stance, to: Stance) -> Bool {
+  opaque
+
+  every source in known.poses {
+    every target in known.poses {
+      is_new_pair(known.moves, idea.from, idea.to, source, target)
+        == is_new_pair(known.moves, from, to, source, target)
+    }
+  }
+}
+
+// Stances that have the same `drawings` on one side can stand in for each other, so only one of
+// each group has to be tried.
+data Group { drawings: List<Int>, stances: List<Stance> }
+
+fn grouped(known: Connections, side: Side) -> List<Group> {
+  claim are_groups(known, side, result)
+
+  var groups = Map<List<Int>, Group>()
+  for at, stance in known.stances {
+    invariant every drawings, group in groups {
+      group.drawings == drawings and is_group(known, side, group)
+    }
+
+    invariant every done in known.stances[..at] {
+      any drawings, _ in groups { drawings == known.drawings_on(side, done) }
+    }
+
+    drawings = known.drawings(side, stance)
+    groups.get_or_insert(drawings, Group { drawings, stances: [] }).stances.push(stance)
+  }
+
   groups.values()
+}
+
+// A clip from any stance in one group to any in another. The groups are given by their positions.
+data Candidate { start_at: Size, end_at: Size, new_pairs: Int }
+
+fn candidates(known: Connections, starts: [Group], ends: [Group]) -> List<Candidate> {
+  proved require are_groups(known, :sources, starts) and are_groups(known, :targets, ends)
+  claim are_candidates(known, starts, ends, result, (_, _) => true)
+
+  var found = List<Candidate>()
+  for end_at, end in ends {
+    invariant are_candidates(known, starts, ends, found, (_, j) => j < end_at)
+
+    gains = gains_by_drawing(known, end.stances[0])
+    for start_at, start in starts {
+      invariant are_candidates(
+        known,
+        starts,
+        ends,
+        found,
+        (i, j) => j < end_at or j == end_at and i < start_at,
+      )
+
+      new_pairs = total_gain(known, start, end, gains)
+      if new_pairs > 0 { found.push(Candidate { start_at, end_at, new_pairs }) }
+    }
+  }
+
+  found
 }
 
 // How many more drawings each one would lead to, if it led to this stance.
 fn gains_by_drawing(known: Connections, end: Stance) -> Map<Int, Int> {
-  targets = known.poses.filter(pose => known.targets_of(end).has(pose))
-  Map.of(
-    known.poses,
-    pose => (pose, Int(targets.count(target => not known.connects(pose, target)))),
-  )
+  proved require known.poses.has(end.pose)
+  claim every pose in known.poses { result.get(pose) == gain_of_drawing(known, pose, end) }
+
+  var gains = Map<Int, Int>()
+  for at, pose in known.poses {
+    invariant every done in known.poses[..at] {
+      gains.get(done) == gain_of_drawing(known, done, end)
+    }
+
+    gains[pose] = known.new_targets(pose, end).size
+  }
+
+  gains
+}
+
+fn total_gain(known: Connections, start: Group, end: Group, gains: Map<Int, Int>) -> Int {
+  proved require is_group(known, :sources, start) and is_group(known, :targets, end)
+  proved require every pose in known.poses {
+    gains.get(pose) == gain_of_drawing(known, pose, end.stances[0])
+  }
+
+  claim result == gain_between(known, start, end) and result >= 0
+
+  proof gain_by_sources(known, start.stances[0], end.stances[0])
+
+  var total = 0
+  for at, source in start.drawings {
+    invariant total >= 0
+      and total == start.drawings[..at].sum(done => gain_of_drawing(known, done, end.stances[0]))
+
+    total += gains[source]
+  }
+
+  total
+}
+
+fn first_ideas(
+  known: Connections,
+  poses: Map<Int, Pose>,
+  starts: [Group],
+  ends: [Group],
+  ranked: [Candidate],
+  count: Size,
+) -> List<Idea> {
+  proved require are_groups(known, :sources, starts) and are_groups(known, :targets, ends)
+  proved require are_candidates(known, starts, ends, ranked, (_, _) => true)
+  claim result.size == min(count, ranked.size)
+  claim every i, idea in result {
+    is_true(known, idea) and is_from(idea, ranked[i], starts, ends)
+  }
+
+  var ideas = List<Idea>()
+  for at in 0..min(count, ranked.size) {
+    invariant ideas.size == at
+    invariant every i, idea in ideas {
+      is_true(known, idea) and is_from(idea, ranked[i], starts, ends)
+    }
+
+    (start, end) = (starts[ranked[at].start_at], ends[ranked[at].end_at])
+    idea = easiest(start.stances, end.stances, ranked[at].new_pairs, poses)
+    proof stand_in(known, idea, start.stances[0], end.stances[0])
+    ideas.push(idea)
+  }
+
+  ideas
 }
 
 fn easiest(starts: [Stance], ends: [Stance], new_pairs: Int, poses: Map<Int, Pose>) -> Idea {
+  claim starts.has(result.from) and ends.has(result.to) and result.new_pairs == new_pairs
+
   starts
       .flat_map(from => ends.map(to => Idea { from, to, new_pairs }))
       .min_by(idea => effort(idea.from, idea.to, poses))

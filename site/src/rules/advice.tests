@@ -47,6 +47,28 @@ test "no clip connects more than the best idea, and each idea's count is true" (
   expect ideas.all(idea => idea.new_pairs == gain(drawn, idea.from, idea.to))
 }
 
+test "in a larger sketchbook too, the first idea is the best, and each connects what it promises" (
+  seed: u64,
+) {
+  set_time_limit(2m)
+  (ids, drawn) = larger_sketchbook(seed)
+  known = Connections(ids, all_moves(drawn))
+  before = plain_pairs(drawn, poses: ids)
+  ideas = best_ideas(known, named(ids), 3)
+  expect ideas.is_empty() == (before.size == ids.size * (ids.size - 1))
+  for idea in ideas {
+    added = plain_pairs(drawn + [clip(99, idea.from, idea.to, 2)], poses: ids).difference(before)
+    expect idea.new_pairs == added.size and Set.of(known.new_pairs(idea.from, idea.to)) == added
+  }
+
+  most = known.stances
+    .flat_map(
+      from => known.stances.map(to => plain_pairs(drawn + [clip(99, from, to, 2)], poses: ids).size)
+    )
+    .max()
+  expect before.size + (ideas.first()?.new_pairs else 0) == most
+}
+
 test "a rescue opens up what it says, and no other clip opens more" (sketches: List<Sketch>) {
   drawn = clips_of(sketches)
   known = connections_of(drawn)

@@ -115,20 +115,31 @@ fn add_to<K: Key + Copy + Owned>(edit sets: Map<K, Set<Int>>, key: K, pose: Int)
   sets.get_or_insert(key, Set()).add(pose)
 }
 
-pub fn Connections.targets_of(self, stance: Stance) -> read Set<Int> {
-  claim every pose: Int {
-    result.has(pose) == (@poses.has(stance.pose) and leads_to_pose(@moves, stance, pose))
-  }
+// A stance's sources are the drawings that lead to it, and its targets are those that it leads to.
+pub type Side = sources | targets
 
-  @targets[stance]
+pub spec fn Connections.drawings_on(self, side: Side, stance: Stance) -> [Int] {
+  match side {
+    :sources => @poses.filter(pose => pose_leads_to(@moves, pose, stance))
+    :targets => @poses.filter(pose => leads_to_pose(@moves, stance, pose))
+  }
 }
 
-pub fn Connections.sources_of(self, stance: Stance) -> read Set<Int> {
-  claim every pose: Int {
-    result.has(pose) == (@poses.has(pose) and pose_leads_to(@moves, pose, stance))
-  }
+pub fn Connections.drawings(self, side: Side, stance: Stance) -> List<Int> {
+  proved require @poses.has(stance.pose)
+  claim result == @drawings_on(side, stance)
 
-  @sources[stance]
+  if side == :sources {
+    sources = @sources[stance]
+    prove every pose in @poses { sources.has(pose) == lists(@sources, stance, pose) }
+    prove every pose in @poses { sources.has(pose) == pose_leads_to(@moves, pose, stance) }
+    @poses.filter(pose => sources.has(pose))
+  } else {
+    targets = @targets[stance]
+    prove every pose in @poses { targets.has(pose) == lists(@targets, stance, pose) }
+    prove every pose in @poses { targets.has(pose) == leads_to_pose(@moves, stance, pose) }
+    @poses.filter(pose => targets.has(pose))
+  }
 }
 
 pub fn Connections.connects(self, from: Int, to: Int) -> Bool {
@@ -199,7 +210,7 @@ pub fn Connections.new_pairs(self, from: Stance, to: Stance) -> List<(Int, Int)>
     }
   }
 
-  sources = @sources_of(from)
+  sources = @sources[from]
   var pairs = List<(Int, Int)>()
   for at, source in @poses {
     invariant pairs.size == @poses[..at].sum(
@@ -214,6 +225,7 @@ pub fn Connections.new_pairs(self, from: Stance, to: Stance) -> List<(Int, Int)>
       }
     }
 
+    prove sources.has(source) == lists(@sources, from, source)
     gained = if sources.has(source) { @new_targets(source, to) } else { [] }
     prove gained.size == @poses.count(target => is_new_pair(@moves, from, to, source, target))
     pairs.append(gained.map(target => (source, target)))
@@ -229,7 +241,10 @@ pub spec fn is_new_target(moves: [Move], source: Int, to: Stance, target: Int) -
 // The drawings that `source` would be connected to for the first time, if it led to this stance.
 pub fn Connections.new_targets(self, source: Int, to: Stance) -> List<Int> {
   proved require @poses.has(source) and @poses.has(to.pose)
-  claim result == @poses.filter(target => is_new_target(@moves, source, to, target))
+  claim result.size == @poses.count(target => is_new_target(@moves, source, to, target))
+  claim every target: Int {
+    result.has(target) == (@poses.has(target) and is_new_target(@moves, source, to, target))
+  }
 
   targets = @targets[to]
   already = @onward[source]
