@@ -1,7 +1,9 @@
 // Lays out the current pose among those that it can reach.
 import ../rules/clips { Move, Stance }
+import ../rules/connections { leads_to_pose }
 import ../rules/reach
 import ../rules/trail { Trail }
+import ../rules/walks
 import ./figure { Point, toward }
 
 // What can be reached from a stance, each as the route that leads there.
@@ -14,17 +16,65 @@ pub data Surroundings {
 }
 
 pub fn Surroundings.new(moves: [Move], here: Stance) -> Surroundings {
-  var around = Surroundings { here, next: [], farther: [] }
-  for move in moves {
-    var route = Trail(here)
-    if route.add(move) { around.next.push(route) }
+  claim result.here == here
+  claim every route in result.next + result.farther {
+    route.start == here and route.is_made_of(moves)
   }
 
-  for route in reach.quickest_trails(moves, here).values().sorted_by(trail => trail.frames()) {
+  // Each clip that starts here is offered, and a drawing is out of reach only if nothing leads to
+  // it.
+  claim every move in moves {
+    move.start() != here or result.next.any(route => route.moves == [move])
+  }
+
+  claim every pose: Int { result.has(pose) == leads_to_pose(moves, here, pose) }
+
+  var around = Surroundings { here, next: single_steps(moves, here), farther: [] }
+  spec next = around.next
+  quickest = reach.quickest_trails(moves, here)
+  routes = quickest.values().sorted_by(trail => trail.frames())
+  for at, route in routes {
+    invariant around.here == here and around.next == next
+    invariant every other in around.farther { routes.has(other) }
+    invariant every done in routes[..at] { around.has(done.end().pose) }
+
     if not around.has(route.end().pose) { around.farther.push(route) }
   }
 
+  proof walks.leads_to_itself(moves, here)
+  prove every route in around.next + around.farther {
+    walks.leads_to(moves, here, route.end())
+  } by {
+    walks.trail_leads(moves, route)
+  }
+
+  prove every end: Stance {
+    if walks.leads_to(moves, here, end) { around.has(end.pose) }
+  } by {
+    prove routes.has(quickest[end])
+  }
+
   around
+}
+
+fn single_steps(moves: [Move], here: Stance) -> List<Trail> {
+  claim every route in result { route.start == here and route.is_made_of(moves) }
+  claim every move in moves {
+    move.start() != here or result.any(route => route.moves == [move])
+  }
+
+  var routes = List<Trail>()
+  for at, move in moves {
+    invariant every route in routes { route.start == here and route.is_made_of(moves) }
+    invariant every done in moves[..at] {
+      done.start() != here or routes.any(route => route.moves == [done])
+    }
+
+    var route = Trail(here)
+    if route.add(move) { routes.push(route) }
+  }
+
+  routes
 }
 
 pub fn Surroundings.has(self, pose: Int) -> Bool {

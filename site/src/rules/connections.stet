@@ -60,7 +60,7 @@ spec fn lists<K: Key>(sets: Map<K, Set<Int>>, key: K, pose: Int) -> Bool {
   sets.get(key) is some(set) and set.has(pose)
 }
 
-fn are_among(moves: [Move], poses: [Int]) -> Bool {
+pub fn are_among(moves: [Move], poses: [Int]) -> Bool {
   moves.all(move => poses.has(move.start().pose) and poses.has(move.end().pose))
 }
 

@@ -1,6 +1,7 @@
 // Everything that the animator has made: her poses, the clips between them, and her trail.
 import json { Json }
-import ./clips { Clip, Move, Stance }
+import ./clips { Clip, Move, Stance, all_moves }
+import ./connections { are_among }
 import ../art/figure { Figure }
 import ./trail { Trail }
 
@@ -212,6 +213,14 @@ pub fn Sketchbook.extend_trail(edit self, route: Trail) -> ignorable Bool {
   claim @trail.moves == if result { old @trail.moves + route.moves } else { old @trail.moves }
 
   @set_trail(@trail.followed_by(route) else return false)
+}
+
+// The page searches a sketchbook's moves. They meet what Connections requires, and a route that's
+// made of them is never refused as out of date.
+pub proof fn moves_suit_the_sketchbook(book: Sketchbook, route: Trail) {
+  spec moves = all_moves(book.clips.values())
+  claim are_among(moves, book.poses.keys())
+  claim if route.is_made_of(moves) { is_current(route, book.clips) }
 }
 
 // Whether `after` makes the same moves as `before`, up to the first that no longer fits these
