@@ -47,7 +47,11 @@ pub fn Stance.mirrored(self) -> Stance {
   Stance { pose: @pose, facing: if @facing == :right { :left } else { :right } }
 }
 
-pub fn Clip.touches(self, pose: Int) -> Bool { @from.pose == pose or @to.pose == pose }
+pub fn Clip.touches(self, pose: Int) -> Bool {
+  claim result == [@from.pose, @to.pose].has(pose)
+
+  @from.pose == pose or @to.pose == pose
+}
 
 // Whether it has the same ends as the other, and allows all that the other does.
 pub spec fn Clip.can_stand_in_for(self, other: Clip) -> Bool {

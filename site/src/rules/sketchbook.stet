@@ -23,6 +23,9 @@ pub type Sketchbook {
 pub Sketchbook is Json
 
 fn is_current(trail: Trail, clips: Map<Int, Clip>) -> Bool {
+  claim result
+    == every move in trail.moves { clips.has(move.clip.id) and clips[move.clip.id] == move.clip }
+
   trail.moves.all(move => clips.get(move.clip.id) == move.clip)
 }
 

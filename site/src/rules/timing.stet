@@ -14,6 +14,8 @@ pub type Goal = anywhere | either_way(pose: Int) | at(Stance)
 pub data Request { start: Stance, goal: Goal, frames: RouteFrames }
 
 pub fn Goal.accepts(self, stance: Stance) -> Bool {
+  claim result == (self == :anywhere or self == :either_way(stance.pose) or self == :at(stance))
+
   match self {
     :anywhere => true
     :either_way(pose) => stance.pose == pose

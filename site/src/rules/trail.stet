@@ -13,6 +13,8 @@ pub Trail is Json
 pub fn Trail.new(start: Stance) -> Trail { Trail { start, moves: [] } }
 
 pub fn Trail.end(self) -> Stance {
+  claim result == if @moves.is_empty() { @start } else { @moves[@moves.size - 1].end() }
+
   if @moves.last() is some(last) { last.end() } else { @start }
 }
 
