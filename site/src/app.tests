@@ -30,6 +30,34 @@ test "each change can be undone and redone" {
   expect tab.is_visible("You're at Jump, facing right")
 }
 
+test "Undo goes back 100 changes" {
+  tab = open_tab("/")
+  tab.click("Pause")
+  tab.click("Clear")
+  for _ in 0..50 {
+    tab.click("Start facing left")
+    tab.click("Start facing right")
+  }
+
+  for _ in 0..100 { tab.click("Undo") }
+  expect tab.is_disabled("Undo") and tab.texts(total) == ["1 frame · 0.1 s"]
+}
+
+test "a pose and a clip that are made after deletions replace nothing" {
+  tab = open_tab("/")
+  tab.click("Poses")
+  tab.click("Delete Nap")
+  tab.click("Delete Wave")
+  tab.click("New pose")
+  tab.type("Name", "Bow")
+  tab.click("Save pose")
+  expect tab.texts(css(".pose strong"))[9..] == ["Faceplant", "Disco up", "Disco down", "Bow"]
+  tab.click("Clips")
+  tab.click("New clip")
+  tab.click("Save clip")
+  expect tab.texts(css("tbody strong"))[13..] == ["Sit down", "Boogie", "Take five", "Stand to Bow"]
+}
+
 test "two tabs take turns on one trail, and neither can undo the other's work" {
   first = open_tab("/")
   second = open_tab("/")

@@ -63,3 +63,21 @@ test "a rescue that can't be mirrored leaves the pose stuck facing the other way
   tab.click("Save clip")
   expect tab.texts(css(".dead-ends .worth small")) == ["Stuck either way", "Stuck facing left"]
 }
+
+test "every dead end gets a rescue, however many there are" {
+  tab = open_tab("/")
+  tab.click("Poses")
+  for name in ["Bow", "Shrug", "Point"] {
+    tab.click("New pose")
+    tab.type("Name", name)
+    tab.click("Save pose")
+  }
+
+  tab.click("Draw next")
+  expect tab.texts(css(".dead-ends figure:first-child strong"))
+    == ["Nap", "Faceplant", "Bow", "Shrug", "Point"]
+  expect tab.texts(css(".dead-ends b")).map(text => text.replace("Opens ", ""))
+    == ["13 drawings", "13 drawings", "14 drawings", "14 drawings", "14 drawings"]
+  expect tab.texts(css("[role=tab] .badge")) == ["5"]
+  expect tab.texts(css(".score")) == ["136 of 272 pairs are connected."]
+}

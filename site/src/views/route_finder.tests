@@ -44,6 +44,19 @@ test "when no route fits, the nearest lengths are offered" {
   expect tab.value("Frames") == "15" and tab.is_visible("Add to trail")
 }
 
+test "the nearest lengths are offered even when they're far off" {
+  tab = open_tab("/")
+  tab.click("Go to Nap by Duck → Sit down → Doze off")
+  tab.click("Add a clip to Stand")
+  tab.type("To", "Nap")
+  tab.type("Frame count", "400")
+  tab.click("Save clip")
+  tab.type("Frames", "1000")
+  expect tab.texts(css(".finder footer button")) == ["Try 799 frames", "Try 1,198 frames"]
+  tab.click("Try 1,198 frames")
+  expect tab.texts(verdict) == ["1200 − 2 shared = 1,198 frames, ending on Nap, facing right."]
+}
+
 test "a route turns round to end facing the way that was asked" {
   tab = open_tab("/")
   tab.type("Frames", "8")
