@@ -64,12 +64,7 @@ fn single_steps(moves: [Move], here: Stance) -> List<Trail> {
   }
 
   var routes = List<Trail>()
-  for at, move in moves {
-    invariant every route in routes { route.start == here and route.is_made_of(moves) }
-    invariant every done in moves[..at] {
-      done.start() != here or routes.any(route => route.moves == [done])
-    }
-
+  for move in moves {
     var route = Trail(here)
     if route.add(move) { routes.push(route) }
   }

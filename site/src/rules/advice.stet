@@ -120,8 +120,6 @@ fn candidates(known: Connections, starts: [Group], ends: [Group]) -> List<Candid
 
   var found = List<Candidate>()
   for end_at, end in ends {
-    invariant are_candidates(known, starts, ends, found, (_, j) => j < end_at)
-
     gains = gains_by_drawing(known, end.stances[0])
     for start_at, start in starts {
       invariant are_candidates(
@@ -146,13 +144,7 @@ fn gains_by_drawing(known: Connections, end: Stance) -> Map<Int, Int> {
   claim every pose in known.poses { result.get(pose) == gain_of_drawing(known, pose, end) }
 
   var gains = Map<Int, Int>()
-  for at, pose in known.poses {
-    invariant every done in known.poses[..at] {
-      gains.get(done) == gain_of_drawing(known, done, end)
-    }
-
-    gains[pose] = known.new_targets(pose, end).size
-  }
+  for pose in known.poses { gains[pose] = known.new_targets(pose, end).size }
 
   gains
 }
@@ -196,9 +188,6 @@ fn first_ideas(
   var ideas = List<Idea>()
   for at in 0..min(count, ranked.size) {
     invariant ideas.size == at
-    invariant every i, idea in ideas {
-      is_true(known, idea) and is_from(idea, ranked[i], starts, ends)
-    }
 
     (start, end) = (starts[ranked[at].start_at], ends[ranked[at].end_at])
     idea = easiest(start.stances, end.stances, ranked[at].new_pairs, poses)
@@ -310,12 +299,7 @@ fn ways_out(known: Connections, stuck: Stance) -> List<Rescue> {
   }
 
   var options = List<Rescue>()
-  for at, to in known.stances {
-    invariant every rescue in options { is_way_out(known, stuck, rescue) }
-    invariant every done in known.stances[..at] {
-      opened(known, stuck, done) == 0 or any rescue in options { rescue.to == done }
-    }
-
+  for to in known.stances {
     opens = known.targets_besides(to, stuck.pose)
     if opens > 0 { options.push(Rescue { to, opens }) }
   }
@@ -328,9 +312,7 @@ fn best_for_each_drawing(options: [Rescue], count: Size) -> List<Rescue> {
   claim are_best_of(result, options, count)
 
   var best = List<Rescue>()
-  for at, option in options {
-    invariant are_best_of(best, options[..at], count)
-
+  for option in options {
     if best.size < count and not best.any(other => other.to.pose == option.to.pose) {
       best.push(option)
     }

@@ -159,8 +159,6 @@ pub fn Connections.pair_count(self) -> Int {
 pub fn Connections.possible_pairs(self) -> Int {
   claim result == @poses.sum(from => @poses.count(to => to != from))
 
-  prove every from in @poses { @poses.count(to => to != from) == @poses.size - 1 }
-
   @poses.size * (@poses.size - 1)
 }
 
@@ -282,12 +280,6 @@ pub fn Connections.is_stuck(self, stance: Stance) -> Bool {
   require @poses.has(stance.pose)
   claim result == leads_nowhere(@moves, stance)
 
-  prove every to: Stance {
-    if leads_to(@moves, stance, to) { @poses.has(to.pose) }
-  } by {
-    stays_among(@moves, @poses, stance, to.pose)
-  }
-
   @targets_besides(stance, stance.pose) == 0
 }
 
@@ -330,7 +322,6 @@ pub fn Connections.dead_ends(self) -> List<DeadEnd> {
       @poses[..at].has(listed.stance.pose) and describes(self, listed)
     }
 
-    invariant found.all_distinct(listed => listed.stance.pose)
     invariant every done in @poses[..at] {
       if either_way(done, stance => @is_dead_end(stance)) {
         any listed in found { listed.stance.pose == done }

@@ -111,14 +111,6 @@ pub fn nearest_lengths(moves: [Move], request: Request) -> (Int?, Int?) {
 
   var shorter: Int? = none
   for frames in 1..max_route_frames + 1 {
-    invariant if shorter is some(found) {
-      1 <= found < min(frames, request.frames) and request.has_route_of(found, moves)
-    }
-
-    invariant every other in (shorter else 0) + 1..frames {
-      other == request.frames or not request.has_route_of(other, moves)
-    }
-
     if not countdown.can_finish(request.start, frames - 1) { continue }
     if frames > request.frames { return (shorter, frames) }
     if frames < request.frames { shorter = frames }

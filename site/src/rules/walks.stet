@@ -120,6 +120,8 @@ pub proof fn one_more_move(moves: [Move], extra: Move, from: Stance, to: Stance)
   claim leads_to(moves + [extra], from, to) == leads_with(moves, extra, from, to)
 
   more = moves + [extra]
+
+  // No move leaves the stances that are led to in one of those two ways.
   if leads_to(more, from, to) {
     leads_to_itself(moves, from)
     leads_to_itself(moves, extra.end())
@@ -133,7 +135,10 @@ pub proof fn one_more_move(moves: [Move], extra: Move, from: Stance, to: Stance)
     }
 
     stays_inside(more, from, to, stance => leads_with(moves, extra, from, stance))
-  } else if leads_to(moves, from, to) {
+  }
+
+  // And each of those ways is a walk, once the new move is allowed.
+  if leads_to(moves, from, to) {
     more_moves_lose_nothing(moves, more, from, to)
   } else if leads_with(moves, extra, from, to) {
     more_moves_lose_nothing(moves, more, from, extra.start())

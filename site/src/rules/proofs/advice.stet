@@ -63,11 +63,6 @@ proof fn gain_by_sources(known: Connections, from: Stance, to: Stance) {
   claim known.gain(from, to)
     == known.drawings_on(:sources, from).sum(source => gain_of_drawing(known, source, to))
 
-  filter_sum(
-    known.poses,
-    source => connections.pose_leads_to(known.moves, source, from),
-    source => gain_of_drawing(known, source, to),
-  )
   prove every source in known.poses {
     known.poses.count(target => is_new_pair(known.moves, from, to, source, target))
       == if connections.pose_leads_to(known.moves, source, from) {
@@ -84,16 +79,6 @@ proof fn stand_in(known: Connections, idea: Idea, from: Stance, to: Stance) {
   require known.drawings_on(:targets, idea.to) == known.drawings_on(:targets, to)
   claim has_effect_of(known, idea, from, to)
     and known.gain(idea.from, idea.to) == known.gain(from, to)
-
-  prove every pose in known.poses {
-    known.drawings_on(:sources, from).has(pose)
-        == connections.pose_leads_to(known.moves, pose, from)
-      and known.drawings_on(:sources, idea.from).has(pose)
-        == connections.pose_leads_to(known.moves, pose, idea.from)
-      and known.drawings_on(:targets, to).has(pose) == leads_to_pose(known.moves, to, pose)
-      and known.drawings_on(:targets, idea.to).has(pose)
-        == leads_to_pose(known.moves, idea.to, pose)
-  }
 
   prove has_effect_of(known, idea, from, to)
   prove every source in known.poses {
@@ -145,8 +130,6 @@ proof fn direct_clip_gains(known: Connections, source: Int, target: Int) {
   spec to = Stance { pose: target, facing: :right }
   claim known.gain(from, to) > 0
 
-  walks.leads_to_itself(known.moves, from)
   walks.leads_to_itself(known.moves, to)
-  prove is_new_pair(known.moves, from, to, source, target)
   prove known.poses.count(other => is_new_pair(known.moves, from, to, source, other)) > 0
 }

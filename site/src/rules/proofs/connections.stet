@@ -41,7 +41,6 @@ proof fn onward_is_counted(known: Connections, from: Int) {
   walks.leads_to_itself(known.moves, Stance { pose: from, facing: :right })
   prove every to in known.onward[from] { known.poses.has(to) } by {
     stays_among(known.moves, known.poses, Stance { pose: from, facing: :right }, to)
-    stays_among(known.moves, known.poses, Stance { pose: from, facing: :left }, to)
   }
 
   size_without(
@@ -59,13 +58,8 @@ proof fn targets_are_counted(known: Connections, stance: Stance, pose: Int) {
       == known.poses.count(other => other != pose and leads_to_pose(known.moves, stance, other))
 
   walks.leads_to_itself(known.moves, stance)
-  prove lists(known.targets, stance, stance.pose)
   prove every other: Int {
     lists(known.targets, stance, other) == known.targets[stance].has(other)
-  }
-
-  prove every other in known.targets[stance] { known.poses.has(other) } by {
-    stays_among(known.moves, known.poses, stance, other)
   }
 
   size_without(
@@ -80,6 +74,7 @@ proof fn stays_among(moves: [Move], poses: [Int], from: Stance, pose: Int) {
   require are_among(moves, poses) and poses.has(from.pose)
   claim if leads_to_pose(moves, from, pose) { poses.has(pose) }
 
+  // No single move leaves the poses, so no walk does.
   prove every to: Stance {
     if leads_to(moves, from, to) { poses.has(to.pose) }
   } by {
