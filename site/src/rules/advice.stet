@@ -143,8 +143,14 @@ fn gains_by_drawing(known: Connections, end: Stance) -> Map<Int, Int> {
   proved require known.poses.has(end.pose)
   claim every pose in known.poses { result.get(pose) == gain_of_drawing(known, pose, end) }
 
+  targets = known.drawings(:targets, end)
+  prove every pose in known.poses {
+    targets.count(target => not are_connected(known.moves, pose, target))
+      == gain_of_drawing(known, pose, end)
+  }
+
   var gains = Map<Int, Int>()
-  for pose in known.poses { gains[pose] = known.new_targets(pose, end).size }
+  for pose in known.poses { gains[pose] = known.count_apart(pose, targets) }
 
   gains
 }

@@ -237,7 +237,7 @@ pub spec fn is_new_target(moves: [Move], source: Int, to: Stance, target: Int) -
 }
 
 // The drawings that `source` would be connected to for the first time, if it led to this stance.
-pub fn Connections.new_targets(self, source: Int, to: Stance) -> List<Int> {
+fn Connections.new_targets(self, source: Int, to: Stance) -> List<Int> {
   proved require @poses.has(source) and @poses.has(to.pose)
   claim result.size == @poses.count(target => is_new_target(@moves, source, to, target))
   claim every target: Int {
@@ -256,6 +256,18 @@ pub fn Connections.new_targets(self, source: Int, to: Stance) -> List<Int> {
   }
 
   @poses.filter(target => targets.has(target) and not already.has(target))
+}
+
+// How many of these drawings `source` isn't connected to.
+pub fn Connections.count_apart(self, source: Int, targets: [Int]) -> Int {
+  proved require @poses.has(source)
+  claim result == targets.count(target => not are_connected(@moves, source, target))
+
+  already = @onward[source]
+  prove every target in targets { already.has(target) == lists(@onward, source, target) }
+  prove every target in targets { already.has(target) == are_connected(@moves, source, target) }
+
+  targets.count(target => not already.has(target))
 }
 
 // How many drawings this stance leads to, besides `pose`.
