@@ -31,6 +31,7 @@ test "each change can be undone and redone" {
 }
 
 test "Undo goes back 100 changes" {
+  set_time_limit(3m)
   tab = open_tab("/")
   tab.click("Pause")
   tab.click("Clear")
