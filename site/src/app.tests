@@ -92,6 +92,32 @@ test "the page goes on working when the browser has no room to save" {
   expect tab.is_visible("You're at Stand, facing right")
 }
 
+test "the browser asks before a pose or a clip that's half made is left, and not otherwise" {
+  (section, editor, save) =
+    each(("Poses", "New pose", "Save pose"), ("Clips", "Edit Duck", "Save clip"))
+  state = each("untouched", "changed", "saved", "canceled")
+  tab = open_tab("/")
+  tab.click(section)
+  tab.click(editor)
+  if state != "untouched" { tab.type("Name", "Bow") }
+  if state == "saved" { tab.click(save) }
+  if state == "canceled" { tab.click("Cancel") }
+  tab.reload()
+  expect tab.browser_messages() == if state == "changed" { ["Leave site?"] } else { [] }
+}
+
+test "the browser asks before work that it had no room for is left, until that has been saved" {
+  has_room_again = each(false, true)
+  tab = open_tab("/")
+  tab.set_storage_full(true)
+  tab.click("Go to Crouch by Duck")
+  tab.set_storage_full(not has_room_again)
+  tab.click("Go to Jump by Spring")
+  tab.reload()
+  expect tab.browser_messages() == if has_room_again { [] } else { ["Leave site?"] }
+  expect tab.is_visible("You're at Jump, facing right") == has_room_again
+}
+
 test "every screen fits a phone" {
   tab = open_tab("/")
   tab.resize(360, 740)
