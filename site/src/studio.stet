@@ -1,5 +1,6 @@
 // The open sketchbook, which is saved in the browser. Other files read it here, and change it only
 // through these functions, each of which is one step for Undo.
+import router
 import storage
 import extra/undo { History }
 import widgets/toasts
@@ -16,6 +17,13 @@ var history = History<Sketchbook>.new(max_steps: undo_steps)
 
 // Undo starts afresh after another tab's change, which it would otherwise erase.
 live saved = storage.slot("sketchbook", samples.example(), on.outside_change: @history.clear())
+
+// While the browser refuses to save, this tab has the only copy of her latest work.
+task guard_unsaved_work {
+  run while @saved.has_failed
+
+  await router.ask_before_leaving("Your latest changes couldn't be saved. Leave anyway?")
+}
 
 pub live book = @saved.value
 pub live is_unreadable = @saved.is_unreadable

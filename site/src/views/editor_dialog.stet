@@ -1,7 +1,8 @@
 // The frame that the pose editor and the clip editor share.
+import router
 import widgets/dialog
 
-// Escape is easy to press by accident, so it asks before it throws away any work.
+// Escape and Reload are easy to press by accident, so they ask before throwing away any work.
 pub view EditorDialog(
   title: Str,
   save_label: Str,
@@ -11,6 +12,12 @@ pub view EditorDialog(
   on.save,
   on.close,
 ) {
+  task guard_changes {
+    run while has_changed
+
+    await router.ask_before_leaving("Throw away your changes?")
+  }
+
   action escape() {
     skip if running
 
