@@ -36,7 +36,7 @@ view Page() {
     <Masthead/>
     if studio.is_unreadable {
       <p class="alert warning" role="alert">
-        "The sketchbook that's saved in this browser couldn't be read, so this is the example."
+        "The sketchbook that's saved in this browser couldn't be read, so this isn't your latest work."
       </p>
     }
     <main>

@@ -1,5 +1,5 @@
 import json
-import test_tabs { css, open_tab, wait }
+import test_tabs { css, open_blank_tab, open_tab, wait }
 import ./rules/clips { Clip }
 import ./rules/fixtures { clip, right }
 import ./rules/samples
@@ -73,14 +73,36 @@ test "two tabs take turns on one trail, and neither can undo the other's work" {
 test "a saved sketchbook that breaks a rule is set aside, and not lost" {
   tab = open_tab("/")
   tab.click("Go to Wave by Say hi")
-  saved = tab.stored(:local, "sketchbook") else panic("nothing was saved")
+  saved = tab.stored(:unsent, "sketchbook") else panic("nothing was saved")
   broken = saved.replace(`"is_mirrored":false`, `"is_mirrored":true`)
-  tab.store(:local, "sketchbook", broken)
+  tab.store(:unsent, "sketchbook", broken)
   tab.reload()
   expect tab.has_text(css(".alert"), "couldn't be read")
     and tab.texts(total) == ["37 frames · 3.1 s"]
   tab.click("Clear")
-  expect tab.stored(:local, "sketchbook.unread") == broken
+  expect tab.stored(:unsent, "sketchbook.unread") == broken
+}
+
+fn open_after_earlier_version(saved: Str) -> test_tabs.BrowserTab {
+  tab = open_blank_tab()
+  tab.store(:local, "sketchbook", saved)
+  tab.visit("/")
+  tab
+}
+
+test "a sketchbook that an earlier version saved is carried on with" {
+  tab = open_after_earlier_version(json.encode(samples.blank()))
+  expect tab.texts(total) == ["1 frame · 0.1 s"] and tab.count(css(".alert")) == 0
+  tab.click("Start facing left")
+  tab.reload()
+  expect tab.is_visible("You're at Stand, facing left") and tab.count(css(".card-inner")) == 0
+}
+
+test "what an earlier version saved is left alone if it can't be read" {
+  tab = open_after_earlier_version("[1, 2]")
+  expect tab.has_text(css(".alert"), "couldn't be read")
+  tab.click("Clear")
+  expect tab.count(css(".alert")) == 0 and tab.stored(:local, "sketchbook") == "[1, 2]"
 }
 
 test "the page goes on working when the browser has no room to save" {
@@ -147,7 +169,7 @@ fn open_large_sketchbook(size: Int) -> test_tabs.BrowserTab {
   }
 
   tab = open_tab("/")
-  tab.store(:local, "sketchbook", json.encode(book))
+  tab.store(:unsent, "sketchbook", json.encode(book))
   tab
 }
 

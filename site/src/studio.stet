@@ -15,8 +15,17 @@ const undo_steps = 100
 
 var history = History<Sketchbook>.new(max_steps: undo_steps)
 
-// Undo starts afresh after another tab's change, which it would otherwise erase.
-live saved = storage.slot("sketchbook", samples.example(), on.outside_change: @history.clear())
+// Earlier versions of the page saved here. It's only read, and stands in until the first change.
+live saved_earlier = storage.slot("sketchbook", samples.example())
+
+// This is the area that outlasts a killed browser. Undo starts afresh after another tab's change,
+// which it would otherwise erase.
+live saved = storage.slot(
+  "sketchbook",
+  @saved_earlier.value,
+  area: :unsent,
+  on.outside_change: @history.clear(),
+)
 
 // While the browser refuses to save, this tab has the only copy of her latest work.
 task guard_unsaved_work {
@@ -26,7 +35,10 @@ task guard_unsaved_work {
 }
 
 pub live book = @saved.value
-pub live is_unreadable = @saved.is_unreadable
+
+pub live is_unreadable =
+  @saved.is_unreadable or @saved.found is none and @saved_earlier.is_unreadable
+
 pub live can_undo = @history.can_undo()
 pub live can_redo = @history.can_redo()
 
