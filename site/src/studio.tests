@@ -1,5 +1,6 @@
 import json
 import test_tabs { BrowserTab, open_tab, wait }
+import ./rules/fixtures { clip, trail_of }
 
 with test_tabs
 
@@ -44,4 +45,47 @@ test "a clip isn't said to be saved when its pose has gone, unknown to this tab"
   save_elsewhere(tab, theirs)
   tab.click("Save clip")
   expect tab.is_visible("One of these poses has been deleted. Choose another.")
+}
+
+type Step = undo | redo | step_back | cut | pick | delete_pose | delete_clip | edit_clip
+
+fn take_step(tab: BrowserTab, step: Step) {
+  match step {
+    :undo => tab.press("ctrl+z")
+    :redo => tab.press("ctrl+shift+z")
+    :step_back => tab.click("Step back")
+    :cut => tab.click("Cut the trail after frame 6")
+    :pick => tab.click("Go to Jump by Spring")
+    :delete_pose => for target in ["Poses", "Delete Nap"] { tab.click(target) }
+    :delete_clip => for target in ["Clips", "Delete Trip"] { tab.click(target) }
+    :edit_clip => for target in ["Clips", "Edit Doze off", "Can be reversed", "Save clip"] {
+      tab.click(target)
+    }
+  }
+}
+
+// What's saved when the step follows another tab's save. Undo has to take back that step alone.
+fn outcome_of(step: Step, is_heard: Bool) -> Sketchbook {
+  tab = open_tab("/", browser: if is_heard { "up to date" } else { "behind" })
+
+  // This leaves something to undo and something to redo.
+  for target in ["Pause", "Go to Crouch by Duck", "Clear", "Undo"] { tab.click(target) }
+
+  // The other tab draws a pose, and a clip that it adds to the trail.
+  var theirs = with_bow(stored(tab))
+  bob = clip(99, theirs.trail.end(), theirs.trail.end(), 3)
+  expect theirs.put_clip(bob) and theirs.extend_trail(trail_of(bob))
+  save_elsewhere(tab, theirs, is_heard: is_heard)
+
+  take_step(tab, step)
+  after_step = stored(tab)
+  take_step(tab, :undo)
+  expect stored(tab) == theirs
+  after_step
+}
+
+test "a tab that's behind saves just what one that's up to date would" {
+  set_time_limit(2m)
+  step = each(Step.all)
+  expect outcome_of(step, false) == outcome_of(step, true)
 }
