@@ -60,31 +60,42 @@ pub fn figure_of(pose: Int) -> Figure { @poses.get(pose)?.figure else Figure {} 
 
 pub fn describe(stance: Stance) -> Text { "{name_of(stance.pose)}, facing {stance.facing.name}" }
 
-fn change(make_change: pure fn(edit Sketchbook)) {
-  before = copy @book
-  @saved.change(make_change)
+// This tab may not have heard of another's latest save, so every change starts from here.
+fn newest() -> Sketchbook {
+  @saved.read_again()
+  @book
+}
+
+fn change<R: Owned>(make_change: pure fn(edit Sketchbook) -> R) -> ignorable R {
+  before = newest()
+  answer = @saved.change(make_change)
   if @book != before { @history.record(before) }
+  answer
 }
 
 pub fn undo_change() {
-  var restored = copy @book
-  if @history.undo(edit restored) { @saved.set(restored) }
+  var restored = newest()
+  if @history.undo(edit restored) { restore(restored) }
 }
 
 pub fn redo_change() {
-  var restored = copy @book
-  if @history.redo(edit restored) { @saved.set(restored) }
+  var restored = newest()
+  if @history.redo(edit restored) { restore(restored) }
 }
+
+// The slot's `set` would overwrite what another tab has saved since a save of this one's failed.
+fn restore(book: Sketchbook) { @saved.change(it => it = copy book) }
 
 pub fn replace_book(book: Sketchbook) { change(it => it = copy book) }
 
 pub fn extend_trail(route: Trail) { change(it => it.extend_trail(route)) }
 pub fn set_trail(route: Trail) { change(it => it.set_trail(route)) }
 pub fn start_at(stance: Stance) { set_trail(Trail(stance)) }
-pub fn cut_trail(clip_count: Size) { set_trail(@trail.up_to(clip_count)) }
+pub fn cut_trail(clip_count: Size) { set_trail(newest().trail.up_to(clip_count)) }
 
 pub fn step_back() {
-  if not @trail.moves.is_empty() { cut_trail(@trail.moves.size - 1) }
+  clip_count = newest().trail.moves.size
+  if clip_count > 0 { cut_trail(clip_count - 1) }
 }
 
 // `opened` is the pose as it was when the editor was opened, or none for a new one.
@@ -93,27 +104,30 @@ pub fn save_pose(opened: Pose?, name: Str, figure: Figure) {
 }
 
 pub fn delete_pose(id: Int) {
-  clip_count = @clips.count((_, clip) => clip.touches(id))
+  before = newest()
+  clip_count = before.clips.count((_, clip) => clip.touches(id))
   along_with = if clip_count == 0 { "" } else { " and its {clip_count.with_noun("clip", "clips")}" }
-  change_and_tell("Deleted {name_of(id)}{along_with}.", it => it.remove_pose(id))
+  message = "Deleted {name_of(id)}{along_with}."
+  if change(it => it.remove_pose(id)) { tell(message, before.trail) }
 }
 
 // Returns false if either of the clip's poses has gone. A new clip is given its id here.
 pub fn save_clip(opened: Clip?, clip: Clip) -> Bool {
-  if not @poses.has(clip.from.pose) or not @poses.has(clip.to.pose) { return false }
-  change_and_tell("Saved {clip.name}.", it => it.save_clip(opened, clip))
+  before = newest()
+  if change(it => it.save_clip(opened, clip)) is none { return false }
+  tell("Saved {clip.name}.", before.trail)
   true
 }
 
 pub fn delete_clip(clip: Clip) {
-  change_and_tell("Deleted {clip.name}.", it => it.remove_clip(clip.id))
+  before = newest()
+  change(it => it.remove_clip(clip.id))
+  tell("Deleted {clip.name}.", before.trail)
 }
 
-// This is for a change that may cut the trail, which shouldn't happen unnoticed.
-fn change_and_tell(message: Str, make_change: pure fn(edit Sketchbook)) {
-  clips_before = @trail.moves.size
-  change(make_change)
-  if @trail.moves.size < clips_before {
+// This follows a change that may have cut the trail, which shouldn't happen unnoticed.
+fn tell(message: Str, trail_before: Trail) {
+  if @trail.moves.size < trail_before.moves.size {
     toasts.show(
       "{message} Your trail no longer joined up, so it now stops at frame {@trail.frames()}.",
       kind: :warning,

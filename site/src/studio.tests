@@ -37,6 +37,19 @@ test "Undo doesn't erase a pose that was saved elsewhere while this tab had no r
   expect stored(tab).poses.size == 15
 }
 
+test "catching up doesn't drop the work that this tab had no room for" {
+  tab = open_tab("/")
+  tab.set_storage_full(true)
+  tab.click("Go to Crouch by Duck")
+  tab.click("Dismiss")
+  tab.set_storage_full(false)
+  save_elsewhere(tab, with_bow(stored(tab)))
+  tab.click("Go to Jump by Spring")
+  expect tab.is_visible("You're at Jump, facing right") and stored(tab).poses.size == 15
+  tab.reload()
+  expect tab.browser_messages() == ["Leave site?"]
+}
+
 test "a clip isn't said to be saved when its pose has gone, unknown to this tab" {
   tab = open_tab("/")
   tab.click("Add a clip to Disco up")
