@@ -106,3 +106,16 @@ test "a clip that's being edited doesn't replace one that another tab has made i
   tab.click("Save clip")
   expect tab.texts(css("tbody strong"))[16..] == ["Boogie", "Stand to Disco down", "Take five"]
 }
+
+test "a clip isn't joined to a pose that another tab has drawn since its own was deleted" {
+  tab = open_tab("/")
+  other = open_tab("/")
+  tab.click("Clips")
+  tab.click("Edit Take five")
+  for target in ["Poses", "Delete Disco down", "New pose"] { other.click(target) }
+  other.type("Name", "Bow")
+  other.click("Save pose")
+  wait(100ms)
+  tab.click("Save clip")
+  expect tab.is_visible("One of these poses has been deleted. Choose another.")
+}

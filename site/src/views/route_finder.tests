@@ -87,3 +87,13 @@ test "a length that can't be used gets a sentence, and no route" {
   tab.type("Frames", "1")
   expect tab.texts(verdict) == ["One frame is just the pose that you're in."]
 }
+
+test "a new pose doesn't become the ending in place of one that was deleted" {
+  tab = open_tab("/")
+  tab.type("Ending on", "Disco down")
+  for target in ["Poses", "Delete Disco down", "New pose"] { tab.click(target) }
+  tab.type("Name", "Bow")
+  tab.click("Save pose")
+  tab.click("Animate")
+  expect tab.value("Ending on") == "" and tab.is_visible("Add to trail")
+}
