@@ -102,3 +102,36 @@ test "a tab that's behind saves just what one that's up to date would" {
   step = each(Step.all)
   expect outcome_of(step, false) == outcome_of(step, true)
 }
+
+// Makes a pose and a clip, and gives their ids.
+fn make_both(tab: BrowserTab, name: Str) -> (Int?, Int?) {
+  for (section, kind) in [("Poses", "pose"), ("Clips", "clip")] {
+    tab.click(section)
+    tab.click("New {kind}")
+    tab.type("Name", name)
+    tab.click("Save {kind}")
+  }
+
+  (stored(tab).poses.keys().last(), stored(tab).clips.keys().last())
+}
+
+const removals: List<List<Text>> = [
+  ["Poses", "Delete Bow"],
+  ["Undo", "Undo"],
+  ["Sketchbook", "Open the example", "Replace"],
+]
+
+// An editor, a field or another tab may still be holding the old id.
+test "an id never names anything else, however its pose or clip went" {
+  set_time_limit(2m)
+  removal = each(removals)
+  is_in_other_tab = each(false, true)
+  tab = open_tab("/")
+  (pose_id, clip_id) = make_both(tab, "Bow")
+  for target in removal { tab.click(target) }
+  expect stored(tab) == samples.example()
+
+  (next_pose_id, next_clip_id) =
+    make_both(if is_in_other_tab { open_tab("/") } else { tab }, "Shrug")
+  expect next_pose_id != pose_id and next_clip_id != clip_id
+}
