@@ -98,9 +98,12 @@ pub fn step_back() {
   if clip_count > 0 { cut_trail(clip_count - 1) }
 }
 
+fn draw_lot() -> u32 { u32(Random.below(1 << 32)) }
+
 // `opened` is the pose as it was when the editor was opened, or none for a new one.
 pub fn save_pose(opened: Pose?, name: Str, figure: Figure) {
-  change(it => it.save_pose(opened, name, figure))
+  lot = draw_lot()
+  change(it => it.save_pose(opened, name, figure, lot))
 }
 
 pub fn delete_pose(id: Int) {
@@ -114,7 +117,8 @@ pub fn delete_pose(id: Int) {
 // Returns false if either of the clip's poses has gone. A new clip is given its id here.
 pub fn save_clip(opened: Clip?, clip: Clip) -> Bool {
   before = newest()
-  if change(it => it.save_clip(opened, clip)) is none { return false }
+  lot = draw_lot()
+  if change(it => it.save_clip(opened, clip, lot)) is none { return false }
   tell("Saved {clip.name}.", before.trail)
   true
 }

@@ -15,7 +15,7 @@ fn save_elsewhere(tab: BrowserTab, theirs: Sketchbook, is_heard: Bool = false) {
 }
 
 fn with_bow(take theirs: Sketchbook) -> Sketchbook {
-  theirs.add_pose("Bow", Figure {})
+  theirs.add_pose("Bow", Figure {}, 99)
   theirs
 }
 

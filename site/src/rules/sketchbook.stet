@@ -36,18 +36,25 @@ pub fn Sketchbook.new(first: Pose) -> Sketchbook {
   Sketchbook { poses, clips: Map(), trail: Trail(Stance { pose: first.id, facing: :right }) }
 }
 
-// A file can have any ids, so one more than the greatest could overflow.
-fn unused_id<T>(taken: Map<Int, T>) -> Int {
-  claim not taken.has(result)
+// An editor or another tab may still hold the id of something that has gone, which Undo leaves no
+// trace of. So the search starts from `lot`, a number that the caller draws at random.
+fn unused_id<T>(taken: Map<Int, T>, lot: u32) -> Int {
+  claim not taken.has(result) and (taken.has(Int(lot)) or result == lot)
 
-  var id: Int = taken.size
+  var id: Int = lot
   while taken.has(id) { id += 1 }
   id
 }
 
 // Saves a pose from the editor, which `opened` an old one or none. Another tab may since have
-// changed that one, or deleted it and used its id again, and then this is added as a new pose.
-pub fn Sketchbook.save_pose(edit self, opened: Pose?, name: Str, figure: Figure) -> ignorable Int {
+// changed or deleted that one, and then this is added as a new pose.
+pub fn Sketchbook.save_pose(
+  edit self,
+  opened: Pose?,
+  name: Str,
+  figure: Figure,
+  lot: u32,
+) -> ignorable Int {
   claim @poses.get(result) is some(saved) and saved.name == name and saved.figure == figure
   claim if opened is some(pose) and (old @poses).get(pose.id) == pose { result == pose.id }
 
@@ -60,11 +67,11 @@ pub fn Sketchbook.save_pose(edit self, opened: Pose?, name: Str, figure: Figure)
     return pose.id
   }
 
-  @add_pose(name, figure)
+  @add_pose(name, figure, lot)
 }
 
 // The same for a clip, whose own id is ignored. It's none if either of its poses is gone.
-pub fn Sketchbook.save_clip(edit self, opened: Clip?, clip: Clip) -> ignorable Int? {
+pub fn Sketchbook.save_clip(edit self, opened: Clip?, clip: Clip, lot: u32) -> ignorable Int? {
   claim (result is not none) == (@poses.has(clip.from.pose) and @poses.has(clip.to.pose))
   claim if result is some(id) {
     @clips.get(id) == Clip { ..clip, id }
@@ -84,11 +91,11 @@ pub fn Sketchbook.save_clip(edit self, opened: Clip?, clip: Clip) -> ignorable I
     return if @put_clip(Clip { ..clip, id: was.id }) { was.id } else { none }
   }
 
-  @add_clip(clip)
+  @add_clip(clip, lot)
 }
 
 // Gives a new pose an id of its own, and returns that.
-pub fn Sketchbook.add_pose(edit self, name: Str, figure: Figure) -> ignorable Int {
+pub fn Sketchbook.add_pose(edit self, name: Str, figure: Figure, lot: u32) -> ignorable Int {
   claim @poses.get(result) is some(added) and added.name == name and added.figure == figure
 
   // It never takes the place of anything that she has made.
@@ -96,13 +103,13 @@ pub fn Sketchbook.add_pose(edit self, name: Str, figure: Figure) -> ignorable In
   claim every id, pose in old @poses { @poses.get(id) == pose }
   claim identical(@clips, old @clips) and @trail == old @trail
 
-  id = unused_id(@poses)
+  id = unused_id(@poses, lot)
   @put_pose(Pose { id, name, figure })
   id
 }
 
 // Gives a new clip an id of its own, and returns that. It's none if either of its poses is gone.
-pub fn Sketchbook.add_clip(edit self, clip: Clip) -> ignorable Int? {
+pub fn Sketchbook.add_clip(edit self, clip: Clip, lot: u32) -> ignorable Int? {
   claim (result is not none) == (@poses.has(clip.from.pose) and @poses.has(clip.to.pose))
   claim if result is some(id) {
     @clips.get(id) == Clip { ..clip, id } and @clips.size == old @clips.size + 1
@@ -114,7 +121,7 @@ pub fn Sketchbook.add_clip(edit self, clip: Clip) -> ignorable Int? {
   claim every id, other in old @clips { @clips.get(id) == other }
   claim identical(@poses, old @poses) and @trail == old @trail
 
-  id = unused_id(@clips)
+  id = unused_id(@clips, lot)
   if @put_clip(Clip { ..clip, id }) { id } else { none }
 }
 
