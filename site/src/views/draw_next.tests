@@ -81,3 +81,12 @@ test "every dead end gets a rescue, however many there are" {
   expect tab.texts(css("[role=tab] .badge")) == ["5"]
   expect tab.texts(css(".score")) == ["136 of 272 pairs are connected."]
 }
+
+test "after Undo, the map shows the suggestion that has the focus" {
+  tab = open_advice()
+  tab.press_in(css(".ideas li:first-child button"), "enter")
+  tab.press_in("Save clip", "enter")
+  tab.press("ctrl+z")
+  expect tab.is_focused(css(".ideas li:first-child button"))
+  expect tab.has_text(css(".legend.red"), "Nap → Disco down would add 33.")
+}
