@@ -1,4 +1,4 @@
-import test_tabs { css, open_tab }
+import test_tabs { css, open_tab, wait }
 
 with test_tabs
 
@@ -89,4 +89,22 @@ test "after Undo, the map shows the suggestion that has the focus" {
   tab.press("ctrl+z")
   expect tab.is_focused(css(".ideas li:first-child button"))
   expect tab.has_text(css(".legend.red"), "Nap → Disco down would add 33.")
+}
+
+test "whatever changes, the map shows the card that she's on, or the best if that has gone" {
+  set_time_limit(2m)
+  card = each(".ideas li:nth-child(1)", ".ideas li:nth-child(3)", ".dead-ends li:nth-child(1)")
+  deleted = each("Nap", "Disco down", "Crouch")
+  tab = open_advice()
+  tab.focus(css("{card} button"))
+  other = open_tab("/")
+  other.click("Poses")
+  other.click("Delete {deleted}")
+  wait(100ms)
+
+  is_still_there = tab.count(css("li:focus-within")) == 1
+  expected = if is_still_there { "li:focus-within" } else { ".ideas li:first-child" }
+  ends = tab.texts(css("{expected} figcaption strong"))
+  expect tab.has_text(css(".legend.red"), "{ends[0]} → {ends[1]} would add")
+  expect tab.count(css("{expected}.shown")) == 1
 }
