@@ -1,6 +1,6 @@
 // Advice on which clips to draw next.
 import icons { Icon }
-import ../rules/advice
+import ../rules/advice { Idea }
 import ../rules/clips { Stance }
 import ../rules/connections { DeadEnd }
 import ../studio
@@ -12,14 +12,14 @@ const ideas_shown = 3
 
 data Link { from: Stance, to: Stance }
 
+// A card's place on the page. What it suggests can change, or go, while she's pointing at it.
+type Card = idea(at: Int) | rescue(from: Stance)
+
 pub view DrawNext() {
-  var pointed: Link? = none
+  var pointed: Card? = none
   live known = studio.connections
   live ideas = advice.best_ideas(@known, studio.poses, ideas_shown)
-  live best = @ideas.first().map(idea => Link { from: idea.from, to: idea.to })
-
-  // A card that goes from under the pointer doesn't report it, and its poses may have gone too.
-  live shown = if @pointed is some(link) and exists(link) { some(link) } else { @best }
+  live shown = link_on(@pointed, @ideas) else link_on(Card.idea(0), @ideas)
 
   <div class="draw-next">
     <section class="panel stack ideas">
@@ -31,7 +31,12 @@ pub view DrawNext() {
       <ol>
         for i, idea in @ideas key i {
           link = Link { from: idea.from, to: idea.to }
-          <Suggestion link={link} is_shown={@shown == link} on.point={@pointed = value}>
+          <Suggestion
+            card={:idea(i)}
+            link={link}
+            is_shown={@shown == link}
+            on.point={@pointed = value}
+          >
             <b>"+{idea.new_pairs.with_noun("pair", "pairs")}"</b>
             if idea.new_pairs == @ideas[0].new_pairs { <span class="badge primary">"Best"</span> }
           </Suggestion>
@@ -54,8 +59,18 @@ pub view DrawNext() {
   </div>
 }
 
-fn exists(link: Link) -> Bool {
-  studio.poses.has(link.from.pose) and studio.poses.has(link.to.pose)
+fn link_on(card: Card?, ideas: [Idea]) -> Link? {
+  match try card {
+    :idea(at) => ideas.get(at).map(idea => Link { from: idea.from, to: idea.to })
+    :rescue(from) => {
+      if not studio.dead_ends.any(dead_end => dead_end.stance == from) { return none }
+      best_rescue(from).map(rescue => Link { from, to: rescue.to })
+    }
+  }
+}
+
+fn best_rescue(stuck: Stance) -> advice.Rescue? {
+  advice.rescues(studio.connections, studio.poses, stuck, 1).first()
 }
 
 fn why_no_ideas() -> Str {
@@ -66,26 +81,31 @@ fn why_no_ideas() -> Str {
   "Every drawing already leads to every other. Time for a new pose!"
 }
 
-view Rescue(dead_end: DeadEnd, shown: Link?, on.point: Link?) {
-  live rescues = advice.rescues(studio.connections, studio.poses, dead_end.stance, 1)
+view Rescue(dead_end: DeadEnd, shown: Link?, on.point: Card?) {
+  live best = best_rescue(dead_end.stance)
 
-  if @rescues.first() is some(rescue) {
+  if @best is some(rescue) {
     link = Link { from: dead_end.stance, to: rescue.to }
     way = if dead_end.is_both_ways { "either way" } else { "facing {link.from.facing.name}" }
-    <Suggestion link={link} is_shown={shown == link} on.point={on.point(value)}>
+    <Suggestion
+      card={:rescue(link.from)}
+      link={link}
+      is_shown={shown == link}
+      on.point={on.point(value)}
+    >
       <b>"Opens {rescue.opens.with_noun("drawing", "drawings")}"</b>
       <small>"Stuck {way}"</small>
     </Suggestion>
   }
 }
 
-view Suggestion(link: Link, is_shown: Bool, children: view(), on.point: Link?) {
+view Suggestion(card: Card, link: Link, is_shown: Bool, children: view(), on.point: Card?) {
   <li
     class="paper light"
     class.shown={is_shown}
-    on.pointerenter={on.point(link)}
+    on.pointerenter={on.point(card)}
     on.pointerleave={on.point(none)}
-    on.focusin={on.point(link)}
+    on.focusin={on.point(card)}
     on.focusout={on.point(none)}
   >
     <div class="link-ends">
