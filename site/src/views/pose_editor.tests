@@ -41,6 +41,14 @@ test "the arrow keys turn a joint, which can be swapped to the far side and rese
   expect bend_of(tab, "Near knee") == "10"
 }
 
+test "the keys can straighten a back that's 6 degrees off, as the pointer can" {
+  tab = open_editor("Edit Stride")
+  expect bend_of(tab, "Shoulders") == "-6"
+  tab.press_in("Shoulders", "right")
+  tab.press("shift+right")
+  expect bend_of(tab, "Shoulders") == "0"
+}
+
 test "a pose needs a name of its own" {
   tab = open_editor("Trace a new pose from Wave")
   tab.click("Save pose")
