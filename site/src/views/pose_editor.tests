@@ -1,4 +1,5 @@
 import test_tabs { css, open_tab, wait }
+import ../art/figure { Bone }
 
 with test_tabs
 
@@ -47,6 +48,17 @@ test "the keys can straighten a back that's 6 degrees off, as the pointer can" {
   tab.press_in("Shoulders", "right")
   tab.press("shift+right")
   expect bend_of(tab, "Shoulders") == "0"
+}
+
+test "the keys turn every joint by a single degree either way, so they reach any angle" {
+  tab = open_editor("Edit Stand")
+  for bone in Bone.all {
+    for (key, turn) in [("right", 1), ("up", 1), ("left", -1), ("down", -1)] {
+      before = bend_of(tab, bone.tip).to_int() else panic("a bend is a number")
+      tab.press_in(bone.tip, "shift+{key}")
+      expect bend_of(tab, bone.tip) == "{before + turn}"
+    }
+  }
 }
 
 test "a pose needs a name of its own" {
