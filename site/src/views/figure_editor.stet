@@ -22,9 +22,10 @@ pub view FigureEditor(edit figure: Figure, original: Figure) {
   }
 
   fn press(bone: Bone, event: KeyEvent) {
+    degrees = if event.shift { 1 } else { degrees_a_key }
     match event.key {
-      "ArrowRight" | "ArrowUp" => @figure.turn(bone, degrees_a_key)
-      "ArrowLeft" | "ArrowDown" => @figure.turn(bone, -degrees_a_key)
+      "ArrowRight" | "ArrowUp" => @figure.turn(bone, degrees)
+      "ArrowLeft" | "ArrowDown" => @figure.turn(bone, -degrees)
       else => return
     }
 

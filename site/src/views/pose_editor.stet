@@ -50,7 +50,7 @@ view PoseForm(original: Opened) {
         "Off the ground" <input type="range" min="0" max="50" value={edit @figure.lift}/>
       </label>
       <p class="muted">
-        "Drag the blue joints, or tab to one and use the arrow keys. Draw her facing right. Each clip says which way she faces when it plays."
+        "Drag the blue joints, or tab to one and use the arrow keys, with Shift for small turns. Draw her facing right. Each clip says which way she faces when it plays."
       </p>
       <div class="row">
         <button type="button" class="small" on.click={@figure = @figure.with_limbs_swapped()}>
