@@ -97,3 +97,21 @@ test "a new pose doesn't become the ending in place of one that was deleted" {
   tab.click("Animate")
   expect tab.value("Ending on") == "" and tab.is_visible("Add to trail")
 }
+
+// Nothing there takes the focus, so only a mouse could get the rest of a name from its tooltip.
+test "a clip's whole name shows in the route and on the trail, however long it is" {
+  name = each("The big slow wind-up into the disco", "W".repeat(40))
+  width = each(1280, 360)
+  tab = open_tab("/")
+  tab.resize(width, 800)
+  tab.click("Add a clip to Disco up")
+  tab.type("Name", name)
+  tab.click("Save clip")
+  tab.type("Frames", "6")
+  tab.type("Ending on", "Disco up")
+  expect tab.texts(css(".route .move-name")) == [name]
+  expect not tab.overflows_horizontally(css(".route, .route .move-name span"))
+  tab.click("Replace trail")
+  expect tab.texts(css(".span .move-name")) == [name]
+  expect not tab.overflows_horizontally(css("html, .span, .span .move-name span"))
+}
