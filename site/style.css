@@ -59,7 +59,7 @@ dialog.editor form { max-width: none; }
 
 .clipped { min-width: 0; overflow: hidden; text-overflow: ellipsis; white-space: nowrap; }
 
-.move-name { display: inline-flex; align-items: center; gap: 0.2em; max-width: 100%; }
+.move-name { display: inline-flex; align-items: center; gap: 0.2em; max-width: 100%; overflow-wrap: anywhere; }
 .move-name svg { flex: none; width: 1em; height: 1em; color: var(--red-pencil); }
 
 .thumbnail { display: block; height: auto; aspect-ratio: 1; overflow: visible; }

@@ -13,7 +13,7 @@ test "a pose that's out of reach can be linked, and then reached" {
   expect tab.texts(css(".total")) == ["45 frames · 3.8 s"]
 
   // It wasn't marked as reversible.
-  expect tab.texts(css(".card-inner .clipped")) == ["Disco down", "Boogie"]
+  expect tab.texts(css(".card-inner strong, .card-inner .move-name")) == ["Disco down", "Boogie"]
 }
 
 test "a frame count that can't be right is refused, and the rest of the form is kept" {

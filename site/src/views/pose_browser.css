@@ -38,6 +38,7 @@
 }
 
 .wheel button > * { max-width: 100%; }
+.wheel :global(.move-name span) { overflow: hidden; text-overflow: ellipsis; white-space: nowrap; }
 .wheel button :global(.thumbnail) { width: calc(var(--picture) * var(--unit)); transition: width 0.45s; }
 .wheel button:not(.card-center):is(:hover, :focus-visible) { z-index: 2; scale: 1.08; }
 

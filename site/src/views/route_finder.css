@@ -6,8 +6,7 @@
 .fields label:nth-child(2) { flex: 1; }
 
 .route { display: flex; flex-wrap: wrap; gap: 0.25rem; max-height: 6rem; margin: 0; padding: 0; overflow-y: auto; list-style: none; }
-.route li { display: flex; align-items: baseline; gap: 0.3rem; max-width: 11rem; margin: 0; padding: 0 0.35rem; box-shadow: none; font-size: 0.76rem; }
-.route li > :global(.move-name) { min-width: 0; }
+.route li { display: flex; align-items: baseline; gap: 0.3rem; margin: 0; padding: 0 0.35rem; box-shadow: none; font-size: 0.76rem; }
 
 .verdict { color: var(--muted-foreground); font-size: 0.8rem; }
 

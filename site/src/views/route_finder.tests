@@ -8,7 +8,7 @@ test "a route is shown with its sum, and can replace the trail" {
   tab = open_tab("/")
   tab.type("Frames", "9")
   tab.type("Ending on", "Sit")
-  expect tab.texts(css(".route .clipped")) == ["Duck", "Sit down"]
+  expect tab.texts(css(".route .move-name")) == ["Duck", "Sit down"]
   expect tab.texts(css(".route small")) == ["4", "6"]
   expect tab.texts(verdict) == ["10 − 1 shared = 9 frames, ending on Sit, facing right."]
   tab.click("Replace trail")
@@ -27,7 +27,7 @@ test "every shuffle lasts as long as was asked" {
   for _ in 0..6 {
     lengths = tab.texts(css(".route small")).filter_map(text => text.to_int())
     expect lengths.sum() - (lengths.size - 1) == 48
-    seen.add(tab.texts(css(".route .clipped")))
+    seen.add(tab.texts(css(".route .move-name")))
     tab.click("Shuffle")
   }
 
@@ -62,7 +62,7 @@ test "a route turns round to end facing the way that was asked" {
   tab.type("Frames", "8")
   tab.type("Ending on", "High kick")
   tab.type("Facing", "left")
-  expect tab.texts(css(".route .clipped")) == ["Turn", "Kick"]
+  expect tab.texts(css(".route .move-name")) == ["Turn", "Kick"]
   expect tab.count(css(`.route [aria-label="mirrored"]`)) == 1
 
   // The wave can't be mirrored.
@@ -107,6 +107,7 @@ test "a clip's whole name shows in the route and on the trail, however long it i
   tab.click("Add a clip to Disco up")
   tab.type("Name", name)
   tab.click("Save clip")
+  tab.click("Dismiss")  // On a phone, the toast covers the route's buttons.
   tab.type("Frames", "6")
   tab.type("Ending on", "Disco up")
   expect tab.texts(css(".route .move-name")) == [name]

@@ -24,7 +24,6 @@ li { display: flex; flex: none; align-items: center; margin: 0; }
   justify-items: center;
   gap: 0.45rem;
   min-width: 5.5rem;
-  max-width: 10rem;
   padding-inline: 0.6rem;
   background: linear-gradient(var(--line), var(--line)) center / 100% 3px no-repeat;
   font-size: 0.82rem;

@@ -4,7 +4,7 @@ with test_tabs
 
 test "the strip numbers each key drawing, and counts a join once" {
   tab = open_tab("/")
-  expect tab.texts(css(".span .clipped"))
+  expect tab.texts(css(".span .move-name"))
     == ["Say hi", "Say hi", "Step off", "Speed up", "Front flip", "Rise"]
   expect tab.texts(css(".span small"))
     == ["6 frames", "6 frames", "5 frames", "4 frames", "13 frames", "8 frames"]
@@ -17,9 +17,9 @@ test "a key drawing shows its frame, and the clip that's playing is marked" {
   tab = open_tab("/")
   tab.click("Show frame 18: Run, facing right")
   expect tab.texts(css(".counter")) == ["18 / 37"]
-  expect tab.texts(css(".playing .clipped")) == ["Speed up"]
+  expect tab.texts(css(".playing .move-name")) == ["Speed up"]
   tab.type("Frame", "19")
-  expect tab.texts(css(".playing .clipped")) == ["Front flip"]
+  expect tab.texts(css(".playing .move-name")) == ["Front flip"]
 }
 
 test "the trail can be stepped back, cut and cleared" {

@@ -19,7 +19,7 @@ pub fn route_name(route: Trail) -> Text { route.moves.map(move_name).join(" → 
 // The same as `move_name` in less room.
 pub view MoveName(move: Move) {
   <span class="move-name" data-tip={move_name(move)}>
-    <span class="clipped">{move.clip.name}</span>
+    <span>{move.clip.name}</span>
     if move.is_reversed { <Icon name={icons.rewind} aria-label="reversed"/> }
     if move.is_mirrored {
       <Icon name={icons.flip_vertical_2} aria-label="mirrored"/>
