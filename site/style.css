@@ -62,6 +62,9 @@ dialog.editor form { max-width: none; }
 .move-name { display: inline-flex; align-items: center; gap: 0.2em; max-width: 100%; overflow-wrap: anywhere; }
 .move-name svg { flex: none; width: 1em; height: 1em; color: var(--red-pencil); }
 
+/* A toast quotes a name, which may be one long word. */
+[data-kind] { overflow-wrap: anywhere; }
+
 .thumbnail { display: block; height: auto; aspect-ratio: 1; overflow: visible; }
 .shadow { fill: var(--blue-pencil); opacity: 0.3; }
 

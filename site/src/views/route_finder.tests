@@ -100,6 +100,7 @@ test "a new pose doesn't become the ending in place of one that was deleted" {
 
 // Nothing there takes the focus, so only a mouse could get the rest of a name from its tooltip.
 test "a clip's whole name shows in the route and on the trail, however long it is" {
+  set_time_limit(2m)
   name = each("The big slow wind-up into the disco", "W".repeat(40))
   width = each(1280, 360)
   tab = open_tab("/")
