@@ -19,6 +19,9 @@ pub fn best_ideas(known: Connections, poses: Map<Int, Pose>, count: Size) -> Lis
     every earlier in 0..later { result[earlier].new_pairs >= result[later].new_pairs }
   }
 
+  // No clip is offered twice, which would crowd out the next best.
+  claim result.all_distinct(idea => (idea.from, idea.to))
+
   // No better clip is passed over.
   claim every from in known.stances {
     every to in known.stances { leave_out_fairly(known, result, count, from, to) }
@@ -92,7 +95,7 @@ spec fn has_effect_of(known: Connections, idea: Idea, from: Stance, to: Stance) 
 data Group { drawings: List<Int>, stances: List<Stance> }
 
 fn grouped(known: Connections, side: Side) -> List<Group> {
-  claim are_groups(known, side, result)
+  claim are_groups(known, side, result) and result.all_distinct(group => group.drawings)
 
   var groups = Map<List<Int>, Group>()
   for at, stance in known.stances {
@@ -117,11 +120,17 @@ data Candidate { start_at: Size, end_at: Size, new_pairs: Int }
 fn candidates(known: Connections, starts: [Group], ends: [Group]) -> List<Candidate> {
   proved require are_groups(known, :sources, starts) and are_groups(known, :targets, ends)
   claim are_candidates(known, starts, ends, result, (_, _) => true)
+  claim result.all_distinct(one => (one.start_at, one.end_at))
 
   var found = List<Candidate>()
   for end_at, end in ends {
+    invariant every one in found { one.end_at < end_at }
+
     gains = gains_by_drawing(known, end.stances[0])
     for start_at, start in starts {
+      invariant every one in found {
+        one.end_at < end_at or one.end_at == end_at and one.start_at < start_at
+      }
       invariant are_candidates(
         known,
         starts,
