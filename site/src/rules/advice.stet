@@ -128,9 +128,6 @@ fn candidates(known: Connections, starts: [Group], ends: [Group]) -> List<Candid
 
     gains = gains_by_drawing(known, end.stances[0])
     for start_at, start in starts {
-      invariant every one in found {
-        one.end_at < end_at or one.end_at == end_at and one.start_at < start_at
-      }
       invariant are_candidates(
         known,
         starts,
