@@ -61,6 +61,13 @@ pub fn Trail.followed_by(self, next: Trail) -> Trail? {
   Trail { start: @start, moves: @moves + next.moves }
 }
 
+// The frame on which this trail would end, if the other were added to it.
+pub fn Trail.frames_with(self, next: Trail) -> Int {
+  claim if @followed_by(next) is some(both) { result == both.frames() }
+
+  @frames() + next.frames() - 1
+}
+
 // The trail as far as its first `count` clips.
 pub fn Trail.up_to(self, count: Size) -> Trail {
   claim result.start == @start and result.moves == @moves[..min(count, @moves.size)]

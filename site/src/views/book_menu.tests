@@ -66,5 +66,6 @@ test "each screen of a blank sketchbook says what to do, on the way to a first a
   tab.click("Save clip")
   tab.click("Go to Bow by Stand to Bow")
   tab.click("Go to Stand by Stand to Bow (reversed)")
-  expect tab.texts(css(".frame-number")) == ["1", "6", "11"] and tab.is_visible("Loops")
+  expect tab.texts(css(".frame-number")) == ["1", "6", "11"]
+  expect tab.is_visible("Loops every 10 frames")
 }

@@ -77,6 +77,14 @@ view FoundRoute(route: Trail) {
     }
   </ol>
   <p class="verdict">"{sum_of(route)}, ending on {studio.describe(route.end())}."</p>
+  <p class="outcome">
+    if route.is_loop() {
+      <span class="badge success">{words.loops_every(route)}</span>
+    }
+    <span>
+      "If added, your trail would end on frame {studio.trail.frames_with(route).with_commas()}."
+    </span>
+  </p>
   <footer>
     <button class="primary small" on.click={studio.extend_trail(route)}>"Add to trail"</button>
     <button class="small" on.click={studio.set_trail(route)}>"Replace trail"</button>

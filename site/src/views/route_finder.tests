@@ -3,6 +3,7 @@ import test_tabs { css, open_tab }
 with test_tabs
 
 const verdict = css(".verdict")
+const outcome = css(".outcome span")
 
 test "a route is shown with its sum, and can replace the trail" {
   tab = open_tab("/")
@@ -19,6 +20,50 @@ test "a route that's added shares its first frame with the trail" {
   tab = open_tab("/")
   tab.click("Add to trail")
   expect tab.texts(css(".total")) == ["84 frames · 7.0 s"]
+}
+
+fn ask_for_stand(tab: test_tabs.BrowserTab, frames: Int, facing: Facing) {
+  tab.type("Frames", "{frames}")
+  tab.type("Ending on", "Stand")
+  tab.type("Facing", facing.name)
+}
+
+test "a route back to its start says how often it loops, and where the trail would end" {
+  tab = open_tab("/")
+  ask_for_stand(tab, 25, :right)
+  expect tab.texts(outcome)
+    == ["Loops every 24 frames", "If added, your trail would end on frame 61."]
+  tab.click("Add to trail")
+  expect tab.texts(css(".total, .trail .badge")) == ["61 frames · 5.1 s", "Loops every 60 frames"]
+  expect tab.texts(outcome)
+    == ["Loops every 24 frames", "If added, your trail would end on frame 85."]
+
+  tab.type("Frames", "24")
+  expect tab.texts(verdict) == ["No route lasts exactly 24 frames."] and tab.count(outcome) == 0
+  expect tab.texts(css(".finder footer button")) == ["Try 23 frames", "Try 25 frames"]
+}
+
+test "a route that ends facing the other way doesn't loop, even if the trail then would" {
+  tab = open_tab("/")
+  ask_for_stand(tab, 4, :left)
+  expect tab.texts(css(".route .move-name")) == ["Turn"]
+  expect tab.texts(outcome) == ["If added, your trail would end on frame 40."]
+  tab.click("Add to trail")
+  expect tab.texts(css(".total, .trail .badge")) == ["40 frames · 3.3 s"]
+  ask_for_stand(tab, 4, :right)
+  expect tab.texts(outcome) == ["If added, your trail would end on frame 43."]
+}
+
+test "what the longest loop comes to fits a phone" {
+  set_time_limit(2m)
+  tab = open_tab("/")
+  tab.resize(320, 740)
+  ask_for_stand(tab, 1439, :right)
+  tab.click("Add to trail")
+  expect tab.texts(outcome)
+    == ["Loops every 1,438 frames", "If added, your trail would end on frame 2,913."]
+  expect tab.is_visible("Loops every 1,474 frames")
+  expect not tab.overflows_horizontally(css("html, .outcome, .trail > header, .badge"))
 }
 
 test "every shuffle lasts as long as was asked" {

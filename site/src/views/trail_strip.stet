@@ -26,7 +26,9 @@ pub view TrailStrip() {
     <header>
       <h2>"Your trail"</h2>
       <p class="total">"{words.frames(studio.trail.frames())} · {@seconds.to_fixed(1)} s"</p>
-      if studio.trail.is_loop() { <span class="badge success">"Loops"</span> }
+      if studio.trail.is_loop() {
+        <span class="badge success">{words.loops_every(studio.trail)}</span>
+      }
       <TrailButtons/>
     </header>
     <ol id="strip">

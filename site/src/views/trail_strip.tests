@@ -2,6 +2,8 @@ import test_tabs { css, open_tab }
 
 with test_tabs
 
+const loops = css(".trail .badge")
+
 test "the strip numbers each key drawing, and counts a join once" {
   tab = open_tab("/")
   expect tab.texts(css(".span .move-name"))
@@ -9,7 +11,8 @@ test "the strip numbers each key drawing, and counts a join once" {
   expect tab.texts(css(".span small"))
     == ["6 frames", "6 frames", "5 frames", "4 frames", "13 frames", "8 frames"]
   expect tab.texts(css(".frame-number")) == ["1", "6", "11", "15", "18", "30", "37"]
-  expect tab.texts(css(".total")) == ["37 frames · 3.1 s"] and tab.is_visible("Loops")
+  expect tab.texts(css(".total")) == ["37 frames · 3.1 s"]
+    and tab.texts(loops) == ["Loops every 36 frames"]
   expect tab.count(css(`.span [aria-label="reversed"]`)) == 1
 }
 
@@ -25,7 +28,7 @@ test "a key drawing shows its frame, and the clip that's playing is marked" {
 test "the trail can be stepped back, cut and cleared" {
   tab = open_tab("/")
   tab.click("Step back")
-  expect tab.is_visible("You're at Hero landing, facing right") and not tab.is_visible("Loops")
+  expect tab.is_visible("You're at Hero landing, facing right") and tab.count(loops) == 0
   tab.click("Cut the trail after frame 15")
   expect tab.is_visible("You're at Stride, facing right")
   expect tab.texts(css(".total")) == ["15 frames · 1.3 s"]

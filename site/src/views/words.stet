@@ -1,9 +1,12 @@
 // How clips and routes are put into words.
 import icons { Icon }
+import ../art/film
 import ../rules/clips { Move }
 import ../rules/trail { Trail }
 
 pub fn frames(count: Int) -> Text { count.with_noun("frame", "frames") }
+
+pub fn loops_every(looping: Trail) -> Text { "Loops every {frames(film.cycle_length(looping))}" }
 
 pub fn move_name(move: Move) -> Text {
   match (move.is_reversed, move.is_mirrored) {
