@@ -30,6 +30,8 @@ h1, h2, h3, p { margin: 0; }
 [role="tabpanel"] { padding: 0; }
 .masthead h1 em { color: var(--primary-text); }
 
+.unreadable { display: flex; flex-wrap: wrap; align-items: center; gap: 0.5rem 1rem; }
+
 .light-table { display: grid; grid-template-columns: minmax(0, 1fr) clamp(21rem, 30%, 27rem); gap: 0.75rem; }
 .beside { display: grid; grid-template: auto 1fr / minmax(0, 1fr); gap: 0.75rem; }
 

@@ -6,7 +6,7 @@ import widgets/tabs
 import widgets/toasts
 import widgets/tooltips
 import ./studio
-import ./views/book_menu { BookMenu }
+import ./views/book_menu { BookMenu, UnreadableButton }
 import ./views/clip_editor { ClipEditor }
 import ./views/clip_table { ClipTable }
 import ./views/draw_next { DrawNext }
@@ -35,9 +35,12 @@ view Page() {
   <div class="app" on.keydown={help.press(event, @screen == :animate)}>
     <Masthead/>
     if studio.is_unreadable {
-      <p class="alert warning" role="alert">
-        "The sketchbook that's saved in this browser couldn't be read, so this isn't your latest work."
-      </p>
+      <div class="alert warning unreadable" role="alert">
+        <p>
+          "The sketchbook that's saved in this browser couldn't be read, so this isn't your latest work."
+        </p>
+        <UnreadableButton class="small"/>
+      </div>
     }
     <main>
       <tabs.Panel id="screens">

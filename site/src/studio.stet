@@ -10,22 +10,29 @@ import ./rules/connections { Connections }
 import ./rules/samples
 import ./rules/sketchbook { Pose, Sketchbook }
 import ./rules/trail { Trail }
+import ./set_aside
 
 const undo_steps = 100
 
 var history = History<Sketchbook>.new(max_steps: undo_steps)
+var has_set_aside = set_aside.has_any()
 
 // Earlier versions of the page saved here. It's only read, and stands in until the first change.
 live saved_earlier = storage.slot("sketchbook", samples.example())
 
-// This is the area that outlasts a killed browser. Undo starts afresh after another tab's change,
-// which it would otherwise erase.
+// This is the area that outlasts a killed browser.
 live saved = storage.slot(
   "sketchbook",
   @saved_earlier.value,
   area: :unsent,
-  on.outside_change: @history.clear(),
+  on.outside_change: hear_other_tab(),
 )
+
+// Undo starts afresh, since it would otherwise erase the other tab's change.
+fn hear_other_tab() {
+  @history.clear()
+  @has_set_aside = set_aside.has_any()
+}
 
 // While the browser refuses to save, this tab has the only copy of her latest work.
 task guard_unsaved_work {
@@ -38,6 +45,18 @@ pub live book = @saved.value
 
 pub live is_unreadable =
   @saved.is_unreadable or @saved.found is none and @saved_earlier.is_unreadable
+
+pub live has_unreadable_text =
+  @saved.is_unreadable or @saved_earlier.is_unreadable or @has_set_aside
+
+// The latest saved sketchbook that couldn't be read, exactly as it was stored.
+pub fn unreadable_text() -> Text? {
+  @saved.read_again()
+  if @saved.is_unreadable { return Storage.get(:unsent, "sketchbook") }
+  if set_aside.latest(:unsent) is some(text) { return text }
+  if @saved_earlier.is_unreadable { return Storage.get(:local, "sketchbook") }
+  set_aside.latest(:local)
+}
 
 pub live can_undo = @history.can_undo()
 pub live can_redo = @history.can_redo()
@@ -63,6 +82,11 @@ pub fn describe(stance: Stance) -> Text { "{name_of(stance.pose)}, facing {stanc
 // This tab may not have heard of another's latest save, so every change starts from here.
 fn newest() -> Sketchbook {
   @saved.read_again()
+  if @saved.is_unreadable and Storage.get(:unsent, "sketchbook") is some(text) {
+    set_aside.make_latest(text)
+    @has_set_aside = set_aside.has_any()
+  }
+
   @book
 }
 

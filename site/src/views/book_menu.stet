@@ -21,6 +21,7 @@ pub view BookMenu() {
       <button class="ghost" on.click={download()}>
         <Icon name={icons.download}/>"Save a copy to a file"
       </button>
+      if studio.has_unreadable_text { <UnreadableButton class="ghost"/> }
       <uploads.FileButton
         class="ghost"
         accept=".json"
@@ -42,6 +43,21 @@ pub view BookMenu() {
 fn download() {
   menus.close_popover()
   Files.download(File([json.encode(studio.book)], "sketchbook.json"))
+}
+
+pub view UnreadableButton(...button) {
+  <button on.click={download_unreadable()} ...>
+    <Icon name={icons.download}/>"Download the unreadable sketchbook"
+  </button>
+}
+
+fn download_unreadable() {
+  menus.close_popover()
+  if studio.unreadable_text() is some(text) {
+    Files.download(File([text], "unreadable-sketchbook.json"))
+  } else {
+    toasts.show("This browser no longer has an unreadable sketchbook.")
+  }
 }
 
 action open_file(file: File) {
