@@ -30,6 +30,8 @@ pub type Connections {
   pub readonly poses: List<Int>,
   pub readonly stances: List<Stance>,
   pub readonly moves: ProofOnly<List<Move>>,
+  // The stances that each stance leads to.
+  reached: Map<Stance, Set<Stance>>,
   // The drawings that each stance leads to, and those that lead to it. Both include its own.
   targets: Map<Stance, Set<Int>>,
   sources: Map<Stance, Set<Int>>,
@@ -38,6 +40,7 @@ pub type Connections {
 }
   claim @poses.all_distinct(pose => pose) and are_among(@moves, @poses)
   claim every stance: Stance { @stances.has(stance) == @poses.has(stance.pose) }
+  claim every from in @stances { has_all_reached(@reached, @moves, from) }
   claim every from: Stance {
     every pose: Int {
       lists(@targets, from, pose) == (@poses.has(from.pose) and leads_to_pose(@moves, from, pose))
@@ -60,6 +63,10 @@ spec fn lists<K: Key>(sets: Map<K, Set<Int>>, key: K, pose: Int) -> Bool {
   sets.get(key) is some(set) and set.has(pose)
 }
 
+spec fn has_all_reached(reached: Map<Stance, Set<Stance>>, moves: [Move], from: Stance) -> Bool {
+  reached.get(from) is some(ends) and every to: Stance { ends.has(to) == leads_to(moves, from, to) }
+}
+
 pub fn are_among(moves: [Move], poses: [Int]) -> Bool {
   moves.all(move => poses.has(move.start().pose) and poses.has(move.end().pose))
 }
@@ -73,8 +80,9 @@ pub fn Connections.new(poses: [Int], moves: [Move]) -> Connections {
   prove every stance: Stance { stances.has(stance) == poses.has(stance.pose) }
 
   var targets = Map<Stance, Set<Int>>(), sources = Map<Stance, Set<Int>>()
-  var onward = Map<Int, Set<Int>>()
+  var onward = Map<Int, Set<Int>>(), reached = Map<Stance, Set<Stance>>()
   for at, start in stances {
+    invariant every from in stances[..at] { has_all_reached(reached, moves, from) }
     invariant are_filled_from(
       targets,
       sources,
@@ -84,6 +92,7 @@ pub fn Connections.new(poses: [Int], moves: [Move]) -> Connections {
 
     ends = reach.quickest_trails(moves, start).keys()
     prove every end: Stance { ends.has(end) == leads_to(moves, start, end) }
+    reached[start] = Set.of(ends)
     for end_at, end in ends {
       invariant are_filled_from(targets, sources, onward, (from, to) => {
         stances[..at].has(from) and leads_to(moves, from, to)
@@ -101,7 +110,7 @@ pub fn Connections.new(poses: [Int], moves: [Move]) -> Connections {
     }
   }
 
-  Connections { poses, stances, moves: proof_only(moves), targets, sources, onward }
+  Connections { poses, stances, moves: proof_only(moves), reached, targets, sources, onward }
 }
 
 fn add_to<K: Key + Copy + Owned>(edit sets: Map<K, Set<Int>>, key: K, pose: Int) {
@@ -140,6 +149,13 @@ pub fn Connections.drawings(self, side: Side, stance: Stance) -> List<Int> {
     prove every pose in @poses { targets.has(pose) == leads_to_pose(@moves, stance, pose) }
     @poses.filter(pose => targets.has(pose))
   }
+}
+
+pub fn Connections.leads(self, from: Stance, to: Stance) -> Bool {
+  proved require @poses.has(from.pose)
+  claim result == leads_to(@moves, from, to)
+
+  @reached[from].has(to)
 }
 
 pub fn Connections.connects(self, from: Int, to: Int) -> Bool {
@@ -308,10 +324,13 @@ spec fn has_way_in(known: Connections, stance: Stance) -> Bool {
   }
 }
 
-// A drawing that's stuck facing just one way is a dead end only if a trail can get to it that way.
+// A drawing that's stuck facing just one way is a dead end only if a trail can get to it that way,
+// from another drawing or by turning on the spot.
 pub spec fn Connections.is_dead_end(self, stance: Stance) -> Bool {
   leads_nowhere(@moves, stance)
-    and (leads_nowhere(@moves, stance.mirrored()) or has_way_in(self, stance))
+    and (leads_nowhere(@moves, stance.mirrored())
+      or has_way_in(self, stance)
+      or leads_to(@moves, stance.mirrored(), stance))
 }
 
 // A dead end is listed once for its drawing. `is_both_ways` says that it's stuck facing either way.
@@ -325,6 +344,15 @@ pub fn Connections.dead_ends(self) -> List<DeadEnd> {
   claim every stance in @stances {
     if @is_dead_end(stance) {
       any listed in result { listed.stance.pose == stance.pose }
+    }
+  }
+
+  // Wherever clips can take her and leave her stuck, she's told of that pose.
+  claim every from in @stances {
+    every stuck in @stances {
+      if from != stuck and leads_to(@moves, from, stuck) and leads_nowhere(@moves, stuck) {
+        any listed in result { listed.stance.pose == stuck.pose }
+      }
     }
   }
 
@@ -346,7 +374,7 @@ pub fn Connections.dead_ends(self) -> List<DeadEnd> {
   found
 }
 
-// It's listed facing a way in which a trail can arrive, if there is one.
+// It's listed facing a way in which a trail can arrive from another drawing, if there is one.
 spec fn describes(known: Connections, listed: DeadEnd) -> Bool {
   other_way = listed.stance.mirrored()
   known.is_dead_end(listed.stance)
@@ -370,5 +398,13 @@ fn Connections.dead_end_at(self, pose: Int) -> DeadEnd? {
     return DeadEnd { stance: leftward, is_both_ways }
   }
 
-  if is_both_ways { DeadEnd { stance: rightward, is_both_ways } } else { none }
+  if is_both_ways or @is_stuck(rightward) and @leads(leftward, rightward) {
+    return DeadEnd { stance: rightward, is_both_ways }
+  }
+
+  if @is_stuck(leftward) and @leads(rightward, leftward) {
+    return DeadEnd { stance: leftward, is_both_ways }
+  }
+
+  none
 }

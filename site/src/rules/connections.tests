@@ -1,6 +1,7 @@
 import ./clips { Clip, all_moves }
 import ./fixtures {
-  Sketch, clip, clips_of, four_poses, larger_sketchbook, left, plain_pairs, plain_reach, right,
+  Sketch, clip, clips_of, four_poses, larger_sketchbook, left, plain_pairs, plain_reach, plain_walk,
+  right, stances_of,
 }
 
 fn connections_of(drawn: [Clip]) -> Connections { Connections(four_poses, all_moves(drawn)) }
@@ -27,6 +28,17 @@ test "a dead end is somewhere that a trail can get stuck" {
   ]
 }
 
+test "a stuck facing is listed if she can turn into it, and not if it only leads to itself" {
+  (free, stuck) = each((right(1), left(1)), (left(1), right(1)))
+  way_on = clip(1, free, right(2), 3)
+  expect connections_of([way_on, clip(2, free, stuck, 3)]).dead_ends()[0]
+    == DeadEnd { stance: stuck, is_both_ways: false }
+  expect connections_of([way_on, clip(2, stuck, stuck, 3)])
+      .dead_ends()
+      .map(found => found.stance.pose)
+    == [2, 3, 4]
+}
+
 test "the new pairs are those that adding the clip really connects" (
   sketches: List<Sketch>,
   extra: Sketch,
@@ -46,15 +58,12 @@ test "a larger sketchbook has the pairs and all the dead ends that a plain walk 
   pairs = plain_pairs(drawn, poses: poses)
   expect known.pair_count() == pairs.size
 
-  // Another drawing leads to a stance if a clip from there to a new pose would connect it too.
   var expected = List<(Int, Bool)>()
   for pose in poses {
     expect poses.all(to => known.connects(pose, to) == (to == pose or pairs.has((pose, to))))
     stuck = [right(pose), left(pose)].filter(stance => plain_reach(drawn, stance).size == 1)
     is_entered = stuck.any(stance => {
-      plain_pairs(drawn + [clip(99, stance, right(99), 2)], poses: poses)
-          .count(((_, to)) => to == 99)
-        > 1
+      stances_of(poses).any(from => from != stance and plain_walk(drawn, from).has(stance))
     })
 
     if stuck.size == 2 or is_entered { expected.push((pose, stuck.size == 2)) }

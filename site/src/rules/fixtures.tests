@@ -64,8 +64,8 @@ pub fn stances_of(poses: [Int]) -> List<Stance> {
   poses.flat_map(pose => [right(pose), left(pose)])
 }
 
-// The drawings that can be reached from a stance. It shares no code with the real search.
-pub fn plain_reach(drawn: [Clip], start: Stance) -> Set<Int> {
+// The stances that can be reached from a stance. It shares no code with the real search.
+pub fn plain_walk(drawn: [Clip], start: Stance) -> List<Stance> {
   ways = drawn.flat_map(plain_ways)
   var seen: List<Stance> = [start], done = 0
   while done < seen.size {
@@ -76,7 +76,11 @@ pub fn plain_reach(drawn: [Clip], start: Stance) -> Set<Int> {
     done += 1
   }
 
-  Set.of(seen.map(stance => stance.pose))
+  seen
+}
+
+pub fn plain_reach(drawn: [Clip], start: Stance) -> Set<Int> {
+  Set.of(plain_walk(drawn, start).map(stance => stance.pose))
 }
 
 pub fn plain_pairs(drawn: [Clip], poses: [Int] = four_poses) -> Set<(Int, Int)> {

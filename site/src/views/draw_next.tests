@@ -1,10 +1,27 @@
+import json
 import test_tabs { css, open_tab, wait }
+import ../rules/clips { Clip }
+import ../rules/fixtures { clip, left, right }
+import ../rules/samples
 
 with test_tabs
 
 fn open_advice() -> test_tabs.BrowserTab {
   tab = open_tab("/")
   tab.click("Draw next")
+  tab
+}
+
+// These are their ids in the example.
+const stand = 0
+const run = 2
+
+fn open_advice_on(poses: [Int], drawn: [Clip]) -> test_tabs.BrowserTab {
+  var book = samples.blank()
+  for id in poses { book.put_pose(samples.example().poses[id]) }
+  for one in drawn { book.put_clip(one) }
+  tab = open_advice()
+  tab.store(:unsent, "sketchbook", json.encode(book))
   tab
 }
 
@@ -80,6 +97,18 @@ test "every dead end gets a rescue, however many there are" {
     == ["13 drawings", "13 drawings", "14 drawings", "14 drawings", "14 drawings"]
   expect tab.texts(css("[role=tab] .badge")) == ["5"]
   expect tab.texts(css(".score")) == ["136 of 272 pairs are connected."]
+}
+
+test "a dead end that she can only turn into is listed and counted" {
+  drawn = [clip(1, right(stand), right(run), 4), clip(2, right(stand), left(stand), 4)]
+  tab = open_advice_on([stand, run], drawn)
+  expect tab.texts(css(".dead-ends figure:first-child strong")) == ["Stand", "Run"]
+  expect tab.texts(css(".dead-ends .worth small")) == ["Stuck facing left", "Stuck either way"]
+  expect tab.texts(css(".dead-ends b")) == ["Opens 1 drawing", "Opens 1 drawing"]
+  expect tab.texts(css("[role=tab] .badge")) == ["2"]
+  tab.click("Animate")
+  tab.click("Go to Stand by Clip 2")
+  expect tab.is_visible("Dead end!")
 }
 
 test "after Undo, the map shows the suggestion that has the focus" {
