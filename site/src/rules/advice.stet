@@ -1,5 +1,5 @@
 // Works out which new clips would be worth drawing.
-import ./clips { Move, Stance }
+import ./clips { Clip, Move, Stance }
 import ./connections {
   Connections, Side, are_connected, is_new_pair, is_new_target, leads_nowhere, leads_to_pose,
 }
@@ -228,26 +228,30 @@ fn effort(from: Stance, to: Stance, poses: Map<Int, Pose>) -> (Bool, Int) {
 pub data Rescue { to: Stance, opens: Int }
 
 // How many other drawings would be in reach of a dead end, given a clip from there to this stance.
+// If she can then get to the dead end's other facing, she can play the clip mirrored too.
 pub spec fn opened(known: Connections, stuck: Stance, to: Stance) -> Int {
-  known.poses.count(other => other != stuck.pose and leads_to_pose(known.moves, to, other))
+  if walks.leads_to(known.moves, stuck, stuck.mirrored())
+      or walks.leads_to(known.moves, to, stuck.mirrored()) {
+    known.poses.count(other => other != stuck.pose and are_connected(known.moves, to.pose, other))
+  } else {
+    known.poses.count(other => other != stuck.pose and leads_to_pose(known.moves, to, other))
+  }
 }
 
 // That's what really happens when the clip is added and the drawings in reach are counted.
-pub proof fn opening_is_real(known: Connections, way_out: Move) {
-  spec stuck = way_out.start()
+pub proof fn opening_is_real(known: Connections, way_out: Clip, more: [Move]) {
+  spec stuck = way_out.from
 
-  require leads_nowhere(known.moves, stuck)
+  require leads_nowhere(known.moves, stuck) and walks.adds_suggestion(more, known.moves, way_out)
 
-  claim opened(known, stuck, way_out.end()) == known.poses.count(
-    other => other != stuck.pose and leads_to_pose(known.moves + [way_out], stuck, other)
-  )
+  claim opened(known, stuck, way_out.to)
+    == known.poses.count(other => other != stuck.pose and leads_to_pose(more, stuck, other))
 
   walks.leads_to_itself(known.moves, stuck)
   prove every to: Stance {
-    walks.leads_to(known.moves + [way_out], stuck, to)
-      == walks.leads_with(known.moves, way_out, stuck, to)
+    walks.leads_to(more, stuck, to) == walks.leads_with_clip(known.moves, way_out, stuck, to)
   } by {
-    walks.one_more_move(known.moves, way_out, stuck, to)
+    walks.one_more_clip(more, known.moves, way_out, stuck, to)
   }
 }
 
@@ -312,11 +316,22 @@ fn ways_out(known: Connections, stuck: Stance) -> List<Rescue> {
 
   var options = List<Rescue>()
   for to in known.stances {
-    opens = known.targets_besides(to, stuck.pose)
+    opens = count_opened(known, stuck, to)
     if opens > 0 { options.push(Rescue { to, opens }) }
   }
 
   options
+}
+
+fn count_opened(known: Connections, stuck: Stance, to: Stance) -> Int {
+  proved require known.poses.has(to.pose)
+  claim result == opened(known, stuck, to)
+
+  if known.leads(stuck, stuck.mirrored()) or known.leads(to, stuck.mirrored()) {
+    known.onward_besides(to.pose, stuck.pose)
+  } else {
+    known.targets_besides(to, stuck.pose)
+  }
 }
 
 fn best_for_each_drawing(options: [Rescue], count: Size) -> List<Rescue> {

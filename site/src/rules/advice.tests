@@ -2,6 +2,7 @@ import ../art/figure { Figure }
 import ./clips { Clip, all_moves }
 import ./fixtures {
   Sketch, clip, clips_of, four_poses, larger_sketchbook, left, plain_pairs, plain_reach, right,
+  suggested,
 }
 
 // Poses with close ids look alike.
@@ -75,10 +76,8 @@ test "a rescue opens up what it says, and no other clip opens more" (sketches: L
   for dead_end in known.dead_ends() {
     stuck = dead_end.stance
     expect plain_reach(drawn, stuck).size == 1
-    opened = Map.of(
-      known.stances,
-      to => (to, plain_reach(drawn + [clip(99, stuck, to, 2)], stuck).size - 1),
-    )
+    opened =
+      Map.of(known.stances, to => (to, plain_reach(drawn + [suggested(stuck, to)], stuck).size - 1))
     offered = rescues(known, poses, stuck, 3)
     expect offered.size == 3
       and offered.all(rescue => rescue.opens == opened[rescue.to] and rescue.opens > 0)
@@ -93,10 +92,8 @@ test "in a larger sketchbook, the rescues are the best way to each of the best d
   known = Connections(ids, all_moves(drawn))
   for dead_end in known.dead_ends() {
     stuck = dead_end.stance
-    opened = Map.of(
-      known.stances,
-      to => (to, plain_reach(drawn + [clip(99, stuck, to, 2)], stuck).size - 1),
-    )
+    opened =
+      Map.of(known.stances, to => (to, plain_reach(drawn + [suggested(stuck, to)], stuck).size - 1))
     best = ids.map(id => max(opened[right(id)], opened[left(id)])).sorted().reversed()
     offered = rescues(known, named(ids), stuck, 4)
     expect offered.map(rescue => rescue.opens) == best[..4]
@@ -109,6 +106,14 @@ test "turning round can be the best way out" {
     clip(1, right(2), left(3), 2), clip(2, left(1), left(2), 2), clip(3, right(2), left(1), 2),
   ]
   expect rescues(connections_of(drawn), poses, left(2), 1) == [Rescue { to: right(2), opens: 2 }]
+}
+
+test "a rescue is played both ways if she can turn round before it" {
+  drawn = [
+    clip(1, right(1), left(1), 2), clip(2, right(2), right(3), 2), clip(3, left(2), left(4), 2),
+  ]
+  expect rescues(connections_of(drawn), poses, right(1), 1) == [Rescue { to: right(2), opens: 3 }]
+  expect rescues(connections_of(drawn), poses, left(1), 1) == [Rescue { to: left(2), opens: 2 }]
 }
 
 test "one pose by itself gets no advice" {

@@ -40,7 +40,7 @@ pub type Connections {
 }
   claim @poses.all_distinct(pose => pose) and are_among(@moves, @poses)
   claim every stance: Stance { @stances.has(stance) == @poses.has(stance.pose) }
-  claim every from in @stances { has_all_reached(@reached, @moves, from) }
+  claim are_all_reached(@reached, @moves)
   claim every from: Stance {
     every pose: Int {
       lists(@targets, from, pose) == (@poses.has(from.pose) and leads_to_pose(@moves, from, pose))
@@ -63,8 +63,10 @@ spec fn lists<K: Key>(sets: Map<K, Set<Int>>, key: K, pose: Int) -> Bool {
   sets.get(key) is some(set) and set.has(pose)
 }
 
-spec fn has_all_reached(reached: Map<Stance, Set<Stance>>, moves: [Move], from: Stance) -> Bool {
-  reached.get(from) is some(ends) and every to: Stance { ends.has(to) == leads_to(moves, from, to) }
+spec fn are_all_reached(reached: Map<Stance, Set<Stance>>, moves: [Move]) -> Bool {
+  every from, ends in reached {
+    every to: Stance { ends.has(to) == leads_to(moves, from, to) }
+  }
 }
 
 pub fn are_among(moves: [Move], poses: [Int]) -> Bool {
@@ -82,7 +84,7 @@ pub fn Connections.new(poses: [Int], moves: [Move]) -> Connections {
   var targets = Map<Stance, Set<Int>>(), sources = Map<Stance, Set<Int>>()
   var onward = Map<Int, Set<Int>>(), reached = Map<Stance, Set<Stance>>()
   for at, start in stances {
-    invariant every from in stances[..at] { has_all_reached(reached, moves, from) }
+    invariant are_all_reached(reached, moves)
     invariant are_filled_from(
       targets,
       sources,
@@ -152,7 +154,6 @@ pub fn Connections.drawings(self, side: Side, stance: Stance) -> List<Int> {
 }
 
 pub fn Connections.leads(self, from: Stance, to: Stance) -> Bool {
-  proved require @poses.has(from.pose)
   claim result == leads_to(@moves, from, to)
 
   @reached[from].has(to)
@@ -167,7 +168,9 @@ pub fn Connections.connects(self, from: Int, to: Int) -> Bool {
 pub fn Connections.pair_count(self) -> Int {
   claim result == connected_pairs(@poses, @moves)
 
-  prove every from in @poses { has_onward_count(self, from) } by { onward_is_counted(self, from) }
+  prove every from in @poses { has_onward_count(self, from, from) } by {
+    onward_is_counted(self, from, from)
+  }
 
   @poses.sum(pose => @onward[pose].size - 1)
 }
@@ -295,6 +298,17 @@ pub fn Connections.targets_besides(self, stance: Stance, pose: Int) -> Int {
 
   targets = @targets[stance]
   if targets.has(pose) { targets.size - 1 } else { targets.size }
+}
+
+// The same for a drawing, whichever way it starts out facing.
+pub fn Connections.onward_besides(self, from: Int, pose: Int) -> Int {
+  proved require @poses.has(from)
+  claim result == @poses.count(other => other != pose and are_connected(@moves, from, other))
+
+  proof onward_is_counted(self, from, pose)
+
+  onward = @onward[from]
+  if onward.has(pose) { onward.size - 1 } else { onward.size }
 }
 
 pub spec fn leads_nowhere(moves: [Move], stance: Stance) -> Bool {

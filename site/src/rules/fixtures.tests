@@ -10,6 +10,11 @@ pub fn clip(id: Int, from: Stance, to: Stance, frames: ClipFrames) -> Clip {
   Clip { id, name: "Clip {id}", from, to, frames }
 }
 
+// A suggestion that's saved just as it opens.
+pub fn suggested(from: Stance, to: Stance) -> Clip {
+  Clip { ..clip(99, from, to, 2), can_mirror: true }
+}
+
 pub fn as_drawn(played: Clip) -> Move { played.played() else panic("any clip plays as drawn") }
 
 pub fn trail_of(played: Clip) -> Trail {

@@ -1,6 +1,6 @@
 // What it means for one stance to lead to another. Nothing here runs: it's what the claims about
 // reach, connections and advice are measured against.
-import ./clips { Move, Stance }
+import ./clips { Clip, Move, Stance }
 import ./trail { Trail }
 
 // A walk is a trail with no limit on its length, so any two that meet can be joined.
@@ -151,4 +151,41 @@ pub proof fn one_more_move(moves: [Move], extra: Move, from: Stance, to: Stance)
 pub spec fn leads_with(moves: [Move], extra: Move, from: Stance, to: Stance) -> Bool {
   leads_to(moves, from, to)
     or leads_to(moves, from, extra.start()) and leads_to(moves, extra.end(), to)
+}
+
+// Whether `more` is these moves along with those of a clip that's as a suggestion opens: one-way,
+// and allowed to be mirrored.
+pub spec fn adds_suggestion(more: [Move], moves: [Move], clip: Clip) -> Bool {
+  clip.can_mirror
+    and not clip.can_reverse
+    and every move: Move { more.has(move) == (moves.has(move) or move.clip == clip) }
+}
+
+// Such a clip is two new moves, and a walk may need both, in either order.
+pub proof fn one_more_clip(more: [Move], moves: [Move], clip: Clip, from: Stance, to: Stance) {
+  require adds_suggestion(more, moves, clip)
+  claim leads_to(more, from, to) == leads_with_clip(moves, clip, from, to)
+
+  if clip.played() is some(plain) and clip.played(is_mirrored: true) is some(mirrored) {
+    both = moves + [plain] + [mirrored]
+    one_more_move(moves + [plain], mirrored, from, to)
+    one_more_move(moves, plain, from, to)
+    one_more_move(moves, plain, from, mirrored.start())
+    one_more_move(moves, plain, mirrored.end(), to)
+    if leads_to(more, from, to) { more_moves_lose_nothing(more, both, from, to) }
+    if leads_to(both, from, to) { more_moves_lose_nothing(both, more, from, to) }
+  }
+}
+
+pub spec fn leads_with_clip(moves: [Move], clip: Clip, from: Stance, to: Stance) -> Bool {
+  leads_to(moves, from, to)
+    or gets_to_play(moves, from, clip.from, clip.to) and leads_to(moves, clip.to, to)
+    or gets_to_play(moves, from, clip.from.mirrored(), clip.to.mirrored())
+      and leads_to(moves, clip.to.mirrored(), to)
+}
+
+// Whether a walk can get to a new clip's start, if need be by playing its mirror image first.
+pub spec fn gets_to_play(moves: [Move], from: Stance, start: Stance, end: Stance) -> Bool {
+  leads_to(moves, from, start)
+    or leads_to(moves, from, start.mirrored()) and leads_to(moves, end.mirrored(), start)
 }

@@ -1,7 +1,7 @@
 import json
 import test_tabs { css, open_tab, wait }
 import ../rules/clips { Clip }
-import ../rules/fixtures { clip, left, right }
+import ../rules/fixtures { clip, left, right, suggested }
 import ../rules/samples
 
 with test_tabs
@@ -15,6 +15,10 @@ fn open_advice() -> test_tabs.BrowserTab {
 // These are their ids in the example.
 const stand = 0
 const run = 2
+const wave = 6
+const sit = 9
+
+const fork: List<Clip> = [clip(1, right(stand), right(run), 4), clip(2, left(stand), left(sit), 4)]
 
 fn open_advice_on(poses: [Int], drawn: [Clip]) -> test_tabs.BrowserTab {
   var book = samples.blank()
@@ -109,6 +113,22 @@ test "a dead end that she can only turn into is listed and counted" {
   tab.click("Animate")
   tab.click("Go to Stand by Clip 2")
   expect tab.is_visible("Dead end!")
+}
+
+test "a rescue counts what she reaches by coming back and playing it mirrored" {
+  tab = open_advice_on([stand, run, sit, wave], fork + [suggested(right(stand), right(wave))])
+  card = ".dead-ends li:last-child"
+  expect tab.texts(css("{card} strong, {card} small, {card} b"))
+    == ["Wave", "facing right", "Stand", "facing left", "Opens 3 drawings", "Stuck either way"]
+
+  tab.click("Animate")
+  tab.click("Go to Wave by Clip 99")
+  expect tab.texts(css(".card-rescue strong"))[0] == "Stand"
+  expect tab.texts(css(".card-rescue small")) == ["opens 3", "opens 1", "opens 1"]
+  tab.click("Add a way out to Stand")
+  expect tab.value("To, facing") == "left"
+  tab.click("Save clip")
+  expect Set.of(tab.texts(css(".wheel strong"))).size == 4 and tab.count(css(".beyond")) == 0
 }
 
 test "after Undo, the map shows the suggestion that has the focus" {

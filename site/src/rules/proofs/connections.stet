@@ -29,14 +29,16 @@ spec fn are_filled_from(
   has_targets and has_sources and has_onward
 }
 
-spec fn has_onward_count(known: Connections, from: Int) -> Bool {
+spec fn has_onward_count(known: Connections, from: Int, left_out: Int) -> Bool {
   known.onward.get(from) is some(set)
-    and set.size - 1 == known.poses.count(to => to != from and are_connected(known.moves, from, to))
+    and set.has(from)
+    and set.size - Int(set.has(left_out))
+      == known.poses.count(to => to != left_out and are_connected(known.moves, from, to))
 }
 
-proof fn onward_is_counted(known: Connections, from: Int) {
+proof fn onward_is_counted(known: Connections, from: Int, left_out: Int) {
   require known.poses.has(from)
-  claim has_onward_count(known, from)
+  claim has_onward_count(known, from, left_out)
 
   walks.leads_to_itself(known.moves, Stance { pose: from, facing: :right })
   prove every to in known.onward[from] { known.poses.has(to) } by {
@@ -45,9 +47,9 @@ proof fn onward_is_counted(known: Connections, from: Int) {
 
   size_without(
     known.onward[from],
-    from,
+    left_out,
     known.poses,
-    to => to != from and are_connected(known.moves, from, to),
+    to => to != left_out and are_connected(known.moves, from, to),
   )
 }
 
