@@ -1,8 +1,7 @@
 // Works out which new clips would be worth drawing.
 import ./clips { Clip, Move, Stance }
-import ./connections {
-  Connections, Side, are_connected, is_new_pair, is_new_target, leads_nowhere, leads_to_pose,
-}
+import ./connections { Connections, are_connected, is_new_pair, leads_nowhere, leads_to_pose }
+import ./forecast { Forecast, is_effect }
 import ./sketchbook { Pose }
 import ./walks
 
@@ -11,8 +10,8 @@ part proofs/advice
 // A clip that could be drawn, and how many more pairs of drawings it would connect.
 pub data Idea { from: Stance, to: Stance, new_pairs: Int }
 
-// The clips that would connect the most pairs, with the best first. Where several have the same
-// drawings leading to them and on from them, only the easiest to draw is offered.
+// The clips that would connect the most pairs, with the best first. Where several would connect the
+// very same pairs, only the easiest to draw is offered.
 pub fn best_ideas(known: Connections, poses: Map<Int, Pose>, count: Size) -> List<Idea> {
   claim every idea in result { is_true(known, idea) }
   claim result.size <= count and every later in 0..result.size {
@@ -21,6 +20,9 @@ pub fn best_ideas(known: Connections, poses: Map<Int, Pose>, count: Size) -> Lis
 
   // No clip is offered twice, which would crowd out the next best.
   claim result.all_distinct(idea => (idea.from, idea.to))
+
+  // Nor are two that would connect the very same pairs.
+  claim differ_in_effect(known, result)
 
   // No better clip is passed over.
   claim every from in known.stances {
@@ -34,16 +36,15 @@ pub fn best_ideas(known: Connections, poses: Map<Int, Pose>, count: Size) -> Lis
     }
   }
 
-  starts = grouped(known, :sources)
-  ends = grouped(known, :targets)
-  var ranked = candidates(known, starts, ends)
-  ranked.sort_by(candidate => -candidate.new_pairs)
-  ideas = first_ideas(known, poses, starts, ends, ranked, count)
+  ahead = Forecast(known)
+  var ranked = candidates(known, ahead)
+  ranked.sort_by(idea => (-idea.new_pairs, effort(idea.from, idea.to, poses)))
+  ideas = first_of_each_effect(known, ahead, ranked, count)
 
   prove every from in known.stances {
     every to in known.stances { leave_out_fairly(known, ideas, count, from, to) }
   } by {
-    is_offered_or_outranked(known, starts, ends, ranked, ideas, count, from, to)
+    is_offered_or_outranked(known, ranked, ideas, count, from, to)
   }
 
   prove every from in known.poses {
@@ -90,133 +91,59 @@ spec fn has_effect_of(known: Connections, idea: Idea, from: Stance, to: Stance) 
   }
 }
 
-// Stances that have the same `drawings` on one side can stand in for each other, so only one of
-// each group has to be tried.
-data Group { drawings: List<Int>, stances: List<Stance> }
-
-fn grouped(known: Connections, side: Side) -> List<Group> {
-  claim are_groups(known, side, result) and result.all_distinct(group => group.drawings)
-
-  var groups = Map<List<Int>, Group>()
-  for at, stance in known.stances {
-    invariant every drawings, group in groups {
-      group.drawings == drawings and is_group(known, side, group)
-    }
-
-    invariant every done in known.stances[..at] {
-      any drawings, _ in groups { drawings == known.drawings_on(side, done) }
-    }
-
-    drawings = known.drawings(side, stance)
-    groups.get_or_insert(drawings, Group { drawings, stances: [] }).stances.push(stance)
+pub spec fn differ_in_effect(known: Connections, ideas: [Idea]) -> Bool {
+  every later, idea in ideas {
+    every earlier in 0..later { not has_effect_of(known, ideas[earlier], idea.from, idea.to) }
   }
-
-  groups.values()
 }
 
-// A clip from any stance in one group to any in another. The groups are given by their positions.
-data Candidate { start_at: Size, end_at: Size, new_pairs: Int }
+// Every clip that would connect anything, or else its mirror image, which comes to the same.
+fn candidates(known: Connections, ahead: Forecast) -> List<Idea> {
+  proved require ahead.is_for(known)
 
-fn candidates(known: Connections, starts: [Group], ends: [Group]) -> List<Candidate> {
-  proved require are_groups(known, :sources, starts) and are_groups(known, :targets, ends)
-  claim are_candidates(known, starts, ends, result, (_, _) => true)
-  claim result.all_distinct(one => (one.start_at, one.end_at))
-
-  var found = List<Candidate>()
-  for end_at, end in ends {
-    invariant every one in found { one.end_at < end_at }
-
-    gains = gains_by_drawing(known, end.stances[0])
-    for start_at, start in starts {
-      invariant are_candidates(
-        known,
-        starts,
-        ends,
-        found,
-        (i, j) => j < end_at or j == end_at and i < start_at,
-      )
-
-      new_pairs = total_gain(known, start, end, gains)
-      if new_pairs > 0 { found.push(Candidate { start_at, end_at, new_pairs }) }
+  var found = List<Idea>()
+  for pose in known.poses {
+    from = usual_stance(known, pose)
+    for to in known.stances {
+      new_pairs = ahead.effect(known, from, to).sum(row => row.size)
+      if new_pairs > 0 { found.push(Idea { from, to, new_pairs }) }
     }
   }
 
   found
 }
 
-// How many more drawings each one would lead to, if it led to this stance.
-fn gains_by_drawing(known: Connections, end: Stance) -> Map<Int, Int> {
-  proved require known.poses.has(end.pose)
-  claim every pose in known.poses { result.get(pose) == gain_of_drawing(known, pose, end) }
+// A clip is suggested facing the way that more drawings lead to, so that it's mostly played as
+// drawn.
+fn usual_stance(known: Connections, pose: Int) -> Stance {
+  claim result.pose == pose
 
-  targets = known.drawings(:targets, end)
-  prove every pose in known.poses {
-    targets.count(target => not are_connected(known.moves, pose, target))
-      == gain_of_drawing(known, pose, end)
-  }
-
-  var gains = Map<Int, Int>()
-  for pose in known.poses { gains[pose] = known.count_apart(pose, targets) }
-
-  gains
+  rightward = Stance { pose, facing: :right }
+  leftward = rightward.mirrored()
+  to_right = known.poses.count(source => known.arrives(source, rightward))
+  to_left = known.poses.count(source => known.arrives(source, leftward))
+  if to_left > to_right { leftward } else { rightward }
 }
 
-fn total_gain(known: Connections, start: Group, end: Group, gains: Map<Int, Int>) -> Int {
-  proved require is_group(known, :sources, start) and is_group(known, :targets, end)
-  proved require every pose in known.poses {
-    gains.get(pose) == gain_of_drawing(known, pose, end.stances[0])
-  }
-
-  claim result == gain_between(known, start, end) and result >= 0
-
-  proof gain_by_sources(known, start.stances[0], end.stances[0])
-
-  var total = 0
-  for at, source in start.drawings {
-    invariant total >= 0
-      and total == start.drawings[..at].sum(done => gain_of_drawing(known, done, end.stances[0]))
-
-    total += gains[source]
-  }
-
-  total
-}
-
-fn first_ideas(
+fn first_of_each_effect(
   known: Connections,
-  poses: Map<Int, Pose>,
-  starts: [Group],
-  ends: [Group],
-  ranked: [Candidate],
+  ahead: Forecast,
+  ranked: [Idea],
   count: Size,
 ) -> List<Idea> {
-  proved require are_groups(known, :sources, starts) and are_groups(known, :targets, ends)
-  proved require are_candidates(known, starts, ends, ranked, (_, _) => true)
-  claim result.size == min(count, ranked.size)
-  claim every i, idea in result {
-    is_true(known, idea) and is_from(idea, ranked[i], starts, ends)
-  }
+  proved require ahead.is_for(known) and ranked.all(idea => is_true(known, idea))
 
-  var ideas = List<Idea>()
-  for at in 0..min(count, ranked.size) {
-    invariant ideas.size == at
-
-    (start, end) = (starts[ranked[at].start_at], ends[ranked[at].end_at])
-    idea = easiest(start.stances, end.stances, ranked[at].new_pairs, poses)
-    proof stand_in(known, idea, start.stances[0], end.stances[0])
-    ideas.push(idea)
+  var ideas = List<Idea>(), effects = List<List<[Int]>>()
+  for idea in ranked {
+    if ideas.size == count { break }
+    effect = ahead.effect(known, idea.from, idea.to)
+    if not effects.has(effect) {
+      ideas.push(idea)
+      effects.push(effect)
+    }
   }
 
   ideas
-}
-
-fn easiest(starts: [Stance], ends: [Stance], new_pairs: Int, poses: Map<Int, Pose>) -> Idea {
-  claim starts.has(result.from) and ends.has(result.to) and result.new_pairs == new_pairs
-
-  starts
-      .flat_map(from => ends.map(to => Idea { from, to, new_pairs }))
-      .min_by(idea => effort(idea.from, idea.to, poses))
-    else panic("no group is empty")
 }
 
 // A clip is easier to draw if it doesn't turn round, and then if its poses look alike.

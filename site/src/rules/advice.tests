@@ -2,7 +2,7 @@ import ../art/figure { Figure }
 import ./clips { Clip, all_moves }
 import ./fixtures {
   Sketch, clip, clips_of, four_poses, larger_sketchbook, left, plain_pairs, plain_reach, right,
-  suggested,
+  stances_of, suggested,
 }
 
 // Poses with close ids look alike.
@@ -15,7 +15,7 @@ const poses = named(four_poses)
 fn connections_of(drawn: [Clip]) -> Connections { Connections(four_poses, all_moves(drawn)) }
 
 fn gain(drawn: [Clip], from: Stance, to: Stance) -> Int {
-  plain_pairs(drawn + [clip(99, from, to, 2)]).size - plain_pairs(drawn).size
+  plain_pairs(drawn + [suggested(from, to)]).size - plain_pairs(drawn).size
 }
 
 test "closing a chain into a ring connects the most" {
@@ -58,16 +58,64 @@ test "in a larger sketchbook too, the first idea is the best, and each connects 
   ideas = best_ideas(known, named(ids), 3)
   expect ideas.is_empty() == (before.size == ids.size * (ids.size - 1))
   for idea in ideas {
-    added = plain_pairs(drawn + [clip(99, idea.from, idea.to, 2)], poses: ids).difference(before)
+    added = plain_pairs(drawn + [suggested(idea.from, idea.to)], poses: ids).difference(before)
     expect idea.new_pairs == added.size and Set.of(known.new_pairs(idea.from, idea.to)) == added
   }
 
   most = known.stances
     .flat_map(
-      from => known.stances.map(to => plain_pairs(drawn + [clip(99, from, to, 2)], poses: ids).size)
+      from => known.stances.map(to => plain_pairs(drawn + [suggested(from, to)], poses: ids).size)
     )
     .max()
   expect before.size + (ideas.first()?.new_pairs else 0) == most
+}
+
+// Lower is easier: turning round costs more than any difference between the poses.
+fn plain_effort(from: Stance, to: Stance) -> Int {
+  1000 * Int(from.facing != to.facing) + (from.pose - to.pose).abs()
+}
+
+// Adds every possible clip in turn, and notes the easiest way to get each set of new pairs.
+fn expect_best_effects(ids: [Int], drawn: [Clip], count: Size) {
+  before = plain_pairs(drawn, poses: ids)
+  var effects = Map<(Stance, Stance), List<(Int, Int)>>(), easiest = Map<List<(Int, Int)>, Int>()
+  for from in stances_of(ids) {
+    for to in stances_of(ids) {
+      after = plain_pairs(drawn + [suggested(from, to)], poses: ids)
+      added = after.difference(before).keys().sorted()
+      if added.is_empty() { continue }
+      effects[(from, to)] = added
+      edit least = easiest.get_or_insert(added, plain_effort(from, to))
+      least = min(least, plain_effort(from, to))
+    }
+  }
+
+  ideas = best_ideas(Connections(ids, all_moves(drawn)), named(ids), count)
+  sizes = easiest.keys().map(added => Int(added.size)).sorted().reversed()
+  expect ideas.map(idea => idea.new_pairs) == sizes[..min(count, sizes.size)]
+  expect Set.of(ideas.map(idea => effects[(idea.from, idea.to)])).size == ideas.size
+  for idea in ideas {
+    added = effects[(idea.from, idea.to)]
+    expect idea.new_pairs == added.size and plain_effort(idea.from, idea.to) == easiest[added]
+  }
+}
+
+test "each effect is offered once, by its easiest clip, with the best first" (
+  sketches: List<Sketch>,
+) {
+  expect_best_effects(four_poses, clips_of(sketches), 100)
+}
+
+test "in a larger sketchbook too, the three ideas have the three best effects" (seed: u64) {
+  set_time_limit(2m)
+  (ids, drawn) = larger_sketchbook(seed)
+  expect_best_effects(ids, drawn, 3)
+}
+
+test "an idea faces the way that her clips do" {
+  chain = [1, 2, 3].map(id => clip(id, left(id), left(id + 1), 3))
+  expect best_ideas(connections_of(chain), poses, 1)
+    == [Idea { from: left(4), to: left(1), new_pairs: 6 }]
 }
 
 test "a rescue opens up what it says, and no other clip opens more" (sketches: List<Sketch>) {

@@ -1,6 +1,6 @@
 // Which drawings lead to which. One is connected to another if some trail starts on the first and
 // ends on the second, facing either way. A pair has a direction, so there and back are two pairs.
-import ./clips { Move, Stance }
+import ./clips { Clip, Move, Stance }
 import ./reach
 import ./walks { leads_to }
 
@@ -126,31 +126,10 @@ fn add_to<K: Key + Copy + Owned>(edit sets: Map<K, Set<Int>>, key: K, pose: Int)
   sets.get_or_insert(key, Set()).add(pose)
 }
 
-// A stance's sources are the drawings that lead to it, and its targets are those that it leads to.
-pub type Side = sources | targets
+pub fn Connections.arrives(self, source: Int, to: Stance) -> Bool {
+  claim result == (@poses.has(source) and pose_leads_to(@moves, source, to))
 
-pub spec fn Connections.drawings_on(self, side: Side, stance: Stance) -> [Int] {
-  match side {
-    :sources => @poses.filter(pose => pose_leads_to(@moves, pose, stance))
-    :targets => @poses.filter(pose => leads_to_pose(@moves, stance, pose))
-  }
-}
-
-pub fn Connections.drawings(self, side: Side, stance: Stance) -> List<Int> {
-  proved require @poses.has(stance.pose)
-  claim result == @drawings_on(side, stance)
-
-  if side == :sources {
-    sources = @sources[stance]
-    prove every pose in @poses { sources.has(pose) == lists(@sources, stance, pose) }
-    prove every pose in @poses { sources.has(pose) == pose_leads_to(@moves, pose, stance) }
-    @poses.filter(pose => sources.has(pose))
-  } else {
-    targets = @targets[stance]
-    prove every pose in @poses { targets.has(pose) == lists(@targets, stance, pose) }
-    prove every pose in @poses { targets.has(pose) == leads_to_pose(@moves, stance, pose) }
-    @poses.filter(pose => targets.has(pose))
-  }
+  @sources[to].has(source)
 }
 
 pub fn Connections.leads(self, from: Stance, to: Stance) -> Bool {
@@ -181,9 +160,17 @@ pub fn Connections.possible_pairs(self) -> Int {
   @poses.size * (@poses.size - 1)
 }
 
-// Whether a one-way clip between these stances would connect this pair for the first time.
+// Whether a suggested clip between these stances would connect this pair for the first time. Such a
+// clip is one-way, and can be mirrored.
 pub spec fn is_new_pair(moves: [Move], from: Stance, to: Stance, source: Int, target: Int) -> Bool {
-  pose_leads_to(moves, source, from) and is_new_target(moves, source, to, target)
+  plays(moves, source, from, to) and is_new_target(moves, source, to, target)
+    or plays(moves, source, from.mirrored(), to.mirrored())
+      and is_new_target(moves, source, to.mirrored(), target)
+}
+
+// Whether some trail from this drawing could play that clip this way round.
+pub spec fn plays(moves: [Move], source: Int, from: Stance, to: Stance) -> Bool {
+  either_way(source, start => walks.gets_to_play(moves, start, from, to))
 }
 
 // How many pairs that clip would connect for the first time.
@@ -194,27 +181,27 @@ pub spec fn Connections.gain(self, from: Stance, to: Stance) -> Int {
 }
 
 // Those two say what really happens when the clip is added and the pairs are counted again.
-pub proof fn gain_is_real(known: Connections, extra: Move) {
-  spec more = known.moves + [extra]
+pub proof fn gain_is_real(known: Connections, clip: Clip, more: [Move]) {
+  require walks.adds_suggestion(more, known.moves, clip)
   claim connected_pairs(known.poses, more)
-    == connected_pairs(known.poses, known.moves) + known.gain(extra.start(), extra.end())
+    == connected_pairs(known.poses, known.moves) + known.gain(clip.from, clip.to)
   claim every source: Int {
     every target: Int {
-      is_new_pair(known.moves, extra.start(), extra.end(), source, target)
+      is_new_pair(known.moves, clip.from, clip.to, source, target)
         == (are_connected(more, source, target) and not are_connected(known.moves, source, target))
     }
   }
 
   prove every source: Int {
-    every target: Int { is_old_or_new(known.moves, extra, source, target) }
+    every target: Int { is_old_or_new(more, known.moves, clip, source, target) }
   } by {
-    pair_is_old_or_new(known.moves, extra, source, target)
+    pair_is_old_or_new(more, known.moves, clip, source, target)
   }
 
-  pairs_add_up(known.poses, known.poses, known.moves, extra)
+  pairs_add_up(known.poses, known.poses, more, known.moves, clip)
 }
 
-// The pairs that a one-way clip between these stances would connect for the first time.
+// The pairs that a suggested clip between these stances would connect for the first time.
 pub fn Connections.new_pairs(self, from: Stance, to: Stance) -> List<(Int, Int)> {
   require @poses.has(to.pose)
   claim result.size == @gain(from, to)
@@ -227,7 +214,6 @@ pub fn Connections.new_pairs(self, from: Stance, to: Stance) -> List<(Int, Int)>
     }
   }
 
-  sources = @sources[from]
   var pairs = List<(Int, Int)>()
   for at, source in @poses {
     invariant pairs.size == @poses[..at].sum(
@@ -242,8 +228,7 @@ pub fn Connections.new_pairs(self, from: Stance, to: Stance) -> List<(Int, Int)>
       }
     }
 
-    prove sources.has(source) == lists(@sources, from, source)
-    gained = if sources.has(source) { @new_targets(source, to) } else { [] }
+    gained = @poses.filter(target => @would_connect(from, to, source, target))
     prove gained.size == @poses.count(target => is_new_pair(@moves, from, to, source, target))
     pairs.append(gained.map(target => (source, target)))
   }
@@ -251,17 +236,31 @@ pub fn Connections.new_pairs(self, from: Stance, to: Stance) -> List<(Int, Int)>
   pairs
 }
 
+fn Connections.would_connect(self, from: Stance, to: Stance, source: Int, target: Int) -> Bool {
+  proved require @poses.has(source) and @poses.has(to.pose)
+  claim result == is_new_pair(@moves, from, to, source, target)
+
+  not @connects(source, target)
+    and (@targets[to].has(target) and @would_play(source, from, to)
+      or @targets[to.mirrored()].has(target)
+        and @would_play(source, from.mirrored(), to.mirrored()))
+}
+
+fn Connections.would_play(self, source: Int, from: Stance, to: Stance) -> Bool {
+  proved require @poses.has(source)
+  claim result == plays(@moves, source, from, to)
+
+  @arrives(source, from) or @arrives(source, from.mirrored()) and @leads(to.mirrored(), from)
+}
+
 pub spec fn is_new_target(moves: [Move], source: Int, to: Stance, target: Int) -> Bool {
   leads_to_pose(moves, to, target) and not are_connected(moves, source, target)
 }
 
 // The drawings that `source` would be connected to for the first time, if it led to this stance.
-fn Connections.new_targets(self, source: Int, to: Stance) -> List<Int> {
+pub fn Connections.new_targets(self, source: Int, to: Stance) -> List<Int> {
   proved require @poses.has(source) and @poses.has(to.pose)
-  claim result.size == @poses.count(target => is_new_target(@moves, source, to, target))
-  claim every target: Int {
-    result.has(target) == (@poses.has(target) and is_new_target(@moves, source, to, target))
-  }
+  claim result == @poses.filter(target => is_new_target(@moves, source, to, target))
 
   targets = @targets[to]
   already = @onward[source]
@@ -277,16 +276,16 @@ fn Connections.new_targets(self, source: Int, to: Stance) -> List<Int> {
   @poses.filter(target => targets.has(target) and not already.has(target))
 }
 
-// How many of these drawings `source` isn't connected to.
-pub fn Connections.count_apart(self, source: Int, targets: [Int]) -> Int {
-  proved require @poses.has(source)
-  claim result == targets.count(target => not are_connected(@moves, source, target))
+// The same, if it led to this pose facing both ways.
+pub fn Connections.new_onward(self, source: Int, pose: Int) -> List<Int> {
+  proved require @poses.has(source) and @poses.has(pose)
+  claim result == @poses.filter(
+    target => are_connected(@moves, pose, target) and not are_connected(@moves, source, target)
+  )
 
+  onward = @onward[pose]
   already = @onward[source]
-  prove every target in targets { already.has(target) == lists(@onward, source, target) }
-  prove every target in targets { already.has(target) == are_connected(@moves, source, target) }
-
-  targets.count(target => not already.has(target))
+  @poses.filter(target => onward.has(target) and not already.has(target))
 }
 
 // How many drawings this stance leads to, besides `pose`.

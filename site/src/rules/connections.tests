@@ -44,7 +44,7 @@ test "the new pairs are those that adding the clip really connects" (
   extra: Sketch,
 ) {
   drawn = clips_of(sketches)
-  added = Clip { ..clips_of([extra])[0], can_reverse: false, can_mirror: false }
+  added = Clip { ..clips_of([extra])[0], can_reverse: false, can_mirror: true }
   (before, after) = (plain_pairs(drawn), plain_pairs(drawn + [added]))
   known = connections_of(drawn)
   promised = known.new_pairs(added.from, added.to)

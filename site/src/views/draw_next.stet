@@ -26,6 +26,7 @@ pub view DrawNext() {
       <header>
         <h2>"Connect the most drawings"</h2>
         <p>"A pair is connected if some trail runs from the first drawing to the second."</p>
+        <p>"The numbers here include mirroring the new clip. Reversing it may add more."</p>
       </header>
       if @ideas.is_empty() { <p class="all-clear">{why_no_ideas()}</p> }
       <ol>
@@ -149,7 +150,7 @@ view Overview(shown: Link?) {
     <p class="legend blue">"The drawing in this row leads to the one in this column."</p>
     if shown is some(link) {
       <p class="legend red">
-        "{studio.name_of(link.from.pose)} → {studio.name_of(link.to.pose)} would add {@promised.size}. Reversing or mirroring it may add more."
+        "{studio.name_of(link.from.pose)} → {studio.name_of(link.to.pose)} would add {@promised.size}. That includes mirroring it, and reversing it may add more."
       </p>
     }
   </section>

@@ -49,6 +49,9 @@ test "the example's connections are counted and drawn" {
 test "the best idea is shown on the map, and adding it connects what it promised" {
   tab = open_advice()
   expect tab.texts(css(".ideas b")) == ["+33 pairs", "+33 pairs", "+20 pairs"]
+  expect tab.texts(css(".ideas figure:first-child strong"))[..2].sorted() == ["Faceplant", "Nap"]
+  expect tab.texts(css(".ideas figure:last-child strong")).count(name => name.starts_with("Disco"))
+    == 3
   expect tab.count(css(".ideas .badge")) == 2 and dots(tab, "promised").size == 33
   tab.click(css(".ideas li:first-child button"))
   tab.click("Save clip")
@@ -101,6 +104,28 @@ test "every dead end gets a rescue, however many there are" {
     == ["13 drawings", "13 drawings", "14 drawings", "14 drawings", "14 drawings"]
   expect tab.texts(css("[role=tab] .badge")) == ["5"]
   expect tab.texts(css(".score")) == ["136 of 272 pairs are connected."]
+}
+
+test "the best idea is the one that's best with mirroring, as it will be saved" {
+  tab = open_advice_on([stand, run, sit, wave], fork)
+  expect tab.is_visible(
+    "The numbers here include mirroring the new clip. Reversing it may add more."
+  )
+  expect tab.texts(css(".score")) == ["2 of 12 pairs are connected."]
+  expect tab.texts(css(".ideas b, .ideas .badge")) == ["+3 pairs", "Best", "+2 pairs", "+2 pairs"]
+  expect tab.texts(css(".ideas li:first-child strong")) == ["Wave", "Stand"]
+  expect dots(tab, "promised") == ["M10 70", "M30 70", "M50 70"]
+  tab.click(css(".ideas li:first-child button"))
+  expect tab.is_checked("Can be mirrored") and not tab.is_checked("Can be reversed")
+  tab.click("Save clip")
+  expect tab.texts(css(".score")) == ["5 of 12 pairs are connected."]
+}
+
+test "one missing pair gets one card, which doesn't turn round" {
+  tab = open_advice_on([stand, run], [clip(1, right(stand), right(run), 4)])
+  expect tab.texts(css(".ideas strong, .ideas small, .ideas b"))
+    == ["Run", "facing right", "Stand", "facing right", "+1 pair"]
+  expect tab.texts(css(".dead-ends figure:first-child strong")) == ["Run"]
 }
 
 test "a dead end that she can only turn into is listed and counted" {

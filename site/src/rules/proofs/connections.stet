@@ -96,50 +96,49 @@ proof fn size_without(set: Set<Int>, left_out: Int, poses: [Int], is_counted: fn
   pigeonhole(counted, pose => pose, members)
 }
 
-spec fn is_old_or_new(moves: [Move], extra: Move, source: Int, target: Int) -> Bool {
-  are_connected(moves + [extra], source, target)
+spec fn is_old_or_new(more: [Move], moves: [Move], clip: Clip, source: Int, target: Int) -> Bool {
+  are_connected(more, source, target)
       == (are_connected(moves, source, target)
-        or is_new_pair(moves, extra.start(), extra.end(), source, target))
+        or is_new_pair(moves, clip.from, clip.to, source, target))
     and are_connected(moves, source, source)
 }
 
-proof fn pair_is_old_or_new(moves: [Move], extra: Move, source: Int, target: Int) {
-  claim is_old_or_new(moves, extra, source, target)
+proof fn pair_is_old_or_new(more: [Move], moves: [Move], clip: Clip, source: Int, target: Int) {
+  require walks.adds_suggestion(more, moves, clip)
+  claim is_old_or_new(more, moves, clip, source, target)
 
   walks.leads_to_itself(moves, Stance { pose: source, facing: :right })
   prove every from: Stance {
     every to: Stance {
-      leads_to(moves + [extra], from, to) == walks.leads_with(moves, extra, from, to)
+      leads_to(more, from, to) == walks.leads_with_clip(moves, clip, from, to)
     }
   } by {
-    walks.one_more_move(moves, extra, from, to)
+    walks.one_more_clip(more, moves, clip, from, to)
   }
 }
 
-proof fn pairs_add_up(sources: [Int], poses: [Int], moves: [Move], extra: Move) {
-  claim sources.sum(
-    from => poses.count(to => to != from and are_connected(moves + [extra], from, to))
-  )
+proof fn pairs_add_up(sources: [Int], poses: [Int], more: [Move], moves: [Move], clip: Clip) {
+  require walks.adds_suggestion(more, moves, clip)
+  claim sources.sum(from => poses.count(to => to != from and are_connected(more, from, to)))
     == sources.sum(from => poses.count(to => to != from and are_connected(moves, from, to)))
-      + sources.sum(
-        from => poses.count(to => is_new_pair(moves, extra.start(), extra.end(), from, to))
-      )
+      + sources.sum(from => poses.count(to => is_new_pair(moves, clip.from, clip.to, from, to)))
   decreases sources.size
 
   if sources.last() is some(from) {
-    pairs_add_up(sources[..sources.size - 1], poses, moves, extra)
-    row_adds_up(from, poses, moves, extra)
+    pairs_add_up(sources[..sources.size - 1], poses, more, moves, clip)
+    row_adds_up(from, poses, more, moves, clip)
   }
 }
 
-proof fn row_adds_up(from: Int, poses: [Int], moves: [Move], extra: Move) {
-  claim poses.count(to => to != from and are_connected(moves + [extra], from, to))
+proof fn row_adds_up(from: Int, poses: [Int], more: [Move], moves: [Move], clip: Clip) {
+  require walks.adds_suggestion(more, moves, clip)
+  claim poses.count(to => to != from and are_connected(more, from, to))
     == poses.count(to => to != from and are_connected(moves, from, to))
-      + poses.count(to => is_new_pair(moves, extra.start(), extra.end(), from, to))
+      + poses.count(to => is_new_pair(moves, clip.from, clip.to, from, to))
   decreases poses.size
 
   if poses.last() is some(to) {
-    row_adds_up(from, poses[..poses.size - 1], moves, extra)
-    pair_is_old_or_new(moves, extra, from, to)
+    row_adds_up(from, poses[..poses.size - 1], more, moves, clip)
+    pair_is_old_or_new(more, moves, clip, from, to)
   }
 }

@@ -1,0 +1,111 @@
+// What a suggested clip would connect. Every possible clip has to be tried, so the parts that they
+// share are worked out just once.
+import ./clips { Stance }
+import ./connections { Connections, are_connected, is_new_pair, is_new_target, pose_leads_to }
+
+// Each of these lists has an item for each drawing, in order.
+pub type Forecast {
+  // Whether the drawing leads to this stance.
+  arrives: Map<Stance, List<Bool>>,
+  // What it would be connected to for the first time, if it led to this stance.
+  gains: Map<Stance, List<List<Int>>>,
+  // The same, if it led to this pose facing both ways.
+  gains_both_ways: Map<Int, List<List<Int>>>,
+}
+
+pub fn Forecast.new(known: Connections) -> Forecast {
+  claim result.is_for(known)
+
+  Forecast {
+    arrives: Map.of(known.stances, stance => (stance, arrivals_at(known, stance))),
+    gains: Map.of(known.stances, stance => (stance, gains_at(known, stance))),
+    gains_both_ways: Map.of(known.poses, pose => (pose, gains_at_pose(known, pose))),
+  }
+}
+
+pub spec fn Forecast.is_for(self, known: Connections) -> Bool {
+  every stance in known.stances {
+    @arrives.get(stance) is some(arrives)
+      and are_arrivals(known, stance, arrives)
+      and @gains.get(stance) is some(gains)
+      and are_gains(known, stance, gains)
+      and @gains_both_ways.get(stance.pose) is some(both)
+      and are_pose_gains(known, stance.pose, both)
+  }
+}
+
+// A clip's effect has a row for each drawing, of those that it would be connected to for the first
+// time. The rows are borrowed, so this takes just one step for each drawing.
+pub fn Forecast.effect(self, known: Connections, from: Stance, to: Stance) -> List<[Int]> {
+  proved require @is_for(known) and known.poses.has(from.pose) and known.poses.has(to.pose)
+  claim is_effect(known, from, to, result)
+
+  arrives = @arrives[from]
+  arrives_mirrored = @arrives[from.mirrored()]
+  plain = @gains[to]
+  mirrored = @gains[to.mirrored()]
+  both = @gains_both_ways[to.pose]
+  plain_leads_on = known.leads(to, from.mirrored())
+  mirrored_leads_on = known.leads(to.mirrored(), from)
+
+  var rows = List<[Int]>()
+  for at in 0..known.poses.size {
+    plays_plain = arrives[at] or arrives_mirrored[at] and mirrored_leads_on
+    plays_mirrored = arrives_mirrored[at] or arrives[at] and plain_leads_on
+    rows.push(match (plays_plain, plays_mirrored) {
+      (true, true) => both[at]
+      (true, false) => plain[at]
+      (false, true) => mirrored[at]
+      (false, false) => []
+    })
+  }
+
+  rows
+}
+
+pub spec fn is_effect(known: Connections, from: Stance, to: Stance, rows: [[Int]]) -> Bool {
+  rows.size == known.poses.size and every at, source in known.poses {
+    rows[at] == known.poses.filter(target => is_new_pair(known.moves, from, to, source, target))
+  }
+}
+
+fn arrivals_at(known: Connections, stance: Stance) -> List<Bool> {
+  claim are_arrivals(known, stance, result)
+
+  known.poses.map(source => known.arrives(source, stance))
+}
+
+fn gains_at(known: Connections, stance: Stance) -> List<List<Int>> {
+  proved require known.poses.has(stance.pose)
+  claim are_gains(known, stance, result)
+
+  known.poses.map(source => known.new_targets(source, stance))
+}
+
+fn gains_at_pose(known: Connections, pose: Int) -> List<List<Int>> {
+  proved require known.poses.has(pose)
+  claim are_pose_gains(known, pose, result)
+
+  known.poses.map(source => known.new_onward(source, pose))
+}
+
+spec fn are_arrivals(known: Connections, stance: Stance, arrives: [Bool]) -> Bool {
+  arrives.size == known.poses.size and every at, source in known.poses {
+    arrives[at] == pose_leads_to(known.moves, source, stance)
+  }
+}
+
+spec fn are_gains(known: Connections, stance: Stance, rows: [List<Int>]) -> Bool {
+  rows.size == known.poses.size and every at, source in known.poses {
+    rows[at] == known.poses.filter(target => is_new_target(known.moves, source, stance, target))
+  }
+}
+
+spec fn are_pose_gains(known: Connections, pose: Int, rows: [List<Int>]) -> Bool {
+  rows.size == known.poses.size and every at, source in known.poses {
+    rows[at] == known.poses.filter(
+      target => are_connected(known.moves, pose, target)
+        and not are_connected(known.moves, source, target)
+    )
+  }
+}
