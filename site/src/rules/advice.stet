@@ -100,14 +100,30 @@ pub spec fn differ_in_effect(known: Connections, ideas: [Idea]) -> Bool {
 // Every clip that would connect anything, or else its mirror image, which comes to the same.
 fn candidates(known: Connections, ahead: Forecast) -> List<Idea> {
   proved require ahead.is_for(known)
+  claim every idea in result { is_true(known, idea) }
+  claim every pose in known.poses { has_all_from_pose(known, result, pose) }
 
   var found = List<Idea>()
-  for pose in known.poses {
-    from = usual_stance(known, pose)
-    for to in known.stances {
-      new_pairs = ahead.effect(known, from, to).sum(row => row.size)
-      if new_pairs > 0 { found.push(Idea { from, to, new_pairs }) }
-    }
+  for at, pose in known.poses {
+    invariant every done in known.poses[..at] { has_all_from_pose(known, found, done) }
+
+    found.append(ideas_from(known, ahead, usual_stance(known, pose)))
+  }
+
+  found
+}
+
+fn ideas_from(known: Connections, ahead: Forecast, from: Stance) -> List<Idea> {
+  proved require ahead.is_for(known) and known.poses.has(from.pose)
+  claim every idea in result { is_true(known, idea) }
+  claim has_all_from(known, result, from)
+
+  var found = List<Idea>()
+  for to in known.stances {
+    effect = ahead.effect(known, from, to)
+    proof effect_adds_up(known, from, to, effect)
+    new_pairs = effect.sum(row => row.size)
+    if new_pairs > 0 { found.push(Idea { from, to, new_pairs }) }
   }
 
   found
@@ -132,11 +148,33 @@ fn first_of_each_effect(
   count: Size,
 ) -> List<Idea> {
   proved require ahead.is_for(known) and ranked.all(idea => is_true(known, idea))
+  proved require are_in_order(ranked)
+  claim every idea in result { is_true(known, idea) }
+  claim result.size <= count and are_in_order(result) and differ_in_effect(known, result)
+  claim every idea in ranked { leave_out_fairly(known, result, count, idea.from, idea.to) }
 
   var ideas = List<Idea>(), effects = List<List<[Int]>>()
-  for idea in ranked {
+  for at, idea in ranked {
+    invariant ideas.size <= count and are_in_order(ideas) and differ_in_effect(known, ideas)
+    invariant every chosen in ideas { ranked[..at].has(chosen) }
+    invariant effects.size == ideas.size
+      and every i, chosen in ideas { is_effect(known, chosen.from, chosen.to, effects[i]) }
+    invariant every done in ranked[..at] {
+      any chosen in ideas {
+        chosen.new_pairs == done.new_pairs and has_effect_of(known, chosen, done.from, done.to)
+      }
+    }
+
     if ideas.size == count { break }
     effect = ahead.effect(known, idea.from, idea.to)
+    proof effects_compare(known, idea, effect, idea, effect)
+    prove every i, chosen in ideas {
+      (effects[i] == effect) == has_effect_of(known, chosen, idea.from, idea.to)
+        and (effects[i] != effect or chosen.new_pairs == idea.new_pairs)
+    } by {
+      effects_compare(known, chosen, effects[i], idea, effect)
+    }
+
     if not effects.has(effect) {
       ideas.push(idea)
       effects.push(effect)

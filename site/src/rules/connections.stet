@@ -228,12 +228,29 @@ pub fn Connections.new_pairs(self, from: Stance, to: Stance) -> List<(Int, Int)>
       }
     }
 
-    gained = @poses.filter(target => @would_connect(from, to, source, target))
-    prove gained.size == @poses.count(target => is_new_pair(@moves, from, to, source, target))
+    gained = @gained_by(source, from, to)
     pairs.append(gained.map(target => (source, target)))
   }
 
   pairs
+}
+
+// The drawings to which that clip would connect `source` for the first time.
+fn Connections.gained_by(self, source: Int, from: Stance, to: Stance) -> List<Int> {
+  proved require @poses.has(source) and @poses.has(to.pose)
+  claim result.size == @poses.count(target => is_new_pair(@moves, from, to, source, target))
+  claim every target: Int {
+    result.has(target) == (@poses.has(target) and is_new_pair(@moves, from, to, source, target))
+  }
+
+  var gained = List<Int>()
+  for at, target in @poses {
+    invariant gained == @poses[..at].filter(done => is_new_pair(@moves, from, to, source, done))
+
+    if @would_connect(from, to, source, target) { gained.push(target) }
+  }
+
+  gained
 }
 
 fn Connections.would_connect(self, from: Stance, to: Stance, source: Int, target: Int) -> Bool {
@@ -285,6 +302,16 @@ pub fn Connections.new_onward(self, source: Int, pose: Int) -> List<Int> {
 
   onward = @onward[pose]
   already = @onward[source]
+  prove every target in @poses {
+    onward.has(target) == lists(@onward, pose, target)
+      and already.has(target) == lists(@onward, source, target)
+  }
+
+  prove every target in @poses {
+    onward.has(target) == are_connected(@moves, pose, target)
+      and already.has(target) == are_connected(@moves, source, target)
+  }
+
   @poses.filter(target => onward.has(target) and not already.has(target))
 }
 
@@ -411,6 +438,8 @@ fn Connections.dead_end_at(self, pose: Int) -> DeadEnd? {
     return DeadEnd { stance: leftward, is_both_ways }
   }
 
+  proof way_in_carries_on(self, rightward)
+  proof way_in_carries_on(self, leftward)
   if is_both_ways or @is_stuck(rightward) and @leads(leftward, rightward) {
     return DeadEnd { stance: rightward, is_both_ways }
   }

@@ -1,7 +1,11 @@
 // What a suggested clip would connect. Every possible clip has to be tried, so the parts that they
 // share are worked out just once.
 import ./clips { Stance }
-import ./connections { Connections, are_connected, is_new_pair, is_new_target, pose_leads_to }
+import ./connections {
+  Connections, are_connected, is_new_pair, is_new_target, plays, pose_leads_to,
+}
+
+part proofs/forecast
 
 // Each of these lists has an item for each drawing, in order.
 pub type Forecast {
@@ -16,11 +20,25 @@ pub type Forecast {
 pub fn Forecast.new(known: Connections) -> Forecast {
   claim result.is_for(known)
 
-  Forecast {
-    arrives: Map.of(known.stances, stance => (stance, arrivals_at(known, stance))),
-    gains: Map.of(known.stances, stance => (stance, gains_at(known, stance))),
-    gains_both_ways: Map.of(known.poses, pose => (pose, gains_at_pose(known, pose))),
+  var arrives = Map<Stance, List<Bool>>(), gains = Map<Stance, List<List<Int>>>()
+  for at, stance in known.stances {
+    invariant every done in known.stances[..at] { arrives.has(done) and gains.has(done) }
+    invariant every done, flags in arrives { are_arrivals(known, done, flags) }
+    invariant every done, rows in gains { are_gains(known, done, rows) }
+
+    arrives[stance] = arrivals_at(known, stance)
+    gains[stance] = gains_at(known, stance)
   }
+
+  var gains_both_ways = Map<Int, List<List<Int>>>()
+  for at, pose in known.poses {
+    invariant every done in known.poses[..at] { gains_both_ways.has(done) }
+    invariant every done, rows in gains_both_ways { are_pose_gains(known, done, rows) }
+
+    gains_both_ways[pose] = gains_at_pose(known, pose)
+  }
+
+  Forecast { arrives, gains, gains_both_ways }
 }
 
 pub spec fn Forecast.is_for(self, known: Connections) -> Bool {
@@ -49,24 +67,38 @@ pub fn Forecast.effect(self, known: Connections, from: Stance, to: Stance) -> Li
   mirrored_leads_on = known.leads(to.mirrored(), from)
 
   var rows = List<[Int]>()
-  for at in 0..known.poses.size {
+  for at, source in known.poses {
+    invariant rows.size == at
+      and every i, done in known.poses[..at] { is_row(known, from, to, done, rows[i]) }
+
     plays_plain = arrives[at] or arrives_mirrored[at] and mirrored_leads_on
     plays_mirrored = arrives_mirrored[at] or arrives[at] and plain_leads_on
-    rows.push(match (plays_plain, plays_mirrored) {
+    row: [Int] = match (plays_plain, plays_mirrored) {
       (true, true) => both[at]
       (true, false) => plain[at]
       (false, true) => mirrored[at]
       (false, false) => []
-    })
+    }
+
+    prove plays_plain == plays(known.moves, source, from, to)
+    prove plays_mirrored == plays(known.moves, source, from.mirrored(), to.mirrored())
+    proof row_by_ways_played(known, from, to, source, plain[at], mirrored[at], both[at])
+    prove is_row(known, from, to, source, row)
+    rows.push(row)
   }
 
   rows
 }
 
 pub spec fn is_effect(known: Connections, from: Stance, to: Stance, rows: [[Int]]) -> Bool {
-  rows.size == known.poses.size and every at, source in known.poses {
-    rows[at] == known.poses.filter(target => is_new_pair(known.moves, from, to, source, target))
-  }
+  rows.size == known.poses.size
+    and every at, source in known.poses { is_row(known, from, to, source, rows[at]) }
+}
+
+pub spec fn is_row(known: Connections, from: Stance, to: Stance, source: Int, row: [Int]) -> Bool {
+  opaque
+
+  row == known.poses.filter(target => is_new_pair(known.moves, from, to, source, target))
 }
 
 fn arrivals_at(known: Connections, stance: Stance) -> List<Bool> {
@@ -87,25 +119,4 @@ fn gains_at_pose(known: Connections, pose: Int) -> List<List<Int>> {
   claim are_pose_gains(known, pose, result)
 
   known.poses.map(source => known.new_onward(source, pose))
-}
-
-spec fn are_arrivals(known: Connections, stance: Stance, arrives: [Bool]) -> Bool {
-  arrives.size == known.poses.size and every at, source in known.poses {
-    arrives[at] == pose_leads_to(known.moves, source, stance)
-  }
-}
-
-spec fn are_gains(known: Connections, stance: Stance, rows: [List<Int>]) -> Bool {
-  rows.size == known.poses.size and every at, source in known.poses {
-    rows[at] == known.poses.filter(target => is_new_target(known.moves, source, stance, target))
-  }
-}
-
-spec fn are_pose_gains(known: Connections, pose: Int, rows: [List<Int>]) -> Bool {
-  rows.size == known.poses.size and every at, source in known.poses {
-    rows[at] == known.poses.filter(
-      target => are_connected(known.moves, pose, target)
-        and not are_connected(known.moves, source, target)
-    )
-  }
 }

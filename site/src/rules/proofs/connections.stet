@@ -142,3 +142,18 @@ proof fn row_adds_up(from: Int, poses: [Int], more: [Move], moves: [Move], clip:
     pair_is_old_or_new(more, moves, clip, from, to)
   }
 }
+
+// Whatever leads to a stance also leads to any facing that it can turn into.
+proof fn way_in_carries_on(known: Connections, stance: Stance) {
+  claim if has_way_in(known, stance) and leads_to(known.moves, stance, stance.mirrored()) {
+    has_way_in(known, stance.mirrored())
+  }
+
+  prove every from: Stance {
+    if leads_to(known.moves, from, stance) and leads_to(known.moves, stance, stance.mirrored()) {
+      leads_to(known.moves, from, stance.mirrored())
+    }
+  } by {
+    walks.leads_through(known.moves, from, stance, stance.mirrored())
+  }
+}
