@@ -1,6 +1,6 @@
 // What it means for one stance to lead to another. Nothing here runs: it's what the claims about
 // reach, connections and advice are measured against.
-import ./clips { Clip, Move, Stance }
+import ./clips { Clip, Move, Stance, all_moves }
 import ./trail { Trail }
 
 // A walk is a trail with no limit on its length, so any two that meet can be joined.
@@ -159,6 +159,12 @@ pub spec fn adds_suggestion(more: [Move], moves: [Move], clip: Clip) -> Bool {
   clip.can_mirror
     and not clip.can_reverse
     and every move: Move { more.has(move) == (moves.has(move) or move.clip == clip) }
+}
+
+// That's just what saving such a clip does to the moves that are searched.
+pub proof fn saving_adds_suggestion(after: [Clip], before: [Clip], clip: Clip) {
+  require clip.can_mirror and not clip.can_reverse and after == before + [clip]
+  claim adds_suggestion(all_moves(after), all_moves(before), clip)
 }
 
 // Such a clip is two new moves, and a walk may need both, in either order.

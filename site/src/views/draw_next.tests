@@ -1,8 +1,9 @@
 import json
 import test_tabs { css, open_tab, wait }
 import ../rules/clips { Clip }
-import ../rules/fixtures { clip, left, right, suggested }
+import ../rules/fixtures { clip, larger_sketchbook, left, right, suggested }
 import ../rules/samples
+import ../rules/sketchbook { Pose, Sketchbook }
 
 with test_tabs
 
@@ -21,8 +22,10 @@ const sit = 9
 const fork: List<Clip> = [clip(1, right(stand), right(run), 4), clip(2, left(stand), left(sit), 4)]
 
 fn open_advice_on(poses: [Int], drawn: [Clip]) -> test_tabs.BrowserTab {
-  var book = samples.blank()
-  for id in poses { book.put_pose(samples.example().poses[id]) }
+  examples = samples.example().poses
+  copies = poses.map(id => Pose { ..examples[id.floor_mod(examples.size)], id })
+  var book = Sketchbook(copies[0])
+  for pose in copies { book.put_pose(pose) }
   for one in drawn { book.put_clip(one) }
   tab = open_advice()
   tab.store(:unsent, "sketchbook", json.encode(book))
@@ -126,6 +129,32 @@ test "one missing pair gets one card, which doesn't turn round" {
   expect tab.texts(css(".ideas strong, .ideas small, .ideas b"))
     == ["Run", "facing right", "Stand", "facing right", "+1 pair"]
   expect tab.texts(css(".dead-ends figure:first-child strong")) == ["Run"]
+}
+
+test "an idea that's saved as it opens turns just its red dots blue" {
+  set_time_limit(2m)
+  (poses, drawn) = larger_sketchbook(u64(each(1..5)))
+  card = ".ideas li:nth-child({each(1..4)})"
+  tab = open_advice_on(poses, drawn)
+  tab.focus(css("{card} button"))
+  (before, promised) = (dots(tab, "connected"), dots(tab, "promised"))
+  expect tab.texts(css("{card} b")) == ["+{promised.size.with_noun("pair", "pairs")}"]
+  tab.click(css("{card} button"))
+  tab.click("Save clip")
+  expect dots(tab, "connected").sorted() == (before + promised).sorted()
+}
+
+// Any clip from one ring to the other connects 50 × 50 pairs, unless it turns round. Then it takes
+// one ring to one pose, and mirrored, one pose to the other ring.
+test "with 100 poses and 300 clips, thousands of clips with one effect take one card" {
+  set_time_limit(2m)
+  rings = List.filled_by(300, id => {
+    from = id / 3
+    clip(id, right(from), right(from / 50 * 50 + (from + [1, 7, 16][id % 3]) % 50), 4)
+  })
+
+  tab = open_advice_on(List.filled_by(100, id => Int(id)), rings)
+  expect tab.texts(css(".ideas b")) == ["+2,500 pairs", "+2,500 pairs", "+99 pairs"]
 }
 
 test "a dead end that she can only turn into is listed and counted" {
