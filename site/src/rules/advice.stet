@@ -104,9 +104,7 @@ fn candidates(known: Connections, ahead: Forecast) -> List<Idea> {
   claim every pose in known.poses { has_all_from_pose(known, result, pose) }
 
   var found = List<Idea>()
-  for at, pose in known.poses {
-    invariant every done in known.poses[..at] { has_all_from_pose(known, found, done) }
-
+  for pose in known.poses {
     found.append(ideas_from(known, ahead, usual_stance(known, pose)))
   }
 
@@ -155,6 +153,7 @@ fn first_of_each_effect(
 
   var ideas = List<Idea>(), effects = List<List<[Int]>>()
   for at, idea in ranked {
+    // The ideas so far have one clip for each effect that has come up, in the order that they came.
     invariant ideas.size <= count and are_in_order(ideas) and differ_in_effect(known, ideas)
     invariant every chosen in ideas { ranked[..at].has(chosen) }
     invariant effects.size == ideas.size
@@ -167,7 +166,6 @@ fn first_of_each_effect(
 
     if ideas.size == count { break }
     effect = ahead.effect(known, idea.from, idea.to)
-    proof effects_compare(known, idea, effect, idea, effect)
     prove every i, chosen in ideas {
       (effects[i] == effect) == has_effect_of(known, chosen, idea.from, idea.to)
         and (effects[i] != effect or chosen.new_pairs == idea.new_pairs)

@@ -216,9 +216,6 @@ pub fn Connections.new_pairs(self, from: Stance, to: Stance) -> List<(Int, Int)>
 
   var pairs = List<(Int, Int)>()
   for at, source in @poses {
-    invariant pairs.size == @poses[..at].sum(
-      done => @poses.count(target => is_new_pair(@moves, from, to, done, target))
-    )
     invariant every done: Int {
       every target: Int {
         pairs.has((done, target))
@@ -244,9 +241,7 @@ fn Connections.gained_by(self, source: Int, from: Stance, to: Stance) -> List<In
   }
 
   var gained = List<Int>()
-  for at, target in @poses {
-    invariant gained == @poses[..at].filter(done => is_new_pair(@moves, from, to, source, done))
-
+  for target in @poses {
     if @would_connect(from, to, source, target) { gained.push(target) }
   }
 
@@ -439,7 +434,6 @@ fn Connections.dead_end_at(self, pose: Int) -> DeadEnd? {
   }
 
   proof way_in_carries_on(self, rightward)
-  proof way_in_carries_on(self, leftward)
   if is_both_ways or @is_stuck(rightward) and @leads(leftward, rightward) {
     return DeadEnd { stance: rightward, is_both_ways }
   }

@@ -48,7 +48,6 @@ proof fn effects_compare(
   }
 
   effect_adds_up(known, one.from, one.to, its_rows)
-  effect_adds_up(known, other.from, other.to, other_rows)
 }
 
 // A clip and its mirror image connect the same pairs.
@@ -69,18 +68,7 @@ proof fn mirror_image_is_alike(
     }
   }
 
-  prove every source in known.poses {
-    known.poses.count(target => is_new_pair(known.moves, from, to, source, target))
-      == known.poses.count(
-        target => is_new_pair(known.moves, from.mirrored(), to.mirrored(), source, target)
-      )
-  }
-
   prove known.gain(from, to) == known.gain(from.mirrored(), to.mirrored())
-  prove every idea in ideas {
-    has_effect_of(known, idea, from, to)
-      == has_effect_of(known, idea, from.mirrored(), to.mirrored())
-  }
 }
 
 proof fn is_offered_or_outranked(
