@@ -21,7 +21,8 @@ pub fn frames_of(trail: Trail, poses: Map<Int, Pose>) -> List<Frame> {
   // does.
   claim every count in 0..trail.moves.size + 1 { shows_end_of(result, trail.up_to(count), poses) }
 
-  var frames: List<Frame> = [Frame { drawing: key_drawing(trail.start, poses), x: 0.0 }]
+  opening = Frame { drawing: key_drawing(trail.start, poses), x: 0.0 }
+  var frames = List.filled(1 + trail.hold_at(0), opening)
   for at, move in trail.moves {
     invariant frames.size == trail.up_to(at).frames()
     invariant every count in 0..at + 1 { shows_end_of(frames, trail.up_to(count), poses) }
@@ -34,10 +35,12 @@ pub fn frames_of(trail: Trail, poses: Map<Int, Pose>) -> List<Frame> {
       Frame { drawing: drawing_at(move, i + 1, poses), x: start_x + distance_at(move, i + 1) }
     }))
 
-    frames.push(Frame {
+    arrived = Frame {
       drawing: key_drawing(move.end(), poses),
       x: start_x + distance_at(move, last),
-    })
+    }
+
+    frames.grow_by(1 + trail.hold_at(at + 1), arrived)
   }
 
   frames

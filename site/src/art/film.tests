@@ -81,3 +81,17 @@ test "the pose at a join is played once, and so is the one that closes a loop" {
     == [false, false, true, false, false, false]
   expect cycle_length(trail) == 5
 }
+
+test "a held frame is its key frame again, and the rest are as they were" {
+  book = samples.example()
+  var held = copy book.trail
+  for (drawing, frames) in [(0, 2), (5, 6), (6, 3)] { held.set_hold(Size(drawing), Size(frames)) }
+  plain = frames_of(book.trail, book.poses)
+  expected = plain[..1].repeat(2)
+    + plain[..30]
+    + plain[29..30].repeat(6)
+    + plain[30..]
+    + plain[36..].repeat(3)
+  expect frames_of(held, book.poses) == expected
+  expect cycle_length(held) == 47 and cycle_length(held.up_to(0)) == 3
+}

@@ -221,8 +221,23 @@ pub fn Sketchbook.extend_trail(edit self, route: Trail) -> ignorable Bool {
   claim identical(@poses, old @poses) and identical(@clips, old @clips)
   claim @trail.start == old @trail.start
   claim @trail.moves == if result { old @trail.moves + route.moves } else { old @trail.moves }
+  claim if result { (old @trail).followed_by(route) == @trail } else { @trail == old @trail }
 
   @set_trail(@trail.followed_by(route) else return false)
+}
+
+// She may hold any key drawing by hand. Returns false, and does nothing, if there's no such one.
+pub fn Sketchbook.set_hold(edit self, drawing: Size, frames: Size) -> ignorable Bool {
+  claim result == (drawing <= @trail.moves.size)
+  claim if result { @trail.hold_at(drawing) == frames } else { @trail == old @trail }
+  claim every other: Size {
+    other == drawing or @trail.hold_at(other) == (old @trail).hold_at(other)
+  }
+
+  claim @trail.start == old @trail.start and @trail.moves == old @trail.moves
+  claim identical(@poses, old @poses) and identical(@clips, old @clips)
+
+  @trail.set_hold(drawing, frames)
 }
 
 // The page searches a sketchbook's moves. They meet what Connections requires, and a route that's
@@ -234,10 +249,11 @@ pub proof fn moves_suit_the_sketchbook(book: Sketchbook, route: Trail) {
 }
 
 // Whether `after` makes the same moves as `before`, up to the first that no longer fits these
-// clips.
+// clips, and has the same holds on the drawings that remain.
 pub spec fn is_replay(after: Trail, before: Trail, clips: Map<Int, Clip>) -> Bool {
   after.start == before.start
     and begins_with(before, after)
+    and after.holds == before.up_to(after.moves.size).holds
     and if before.moves.get(after.moves.size) is some(next) { not fits(next, after.end(), clips) }
 }
 
@@ -264,7 +280,7 @@ fn replayed(trail: Trail, clips: Map<Int, Clip>) -> Trail {
   claim is_replay(result, trail, clips) and is_current(result, clips)
 
   // A trail whose clips haven't changed loses nothing.
-  claim if is_current(trail, clips) { result.moves == trail.moves }
+  claim if is_current(trail, clips) { result == trail }
 
   var again = Trail(trail.start)
   for at, move in trail.moves {
@@ -278,5 +294,5 @@ fn replayed(trail: Trail, clips: Map<Int, Clip>) -> Trail {
     if not again.add(updated) { break }
   }
 
-  again
+  again.with_holds_of(trail)
 }

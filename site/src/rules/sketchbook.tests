@@ -99,3 +99,16 @@ test "a file that has the greatest id can still be added to" {
   opened.add_clip(there, u32.max_value())
   expect opened.poses.size == 5 and opened.clips.size == 4
 }
+
+test "a changed clip leaves the holds on the drawings that remain" {
+  var book = example()
+  for drawing in 0..=3 { book.set_hold(drawing, drawing + 1) }
+  book.put_clip(Clip { ..there, frames: 10 })
+  expect book.trail.holds == [1, 2, 3, 4]
+  book.put_clip(Clip { ..there, can_reverse: false })
+  expect book.trail.holds == [1, 2]
+  book.remove_pose(2)
+  expect book.trail.holds == [1]
+  book.remove_pose(1)
+  expect book.trail == Trail(right(3))
+}

@@ -28,6 +28,7 @@ pub spec fn Request.is_met_by(self, route: Trail, moves: [Move]) -> Bool {
     and route.frames() == @frames
     and @goal.accepts(route.end())
     and route.is_made_of(moves)
+    and route.held_frames() == 0
 }
 
 // Each `variation` makes its own choices wherever several clips would fit.
@@ -84,6 +85,7 @@ pub spec fn Request.has_route_of(self, frames: Int, moves: [Move]) -> Bool {
       and route.frames() == frames
       and @goal.accepts(route.end())
       and route.is_made_of(moves)
+      and route.held_frames() == 0
   }
 }
 

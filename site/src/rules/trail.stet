@@ -2,15 +2,22 @@
 import json { Json }
 import ./clips { Move, Stance }
 
-pub type Trail { pub readonly start: Stance, pub readonly moves: List<Move> }
+// Its key drawings are numbered from 0, so drawing n is the one that it comes to after n clips.
+pub type Trail {
+  pub readonly start: Stance,
+  pub readonly moves: List<Move>,
+  // The extra frames for each key drawing. It may stop short, and then the rest aren't held.
+  pub readonly holds: List<Size> = [],
+}
   // Each clip starts in the pose and the facing direction where the last one ended.
   claim every i, move in @moves {
     move.start() == if i == 0 { @start } else { @moves[i - 1].end() }
   }
+  claim @holds.size <= @moves.size + 1
 
 pub Trail is Json
 
-pub fn Trail.new(start: Stance) -> Trail { Trail { start, moves: [] } }
+pub fn Trail.new(start: Stance) -> Trail { Trail { start, moves: [], holds: [] } }
 
 pub fn Trail.end(self) -> Stance {
   claim result == if @moves.is_empty() { @start } else { @moves[@moves.size - 1].end() }
@@ -18,20 +25,28 @@ pub fn Trail.end(self) -> Stance {
   if @moves.last() is some(last) { last.end() } else { @start }
 }
 
-pub fn Trail.frames(self) -> Int {
-  // All the clips' frames, less one for each join. A trail with no clips is one still frame.
-  claim result == @moves.sum(move => move.clip.frames) - (@moves.size - 1)
-
-  1 + @moves.sum(move => move.added_frames())
+pub fn Trail.hold_at(self, drawing: Size) -> Size {
+  if drawing < @holds.size { @holds[drawing] } else { 0 }
 }
 
-// The frame, counted from 1, on which it starts, and then the one on which each clip ends.
+pub fn Trail.held_frames(self) -> Int { @holds.sum(hold => Int(hold)) }
+
+pub fn Trail.frames(self) -> Int {
+  // All the clips' frames, less one for each join, and then those that are held. A trail with no
+  // clips and no hold is one still frame.
+  claim result == @moves.sum(move => move.clip.frames) - (@moves.size - 1) + @holds.sum()
+
+  1 + @moves.sum(move => move.added_frames()) + @held_frames()
+}
+
+// The frame, counted from 1, on which it starts, and then the one on which each clip ends. A hold
+// comes after its drawing's key frame.
 pub fn Trail.key_frames(self) -> List<Int> {
   claim result.size == @moves.size + 1
-  claim every count, frame in result { frame == @up_to(count).frames() }
+  claim every count, frame in result { frame + @hold_at(count) == @up_to(count).frames() }
 
   var keys: List<Int> = [1]
-  for i, move in @moves { keys.push(keys[i] + move.added_frames()) }
+  for i, move in @moves { keys.push(keys[i] + @hold_at(i) + move.added_frames()) }
   keys
 }
 
@@ -41,12 +56,33 @@ pub fn Trail.is_loop(self) -> Bool { not @moves.is_empty() and @end() == @start 
 // Returns false, and changes nothing, if the move doesn't start where the trail ends.
 pub fn Trail.add(edit self, move: Move) -> ignorable Bool {
   claim result == (move.start() == (old self).end())
-  claim @start == old @start
+  claim @start == old @start and @holds == old @holds
   claim @moves == if result { old @moves + [move] } else { old @moves }
 
   if move.start() != @end() { return false }
   @moves.push(move)
   true
+}
+
+// Returns false, and changes nothing, if there's no such key drawing.
+pub fn Trail.set_hold(edit self, drawing: Size, frames: Size) -> ignorable Bool {
+  claim result == (drawing <= @moves.size)
+  claim @start == old @start and @moves == old @moves
+  claim if result { @hold_at(drawing) == frames } else { self == old self }
+  claim every other: Size {
+    other == drawing or @hold_at(other) == (old self).hold_at(other)
+  }
+
+  if drawing > @moves.size { return false }
+  if frames == @hold_at(drawing) { return true }
+  @holds = padded(@holds, drawing + 1)
+  @holds[drawing] = frames
+  true
+}
+
+fn padded(take holds: List<Size>, size: Size) -> List<Size> {
+  if holds.size < size { holds.grow_by(size - holds.size, 0) }
+  holds
 }
 
 // This trail and then the other, or none if the other doesn't start where this one ends.
@@ -57,8 +93,22 @@ pub fn Trail.followed_by(self, next: Trail) -> Trail? {
   // The pose that they share counts once.
   claim if result is some(both) { both.frames() == @frames() + next.frames() - 1 }
 
+  // Every hold is kept, and the two that meet add up.
+  claim if result is some(both) {
+    both.hold_at(@moves.size) == @hold_at(@moves.size) + next.hold_at(0)
+      and (every i in 0..@moves.size { both.hold_at(i) == @hold_at(i) })
+      and every i in 1..next.moves.size + 1 { both.hold_at(@moves.size + i) == next.hold_at(i) }
+  }
+
   if next.start != @end() { return none }
-  Trail { start: @start, moves: @moves + next.moves }
+  var holds = copy @holds
+  if not next.holds.is_empty() {
+    holds = padded(holds, @moves.size + 1)
+    holds[@moves.size] += next.holds[0]
+    holds.extend(next.holds[1..])
+  }
+
+  Trail { start: @start, moves: @moves + next.moves, holds }
 }
 
 // The frame on which this trail would end, if the other were added to it.
@@ -68,18 +118,30 @@ pub fn Trail.frames_with(self, next: Trail) -> Int {
   @frames() + next.frames() - 1
 }
 
-// The trail as far as its first `count` clips.
+// The trail as far as its first `count` clips, with the holds on the drawings that remain.
 pub fn Trail.up_to(self, count: Size) -> Trail {
   claim result.start == @start and result.moves == @moves[..min(count, @moves.size)]
+  claim every i: Size {
+    result.hold_at(i) == if i <= count { @hold_at(i) } else { 0 }
+  }
 
-  Trail { start: @start, moves: @moves[..min(count, @moves.size)] }
+  Trail {
+    start: @start,
+    moves: @moves[..min(count, @moves.size)],
+    holds: @holds[..min(Int(count) + 1, @holds.size)],
+  }
+}
+
+// These clips, with the other trail's holds for as far as they go.
+pub fn Trail.with_holds_of(self, other: Trail) -> Trail {
+  Trail { start: @start, moves: @moves, holds: other.up_to(@moves.size).holds }
 }
 
 // What `add` makes, for proofs that have to build a trail.
 pub spec fn Trail.then(self, move: Move) -> Trail {
   require move.start() == @end() and @moves.size < 1_000_000
 
-  Trail { start: @start, moves: @moves + [move] }
+  Trail { start: @start, moves: @moves + [move], holds: @holds }
 }
 
 // Whether every one of its clips is played in one of these ways.
