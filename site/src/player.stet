@@ -45,9 +45,16 @@ task follow_trail {
   if before == studio.trail { return }
   @wanted_index = if not @is_playing {
     @frames.size - 1
-  } else if studio.trail.up_to(before.moves.size) == before {
+  } else if goes_on_from(studio.trail, before) {
     before.frames() - 1
   } else {
     0
   }
+}
+
+// What's added may begin by holding the drawing that was last, so that hold isn't compared.
+fn goes_on_from(trail: Trail, before: Trail) -> Bool {
+  trail.start == before.start
+    and trail.moves.starts_with(before.moves)
+    and trail.key_frames().starts_with(before.key_frames())
 }

@@ -116,6 +116,11 @@ pub fn extend_trail(route: Trail) { change(it => it.extend_trail(route)) }
 pub fn set_trail(route: Trail) { change(it => it.set_trail(route)) }
 pub fn start_at(stance: Stance) { set_trail(Trail(stance)) }
 pub fn cut_trail(clip_count: Size) { set_trail(newest().trail.up_to(clip_count)) }
+pub fn clear_trail() { start_at(newest().trail.start) }
+pub fn set_hold(drawing: Size, frames: Size) { change(it => it.set_hold(drawing, frames)) }
+
+// Only a trail with no clips can be turned round, and it keeps its hold.
+pub fn turn_to(stance: Stance) { set_trail(Trail(stance).with_holds_of(newest().trail)) }
 
 pub fn step_back() {
   clip_count = newest().trail.moves.size

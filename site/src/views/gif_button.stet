@@ -13,7 +13,7 @@ var percent_done = 0
 pub view GifButton() {
   <button
     class="small"
-    disabled={studio.trail.moves.is_empty() or save_gif.running}
+    disabled={studio.trail.frames() == 1 or save_gif.running}
     on.click={save_gif()}
   >
     <Icon name={icons.download}/>

@@ -1,4 +1,5 @@
 import test_tabs { open_tab, wait }
+import ./steps { open_with_holds }
 
 with test_tabs
 
@@ -32,4 +33,11 @@ test "a GIF has the trail as it was when it was asked for" {
   wait(1s)
   expect delays_in(tab.downloads()[0].body) == [16, 17, 17, 16, 17, 17]
   expect tab.is_visible("Saved a GIF of 6 frames.") and tab.is_disabled("Save GIF")
+}
+
+test "a GIF has the held frames" {
+  tab = open_with_holds()
+  tab.click("Save GIF")
+  wait(1s)
+  expect delays_in(tab.downloads()[0].body).size == 46
 }

@@ -1,22 +1,34 @@
 // The trail as a strip of key drawings, with the clips between them.
 import icons { Icon }
+import widgets/toasts
 import ../player
 import ../rules/clips { Stance }
+import ../rules/trail { Trail }
 import ../studio
 import ./gif_button { GifButton }
 import ./sketch { Thumbnail }
 import ./words { MoveName }
 
+const max_typed_hold = 999
+
+type TypedHold = Int where 0 <= it <= max_typed_hold
+
 live key_frames = studio.trail.key_frames()
 
-// The position of the move that's being played. It's -1 on the opening frame.
-live playing = @key_frames.partition_point(frame => frame <= player.index) - 1
+// The position of the move that's being played. There's none on the opening frame, or in a hold.
+live playing = move_playing(studio.trail, @key_frames, player.index + 1)
+
+fn move_playing(trail: Trail, key_frames: [Int], frame: Int) -> Int? {
+  last_key = try key_frames.find_last_where(key => key < frame)
+  if frame <= key_frames[last_key] + trail.hold_at(last_key) { none } else { last_key }
+}
 
 live seconds = F64(studio.trail.frames()) / F64(player.frame_rate)
 
 pub view TrailStrip() {
   task show_newest {
-    restart on studio.trail
+    // A hold that's being typed has to stay in sight.
+    restart on studio.trail.moves
 
     // This is past the end of any strip, so the browser stops at the newest clip.
     Window.scroll("strip", 10_000_000, 0)
@@ -52,7 +64,7 @@ pub view TrailStrip() {
 view TrailButtons() {
   <div class="row end">
     if studio.trail.moves.is_empty() {
-      <button class="ghost small" on.click={studio.start_at(studio.here.mirrored())}>
+      <button class="ghost small" on.click={studio.turn_to(studio.here.mirrored())}>
         <Icon name={icons.flip_vertical_2}/>
         "Start facing {studio.here.mirrored().facing.name}"
       </button>
@@ -66,8 +78,8 @@ view TrailButtons() {
     </button>
     <button
       class="ghost small"
-      disabled={studio.trail.moves.is_empty()}
-      on.click={studio.cut_trail(0)}
+      disabled={studio.trail.frames() == 1}
+      on.click={studio.clear_trail()}
     >
       <Icon name={icons.eraser}/>"Clear"
     </button>
@@ -78,6 +90,7 @@ view TrailButtons() {
 // The drawing that the trail has come to after `clip_count` clips.
 view KeyDrawing(stance: Stance, clip_count: Size) {
   frame = @key_frames.get(clip_count) else return
+  hold = studio.trail.hold_at(clip_count)
 
   <div class="key">
     <button
@@ -86,13 +99,24 @@ view KeyDrawing(stance: Stance, clip_count: Size) {
       data-tip={studio.describe(stance)}
       on.click={player.pause_at(frame - 1)}
     >
-      <span class="frame-number">"{frame}"</span>
+      <span class="frame-number">
+        if hold == 0 { "{frame}" } else { "{frame}–{frame + hold}" }
+      </span>
       <Thumbnail stance={stance}/>
     </button>
+    <label class="hold" class.held={hold > 0}>
+      <span>"hold"</span>
+      <input
+        inputmode="numeric"
+        aria-label="Extra frames to hold {studio.name_of(stance.pose)} on frame {frame}"
+        value="{hold}"
+        on.change={enter_hold(clip_count, value)}
+      />
+    </label>
     if clip_count < studio.trail.moves.size {
       <button
         class="icon cut"
-        aria-label="Cut the trail after frame {frame}"
+        aria-label="Cut the trail after frame {frame + hold}"
         data-tip="Cut the trail here"
         on.click={studio.cut_trail(clip_count)}
       >
@@ -101,3 +125,16 @@ view KeyDrawing(stance: Stance, clip_count: Size) {
     }
   </div>
 }
+
+fn enter_hold(drawing: Size, typed: Str) {
+  if read_hold(typed) is some(frames) {
+    studio.set_hold(drawing, frames)
+  } else {
+    toasts.show(
+      "A hold is a whole number of extra frames, from 0 to {max_typed_hold}.",
+      kind: :error,
+    )
+  }
+}
+
+fn read_hold(typed: Str) -> TypedHold? { TypedHold.of(try typed.trim().to_int()) }

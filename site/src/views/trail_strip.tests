@@ -1,4 +1,5 @@
-import test_tabs { css, open_tab }
+import test_tabs { css, open_tab, wait }
+import ./steps { open_with_holds, strip, type_hold }
 
 with test_tabs
 
@@ -55,4 +56,86 @@ test "each key drawing on the strip is what the stage shows on its frame" {
     thumbnail = tab.attribute(css("#strip li:nth-child({i + 1}) .near"), "d")
     expect thumbnail is not none and tab.attribute(css(".actor .near"), "d") == thumbnail
   }
+}
+
+test "holds show as spans, count in the length and the loop, and outlast a reload" {
+  tab = open_with_holds()
+  expect strip(tab) == "1, 6–10, 15, 19, 22, 34–40, 47"
+  expect tab.texts(css(".total, .trail .badge")) == ["47 frames · 3.9 s", "Loops every 46 frames"]
+  type_hold(tab, "Stand", 1, "2")
+  type_hold(tab, "Stand", 49, "3")
+  tab.reload()
+  expect strip(tab) == "1–3, 8–12, 17, 21, 24, 36–42, 49–52"
+  expect tab.texts(loops) == ["Loops every 51 frames"]
+}
+
+test "the stage shows the same picture all through a hold, while no clip is marked" {
+  tab = open_with_holds()
+  var pictures = List<(Text?, Text?)>(), marked = List<Int>()
+  for frame in 5..=11 {
+    tab.type("Frame", "{frame}")
+    pictures.push((tab.attribute(css(".actor .near"), "d"), tab.attribute(css(".floor"), "d")))
+    marked.push(tab.count(css(".span.playing")))
+  }
+
+  expect pictures.map(picture => picture == pictures[1])
+    == [false, true, true, true, true, true, false]
+  expect marked == [1, 1, 0, 0, 0, 0, 1] and tab.texts(css(".counter")) == ["11 / 47"]
+}
+
+test "a hold that isn't 0 to 999 is refused with a sentence" {
+  typed = each("1000", "-1", "1.5", "", "long")
+  tab = open_tab("/")
+  type_hold(tab, "Wave", 6, typed)
+  expect tab.is_visible("A hold is a whole number of extra frames, from 0 to 999.")
+  expect tab.value("Extra frames to hold Wave on frame 6") == "0" and tab.is_disabled("Undo")
+}
+
+test "a hold can be as long as 999, and can be taken off again" {
+  tab = open_tab("/")
+  type_hold(tab, "Run", 18, " 999 ")
+  expect strip(tab) == "1, 6, 11, 15, 18–1017, 1029, 1036"
+  type_hold(tab, "Run", 18, "0")
+  expect strip(tab) == "1, 6, 11, 15, 18, 30, 37"
+}
+
+test "deleting a clip keeps the holds that remain, and Clear removes them all" {
+  tab = open_with_holds()
+  for target in ["Clips", "Delete Rise", "Animate"] { tab.click(target) }
+  expect strip(tab) == "1, 6–10, 15, 19, 22, 34–40"
+  expect tab.texts(css(".total")) == ["40 frames · 3.3 s"]
+  tab.click("Undo")
+  expect tab.texts(css(".total")) == ["47 frames · 3.9 s"]
+  type_hold(tab, "Stand", 1, "2")
+  tab.click("Clear")
+  expect strip(tab) == "1"
+}
+
+test "cutting by hand keeps the holds, down to one held drawing that's no loop" {
+  tab = open_with_holds()
+  type_hold(tab, "Stand", 1, "2")
+  tab.click("Cut the trail after frame 12")
+  expect strip(tab) == "1–3, 8–12"
+  tab.click("Step back")
+  tab.click("Start facing left")
+  expect strip(tab) == "1–3" and tab.count(loops) == 0 and not tab.is_disabled("Save GIF")
+  tab.click("Clear")
+  expect strip(tab) == "1" and tab.is_visible("You're at Stand, facing left")
+}
+
+test "the wheel ignores a hold, and what's picked plays from the end of it" {
+  tab = open_tab("/")
+  costs = tab.texts(css(".cost"))
+  type_hold(tab, "Stand", 37, "3")
+  expect tab.texts(css(".cost")) == costs
+  tab.click("Go to Wave by Say hi")
+  expect strip(tab).ends_with("37–40, 45") and tab.texts(css(".counter")) == ["40 / 45"]
+}
+
+test "typing a hold doesn't scroll the strip away from it" {
+  tab = open_tab("/")
+  tab.resize(360, 740)
+  type_hold(tab, "Wave", 6, "4")
+  wait(1s)
+  expect 0.0 < tab.bounding_box("Extra frames to hold Wave on frame 6").x < 360.0
 }

@@ -1,0 +1,17 @@
+// Steps that several files of page tests share.
+import test_tabs { BrowserTab, css }
+
+pub fn type_hold(tab: BrowserTab, pose: Str, frame: Int, typed: Str) {
+  tab.type("Extra frames to hold {pose} on frame {frame}", typed)
+  tab.press("enter")
+}
+
+pub fn strip(tab: BrowserTab) -> Text { tab.texts(css(".frame-number")).join(", ") }
+
+// The opening trail, with Wave held for 4 and Hero landing for 6.
+pub fn open_with_holds() -> BrowserTab {
+  tab = test_tabs.open_tab("/")
+  type_hold(tab, "Wave", 6, "4")
+  type_hold(tab, "Hero landing", 34, "6")
+  tab
+}
