@@ -130,9 +130,9 @@ pub fn step_back() {
 fn draw_lot() -> u32 { u32(Random.below(1 << 32)) }
 
 // `opened` is the pose as it was when the editor was opened, or none for a new one.
-pub fn save_pose(opened: Pose?, name: Str, figure: Figure) {
+pub fn save_pose(opened: Pose?, name: Str, figure: Figure, can_hold: Bool) {
   lot = draw_lot()
-  change(it => it.save_pose(opened, name, figure, lot))
+  change(it => it.save_pose(opened, name, figure, lot, can_hold: can_hold))
 }
 
 pub fn delete_pose(id: Int) {

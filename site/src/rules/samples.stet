@@ -23,7 +23,12 @@ table Drawn  | title: Str     | lift: Lift | directions: [Int; 10] {
 }
 
 fn Drawn.pose(self) -> Pose {
-  Pose { id: Int(self), name: @title, figure: Figure.pointing(@directions, lift: @lift) }
+  Pose {
+    id: Int(self),
+    name: @title,
+    figure: Figure.pointing(@directions, lift: @lift),
+    can_hold: self is not (:stride | :run | :jump),
+  }
 }
 
 fn Drawn.stance(self) -> Stance { Stance { pose: Int(self), facing: :right } }

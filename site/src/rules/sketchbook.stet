@@ -5,7 +5,8 @@ import ./connections { are_among }
 import ../art/figure { Figure }
 import ./trail { Trail }
 
-pub data Pose is Json { key id: Int, name: Text, figure: Figure }
+// `can_hold` is leave for a route to hold the pose. She can hold any pose by hand.
+pub data Pose is Json { key id: Int, name: Text, figure: Figure, can_hold: Bool = true }
 
 pub type Sketchbook {
   pub readonly poses: Map<Int, Pose>,
@@ -54,8 +55,10 @@ pub fn Sketchbook.save_pose(
   name: Str,
   figure: Figure,
   lot: u32,
+  can_hold: Bool = true,
 ) -> ignorable Int {
   claim @poses.get(result) is some(saved) and saved.name == name and saved.figure == figure
+  claim @poses[result].can_hold == can_hold
   claim if opened is some(pose) and (old @poses).get(pose.id) == pose { result == pose.id }
 
   // Nothing is overwritten but the very drawing that she was looking at.
@@ -63,11 +66,11 @@ pub fn Sketchbook.save_pose(
   claim identical(@clips, old @clips) and @trail == old @trail
 
   if opened is some(pose) and @poses.get(pose.id) == pose {
-    @put_pose(Pose { id: pose.id, name, figure })
+    @put_pose(Pose { id: pose.id, name, figure, can_hold })
     return pose.id
   }
 
-  @add_pose(name, figure, lot)
+  @add_pose(name, figure, lot, can_hold: can_hold)
 }
 
 // The same for a clip, whose own id is ignored. It's none if either of its poses is gone.
@@ -95,8 +98,15 @@ pub fn Sketchbook.save_clip(edit self, opened: Clip?, clip: Clip, lot: u32) -> i
 }
 
 // Gives a new pose an id of its own, and returns that.
-pub fn Sketchbook.add_pose(edit self, name: Str, figure: Figure, lot: u32) -> ignorable Int {
+pub fn Sketchbook.add_pose(
+  edit self,
+  name: Str,
+  figure: Figure,
+  lot: u32,
+  can_hold: Bool = true,
+) -> ignorable Int {
   claim @poses.get(result) is some(added) and added.name == name and added.figure == figure
+  claim @poses[result].can_hold == can_hold
 
   // It never takes the place of anything that she has made.
   claim @poses.size == old @poses.size + 1
@@ -104,7 +114,7 @@ pub fn Sketchbook.add_pose(edit self, name: Str, figure: Figure, lot: u32) -> ig
   claim identical(@clips, old @clips) and @trail == old @trail
 
   id = unused_id(@poses, lot)
-  @put_pose(Pose { id, name, figure })
+  @put_pose(Pose { id, name, figure, can_hold })
   id
 }
 

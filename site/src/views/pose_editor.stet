@@ -7,16 +7,16 @@ import ./editor_dialog { EditorDialog }
 import ./figure_editor { FigureEditor }
 
 // There's no `pose` yet if it's a new one.
-data Opened { pose: Pose?, name: Text, figure: Figure }
+data Opened { pose: Pose?, name: Text, figure: Figure, can_hold: Bool }
 
 var opened: Opened? = none
 
 pub fn open_new(traced_from: Figure) {
-  @opened = Opened { pose: none, name: "", figure: traced_from }
+  @opened = Opened { pose: none, name: "", figure: traced_from, can_hold: true }
 }
 
 pub fn open(pose: Pose) {
-  @opened = Opened { pose, name: pose.name, figure: pose.figure }
+  @opened = Opened { pose, name: pose.name, figure: pose.figure, can_hold: pose.can_hold }
 }
 
 pub view PoseEditor() {
@@ -26,12 +26,13 @@ pub view PoseEditor() {
 view PoseForm(original: Opened) {
   var name = original.name
   var figure = original.figure
+  var can_hold = original.can_hold
   var has_tried = false
 
   fn save() {
     @has_tried = true
     if problem_with(@name, original.pose) is not none { return }
-    studio.save_pose(original.pose, unicode.trim(@name), @figure)
+    studio.save_pose(original.pose, unicode.trim(@name), @figure, @can_hold)
     @opened = none
   }
 
@@ -39,7 +40,9 @@ view PoseForm(original: Opened) {
     title={if original.pose is none { "New pose" } else { "Edit pose" }}
     save_label="Save pose"
     problem={if @has_tried { problem_with(@name, original.pose) } else { none }}
-    has_changed={@name != original.name or @figure != original.figure}
+    has_changed={
+      @name != original.name or @figure != original.figure or @can_hold != original.can_hold
+    }
     on.save={save()}
     on.close={@opened = none}
   >
@@ -49,6 +52,8 @@ view PoseForm(original: Opened) {
       <label>
         "Off the ground" <input type="range" min="0" max="50" value={edit @figure.lift}/>
       </label>
+      <label><input type="checkbox" checked={edit @can_hold}/>"Can be held"</label>
+      <p class="muted">"A route may pause on this pose only if that's ticked."</p>
       <p class="muted">
         "Drag the blue joints, or tab to one and use the arrow keys, with Shift for small turns. Draw her facing right. Each clip says which way she faces when it plays."
       </p>

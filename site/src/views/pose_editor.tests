@@ -1,5 +1,6 @@
 import test_tabs { css, open_tab, wait }
 import ../art/figure { Bone }
+import ./steps
 
 with test_tabs
 
@@ -133,4 +134,31 @@ test "two tabs that redraw one pose keep both drawings" {
   tab.click("Save pose")
   tab.click("Edit Sit")
   expect tab.value("Off the ground") == "40" and tab.count(css(".pose")) == 15
+}
+
+test "the example can hold all its poses but three, and a new pose starts ticked" {
+  tab = open_editor("Trace a new pose from Run")
+  expect tab.is_checked("Can be held")
+  tab.click("Cancel")
+  expect steps.unticked_poses(tab) == ["Stride", "Run", "Jump"]
+}
+
+test "the tick is saved with its pose, and Undo covers it" {
+  tab = open_editor("New pose")
+  tab.type("Name", "Bow")
+  for target in ["Can be held", "Save pose", "Edit Run", "Can be held", "Save pose"] {
+    tab.click(target)
+  }
+
+  expect steps.unticked_poses(tab) == ["Stride", "Jump", "Bow"]
+  tab.click("Undo")
+  tab.reload()
+  expect steps.unticked_poses(tab) == ["Stride", "Run", "Jump", "Bow"]
+}
+
+test "Escape asks before it throws away a changed tick" {
+  tab = open_editor("Edit Stand")
+  tab.click("Can be held")
+  tab.press("escape")
+  expect tab.is_visible("Throw away your changes?")
 }

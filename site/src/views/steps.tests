@@ -15,3 +15,14 @@ pub fn open_with_holds() -> BrowserTab {
   type_hold(tab, "Hero landing", 34, "6")
   tab
 }
+
+// Opens each pose, and lists those that can't be held.
+pub fn unticked_poses(tab: BrowserTab) -> List<Text> {
+  tab.click("Poses")
+  tab.texts(css(".pose strong")).filter(name => {
+    tab.click("Edit {name}")
+    is_ticked = tab.is_checked("Can be held")
+    tab.click("Cancel")
+    not is_ticked
+  })
+}
