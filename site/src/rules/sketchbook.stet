@@ -1,5 +1,7 @@
-// Everything that the animator has made: her poses, the clips between them, and her trail.
+// Everything that the animator has made: her poses, the clips between them, her trail and its
+// beats.
 import json { Json }
+import ./beats { Beat }
 import ./clips { Clip, Move, Stance, all_moves }
 import ./connections { are_among }
 import ../art/figure { Figure }
@@ -12,6 +14,8 @@ pub type Sketchbook {
   pub readonly poses: Map<Int, Pose>,
   pub readonly clips: Map<Int, Clip>,
   pub readonly trail: Trail,
+  // Each is under its frame, so no frame has two.
+  pub readonly beats: Map<Int, Beat> = Map(),
 }
   claim every id, pose in @poses { pose.id == id }
   claim every id, clip in @clips {
@@ -20,6 +24,9 @@ pub type Sketchbook {
   claim @poses.has(@trail.start.pose)
   // The trail plays each clip as it is now, so it never relies on a permission that has gone.
   claim is_current(@trail, @clips)
+  claim every frame, beat in @beats { beat.frame == frame and @poses.has(beat.pose) }
+  // Changing the trail or a clip never moves or removes a beat.
+  claim every method except [save_beat, remove_beat, remove_pose] { identical(@beats, old @beats) }
 
 pub Sketchbook is Json
 
@@ -147,7 +154,7 @@ pub fn Sketchbook.put_pose(edit self, pose: Pose) {
   @poses[pose.id] = pose
 }
 
-// Removes a pose along with its clips. Returns false, and does nothing, if it's the only one.
+// Removes a pose with its clips and beats. Returns false, and does nothing, if it's the only one.
 pub fn Sketchbook.remove_pose(edit self, id: Int) -> ignorable Bool {
   claim result == any other, _ in old @poses { other != id }
   claim if result { not @poses.has(id) } else { identical(self, old self) }
@@ -158,6 +165,10 @@ pub fn Sketchbook.remove_pose(edit self, id: Int) -> ignorable Bool {
   claim every other, _ in @poses { (old @poses).has(other) }
   claim every clip_id, clip in @clips { (old @clips).get(clip_id) == clip }
 
+  // Its beats go with it, and no others.
+  claim every frame, beat in old @beats { beat.pose == id or @beats.get(frame) == beat }
+  claim every frame, beat in @beats { (old @beats).get(frame) == beat }
+
   // The trail is kept as far as the move that first leads to that pose.
   claim if not old @trail.visits(id) { @trail == old @trail }
   claim if old @trail.start.pose != id { is_replay(@trail, old @trail, @clips) }
@@ -166,6 +177,7 @@ pub fn Sketchbook.remove_pose(edit self, id: Int) -> ignorable Bool {
   survivor = @poses.keys().first_where(other => other != id) else return false
   @poses.retain((other, _) => other != id)
   @clips.retain((_, clip) => not clip.touches(id))
+  @beats.retain((_, beat) => beat.pose != id)
 
   // Each clip that's left still has its poses. The proof is slow to find that out for itself.
   prove every _, clip in @clips {
@@ -248,6 +260,43 @@ pub fn Sketchbook.set_hold(edit self, drawing: Size, frames: Size) -> ignorable 
   claim identical(@poses, old @poses) and identical(@clips, old @clips)
 
   @trail.set_hold(drawing, frames)
+}
+
+pub type BeatRefusal = frame_taken | pose_gone
+
+// Adds a beat, in place of the one that was `opened` if that's still there.
+pub fn Sketchbook.save_beat(edit self, opened: Beat?, beat: Beat) -> BeatRefusal? {
+  spec is_taken = (old @beats).get(beat.frame) is some(other) and other != opened
+  claim (result is none) == (@poses.has(beat.pose) and not is_taken)
+  claim if result is none { @beats.get(beat.frame) == beat } else { identical(self, old self) }
+
+  // The one that she opened goes, and no other comes, goes or changes.
+  claim every frame: Int {
+    if result is none and frame != beat.frame {
+      @beats.get(frame)
+        == if (old @beats).get(frame) == opened { none } else { (old @beats).get(frame) }
+    }
+  }
+
+  claim identical(@poses, old @poses) and identical(@clips, old @clips) and @trail == old @trail
+
+  if not @poses.has(beat.pose) { return :pose_gone }
+  if @beats.get(beat.frame) is some(other) and other != opened { return :frame_taken }
+  if opened is some(was) { @remove_beat(was) }
+  @beats[beat.frame] = beat
+  none
+}
+
+// It does nothing if another beat has taken that one's frame.
+pub fn Sketchbook.remove_beat(edit self, beat: Beat) {
+  claim every frame: Int {
+    @beats.get(frame)
+      == if (old @beats).get(frame) == beat { none } else { (old @beats).get(frame) }
+  }
+
+  claim identical(@poses, old @poses) and identical(@clips, old @clips) and @trail == old @trail
+
+  @beats.retain((_, other) => other != beat)
 }
 
 // The page searches a sketchbook's moves. They meet what Connections requires, and a route that's

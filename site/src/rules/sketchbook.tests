@@ -112,3 +112,30 @@ test "a changed clip leaves the holds on the drawings that remain" {
   book.remove_pose(1)
   expect book.trail == Trail(right(3))
 }
+
+test "a frame has one beat, which can be changed or moved to a free frame" {
+  var book = example()
+  (first, second) = (Beat { frame: 7, pose: 1 }, Beat { frame: 9, pose: 2 })
+  expect book.save_beat(none, first) is none and book.save_beat(none, second) is none
+  expect book.save_beat(none, first) == :frame_taken
+  expect book.save_beat(second, Beat { frame: 7, pose: 2 }) == :frame_taken
+  expect book.save_beat(second, Beat { frame: 9, pose: 8 }) == :pose_gone
+  expect book.save_beat(second, Beat { frame: 9, pose: 3 }) is none
+  expect book.save_beat(first, Beat { frame: 8, pose: 1 }) is none
+
+  // This one has been changed since, so it stays.
+  book.remove_beat(second)
+  expect book.beats.keys().sorted() == [8, 9]
+  book.remove_pose(3)
+  expect book.beats.keys() == [8]
+}
+
+test "a saved beat is read only if it has a pose, and a frame of its own" {
+  var book = example()
+  expect book.save_beat(none, Beat { frame: 77, pose: 2, facing: :left }) is none
+  saved = json.encode(book)
+  expect json.try_decode<Sketchbook>(saved) == book
+  for broken in [saved.replace(`77,"pose":2`, `77,"pose":4`), saved.replace("[77,", "[78,")] {
+    expect json.try_decode<Sketchbook>(broken) is none
+  }
+}

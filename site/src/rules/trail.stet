@@ -39,10 +39,17 @@ pub fn Trail.frames(self) -> Int {
   1 + @moves.sum(move => move.added_frames()) + @held_frames()
 }
 
-// The frame, counted from 1, on which it starts, and then the one on which each clip ends. A hold
-// comes after its drawing's key frame.
+// The frame, counted from 1, on which a key drawing first shows. Its own hold comes after that.
+pub spec fn Trail.key_frame(self, drawing: Int) -> Int {
+  require 0 <= drawing <= @moves.size
+
+  1 + @moves[..drawing].sum(move => move.added_frames()) + @holds[..min(drawing, @holds.size)].sum()
+}
+
+// The frame on which it starts, and then the one on which each clip ends.
 pub fn Trail.key_frames(self) -> List<Int> {
   claim result.size == @moves.size + 1
+  claim every count, frame in result { frame == @key_frame(count) }
   claim every count, frame in result { frame + @hold_at(count) == @up_to(count).frames() }
 
   var keys: List<Int> = [1]

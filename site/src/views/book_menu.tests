@@ -1,4 +1,5 @@
 import test_tabs { css, open_tab, wait }
+import ./steps
 
 with test_tabs
 
@@ -68,4 +69,22 @@ test "each screen of a blank sketchbook says what to do, on the way to a first a
   tab.click("Go to Stand by Stand to Bow (reversed)")
   expect tab.texts(css(".frame-number")) == ["1", "6", "11"]
   expect tab.is_visible("Loops every 10 frames")
+}
+
+// The example, as the page saved it before there were holds or beats.
+const before_beats: [u8] = embed "before_beats.json"
+
+test "an old file opens with its trail, no beats, and every pose ticked" {
+  tab = steps.open_with_holds()
+  open_text(tab, before_beats)
+  tab.click("Replace")
+  expect steps.strip(tab) == "1, 6, 11, 15, 18, 30, 37" and steps.unticked_poses(tab) == []
+  expect json.decode<Sketchbook>(before_beats).beats.is_empty()
+}
+
+test "a sketchbook that the browser kept before there were holds opens the same way" {
+  tab = open_tab("/")
+  tab.store(:unsent, "sketchbook", before_beats.utf8_lossy())
+  tab.reload()
+  expect steps.strip(tab) == "1, 6, 11, 15, 18, 30, 37" and steps.unticked_poses(tab) == []
 }
