@@ -35,6 +35,12 @@ h1, h2, h3, p { margin: 0; }
 .light-table { display: grid; grid-template-columns: minmax(0, 1fr) clamp(21rem, 30%, 27rem); gap: 0.75rem; }
 .beside { display: grid; grid-template: auto 1fr / minmax(0, 1fr); gap: 0.75rem; }
 
+/* The tabs share a line with the panel's heading, so that they don't push the trail down. */
+.planners { position: relative; display: grid; grid-template-columns: minmax(0, 1fr); }
+.planners > [role="tabpanel"] { display: grid; grid-template-columns: minmax(0, 1fr); }
+.planners > [role="tablist"] { position: absolute; top: 0.2rem; right: 1rem; z-index: 1; border: 0; box-shadow: none; }
+.planners .panel > header { padding-right: 9.5rem; }
+
 @media (width < 1000px) {
   .light-table { grid-template-columns: minmax(0, 1fr); }
   .beside { grid-template: auto / repeat(auto-fit, minmax(min(20rem, 100%), 1fr)); order: 1; }
@@ -90,6 +96,8 @@ dialog.editor form { max-width: none; }
 
   .panel { padding-inline: 0.65rem; }
   .panel > header { flex-wrap: wrap; }
+  .planners .panel > header { row-gap: 0.6rem; padding-right: 0; }
+  .planners .panel > header p { flex-basis: 100%; }
 }
 
 @media (prefers-reduced-motion: reduce) {

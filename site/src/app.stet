@@ -6,6 +6,7 @@ import widgets/tabs
 import widgets/toasts
 import widgets/tooltips
 import ./studio
+import ./views/beat_sheet { BeatSheet }
 import ./views/book_menu { BookMenu, UnreadableButton }
 import ./views/clip_editor { ClipEditor }
 import ./views/clip_table { ClipTable }
@@ -29,7 +30,14 @@ table Screen | title: Str {
   clips      | "Clips"
 }
 
+// The beats take the wheel's place, so that the player and the trail stay in sight.
+table Planner | title: Str {
+  wheel       | "Wheel"
+  beats       | "Beats"
+}
+
 var screen = Screen.animate
+var planner = Planner.wheel
 
 view Page() {
   <div class="app" on.keydown={help.press(event, @screen == :animate)}>
@@ -101,11 +109,36 @@ view Masthead() {
 
 view LightTable() {
   <div class="light-table">
-    <PoseBrowser/>
+    <Planners/>
     <div class="beside">
       <Player/>
       <RouteFinder/>
     </div>
     <TrailStrip/>
+  </div>
+}
+
+view Planners() {
+  <div class="planners">
+    <tabs.Tabs
+      id="planners"
+      aria-label="Ways to plan"
+      items={Planner.all}
+      selected={@planner}
+      on.select={@planner = value}
+    >
+      view label(item) {
+        {item.title}
+        if item == :beats and not studio.beats_in_order.is_empty() {
+          <span class="badge" aria-hidden="true">"{studio.beats_in_order.size}"</span>
+        }
+      }
+    </tabs.Tabs>
+    <tabs.Panel id="planners">
+      match @planner {
+        :wheel => <PoseBrowser/>
+        :beats => <BeatSheet/>
+      }
+    </tabs.Panel>
   </div>
 }

@@ -5,10 +5,11 @@ import storage
 import extra/undo { History }
 import widgets/toasts
 import ./art/figure { Figure }
+import ./rules/beats { Beat }
 import ./rules/clips { Clip, Stance, all_moves }
 import ./rules/connections { Connections }
 import ./rules/samples
-import ./rules/sketchbook { Pose, Sketchbook }
+import ./rules/sketchbook { BeatRefusal, Pose, Sketchbook }
 import ./rules/trail { Trail }
 import ./set_aside
 
@@ -66,6 +67,7 @@ pub live clips = @book.clips
 pub live trail = @book.trail
 pub live moves = all_moves(@clips.values())
 pub live here = @trail.end()
+pub live beats_in_order = @book.beats.values().sorted_by(beat => beat.frame)
 
 live pose_ids = @poses.keys()
 pub live connections = Connections(@pose_ids, @moves)
@@ -127,6 +129,13 @@ pub fn step_back() {
   if clip_count > 0 { cut_trail(clip_count - 1) }
 }
 
+// `opened` is the beat that's being changed, or none for a new one.
+pub fn save_beat(opened: Beat?, beat: Beat) -> BeatRefusal? {
+  change(it => it.save_beat(opened, beat))
+}
+
+pub fn remove_beat(beat: Beat) { change(it => it.remove_beat(beat)) }
+
 fn draw_lot() -> u32 { u32(Random.below(1 << 32)) }
 
 // `opened` is the pose as it was when the editor was opened, or none for a new one.
@@ -139,7 +148,9 @@ pub fn delete_pose(id: Int) {
   before = newest()
   clip_count = before.clips.count((_, clip) => clip.touches(id))
   along_with = if clip_count == 0 { "" } else { " and its {clip_count.with_noun("clip", "clips")}" }
-  message = "Deleted {name_of(id)}{along_with}."
+  beat_count = before.beats.count((_, beat) => beat.pose == id)
+  beats_too = if beat_count == 0 { "" } else { " Its {beat_count.with_noun("beat", "beats")} went too." }
+  message = "Deleted {name_of(id)}{along_with}.{beats_too}"
   if change(it => it.remove_pose(id)) { tell(message, before.trail) }
 }
 

@@ -26,3 +26,24 @@ pub fn unticked_poses(tab: BrowserTab) -> List<Text> {
     not is_ticked
   })
 }
+
+pub fn add_beat(tab: BrowserTab, pose: Str, frame: Int) {
+  tab.type("On frame", "{frame}")
+  tab.type("Pose", pose)
+  tab.click("Add beat")
+}
+
+// The example's Beats, with these added to face either way.
+pub fn open_beats(wanted: [(Str, Int)], is_cleared: Bool = true) -> BrowserTab {
+  tab = test_tabs.open_tab("/")
+  if is_cleared { tab.click("Clear") }
+  tab.click("Beats")
+  for (pose, frame) in wanted { add_beat(tab, pose, frame) }
+  tab
+}
+
+pub fn statuses(tab: BrowserTab) -> List<Text> { tab.texts(css(".beats td .badge")) }
+
+pub fn listed_beats(tab: BrowserTab) -> List<Text> {
+  tab.texts(css(".beats tbody td")).chunks(5).map(cells => cells[..3].join(" "))
+}

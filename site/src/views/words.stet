@@ -1,8 +1,10 @@
 // How clips and routes are put into words.
 import icons { Icon }
 import ../art/film
+import ../rules/beats { Beat }
 import ../rules/clips { Move }
 import ../rules/trail { Trail }
+import ../studio
 
 pub fn frames(count: Int) -> Text { count.with_noun("frame", "frames") }
 
@@ -16,6 +18,8 @@ pub fn move_name(move: Move) -> Text {
     (true, true) => "{move.clip.name} (reversed and mirrored)"
   }
 }
+
+pub fn beat_name(beat: Beat) -> Text { "{studio.name_of(beat.pose)} on {beat.frame}" }
 
 pub fn route_name(route: Trail) -> Text { route.moves.map(move_name).join(" → ") }
 

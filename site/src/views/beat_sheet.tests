@@ -1,0 +1,80 @@
+import test_tabs { css, open_tab, role }
+import ./steps { add_beat, listed_beats, open_beats, statuses, strip, type_hold }
+
+with test_tabs
+
+test "beats are listed in frame order, and each says how the trail meets it" {
+  tab = open_beats([("Wave", 48), ("Run", 18), ("Hero landing", 31)], is_cleared: false)
+  expect listed_beats(tab) == ["18 Run either", "31 Hero landing either", "48 Wave either"]
+  expect statuses(tab) == ["Hit", "Missed", "Ahead"]
+
+  // Arriving early and holding doesn't count.
+  type_hold(tab, "Hero landing", 30, "1")
+  expect statuses(tab) == ["Hit", "Missed", "Ahead"]
+  type_hold(tab, "Run", 18, "1")
+  expect statuses(tab) == ["Hit", "Hit", "Ahead"]
+  tab.click("Clear")
+  expect statuses(tab) == ["Ahead", "Ahead", "Ahead"]
+}
+
+test "a beat can be changed and removed, which Undo and a reload both cover" {
+  tab = open_beats([("Run", 18), ("Wave", 48)], is_cleared: false)
+  tab.click("Change Run on 18")
+  tab.type("Facing on the beat", "left")
+  tab.click("Save beat")
+  expect statuses(tab) == ["Missed", "Ahead"]
+  tab.click("Change Wave on 48")
+  tab.type("On frame", "6")
+  tab.click("Save beat")
+  expect listed_beats(tab) == ["6 Wave either", "18 Run left"]
+  tab.click("Remove Run on 18")
+  expect listed_beats(tab) == ["6 Wave either"]
+  tab.click("Undo")
+  tab.reload()
+  tab.click("Beats")
+  expect listed_beats(tab) == ["6 Wave either", "18 Run left"]
+}
+
+test "a second beat on a frame is refused, whether it's added or moved there" {
+  tab = open_beats([("Crouch", 7), ("Wave", 15), ("Sit", 7)])
+  expect tab.texts(role(:alert)) == ["There's already a beat on frame 7."]
+  tab.click("Change Wave on 15")
+  tab.type("On frame", "7")
+  tab.click("Save beat")
+  expect tab.texts(role(:alert)) == ["There's already a beat on frame 7."]
+  tab.click("Cancel")
+  expect listed_beats(tab) == ["7 Crouch either", "15 Wave either"] and tab.is_visible("Add beat")
+}
+
+test "a beat's frame is from 2 to 1,440" {
+  tab = open_beats([("Run", 2), ("Run", 1440)])
+  for typed in ["", "1", "1441", "-7", "2.5", "soon"] {
+    tab.type("On frame", typed)
+    tab.click("Add beat")
+    expect tab.texts(role(:alert)) == ["A beat's frame is a whole number, from 2 to 1,440."]
+  }
+
+  expect listed_beats(tab) == ["2 Run either", "1440 Run either"]
+}
+
+test "the keys add one beat after another, and change one" {
+  tab = open_beats([])
+  for frame in ["9", "20"] {
+    tab.type("On frame", frame)
+    tab.press("enter")
+    expect tab.is_focused("On frame") and tab.value("On frame") == ""
+  }
+
+  tab.press_in("Change Stand on 9", "enter")
+  expect tab.is_focused("On frame") and tab.value("On frame") == "9"
+  tab.type("On frame", "30")
+  tab.press("enter")
+  expect listed_beats(tab) == ["20 Stand either", "30 Stand either"]
+}
+
+test "deleting a pose removes its beats, and says so" {
+  tab = open_beats([("Run", 18), ("Nap", 30), ("Nap", 40)])
+  for target in ["Change Nap on 30", "Poses", "Delete Nap", "Animate"] { tab.click(target) }
+  expect tab.is_visible("Deleted Nap and its 1 clip. Its 2 beats went too.")
+  expect listed_beats(tab) == ["18 Run either"] and tab.is_visible("Add beat")
+}
