@@ -25,6 +25,12 @@ pub fn Trail.end(self) -> Stance {
   if @moves.last() is some(last) { last.end() } else { @start }
 }
 
+pub fn Trail.stance_at(self, drawing: Size) -> Stance {
+  require drawing <= @moves.size
+
+  if drawing == 0 { @start } else { @moves[drawing - 1].end() }
+}
+
 pub fn Trail.hold_at(self, drawing: Size) -> Size {
   if drawing < @holds.size { @holds[drawing] } else { 0 }
 }
@@ -154,6 +160,12 @@ pub spec fn Trail.then(self, move: Move) -> Trail {
 // Whether every one of its clips is played in one of these ways.
 pub spec fn Trail.is_made_of(self, allowed: [Move]) -> Bool {
   every move in @moves { allowed.has(move) }
+}
+
+pub spec fn Trail.holds_only(self, poses: [Int]) -> Bool {
+  every drawing in 0..@moves.size + 1 {
+    @hold_at(drawing) == 0 or poses.has(@stance_at(drawing).pose)
+  }
 }
 
 pub spec fn Trail.plays(self, clip_id: Int) -> Bool {

@@ -1,0 +1,234 @@
+// Finds a route that ends clips on certain frames, and holds as few frames as it can on the way.
+import random
+import ./beats { lands }
+import ./clips { Facing, Move, Stance }
+import ./timing { Goal, RouteFrames, max_route_frames }
+import ./trail { Trail }
+
+pub data Shot {
+  start: Stance,
+  // The number of the route's own first frame. Only the cues after it count.
+  first_frame: RouteFrames = 1,
+  moves: List<Move>,
+  // The poses that the route may hold.
+  holdable: List<Int>,
+  // A clip has to end on each of these frames, at its goal.
+  cues: Map<RouteFrames, Goal>,
+}
+
+// `blocked` has the first cue that can't be hit together with those before it.
+pub type Outcome = found(Trail) | blocked(RouteFrames)
+
+pub spec fn Shot.allows(self, route: Trail) -> Bool {
+  route.start == @start and route.is_made_of(@moves) and route.holds_only(@holdable)
+}
+
+pub spec fn Shot.is_hit_by(self, route: Trail, frame: Int, goal: Goal) -> Bool {
+  lands(route, frame - @first_frame + 1, goal)
+}
+
+// Whether the route is allowed, and hits every cue that comes before this frame.
+pub spec fn Shot.is_met_before(self, frame: Int, route: Trail) -> Bool {
+  @allows(route) and every cue, goal in @cues {
+    if @first_frame < cue < frame { @is_hit_by(route, cue, goal) }
+  }
+}
+
+pub spec fn Shot.is_met_by(self, route: Trail) -> Bool {
+  @is_met_before(max_route_frames + 1, route)
+}
+
+// Whether a cue could be hit on this frame, together with those before it.
+pub spec fn Shot.could_hit(self, cue: RouteFrames, frame: Int) -> Bool {
+  opaque
+
+  any route: Trail {
+    @cues.get(cue) is some(goal) and @is_met_before(cue, route) and @is_hit_by(route, frame, goal)
+  }
+}
+
+// Each `variation` makes its own choices among the routes that hold the fewest frames.
+pub fn Shot.search(self, variation: u64 = 0) -> Outcome {
+  // The route hits every cue and ends on the last, and no other that hits them holds less.
+  claim if result is :found(route) {
+    @is_met_by(route)
+      and @first_frame + route.frames() - 1 == @cue_before(max_route_frames + 1)
+      and every other: Trail {
+        if @is_met_by(other) { route.held_frames() <= other.held_frames() }
+      }
+  }
+
+  // It gives up only if there's no such route, and names the very cue that's the first too many.
+  claim if result is :blocked(cue) {
+    cue > @first_frame
+      and @cues.has(cue)
+      and (every route: Trail { not @is_met_before(cue + 1, route) })
+      and any route: Trail { @is_met_before(cue, route) }
+  }
+
+  last = @cue_before(max_route_frames + 1)
+  if last == @first_frame { return :found(Trail(@start)) }
+  timetable = Timetable(self, last, last)
+  if timetable.route_to(last, @cues[last], variation) is some(route) { return :found(route) }
+
+  var blocked = last
+  loop {
+    earlier = @cue_before(blocked)
+    if earlier == @first_frame or timetable.route_to(earlier, @cues[earlier]) is not none {
+      return :blocked(blocked)
+    }
+
+    blocked = earlier
+  }
+}
+
+// The closest frames before and after a cue on which it could be hit, without passing another.
+pub fn Shot.nearest_frames(self, cue: RouteFrames) -> (RouteFrames?, RouteFrames?) {
+  require @cues.has(cue) and cue >= @first_frame
+  spec low = @cue_before(cue)
+  spec high = @cue_after(cue)
+  claim if result.0 is some(earlier) { low < earlier < cue and @could_hit(cue, earlier) }
+  claim if result.1 is some(later) { cue < later < high and @could_hit(cue, later) }
+
+  // No other frame between them would do. Where either is none, that goes for the whole side.
+  claim every frame in Int(result.0 else low) + 1..(result.1 else high) {
+    frame == cue or not @could_hit(cue, frame)
+  }
+
+  (previous, next) = (@cue_before(cue), @cue_after(cue))
+  timetable = Timetable(self, cue, next - 1)
+  var earlier: RouteFrames? = none
+  for frame in reverse previous + 1..cue {
+    if timetable.route_to(frame, @cues[cue]) is not none {
+      earlier = frame
+      break
+    }
+  }
+
+  for frame in cue + 1..next {
+    if timetable.route_to(frame, @cues[cue]) is not none { return (earlier, frame) }
+  }
+
+  (earlier, none)
+}
+
+// It's the first frame if no cue comes between that and this one.
+pub fn Shot.cue_before(self, frame: Int) -> RouteFrames {
+  claim result == @first_frame or (@first_frame < result < frame and @cues.has(result))
+  claim every cue, _ in @cues { not (result < cue < frame) }
+
+  var latest = @first_frame
+  for cue, _ in @cues {
+    if latest < cue < frame { latest = cue }
+  }
+
+  latest
+}
+
+// It's one past the longest route if there's no later cue.
+pub fn Shot.cue_after(self, frame: RouteFrames) -> Int {
+  claim result == max_route_frames + 1 or (frame < result and any cue, _ in @cues { cue == result })
+  claim every cue, _ in @cues { not (frame < cue < result) }
+
+  var soonest = max_route_frames + 1
+  for cue, _ in @cues {
+    if frame < cue < soonest { soonest = cue }
+  }
+
+  soonest
+}
+
+// A route is made of steps. Each plays a clip, or else holds for one frame.
+data Step { from: Stance, to: Stance, frames: Int, move: Move? }
+
+fn playing(move: Move) -> Step {
+  Step { from: move.start(), to: move.end(), frames: move.added_frames(), move }
+}
+
+fn holding(stance: Stance) -> Step { Step { from: stance, to: stance, frames: 1, move: none } }
+
+fn Shot.steps(self) -> List<Step> {
+  var steps = @moves.map(playing)
+  for pose in @holdable {
+    steps.push(holding(Stance { pose, facing: :right }))
+    steps.push(holding(Stance { pose, facing: :left }))
+  }
+
+  steps
+}
+
+// What's asked of a step that ends on this frame. It can't start sooner, or it would pass a cue.
+data Gate { frame: Int, earliest_start: Int, goal: Goal? }
+
+// The cues from `until` on are ignored.
+fn Shot.gate(self, frame: RouteFrames, until: Int) -> Gate {
+  Gate {
+    frame,
+    earliest_start: @cue_before(min(frame, until)),
+    goal: if frame < until { @cues.get(frame) } else { none },
+  }
+}
+
+// A frame's row has the stances that a route can be in then, each with the fewest frames held.
+type Row = Map<Stance, Int>
+
+// The fewest frames held by a route that ends with this step, at this gate.
+fn held_by(step: Step, gate: Gate, rows: [Row]) -> Int? {
+  started = gate.frame - step.frames
+  if started < gate.earliest_start { return none }
+  if gate.goal is some(goal) and (step.move is none or not goal.accepts(step.to)) { return none }
+  (try rows[started].get(step.from)) + Int(step.move is none)
+}
+
+fn row_for(steps: [Step], gate: Gate, rows: [Row]) -> Row {
+  var row = Row()
+  for step in steps {
+    held = held_by(step, gate, rows) else continue
+    if row.get(step.to) is some(known) and known <= held { continue }
+    row[step.to] = held
+  }
+
+  row
+}
+
+// It has a row for each frame, for the routes that hit the cues before `until`.
+type Timetable { shot: Shot, until: Int, steps: List<Step>, rows: List<Row> }
+
+fn Timetable.new(shot: Shot, until: Int, last_frame: RouteFrames) -> Timetable {
+  steps = shot.steps()
+  var rows = List.filled(shot.first_frame + 1, Row())
+  rows[shot.first_frame][shot.start] = 0
+  for frame in shot.first_frame + 1..last_frame + 1 {
+    rows.push(row_for(steps, shot.gate(frame, until), rows))
+  }
+
+  Timetable { shot, until, steps, rows }
+}
+
+// A route that holds the least of those whose last clip ends at the goal on this frame.
+fn Timetable.route_to(self, frame: RouteFrames, goal: Goal, variation: u64 = 0) -> Trail? {
+  gate = Gate { ..@shot.gate(frame, @until), goal }
+  fewest = try @steps.filter_map(step => held_by(step, gate, @rows)).min()
+  var dice = random.new(variation)
+  @route_by(@steps.filter(step => held_by(step, gate, @rows) == fewest), frame, edit dice)
+}
+
+// Picks one of the steps that could end on this frame, and works back from it to the start.
+fn Timetable.route_by(self, options: [Step], frame: RouteFrames, edit dice: random.Rng) -> Trail {
+  step = options[dice.below(options.size)]
+  started = RouteFrames(frame - step.frames)
+  var route = Trail(@shot.start)
+  if started > @shot.first_frame {
+    (gate, fewest) = (@shot.gate(started, @until), @rows[started][step.from])
+    before = @steps.filter(other => other.to == step.from and held_by(other, gate, @rows) == fewest)
+    route = @route_by(before, started, edit dice)
+  }
+
+  if step.move is some(move) {
+    route.add(move)
+  } else {
+    route.set_hold(route.moves.size, route.hold_at(route.moves.size) + 1)
+  }
+
+  route
+}
