@@ -115,6 +115,13 @@ fn restore(book: Sketchbook) { @saved.change(it => it = copy book) }
 pub fn replace_book(book: Sketchbook) { change(it => it = copy book) }
 
 pub fn extend_trail(route: Trail) { change(it => it.extend_trail(route)) }
+
+pub fn extend_through_beats(route: Trail) {
+  if not change(it => it.extend_through_beats(route)) {
+    toasts.show("Your sketchbook has changed, so that route no longer fits.", kind: :warning)
+  }
+}
+
 pub fn set_trail(route: Trail) { change(it => it.set_trail(route)) }
 pub fn start_at(stance: Stance) { set_trail(Trail(stance)) }
 pub fn cut_trail(clip_count: Size) { set_trail(newest().trail.up_to(clip_count)) }

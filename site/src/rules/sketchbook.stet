@@ -1,10 +1,12 @@
 // Everything that the animator has made: her poses, the clips between them, her trail and its
 // beats.
 import json { Json }
-import ./beats { Beat }
+import ./beats { Beat, lands }
 import ./clips { Clip, Move, Stance, all_moves }
 import ./connections { are_among }
 import ../art/figure { Figure }
+import ./shot { Shot }
+import ./timing { Goal, RouteFrames }
 import ./trail { Trail }
 
 // `can_hold` is leave for a route to hold the pose. She can hold any pose by hand.
@@ -297,6 +299,62 @@ pub fn Sketchbook.remove_beat(edit self, beat: Beat) {
   claim identical(@poses, old @poses) and identical(@clips, old @clips) and @trail == old @trail
 
   @beats.retain((_, other) => other != beat)
+}
+
+pub fn Sketchbook.holdable_poses(self) -> List<Int> {
+  claim every id: Int { result.has(id) == (@poses.get(id) is some(pose) and pose.can_hold) }
+
+  @poses.keys().filter(id => @poses[id].can_hold)
+}
+
+// What a route through the beats has to do. It's none if no beat is ahead.
+pub fn Sketchbook.beats_ahead(self) -> Shot? {
+  claim (result is none) == every frame, _ in @beats { frame <= @trail.frames() }
+  claim if result is some(shot) {
+    shot.start == @trail.end()
+      and shot.first_frame == @trail.frames()
+      and (every move: Move { shot.moves.has(move) == (@clips.get(move.clip.id) == move.clip) })
+      and (every id: Int { shot.holdable.has(id) == (@poses.get(id) is some(pose) and pose.can_hold) })
+      and every frame: RouteFrames { shot.cues.get(frame) == @beats.get(frame)?.goal() }
+  }
+
+  last_frame = @trail.frames()
+  if not @beats.any((frame, _) => frame > last_frame) { return none }
+  var cues = Map<RouteFrames, Goal>()
+  for _, beat in @beats { cues[beat.frame] = beat.goal() }
+  Shot {
+    start: @trail.end(),
+    first_frame: last_frame,
+    moves: all_moves(@clips.values()),
+    holdable: @holdable_poses(),
+    cues,
+  }
+}
+
+// Adds a route as `extend_trail` does, but only if it hits every beat that's ahead. One that was
+// found before another tab's change may not.
+pub fn Sketchbook.extend_through_beats(edit self, route: Trail) -> Bool {
+  spec last_frame = old @trail.frames()
+  claim result == (route.start == old @trail.end() and is_current(route, @clips) and every frame, beat in @beats {
+    frame <= last_frame or lands(route, frame - last_frame + 1, beat.goal())
+  })
+
+  claim if result { (old @trail).followed_by(route) == @trail } else { @trail == old @trail }
+  claim identical(@poses, old @poses) and identical(@clips, old @clips)
+
+  // Every beat that was ahead is hit, and the others say what they did.
+  claim if result {
+    every frame, beat in @beats {
+      lands(@trail, frame, beat.goal()) == (frame > last_frame or lands(old @trail, frame, beat.goal()))
+    }
+  }
+
+  both = @trail.followed_by(route) else return false
+  if @beats.any((_, beat) => beat.status(@trail) == :ahead and beat.status(both) != :hit) {
+    return false
+  }
+
+  @set_trail(both)
 }
 
 // The page searches a sketchbook's moves. They meet what Connections requires, and a route that's

@@ -1,5 +1,7 @@
 .beats { display: flex; flex-direction: column; gap: 0.6rem; }
-.sheet { display: grid; grid-template-columns: minmax(0, 1fr); align-content: start; gap: 0.6rem; }
+.halves { display: flex; flex-wrap: wrap; gap: 0.75rem 1.25rem; }
+.halves > :global(*) { flex: 1 1 15rem; min-width: 0; }
+.halves > .sheet { flex: 1 1 26rem; display: grid; grid-template-columns: minmax(0, 1fr); align-content: start; gap: 0.6rem; }
 
 form { display: flex; flex-flow: row wrap; align-items: end; gap: 0.5rem; max-width: none; }
 form label { flex: 0 0 5.6rem; min-width: 0; gap: 0.1rem; font-size: 0.8rem; }

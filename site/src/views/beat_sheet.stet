@@ -6,6 +6,7 @@ import ../rules/beats { Beat, BeatFrame, Status }
 import ../rules/clips { Facing }
 import ../rules/timing { max_route_frames }
 import ../studio
+import ./beat_route { BeatRoute }
 import ./tool { Tool }
 import ./words
 
@@ -25,9 +26,12 @@ pub view BeatSheet() {
       <h2>"Beats"</h2>
       <p>"Say which pose a clip should end in, and on which frame."</p>
     </header>
-    <div class="sheet">
-      <BeatForm/>
-      <BeatTable/>
+    <div class="halves">
+      <div class="sheet">
+        <BeatForm/>
+        <BeatTable/>
+      </div>
+      <BeatRoute/>
     </div>
   </section>
 }

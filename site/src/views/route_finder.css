@@ -5,9 +5,6 @@
 .fields label:first-child { flex-basis: 4.4rem; }
 .fields label:nth-child(2) { flex: 1; }
 
-.route { display: flex; flex-wrap: wrap; gap: 0.25rem; max-height: 6rem; margin: 0; padding: 0; overflow-y: auto; list-style: none; }
-.route li { display: flex; align-items: baseline; gap: 0.3rem; margin: 0; padding: 0 0.35rem; box-shadow: none; font-size: 0.76rem; }
-
 .verdict, .outcome { color: var(--muted-foreground); font-size: 0.8rem; }
 .outcome { display: flex; flex-wrap: wrap; align-items: baseline; gap: 0.25rem 0.5rem; }
 

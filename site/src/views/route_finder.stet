@@ -4,7 +4,8 @@ import ../rules/clips { Facing, Stance }
 import ../rules/timing { Goal, Request, RouteFrames }
 import ../rules/trail { Trail }
 import ../studio
-import ./words { MoveName }
+import ./route_steps { RouteSteps }
+import ./words
 
 var typed_frames = "48"
 var chosen_pose: Int? = none
@@ -71,11 +72,7 @@ view FoundRoute(route: Trail) {
     return
   }
 
-  <ol class="route" aria-label="Clips in the route" tabindex="0">
-    for i, move in route.moves key i {
-      <li class="paper"><MoveName move={move}/><small>"{move.clip.frames}"</small></li>
-    }
-  </ol>
+  <RouteSteps route={route}/>
   <p class="verdict">"{sum_of(route)}, ending on {studio.describe(route.end())}."</p>
   <p class="outcome">
     if route.is_loop() {

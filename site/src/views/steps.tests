@@ -47,3 +47,14 @@ pub fn statuses(tab: BrowserTab) -> List<Text> { tab.texts(css(".beats td .badge
 pub fn listed_beats(tab: BrowserTab) -> List<Text> {
   tab.texts(css(".beats tbody td")).chunks(5).map(cells => cells[..3].join(" "))
 }
+
+// Each clip of a route by its whole name, and each hold.
+pub fn route_in(tab: BrowserTab, panel: Literal) -> List<Text> {
+  var route = List<Text>()
+  for i, text in tab.texts(css("{panel} .route li")) {
+    name = css("{panel} .route li:nth-child({i + 1}) .move-name")
+    route.push(if tab.count(name) == 0 { text } else { tab.attribute(name, "data-tip") else "" })
+  }
+
+  route
+}
