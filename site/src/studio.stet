@@ -66,6 +66,7 @@ pub live poses = @book.poses
 pub live clips = @book.clips
 pub live trail = @book.trail
 pub live moves = all_moves(@clips.values())
+pub live holdable = @book.holdable_poses()
 pub live here = @trail.end()
 pub live beats_in_order = @book.beats.values().sorted_by(beat => beat.frame)
 

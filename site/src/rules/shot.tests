@@ -1,6 +1,7 @@
 import ./beats { Beat }
 import ./clips { Clip, all_moves }
 import ./fixtures { clip, left, plain_ways, right }
+import ./samples
 
 // Out takes 5 frames and back takes 4.
 const shuttle = all_moves([clip(1, right(1), right(2), 5), clip(2, right(2), right(1), 4)])
@@ -145,4 +146,16 @@ test "the search agrees with trying every route" {
   set_time_limit(2m)
   routes = List.filled_by(600, seed => agrees_with_trying_everything(seed)).count(it => it)
   expect 100 < routes < 500
+}
+
+test "in the example, holds reach Wave at every length from 6, where clips alone reach 44" {
+  book = samples.example()
+  moves = all_moves(book.clips.values())
+  requests =
+    List.filled_by(95, i => Request { start: right(0), goal: :either_way(6), frames: i + 2 })
+  expect requests.count(request => timing.find_route(moves, request) is not none) == 44
+  for request in requests {
+    route = find_held_route(moves, book.holdable_poses(), request)
+    expect route?.frames() == if request.frames < 6 { none } else { some(Int(request.frames)) }
+  }
 }

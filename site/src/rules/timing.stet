@@ -31,6 +31,16 @@ pub spec fn Request.is_met_by(self, route: Trail, moves: [Move]) -> Bool {
     and route.held_frames() == 0
 }
 
+// With holds, it still has to end as a clip ends.
+pub spec fn Request.is_met_with_holds(self, route: Trail, moves: [Move], holdable: [Int]) -> Bool {
+  route.start == @start
+    and route.frames() == @frames
+    and @goal.accepts(route.end())
+    and route.is_made_of(moves)
+    and route.holds_only(holdable)
+    and route.hold_at(route.moves.size) == 0
+}
+
 // Each `variation` makes its own choices wherever several clips would fit.
 pub fn find_route(moves: [Move], request: Request, variation: u64 = 0) -> Trail? {
   claim if result is some(route) { request.is_met_by(route, moves) }

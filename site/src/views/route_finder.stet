@@ -1,6 +1,7 @@
 // Asks for a route of an exact length from the current pose, and shows what was found.
 import icons { Icon }
 import ../rules/clips { Facing, Stance }
+import ../rules/shot { Shot }
 import ../rules/timing { Goal, Request, RouteFrames }
 import ../rules/trail { Trail }
 import ../studio
@@ -10,6 +11,7 @@ import ./words
 var typed_frames = "48"
 var chosen_pose: Int? = none
 var end_facing: Facing? = none
+var allows_holds = false
 var variation: u64 = 0
 
 // The chosen pose may have been deleted since.
@@ -52,6 +54,7 @@ pub view RouteFinder() {
         </label>
       }
     </div>
+    <label class="holds"><input type="checkbox" checked={edit @allows_holds}/>"Allow holds"</label>
     if @request is some(request) {
       <Answer request={request}/>
     } else {
@@ -61,7 +64,11 @@ pub view RouteFinder() {
 }
 
 view Answer(request: Request) {
-  live found = timing.find_route(studio.moves, request, variation: @variation)
+  live found = if @allows_holds {
+    shot.find_held_route(studio.moves, studio.holdable, request, variation: @variation)
+  } else {
+    timing.find_route(studio.moves, request, variation: @variation)
+  }
 
   if @found is some(route) { <FoundRoute route={route}/> } else { <NoRoute request={request}/> }
 }
@@ -93,12 +100,14 @@ view FoundRoute(route: Trail) {
 
 fn sum_of(route: Trail) -> Text {
   joins = route.moves.size - 1
-  if joins == 0 { return "Exactly {words.frames(route.frames())}" }
-  "{route.moves.sum(move => move.clip.frames)} − {joins} shared = {words.frames(route.frames())}"
+  shared = if joins == 0 { "" } else { " − {joins} shared" }
+  held = if route.held_frames() == 0 { "" } else { " + {route.held_frames()} held" }
+  if shared.is_empty() and held.is_empty() { return "Exactly {words.frames(route.frames())}" }
+  "{route.moves.sum(move => move.clip.frames)}{shared}{held} = {words.frames(route.frames())}"
 }
 
 view NoRoute(request: Request) {
-  live nearest = timing.nearest_lengths(studio.moves, request)
+  live nearest = nearest_lengths(request)
   live lengths = [@nearest.0, @nearest.1].filter_map(length => length).filter(length => length > 1)
 
   <p class="verdict">{why_not(request, @lengths)}</p>
@@ -109,6 +118,13 @@ view NoRoute(request: Request) {
       </button>
     }
   </footer>
+}
+
+fn nearest_lengths(request: Request) -> (Int?, Int?) {
+  if not @allows_holds { return timing.nearest_lengths(studio.moves, request) }
+  (shorter, longer) =
+    Shot.timed(studio.moves, studio.holdable, request).nearest_frames(request.frames)
+  (shorter, longer)
 }
 
 fn why_not(request: Request, other_lengths: [Int]) -> Text {

@@ -1,4 +1,5 @@
 import test_tabs { css, open_tab }
+import ./steps { route_in, strip, type_hold }
 
 with test_tabs
 
@@ -161,4 +162,63 @@ test "a clip's whole name shows in the route and on the trail, however long it i
   tab.click("Replace trail")
   expect tab.texts(css(".span .move-name")) == [name]
   expect not tab.overflows_horizontally(css("html, .span, .span .move-name span"))
+}
+
+test "with holds allowed, a route holds the least that it can" {
+  tab = open_tab("/")
+  ask_for_stand(tab, 24, :right)
+  expect not tab.is_checked("Allow holds")
+  expect tab.texts(css(".finder footer button")) == ["Try 23 frames", "Try 25 frames"]
+  tab.click("Allow holds")
+  expect tab.has_text(verdict, "shared + 1 held = 24 frames, ending on Stand, facing right.")
+  expect tab.texts(outcome)
+    == ["Loops every 23 frames", "If added, your trail would end on frame 60."]
+
+  tab.type("Frames", "8")
+  tab.type("Ending on", "Wave")
+  expect route_in(tab, ".finder") == ["Hold Stand for 2", "Say hi"]
+  expect tab.texts(verdict) == ["6 + 2 held = 8 frames, ending on Wave, facing right."]
+  tab.click("Replace trail")
+  expect strip(tab) == "1–3, 8"
+}
+
+test "a route's first frame is the trail's last, and its hold adds to the one that's there" {
+  tab = open_tab("/")
+  type_hold(tab, "Stand", 37, "999")
+  tab.type("Frames", "8")
+  tab.type("Ending on", "Wave")
+  tab.click("Allow holds")
+  tab.click("Add to trail")
+  tab.reload()
+  expect strip(tab).ends_with("37–1038, 1043")
+  expect tab.value("Extra frames to hold Stand on frame 37") == "1001"
+}
+
+test "the nearest lengths follow the tick, and a hold alone is no route" {
+  tab = open_tab("/")
+  for target in ["Poses", "Edit Stand", "Can be held", "Save pose", "Animate"] { tab.click(target) }
+  tab.type("Frames", "10")
+  tab.type("Ending on", "Wave")
+  expect tab.texts(css(".finder footer button")) == ["Try 6 frames", "Try 12 frames"]
+
+  // Crouch can be held, and Duck there and back takes 6 more than the wave alone.
+  tab.type("Frames", "13")
+  expect tab.texts(css(".finder footer button")) == ["Try 12 frames", "Try 14 frames"]
+  tab.click("Allow holds")
+  expect route_in(tab, ".finder") == ["Duck", "Hold Crouch for 1", "Duck (reversed)", "Say hi"]
+
+  tab.click("Go to Crouch by Duck")
+  tab.type("Ending on", "Crouch")
+  tab.type("Frames", "3")
+  expect tab.texts(css(".finder footer button")) == ["Try 7 frames"]
+  tab.type("Ending on", "Sit")
+  tab.type("Frames", "1")
+  expect tab.texts(css(".finder footer button")) == ["Try 6 frames"]
+}
+
+test "allowing holds changes no route that needs none" {
+  tab = open_tab("/")
+  unheld = route_in(tab, ".finder")
+  tab.click("Allow holds")
+  expect route_in(tab, ".finder") == unheld
 }
