@@ -78,7 +78,8 @@ test "the first beat that can't be hit is named, with the frames that would do" 
     == ["There's no route. Wave on 12 can't be hit together with the beats before it."]
   expect tab.texts(offers) == ["Move it to frame 15"]
   tab.click("Move it to frame 15")
-  expect listed_beats(tab) == ["6 High kick either", "15 Wave either", "24 Stand either"]
+  expect listed_beats(tab)
+    == ["6 High kick, either way", "15 Wave, either way", "24 Stand, either way"]
   expect tab.texts(verdict) == ["It holds 2 frames in all, and ends on frame 24."]
   change_beat(tab, "Wave on 15", "Pose", "Disco up")
   expect tab.has_text(verdict, "Disco up on 15 can't be hit") and tab.count(offers) == 0

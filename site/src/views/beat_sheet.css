@@ -7,8 +7,10 @@ form { display: flex; flex-flow: row wrap; align-items: end; gap: 0.5rem; max-wi
 form label { flex: 0 0 5.6rem; min-width: 0; gap: 0.1rem; font-size: 0.8rem; }
 form label:first-child { flex-basis: 4.4rem; }
 form label:nth-child(2) { flex: 1 1 6rem; }
+form button { align-self: end; }
 form .alert { flex-basis: 100%; }
 
+.sheet :global(table) { min-width: 0 !important; }
 .sheet :global(:is(th, td)) { padding: 0.15rem 0.35rem; font-size: 0.85rem; }
 .name { overflow-wrap: anywhere; white-space: normal; }
 .actions { display: inline-flex; vertical-align: middle; }

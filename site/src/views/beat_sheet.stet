@@ -98,16 +98,15 @@ Row is fields.Fields
 view BeatTable() {
   // They're always in frame order.
   live columns = [
-    data_table.column("frame", "Frame", sortable: false),
+    data_table.column("frame", "Frame", sortable: false, width: 54),
     data_table.column("pose", "Pose", sortable: false),
-    data_table.column("facing", "Facing", sortable: false),
-    data_table.column("status", "Status", sortable: false, has_data: false),
-    data_table.actions_column("Change", width: 72),
+    data_table.column("status", "Status", sortable: false, width: 68, has_data: false),
+    data_table.actions_column("Change", width: 68),
   ]
   live rows = studio.beats_in_order.map(beat => Row {
     frame: beat.frame,
     pose: studio.name_of(beat.pose),
-    facing: beat.facing?.name else "either",
+    facing: if beat.facing is some(facing) { "facing {facing.name}" } else { "either way" },
   })
 
   live table = data_table.table(@rows, row => "{row.frame}", @columns, is_paged: false)
@@ -117,7 +116,7 @@ view BeatTable() {
     label="Your beats"
     empty="No beats yet. Try a kick on frame 48."
     cards={false}
-    style.max-height="22rem"
+    style.max-height="25rem"
   >
     view cell(row, field) { <Cell row={row} field={field}/> }
   </data_table.Table>
@@ -136,8 +135,7 @@ view Cell(row: Row, field: Str) {
 
   match field {
     "frame" => <strong>"{row.frame}"</strong>
-    "pose" => <span class="name">{row.pose}</span>
-    "facing" => "{row.facing}"
+    "pose" => <span class="name">{row.pose} <span class="muted">", {row.facing}"</span></span>
     "status" => <StatusBadge status={shown.status(studio.trail)}/>
     else => <span class="actions">
       <Tool icon={icons.pencil} label="Change {words.beat_name(shown)}" on.click={open(shown)}/>

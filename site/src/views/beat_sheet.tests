@@ -1,11 +1,15 @@
-import test_tabs { css, open_tab, role }
+import json
+import test_tabs { css, open_tab, role, wait }
+import ../rules/samples
+import ../rules/sketchbook { Pose }
 import ./steps { add_beat, listed_beats, open_beats, statuses, strip, type_hold }
 
 with test_tabs
 
 test "beats are listed in frame order, and each says how the trail meets it" {
   tab = open_beats([("Wave", 48), ("Run", 18), ("Hero landing", 31)], is_cleared: false)
-  expect listed_beats(tab) == ["18 Run either", "31 Hero landing either", "48 Wave either"]
+  expect listed_beats(tab)
+    == ["18 Run, either way", "31 Hero landing, either way", "48 Wave, either way"]
   expect statuses(tab) == ["Hit", "Missed", "Ahead"]
 
   // Arriving early and holding doesn't count.
@@ -26,13 +30,13 @@ test "a beat can be changed and removed, which Undo and a reload both cover" {
   tab.click("Change Wave on 48")
   tab.type("On frame", "6")
   tab.click("Save beat")
-  expect listed_beats(tab) == ["6 Wave either", "18 Run left"]
+  expect listed_beats(tab) == ["6 Wave, either way", "18 Run, facing left"]
   tab.click("Remove Run on 18")
-  expect listed_beats(tab) == ["6 Wave either"]
+  expect listed_beats(tab) == ["6 Wave, either way"]
   tab.click("Undo")
   tab.reload()
   tab.click("Beats")
-  expect listed_beats(tab) == ["6 Wave either", "18 Run left"]
+  expect listed_beats(tab) == ["6 Wave, either way", "18 Run, facing left"]
 }
 
 test "a second beat on a frame is refused, whether it's added or moved there" {
@@ -43,7 +47,8 @@ test "a second beat on a frame is refused, whether it's added or moved there" {
   tab.click("Save beat")
   expect tab.texts(role(:alert)) == ["There's already a beat on frame 7."]
   tab.click("Cancel")
-  expect listed_beats(tab) == ["7 Crouch either", "15 Wave either"] and tab.is_visible("Add beat")
+  expect listed_beats(tab) == ["7 Crouch, either way", "15 Wave, either way"]
+    and tab.is_visible("Add beat")
 }
 
 test "a beat's frame is from 2 to 1,440" {
@@ -54,7 +59,7 @@ test "a beat's frame is from 2 to 1,440" {
     expect tab.texts(role(:alert)) == ["A beat's frame is a whole number, from 2 to 1,440."]
   }
 
-  expect listed_beats(tab) == ["2 Run either", "1440 Run either"]
+  expect listed_beats(tab) == ["2 Run, either way", "1440 Run, either way"]
 }
 
 test "the keys add one beat after another, and change one" {
@@ -69,12 +74,58 @@ test "the keys add one beat after another, and change one" {
   expect tab.is_focused("On frame") and tab.value("On frame") == "9"
   tab.type("On frame", "30")
   tab.press("enter")
-  expect listed_beats(tab) == ["20 Stand either", "30 Stand either"]
+  expect listed_beats(tab) == ["20 Stand, either way", "30 Stand, either way"]
 }
 
 test "deleting a pose removes its beats, and says so" {
   tab = open_beats([("Run", 18), ("Nap", 30), ("Nap", 40)])
   for target in ["Change Nap on 30", "Poses", "Delete Nap", "Animate"] { tab.click(target) }
   expect tab.is_visible("Deleted Nap and its 1 clip. Its 2 beats went too.")
-  expect listed_beats(tab) == ["18 Run either"] and tab.is_visible("Add beat")
+  expect listed_beats(tab) == ["18 Run, either way"] and tab.is_visible("Add beat")
+}
+
+fn open_twenty_beats() -> test_tabs.BrowserTab {
+  var book = samples.example()
+  book.put_pose(Pose { ..book.poses[5], name: "W".repeat(40) })
+  for i in 1..=20 {
+    expect book.save_beat(none, Beat { frame: 72 * i, pose: [6, 5, 2][i % 3] }) is none
+  }
+
+  tab = open_tab("/")
+  tab.store(:unsent, "sketchbook", json.encode(book))
+  tab.click("Beats")
+  tab
+}
+
+test "twenty beats and their route fit a phone" {
+  set_time_limit(2m)
+  tab = open_twenty_beats()
+  tab.resize(320, 740)
+  expect not tab.overflows_horizontally(css("html, .beats form, .beat-route, .route"))
+  for control in ["Add beat", "Change Run on 144", "Remove Run on 144"] {
+    box = tab.bounding_box(control)
+    expect box.x > 0.0 and box.x + box.width < 312.0
+  }
+}
+
+test "twenty beats leave the player and the trail in sight on a laptop" {
+  set_time_limit(2m)
+  tab = open_twenty_beats()
+  tab.resize(1280, 800)
+  for panel in [css(".player"), css(".trail")] {
+    box = tab.bounding_box(panel)
+    expect box.y > 0.0 and box.y + box.height <= 800.0
+  }
+}
+
+test "the Tab key gets to the last of twenty beats" {
+  set_time_limit(2m)
+  tab = open_twenty_beats()
+  tab.focus("Remove Run on 144")
+  for _ in 0..2 * 18 {
+    tab.press("tab")
+    wait(50ms)
+  }
+
+  expect tab.is_focused(role(:button, "Remove Run on 1440"))
 }

@@ -45,7 +45,7 @@ pub fn open_beats(wanted: [(Str, Int)], is_cleared: Bool = true) -> BrowserTab {
 pub fn statuses(tab: BrowserTab) -> List<Text> { tab.texts(css(".beats td .badge")) }
 
 pub fn listed_beats(tab: BrowserTab) -> List<Text> {
-  tab.texts(css(".beats tbody td")).chunks(5).map(cells => cells[..3].join(" "))
+  tab.texts(css(".beats tbody td")).chunks(4).map(cells => cells[..2].join(" "))
 }
 
 // Each clip of a route by its whole name, and each hold.
