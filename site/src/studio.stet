@@ -157,7 +157,12 @@ pub fn delete_pose(id: Int) {
   clip_count = before.clips.count((_, clip) => clip.touches(id))
   along_with = if clip_count == 0 { "" } else { " and its {clip_count.with_noun("clip", "clips")}" }
   beat_count = before.beats.count((_, beat) => beat.pose == id)
-  beats_too = if beat_count == 0 { "" } else { " Its {beat_count.with_noun("beat", "beats")} went too." }
+  beats_too = if beat_count == 0 {
+    ""
+  } else {
+    " Its {beat_count.with_noun("beat", "beats")} went too."
+  }
+
   message = "Deleted {name_of(id)}{along_with}.{beats_too}"
   if change(it => it.remove_pose(id)) { tell(message, before.trail) }
 }

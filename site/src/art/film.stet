@@ -1,7 +1,7 @@
 // Turns a trail into the frames that are played, and roughs in the ones between its poses.
 import ../rules/clips { Clip, Move, Stance }
 import ../rules/sketchbook { Pose }
-import ../rules/trail { Trail }
+import ../rules/trail { Trail, counts_on }
 import ./drawing { Drawing, Stroke, around_hips, hip_height, posed, sign }
 import ./figure { Point, mix }
 
@@ -18,15 +18,16 @@ pub fn frames_of(trail: Trail, poses: Map<Int, Pose>) -> List<Frame> {
   claim result.size == trail.frames()
 
   // Each key drawing is on the frame that the strip gives for it, facing the way that the trail
-  // does.
-  claim every count in 0..trail.moves.size + 1 { shows_end_of(result, trail.up_to(count), poses) }
+  // does. Its held frames are the same drawing in the same place.
+  claim every count in 0..trail.moves.size + 1 { shows_key(result, trail, count, poses) }
 
   opening = Frame { drawing: key_drawing(trail.start, poses), x: 0.0 }
   var frames = List.filled(1 + trail.hold_at(0), opening)
   for at, move in trail.moves {
-    invariant frames.size == trail.up_to(at).frames()
-    invariant every count in 0..at + 1 { shows_end_of(frames, trail.up_to(count), poses) }
+    invariant frames.size == trail.key_frame(at) + trail.hold_at(at)
+    invariant every count in 0..at + 1 { shows_key(frames, trail, count, poses) }
 
+    spec before = frames
     start_x = frames[frames.size - 1].x
     last = move.added_frames()
 
@@ -41,20 +42,35 @@ pub fn frames_of(trail: Trail, poses: Map<Int, Pose>) -> List<Frame> {
     }
 
     frames.grow_by(1 + trail.hold_at(at + 1), arrived)
+    proof counts_on(trail, at)
+    prove every i in 0..before.size { identical(frames[i], before[i]) }
+    prove every count in 0..at + 1 { shows_key(frames, trail, count, poses) }
+    prove shows_key(frames, trail, at + 1, poses)
   }
 
   frames
 }
 
 fn key_drawing(stance: Stance, poses: Map<Int, Pose>) -> Drawing {
+  claim poses.get(stance.pose) is some(pose)
+    and identical(result, posed(pose.figure, facing: stance.facing))
+
   posed(poses[stance.pose].figure, facing: stance.facing)
 }
 
-// Whether the frame on which this much of a trail ends has the drawing that it ends on.
-pub spec fn shows_end_of(frames: [Frame], so_far: Trail, poses: Map<Int, Pose>) -> Bool {
-  frames.get(so_far.frames() - 1) is some(frame)
-    and poses.get(so_far.end().pose) is some(pose)
-    and identical(frame.drawing, posed(pose.figure, facing: so_far.end().facing))
+// Whether a key drawing is on its frame, and stays just the same for as long as it's held.
+pub spec fn shows_key(frames: [Frame], trail: Trail, drawing: Size, poses: Map<Int, Pose>) -> Bool {
+  require drawing <= trail.moves.size
+
+  first = trail.key_frame(drawing) - 1
+  stance = trail.stance_at(drawing)
+  0 <= first
+    and first + trail.hold_at(drawing) < frames.size
+    and poses.get(stance.pose) is some(pose)
+    and identical(frames[first].drawing, posed(pose.figure, facing: stance.facing))
+    and every held in first..first + trail.hold_at(drawing) + 1 {
+      identical(frames[held], frames[first])
+    }
 }
 
 // A clip by itself, as it was drawn. It has no frames if either of its poses is missing.

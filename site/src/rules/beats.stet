@@ -4,6 +4,8 @@ import ./clips { Facing, Stance }
 import ./timing { Goal, max_route_frames }
 import ./trail { Trail }
 
+part proofs/beats
+
 // No clip can end on frame 1.
 pub type BeatFrame = Int where 2 <= it <= max_route_frames
 
@@ -27,7 +29,7 @@ pub fn Beat.goal(self) -> Goal {
 
 pub fn Beat.status(self, trail: Trail) -> Status {
   claim (result == :hit) == lands(trail, @frame, @goal())
-  claim (result == :ahead) == (@frame > trail.frames())
+  claim (result == :ahead) == (@frame > trail.length())
 
   if @frame > trail.frames() { return :ahead }
   key_frames = trail.key_frames()

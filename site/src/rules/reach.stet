@@ -11,7 +11,7 @@ pub fn quickest_trails(moves: [Move], start: Stance) -> Map<Stance, Trail> {
   // No stance is missed, and no trail to it is quicker.
   claim every other: Trail {
     if other.start == start and other.is_made_of(moves) {
-      is_reached_within(result, other.end(), other.frames())
+      is_reached_within(result, other.end(), other.length())
     }
   }
 
@@ -38,10 +38,11 @@ pub fn quickest_trails(moves: [Move], start: Stance) -> Map<Stance, Trail> {
 
   prove every other: Trail {
     if other.start == start and other.is_made_of(moves) {
-      is_reached_within(found, other.end(), other.frames())
+      is_reached_within(found, other.end(), other.length())
     }
   } by {
-    none_is_quicker(moves, found, other)
+    none_is_quicker(moves, found, other, other.moves.size)
+    trail.counts_on(other, other.moves.size)
   }
 
   prove every end: Stance { found.has(end) == leads_to(moves, start, end) } by {
@@ -72,24 +73,25 @@ pub spec fn are_trails_from(start: Stance, moves: [Move], found: Map<Stance, Tra
 }
 
 pub spec fn is_reached_within(found: Map<Stance, Trail>, end: Stance, frames: Int) -> Bool {
-  found.get(end) is some(trail) and trail.frames() <= frames
+  found.get(end) is some(trail) and trail.length() <= frames
 }
 
 spec fn offer_no_shortcut(moves: [Move], found: Map<Stance, Trail>) -> Bool {
   every move in moves {
     if found.get(move.start()) is some(before) {
-      is_reached_within(found, move.end(), before.frames() + move.added_frames())
+      is_reached_within(found, move.end(), before.length() + move.added_frames())
     }
   }
 }
 
-proof fn none_is_quicker(moves: [Move], found: Map<Stance, Trail>, other: Trail) {
+proof fn none_is_quicker(moves: [Move], found: Map<Stance, Trail>, other: Trail, count: Size) {
   require is_reached_within(found, other.start, 1) and offer_no_shortcut(moves, found)
-  require other.is_made_of(moves)
-  claim is_reached_within(found, other.end(), other.frames())
-  decreases other.moves.size
+  require other.is_made_of(moves) and count <= other.moves.size
+  claim is_reached_within(found, other.stance_at(count), other.key_frame(count))
+  decreases count
 
-  if other.moves.size > 0 {
-    none_is_quicker(moves, found, other.up_to(other.moves.size - 1))
+  if count > 0 {
+    none_is_quicker(moves, found, other, count - 1)
+    trail.counts_on(other, count - 1)
   }
 }

@@ -5,6 +5,8 @@ import ./clips { Facing, Move, Stance }
 import ./timing { Goal, Request, RouteFrames, max_route_frames }
 import ./trail { Trail }
 
+part proofs/shot
+
 pub data Shot {
   start: Stance,
   // The number of the route's own first frame. Only the cues after it count.
@@ -52,9 +54,9 @@ pub fn Shot.search(self, variation: u64 = 0) -> Outcome {
   // The route hits every cue and ends on the last, and no other that hits them holds less.
   claim if result is :found(route) {
     @is_met_by(route)
-      and @first_frame + route.frames() - 1 == @cue_before(max_route_frames + 1)
+      and @first_frame + route.length() - 1 == @cue_before(max_route_frames + 1)
       and every other: Trail {
-        if @is_met_by(other) { route.held_frames() <= other.held_frames() }
+        if @is_met_by(other) { route.holds.sum() <= other.holds.sum() }
       }
   }
 
@@ -73,6 +75,9 @@ pub fn Shot.search(self, variation: u64 = 0) -> Outcome {
 
   var blocked = last
   loop {
+    invariant @first_frame < blocked <= last and @cues.has(blocked)
+    invariant every route: Trail { not @is_met_before(blocked + 1, route) }
+
     earlier = @cue_before(blocked)
     if earlier == @first_frame or timetable.route_to(earlier, @cues[earlier]) is not none {
       return :blocked(blocked)
@@ -99,14 +104,18 @@ pub fn Shot.nearest_frames(self, cue: RouteFrames) -> (RouteFrames?, RouteFrames
   timetable = Timetable(self, cue, next - 1)
   var earlier: RouteFrames? = none
   for frame in reverse previous + 1..cue {
-    if timetable.route_to(frame, @cues[cue]) is not none {
+    invariant earlier is none and every other in frame..cue { not @could_hit(cue, other) }
+
+    if timetable.could_hit_on(frame) {
       earlier = frame
       break
     }
   }
 
   for frame in cue + 1..next {
-    if timetable.route_to(frame, @cues[cue]) is not none { return (earlier, frame) }
+    invariant every other in cue + 1..frame { not @could_hit(cue, other) }
+
+    if timetable.could_hit_on(frame) { return (earlier, frame) }
   }
 
   (earlier, none)
@@ -137,15 +146,30 @@ pub fn find_held_route(
   // It gives up only if there's no such route at all, and no other holds fewer frames.
   claim every other: Trail {
     if request.is_met_with_holds(other, moves, holdable) {
-      result is some(route) and route.held_frames() <= other.held_frames()
+      result is some(route) and route.holds.sum() <= other.holds.sum()
     }
   }
 
   // If no hold is needed, allowing them doesn't change the route.
   if timing.find_route(moves, request, variation: variation) is some(route) { return route }
+  prove every other: Trail {
+    if request.is_met_with_holds(other, moves, holdable) {
+      if request.frames == 1 {
+        request.is_met_by(other, moves)
+      } else {
+        lands(other, request.frames, request.goal)
+      }
+    }
+  } by {
+    beats.lands_at_the_end(other, request.goal)
+  }
+
   if request.frames == 1 { return none }
   match Shot.timed(moves, holdable, request).search(variation: variation) {
-    :found(route) => route
+    :found(route) => {
+      proof beats.lands_at_the_end(route, request.goal)
+      route
+    }
     :blocked(_) => none
   }
 }
@@ -177,7 +201,7 @@ pub fn Shot.cue_after(self, frame: RouteFrames) -> Int {
 }
 
 // A route is made of steps. Each plays a clip, or else holds for one frame.
-data Step { from: Stance, to: Stance, frames: Int, move: Move? }
+data Step { from: Stance, to: Stance, frames: Size, move: Move? }
 
 fn playing(move: Move) -> Step {
   Step { from: move.start(), to: move.end(), frames: move.added_frames(), move }
@@ -186,8 +210,17 @@ fn playing(move: Move) -> Step {
 fn holding(stance: Stance) -> Step { Step { from: stance, to: stance, frames: 1, move: none } }
 
 fn Shot.steps(self) -> List<Step> {
+  claim are_steps_of(self, result)
+
   var steps = @moves.map(playing)
-  for pose in @holdable {
+  for at, pose in @holdable {
+    invariant every step in steps { is_step_of(self, step) }
+    invariant every move in @moves { steps.has(playing(move)) }
+    invariant every done in @holdable[..at] {
+      steps.has(holding(Stance { pose: done, facing: :right }))
+        and steps.has(holding(Stance { pose: done, facing: :left }))
+    }
+
     steps.push(holding(Stance { pose, facing: :right }))
     steps.push(holding(Stance { pose, facing: :left }))
   }
@@ -196,77 +229,160 @@ fn Shot.steps(self) -> List<Step> {
 }
 
 // What's asked of a step that ends on this frame. It can't start sooner, or it would pass a cue.
-data Gate { frame: Int, earliest_start: Int, goal: Goal? }
+data Gate { frame: Size, earliest_start: RouteFrames, goal: Goal? }
 
 // The cues from `until` on are ignored.
-fn Shot.gate(self, frame: RouteFrames, until: Int) -> Gate {
+fn Shot.gate(self, frame: Size, until: RouteFrames) -> Gate {
   Gate {
     frame,
-    earliest_start: @cue_before(min(frame, until)),
-    goal: if frame < until { @cues.get(frame) } else { none },
+    earliest_start: @cue_before(min(Int(frame), until)),
+    goal: if 0 < frame < until { @cues.get(frame) } else { none },
   }
 }
 
 // A frame's row has the stances that a route can be in then, each with the fewest frames held.
-type Row = Map<Stance, Int>
+type Row = Map<Stance, Size>
 
 // The fewest frames held by a route that ends with this step, at this gate.
 fn held_by(step: Step, gate: Gate, rows: [Row]) -> Int? {
-  started = gate.frame - step.frames
-  if started < gate.earliest_start { return none }
+  started = Int(gate.frame) - step.frames
+  if not (gate.earliest_start <= started < rows.size) { return none }
   if gate.goal is some(goal) and (step.move is none or not goal.accepts(step.to)) { return none }
-  (try rows[started].get(step.from)) + Int(step.move is none)
+  Int(try rows[started].get(step.from)) + Int(step.move is none)
 }
 
 fn row_for(steps: [Step], gate: Gate, rows: [Row]) -> Row {
+  claim is_row(result, steps, gate, rows)
+
   var row = Row()
-  for step in steps {
+  for at, step in steps {
+    invariant is_row(row, steps[..at], gate, rows)
+
     held = held_by(step, gate, rows) else continue
     if row.get(step.to) is some(known) and known <= held { continue }
-    row[step.to] = held
+    row[step.to] = Size(held)
   }
 
   row
 }
 
 // It has a row for each frame, for the routes that hit the cues before `until`.
-type Timetable { shot: Shot, until: Int, steps: List<Step>, rows: List<Row> }
+type Timetable { shot: Shot, until: RouteFrames, steps: List<Step>, rows: List<Row> }
+  claim are_steps_of(@shot, @steps) and are_rows(@rows, @steps, @shot, @until)
 
-fn Timetable.new(shot: Shot, until: Int, last_frame: RouteFrames) -> Timetable {
+fn Timetable.new(shot: Shot, until: RouteFrames, last_frame: RouteFrames) -> Timetable {
+  require shot.first_frame <= last_frame
+  claim identical(result.shot, shot)
+    and result.until == until
+    and result.rows.size == last_frame + 1
+
   steps = shot.steps()
   var rows = List.filled(shot.first_frame + 1, Row())
   rows[shot.first_frame][shot.start] = 0
   for frame in shot.first_frame + 1..last_frame + 1 {
+    invariant rows.size == frame and are_rows(rows, steps, shot, until)
+
+    spec before = rows
     rows.push(row_for(steps, shot.gate(frame, until), rows))
+    proof one_more_row(before, rows, steps, shot, until)
   }
 
   Timetable { shot, until, steps, rows }
 }
 
-// A route that holds the least of those whose last clip ends at the goal on this frame.
+// Of the routes whose last clip ends at the goal on this frame, one that holds the least.
 fn Timetable.route_to(self, frame: RouteFrames, goal: Goal, variation: u64 = 0) -> Trail? {
+  require @shot.first_frame < frame < @rows.size
+  claim if result is some(route) {
+    @is_way_to(frame, goal, route) and @shot.first_frame + route.length() - 1 == frame
+  }
+
+  claim every other: Trail {
+    if @is_way_to(frame, goal, other) {
+      result is some(route) and route.holds.sum() <= other.holds.sum()
+    }
+  }
+
   gate = Gate { ..@shot.gate(frame, @until), goal }
-  fewest = try @steps.filter_map(step => held_by(step, gate, @rows)).min()
+  prove every other: Trail {
+    if @is_way_to(frame, goal, other) { has_step_within(self, gate, other.holds.sum()) }
+  } by {
+    knows_every_way(self, other, frame, goal)
+  }
+
+  fewest = try fewest_held(@steps, gate, @rows)
   var dice = random.new(variation)
-  @route_by(@steps.filter(step => held_by(step, gate, @rows) == fewest), frame, edit dice)
+  last = pick(@steps.filter(step => held_by(step, gate, @rows) == fewest), edit dice)
+  route = @route_by(last, frame, edit dice)
+  proof beats.lands_at_the_end(route, goal)
+  route
 }
 
-// Picks one of the steps that could end on this frame, and works back from it to the start.
-fn Timetable.route_by(self, options: [Step], frame: RouteFrames, edit dice: random.Rng) -> Trail {
-  step = options[dice.below(options.size)]
+// Whether the cue on frame `until` could be hit on this frame instead.
+fn Timetable.could_hit_on(self, frame: RouteFrames) -> Bool {
+  proved require @shot.cues.has(@until) and @shot.cue_before(@until) < frame < @rows.size
+  claim result == @shot.could_hit(@until, frame)
+
+  goal = @shot.cues[@until]
+  prove every route: Trail {
+    @shot.is_met_before(min(frame, @until), route) == @shot.is_met_before(@until, route)
+  }
+
+  @route_to(frame, goal) is not none
+}
+
+fn fewest_held(steps: [Step], gate: Gate, rows: [Row]) -> Int? {
+  claim if result is some(fewest) {
+    any step in steps { held_by(step, gate, rows) == fewest }
+  }
+
+  claim every step in steps {
+    if held_by(step, gate, rows) is some(held) { result is some(fewest) and fewest <= held }
+  }
+
+  steps.filter_map(step => held_by(step, gate, rows)).min()
+}
+
+fn pick(options: [Step], edit dice: random.Rng) -> Step {
+  proved require not options.is_empty()
+  claim options.has(result)
+
+  options[dice.below(options.size)]
+}
+
+// A route that ends with this step on this frame. It's worked out backward, a step at a time.
+fn Timetable.route_by(self, step: Step, frame: RouteFrames, edit dice: random.Rng) -> Trail {
+  spec open_gate = Gate { ..@shot.gate(frame, @until), goal: none }
+  proved require @steps.has(step)
+    and frame < @rows.size
+    and held_by(step, open_gate, @rows) is not none
+  claim @shot.is_met_before(min(frame, @until), result) and ends_with(result, step)
+  claim @shot.first_frame + result.length() - 1 == frame
+  claim held_by(step, open_gate, @rows) is some(held) and result.holds.sum() == held
+
   started = RouteFrames(frame - step.frames)
   var route = Trail(@shot.start)
   if started > @shot.first_frame {
-    (gate, fewest) = (@shot.gate(started, @until), @rows[started][step.from])
-    before = @steps.filter(other => other.to == step.from and held_by(other, gate, @rows) == fewest)
-    route = @route_by(before, started, edit dice)
+    (gate, fewest) = (@shot.gate(started, @until), Int(@rows[started][step.from]))
+    prove is_row(@rows[started], @steps, gate, @rows)
+    options = @steps.filter(it => it.to == step.from and held_by(it, gate, @rows) == fewest)
+    route = @route_by(pick(options, edit dice), started, edit dice)
+    prove if gate.goal is some(goal) { @shot.is_hit_by(route, started, goal) } by {
+      if gate.goal is some(goal) { beats.lands_at_the_end(route, goal) }
+    }
   }
 
+  prove @shot.is_met_before(min(frame, @until), route)
+  spec before = route
+  add_step(edit route, step)
+  proof still_meets(@shot, min(frame, @until), before, route)
+  route
+}
+
+fn add_step(edit route: Trail, step: Step) {
   if step.move is some(move) {
     route.add(move)
   } else {
     route.set_hold(route.moves.size, route.hold_at(route.moves.size) + 1)
   }
-
-  route
 }

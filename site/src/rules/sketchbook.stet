@@ -302,19 +302,25 @@ pub fn Sketchbook.remove_beat(edit self, beat: Beat) {
 }
 
 pub fn Sketchbook.holdable_poses(self) -> List<Int> {
-  claim every id: Int { result.has(id) == (@poses.get(id) is some(pose) and pose.can_hold) }
+  claim every id: Int {
+    result.has(id) == (@poses.get(id) is some(pose) and pose.can_hold)
+  }
 
   @poses.keys().filter(id => @poses[id].can_hold)
 }
 
 // What a route through the beats has to do. It's none if no beat is ahead.
 pub fn Sketchbook.beats_ahead(self) -> Shot? {
-  claim (result is none) == every frame, _ in @beats { frame <= @trail.frames() }
+  claim (result is none) == every frame, _ in @beats { frame <= @trail.length() }
   claim if result is some(shot) {
     shot.start == @trail.end()
-      and shot.first_frame == @trail.frames()
-      and (every move: Move { shot.moves.has(move) == (@clips.get(move.clip.id) == move.clip) })
-      and (every id: Int { shot.holdable.has(id) == (@poses.get(id) is some(pose) and pose.can_hold) })
+      and shot.first_frame == @trail.length()
+      and (every move: Move {
+        shot.moves.has(move) == (@clips.get(move.clip.id) == move.clip)
+      })
+      and (every id: Int {
+        shot.holdable.has(id) == (@poses.get(id) is some(pose) and pose.can_hold)
+      })
       and every frame: RouteFrames { shot.cues.get(frame) == @beats.get(frame)?.goal() }
   }
 
@@ -334,27 +340,49 @@ pub fn Sketchbook.beats_ahead(self) -> Shot? {
 // Adds a route as `extend_trail` does, but only if it hits every beat that's ahead. One that was
 // found before another tab's change may not.
 pub fn Sketchbook.extend_through_beats(edit self, route: Trail) -> Bool {
-  spec last_frame = old @trail.frames()
-  claim result == (route.start == old @trail.end() and is_current(route, @clips) and every frame, beat in @beats {
-    frame <= last_frame or lands(route, frame - last_frame + 1, beat.goal())
-  })
-
+  spec last_frame = old @trail.length()
+  claim result == (old self).takes_through_beats(route)
   claim if result { (old @trail).followed_by(route) == @trail } else { @trail == old @trail }
   claim identical(@poses, old @poses) and identical(@clips, old @clips)
 
   // Every beat that was ahead is hit, and the others say what they did.
   claim if result {
     every frame, beat in @beats {
-      lands(@trail, frame, beat.goal()) == (frame > last_frame or lands(old @trail, frame, beat.goal()))
+      lands(@trail, frame, beat.goal())
+        == (frame > last_frame or lands(old @trail, frame, beat.goal()))
     }
   }
 
   both = @trail.followed_by(route) else return false
+  prove every frame, beat in @beats {
+    lands(both, frame, beat.goal())
+      == if frame <= last_frame {
+        lands(@trail, frame, beat.goal())
+      } else {
+        lands(route, frame - last_frame + 1, beat.goal())
+      }
+  } by {
+    beats.lands_when_joined(@trail, route, both, frame, beat.goal())
+  }
+
   if @beats.any((_, beat) => beat.status(@trail) == :ahead and beat.status(both) != :hit) {
     return false
   }
 
   @set_trail(both)
+}
+
+pub spec fn Sketchbook.takes_through_beats(self, route: Trail) -> Bool {
+  route.start == @trail.end() and is_current(route, @clips) and every frame, beat in @beats {
+    frame <= @trail.length() or lands(route, frame - @trail.length() + 1, beat.goal())
+  }
+}
+
+// The search looks among just the routes that would be added, and that hold only ticked poses.
+pub proof fn search_suits_the_beats(book: Sketchbook, route: Trail) {
+  claim if book.beats_ahead() returns some(ahead) {
+    ahead.is_met_by(route) == (book.takes_through_beats(route) and route.holds_only(ahead.holdable))
+  }
 }
 
 // The page searches a sketchbook's moves. They meet what Connections requires, and a route that's

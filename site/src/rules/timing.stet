@@ -25,16 +25,16 @@ pub fn Goal.accepts(self, stance: Stance) -> Bool {
 
 pub spec fn Request.is_met_by(self, route: Trail, moves: [Move]) -> Bool {
   route.start == @start
-    and route.frames() == @frames
+    and route.length() == @frames
     and @goal.accepts(route.end())
     and route.is_made_of(moves)
-    and route.held_frames() == 0
+    and route.holds.sum() == 0
 }
 
 // With holds, it still has to end as a clip ends.
 pub spec fn Request.is_met_with_holds(self, route: Trail, moves: [Move], holdable: [Int]) -> Bool {
   route.start == @start
-    and route.frames() == @frames
+    and route.length() == @frames
     and @goal.accepts(route.end())
     and route.is_made_of(moves)
     and route.holds_only(holdable)
@@ -63,7 +63,7 @@ pub fn find_route(moves: [Move], request: Request, variation: u64 = 0) -> Trail?
   var dice = random.new(variation)
   while frames_left > 0 {
     invariant route.start == request.start and route.is_made_of(moves)
-    invariant route.frames() + frames_left == request.frames
+    invariant route.length() + frames_left == request.frames
     invariant 0 <= frames_left < request.frames and countdown.can_finish(route.end(), frames_left)
 
     options =
@@ -92,10 +92,10 @@ pub spec fn Request.has_route_of(self, frames: Int, moves: [Move]) -> Bool {
 
   any route: Trail {
     route.start == @start
-      and route.frames() == frames
+      and route.length() == frames
       and @goal.accepts(route.end())
       and route.is_made_of(moves)
-      and route.held_frames() == 0
+      and route.holds.sum() == 0
   }
 }
 
@@ -195,10 +195,12 @@ spec fn Countdown.are_starts(self, starts: Set<Stance>, moves: [Move], frames_le
 // The countdown knows of what's left of any route, after its first `done` clips.
 proof fn covers_route(countdown: Countdown, moves: [Move], route: Trail, done: Size) {
   require countdown.is_exact(moves) and route.is_made_of(moves) and done <= route.moves.size
-  require countdown.goal.accepts(route.end()) and route.frames() <= countdown.starts.size
-  claim countdown.can_finish(route.up_to(done).end(), route.frames() - route.up_to(done).frames())
+  require route.holds.sum() == 0
+  require countdown.goal.accepts(route.end()) and route.length() <= countdown.starts.size
+  claim countdown.can_finish(route.stance_at(done), route.length() - route.key_frame(done))
   decreases route.moves.size - done
 
+  trail.counts_on(route, done)
   if done < route.moves.size { covers_route(countdown, moves, route, done + 1) }
 }
 
@@ -211,7 +213,10 @@ proof fn knows_every_length(countdown: Countdown, moves: [Move], request: Reques
     completes_route(countdown, moves, request, Trail(request.start), frames)
   } else {
     prove every route: Trail {
-      if route.start == request.start and route.frames() == frames and route.is_made_of(moves) {
+      if route.start == request.start
+          and route.length() == frames
+          and route.is_made_of(moves)
+          and route.holds.sum() == 0 {
         not request.goal.accepts(route.end())
       }
     } by {
@@ -229,13 +234,13 @@ proof fn completes_route(
   frames: Int,
 ) {
   require countdown.is_exact(moves) and countdown.goal == request.goal
-  require begun.start == request.start and begun.is_made_of(moves)
-  require begun.moves.size < begun.frames() <= frames <= max_route_frames
-  require countdown.can_finish(begun.end(), frames - begun.frames())
+  require begun.start == request.start and begun.is_made_of(moves) and begun.holds.is_empty()
+  require begun.moves.size < begun.length() <= frames <= max_route_frames
+  require countdown.can_finish(begun.end(), frames - begun.length())
   claim request.has_route_of(frames, moves)
-  decreases frames - begun.frames()
+  decreases frames - begun.length()
 
-  left = frames - begun.frames()
+  left = frames - begun.length()
   if moves.first_where(move => move.start() == begun.end() and countdown.fits(move, left))
       is some(next) {
     completes_route(countdown, moves, request, begun.then(next), frames)

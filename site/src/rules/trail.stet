@@ -2,6 +2,8 @@
 import json { Json }
 import ./clips { Move, Stance }
 
+part proofs/trail
+
 // Its key drawings are numbered from 0, so drawing n is the one that it comes to after n clips.
 pub type Trail {
   pub readonly start: Stance,
@@ -35,21 +37,35 @@ pub fn Trail.hold_at(self, drawing: Size) -> Size {
   if drawing < @holds.size { @holds[drawing] } else { 0 }
 }
 
-pub fn Trail.held_frames(self) -> Int { @holds.sum(hold => Int(hold)) }
+pub fn Trail.held_frames(self) -> Int {
+  claim result == @holds.sum()
+
+  @holds.sum(hold => Int(hold))
+}
 
 pub fn Trail.frames(self) -> Int {
   // All the clips' frames, less one for each join, and then those that are held. A trail with no
   // clips and no hold is one still frame.
   claim result == @moves.sum(move => move.clip.frames) - (@moves.size - 1) + @holds.sum()
+  claim result == @length()
 
   1 + @moves.sum(move => move.added_frames()) + @held_frames()
 }
+
+// The same as `frames`, for proofs about trails that are too long to count in an Int.
+pub spec fn Trail.length(self) -> Int { 1 + @moves.sum(move => move.added_frames()) + @holds.sum() }
 
 // The frame, counted from 1, on which a key drawing first shows. Its own hold comes after that.
 pub spec fn Trail.key_frame(self, drawing: Int) -> Int {
   require 0 <= drawing <= @moves.size
 
-  1 + @moves[..drawing].sum(move => move.added_frames()) + @holds[..min(drawing, @holds.size)].sum()
+  1 + @moves[..drawing].sum(move => move.added_frames()) + @held_before(drawing)
+}
+
+pub spec fn Trail.held_before(self, drawing: Int) -> Int {
+  require drawing >= 0
+
+  @holds[..min(drawing, @holds.size)].sum()
 }
 
 // The frame on which it starts, and then the one on which each clip ends.
@@ -86,6 +102,10 @@ pub fn Trail.set_hold(edit self, drawing: Size, frames: Size) -> ignorable Bool 
     other == drawing or @hold_at(other) == (old self).hold_at(other)
   }
 
+  claim if result {
+    @holds.sum() == old @holds.sum() + frames - (old self).hold_at(drawing)
+  }
+
   if drawing > @moves.size { return false }
   if frames == @hold_at(drawing) { return true }
   @holds = padded(@holds, drawing + 1)
@@ -94,6 +114,9 @@ pub fn Trail.set_hold(edit self, drawing: Size, frames: Size) -> ignorable Bool 
 }
 
 fn padded(take holds: List<Size>, size: Size) -> List<Size> {
+  claim result.size == max(size, old holds.size) and result.sum() == old holds.sum()
+  claim every i, hold in result { hold == ((old holds).get(i) else 0) }
+
   if holds.size < size { holds.grow_by(size - holds.size, 0) }
   holds
 }
@@ -104,29 +127,56 @@ pub fn Trail.followed_by(self, next: Trail) -> Trail? {
   claim if result is some(both) { both.start == @start and both.moves == @moves + next.moves }
 
   // The pose that they share counts once.
-  claim if result is some(both) { both.frames() == @frames() + next.frames() - 1 }
+  claim if result is some(both) { both.length() == @length() + next.length() - 1 }
 
-  // Every hold is kept, and the two that meet add up.
+  claim if result is some(both) { both.is_join_of(self, next) }
+
+  // Nothing that was there is shifted.
   claim if result is some(both) {
-    both.hold_at(@moves.size) == @hold_at(@moves.size) + next.hold_at(0)
-      and (every i in 0..@moves.size { both.hold_at(i) == @hold_at(i) })
-      and every i in 1..next.moves.size + 1 { both.hold_at(@moves.size + i) == next.hold_at(i) }
+    every drawing in 0..@moves.size + 1 { both.key_frame(drawing) == @key_frame(drawing) }
   }
 
   if next.start != @end() { return none }
-  var holds = copy @holds
-  if not next.holds.is_empty() {
-    holds = padded(holds, @moves.size + 1)
-    holds[@moves.size] += next.holds[0]
-    holds.extend(next.holds[1..])
+  both = Trail { start: @start, moves: @moves + next.moves, holds: @holds_with(next) }
+  prove every drawing in 0..@moves.size + 1 { both.key_frame(drawing) == @key_frame(drawing) } by {
+    same_keys(self, both, drawing)
   }
 
-  Trail { start: @start, moves: @moves + next.moves, holds }
+  both
+}
+
+// Whether it has one's clips and then the other's. Every hold is kept, and the two that meet add
+// up.
+pub spec fn Trail.is_join_of(self, first: Trail, next: Trail) -> Bool {
+  join = first.moves.size
+  @moves == first.moves + next.moves and every i in 0..@moves.size + 1 {
+    @hold_at(i) == first.hold_at(i) + if i < join { 0 } else { next.hold_at(i - join) }
+  }
+}
+
+// Whether it's the other with more at the end, which may begin by holding the other's last drawing.
+pub spec fn Trail.goes_on_from(self, other: Trail) -> Bool {
+  other.moves.size <= @moves.size
+    and every i, move in other.moves { @moves[i] == move and @hold_at(i) == other.hold_at(i) }
+}
+
+fn Trail.holds_with(self, next: Trail) -> List<Size> {
+  claim result.sum() == @holds.sum() + next.holds.sum()
+  claim result.size
+    == if next.holds.is_empty() { @holds.size } else { @moves.size + next.holds.size }
+  claim every i, hold in result {
+    hold == @hold_at(i) + if i < @moves.size { 0 } else { next.hold_at(i - @moves.size) }
+  }
+
+  first = next.holds.first() else return @holds
+  var holds = padded(@holds, @moves.size + 1)
+  holds[@moves.size] += first
+  holds + next.holds[1..]
 }
 
 // The frame on which this trail would end, if the other were added to it.
 pub fn Trail.frames_with(self, next: Trail) -> Int {
-  claim if @followed_by(next) is some(both) { result == both.frames() }
+  claim if @followed_by(next) is some(both) { result == both.length() }
 
   @frames() + next.frames() - 1
 }
@@ -134,6 +184,7 @@ pub fn Trail.frames_with(self, next: Trail) -> Int {
 // The trail as far as its first `count` clips, with the holds on the drawings that remain.
 pub fn Trail.up_to(self, count: Size) -> Trail {
   claim result.start == @start and result.moves == @moves[..min(count, @moves.size)]
+  claim result.holds == @holds[..min(count + 1, @holds.size)]
   claim every i: Size {
     result.hold_at(i) == if i <= count { @hold_at(i) } else { 0 }
   }
