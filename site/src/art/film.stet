@@ -27,7 +27,6 @@ pub fn frames_of(trail: Trail, poses: Map<Int, Pose>) -> List<Frame> {
     invariant frames.size == trail.key_frame(at) + trail.hold_at(at)
     invariant every count in 0..at + 1 { shows_key(frames, trail, count, poses) }
 
-    spec before = frames
     start_x = frames[frames.size - 1].x
     last = move.added_frames()
 
@@ -43,7 +42,6 @@ pub fn frames_of(trail: Trail, poses: Map<Int, Pose>) -> List<Frame> {
 
     frames.grow_by(1 + trail.hold_at(at + 1), arrived)
     proof counts_on(trail, at)
-    prove every i in 0..before.size { identical(frames[i], before[i]) }
     prove every count in 0..at + 1 { shows_key(frames, trail, count, poses) }
     prove shows_key(frames, trail, at + 1, poses)
   }

@@ -90,8 +90,5 @@ proof fn none_is_quicker(moves: [Move], found: Map<Stance, Trail>, other: Trail,
   claim is_reached_within(found, other.stance_at(count), other.key_frame(count))
   decreases count
 
-  if count > 0 {
-    none_is_quicker(moves, found, other, count - 1)
-    trail.counts_on(other, count - 1)
-  }
+  if count > 0 { none_is_quicker(moves, found, other, count - 1) }
 }

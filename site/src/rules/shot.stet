@@ -104,8 +104,6 @@ pub fn Shot.nearest_frames(self, cue: RouteFrames) -> (RouteFrames?, RouteFrames
   timetable = Timetable(self, cue, next - 1)
   var earlier: RouteFrames? = none
   for frame in reverse previous + 1..cue {
-    invariant earlier is none and every other in frame..cue { not @could_hit(cue, other) }
-
     if timetable.could_hit_on(frame) {
       earlier = frame
       break
@@ -113,8 +111,6 @@ pub fn Shot.nearest_frames(self, cue: RouteFrames) -> (RouteFrames?, RouteFrames
   }
 
   for frame in cue + 1..next {
-    invariant every other in cue + 1..frame { not @could_hit(cue, other) }
-
     if timetable.could_hit_on(frame) { return (earlier, frame) }
   }
 
@@ -213,14 +209,7 @@ fn Shot.steps(self) -> List<Step> {
   claim are_steps_of(self, result)
 
   var steps = @moves.map(playing)
-  for at, pose in @holdable {
-    invariant every step in steps { is_step_of(self, step) }
-    invariant every move in @moves { steps.has(playing(move)) }
-    invariant every done in @holdable[..at] {
-      steps.has(holding(Stance { pose: done, facing: :right }))
-        and steps.has(holding(Stance { pose: done, facing: :left }))
-    }
-
+  for pose in @holdable {
     steps.push(holding(Stance { pose, facing: :right }))
     steps.push(holding(Stance { pose, facing: :left }))
   }
@@ -255,9 +244,7 @@ fn row_for(steps: [Step], gate: Gate, rows: [Row]) -> Row {
   claim is_row(result, steps, gate, rows)
 
   var row = Row()
-  for at, step in steps {
-    invariant is_row(row, steps[..at], gate, rows)
-
+  for step in steps {
     held = held_by(step, gate, rows) else continue
     if row.get(step.to) is some(known) and known <= held { continue }
     row[step.to] = Size(held)
@@ -323,12 +310,7 @@ fn Timetable.could_hit_on(self, frame: RouteFrames) -> Bool {
   proved require @shot.cues.has(@until) and @shot.cue_before(@until) < frame < @rows.size
   claim result == @shot.could_hit(@until, frame)
 
-  goal = @shot.cues[@until]
-  prove every route: Trail {
-    @shot.is_met_before(min(frame, @until), route) == @shot.is_met_before(@until, route)
-  }
-
-  @route_to(frame, goal) is not none
+  @route_to(frame, @shot.cues[@until]) is not none
 }
 
 fn fewest_held(steps: [Step], gate: Gate, rows: [Row]) -> Int? {

@@ -137,12 +137,7 @@ pub fn Trail.followed_by(self, next: Trail) -> Trail? {
   }
 
   if next.start != @end() { return none }
-  both = Trail { start: @start, moves: @moves + next.moves, holds: @holds_with(next) }
-  prove every drawing in 0..@moves.size + 1 { both.key_frame(drawing) == @key_frame(drawing) } by {
-    same_keys(self, both, drawing)
-  }
-
-  both
+  Trail { start: @start, moves: @moves + next.moves, holds: @holds_with(next) }
 }
 
 // Whether it has one's clips and then the other's. Every hold is kept, and the two that meet add

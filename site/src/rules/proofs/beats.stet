@@ -12,31 +12,12 @@ pub proof fn lands_on_a_key(route: Trail, drawing: Size, frame: Int, goal: Goal)
   prove every i in 0..drawing { route.key_frame(i) < route.key_frame(drawing) } by {
     trail.keys_are_in_order(route, i, drawing)
   }
-
-  prove every i in drawing + 1..route.moves.size + 1 {
-    route.key_frame(drawing) < route.key_frame(drawing + 1) <= route.key_frame(i)
-  } by {
-    trail.counts_on(route, drawing)
-    if i > drawing + 1 { trail.keys_are_in_order(route, drawing + 1, i) }
-  }
 }
 
 // A route lands on its last frame just if it ends as a clip ends, at the goal.
 pub proof fn lands_at_the_end(route: Trail, goal: Goal) {
   claim lands(route, route.length(), goal)
     == (route.moves.size > 0 and route.hold_at(route.moves.size) == 0 and goal.accepts(route.end()))
-
-  trail.counts_on(route, route.moves.size)
-  if lands(route, route.length(), goal) {
-    lands_on_a_key(route, route.moves.size, route.length(), goal)
-  } else if route.moves.size > 0 {
-    lands_as_it_ends(route, route.moves.size - 1, goal)
-  }
-}
-
-pub proof fn lands_as_it_ends(route: Trail, at: Size, goal: Goal) {
-  require at < route.moves.size
-  claim if goal.accepts(route.moves[at].end()) { lands(route, route.key_frame(at + 1), goal) }
 }
 
 // Going on from a trail, even by holding its last drawing, shifts nothing in it.
@@ -48,7 +29,6 @@ pub proof fn lands_as_before(before: Trail, after: Trail, frame: Int, goal: Goal
     if before.key_frame(i + 1) == frame and goal.accepts(move.end()) { lands(after, frame, goal) }
   } by {
     trail.same_keys(before, after, i + 1)
-    lands_as_it_ends(after, i, goal)
   }
 }
 
@@ -64,12 +44,6 @@ pub proof fn lands_when_joined(first: Trail, next: Trail, both: Trail, frame: In
   join = first.moves.size
   later = frame - first.length() + 1
   if lands(first, frame, goal) { lands_as_before(first, both, frame, goal) }
-  prove every i, move in next.moves {
-    if next.key_frame(i + 1) == later and goal.accepts(move.end()) { lands(both, frame, goal) }
-  } by {
-    trail.later_keys(first, next, both, i + 1)
-    lands_as_it_ends(both, join + i, goal)
-  }
 
   prove every i, move in both.moves {
     if both.key_frame(i + 1) == frame and goal.accepts(move.end()) {
@@ -80,11 +54,9 @@ pub proof fn lands_when_joined(first: Trail, next: Trail, both: Trail, frame: In
       trail.same_keys(first, both, i + 1)
       trail.counts_on(first, join)
       if i + 1 < join { trail.keys_are_in_order(first, i + 1, join) }
-      lands_as_it_ends(first, i, goal)
     } else {
       trail.later_keys(first, next, both, i + 1 - join)
       trail.counts_on(next, i + 1 - join)
-      lands_as_it_ends(next, i - join, goal)
     }
   }
 }

@@ -77,6 +77,7 @@ proof fn stays_among(moves: [Move], poses: [Int], from: Stance, pose: Int) {
   claim if leads_to_pose(moves, from, pose) { poses.has(pose) }
 
   // No single move leaves the poses, so no walk does.
+  // No move leaves these poses, so no walk does.
   prove every to: Stance {
     if leads_to(moves, from, to) { poses.has(to.pose) }
   } by {

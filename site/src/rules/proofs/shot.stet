@@ -52,7 +52,6 @@ proof fn one_more_row(before: [Row], rows: [Row], steps: [Step], shot: Shot, unt
   } by {
     gate = shot.gate(frame, until)
     prove is_row(rows[frame], steps, gate, before)
-    prove every step in steps { held_by(step, gate, rows) == held_by(step, gate, before) }
   }
 }
 
@@ -117,11 +116,7 @@ proof fn covers(timetable: Timetable, route: Trail, drawing: Size, held: Size) {
     covers(timetable, route, drawing, held - 1)
     step = holding(route.stance_at(drawing))
     prove timetable.steps.has(step)
-    prove gate.goal is none
-    prove held_by(step, gate, timetable.rows) is some(total)
-      and total <= route.held_before(drawing) + held
   } else if drawing > 0 {
-    trail.counts_on(route, drawing - 1)
     covers(timetable, route, drawing - 1, route.hold_at(drawing - 1))
     passes_gate(timetable, route, drawing - 1, gate)
   }
@@ -139,7 +134,6 @@ proof fn passes_gate(timetable: Timetable, route: Trail, at: Size, gate: Gate) {
     and total <= route.held_before(at + 1)
 
   shot = timetable.shot
-  trail.counts_on(route, at)
   cue = gate.earliest_start
   if cue > shot.first_frame {
     beats.lands_on_a_key(route, at, cue - shot.first_frame + 1, shot.cues[cue])
@@ -166,7 +160,6 @@ proof fn knows_every_way(timetable: Timetable, route: Trail, frame: RouteFrames,
       has_step_within(timetable, gate, route.holds.sum())
     }
   } by {
-    trail.counts_on(route, at)
     covers(timetable, route, at, route.hold_at(at))
     passes_gate(timetable, route, at, gate)
   }

@@ -19,7 +19,6 @@ pub proof fn keys_are_in_order(trail: Trail, first: Size, second: Size) {
   claim trail.key_frame(first) + trail.hold_at(first) < trail.key_frame(second)
   decreases second
 
-  counts_on(trail, second - 1)
   if first < second - 1 { keys_are_in_order(trail, first, second - 1) }
 }
 
@@ -33,11 +32,7 @@ pub proof fn same_keys(one: Trail, other: Trail, drawing: Size) {
   claim one.key_frame(drawing) == other.key_frame(drawing)
   decreases drawing
 
-  if drawing > 0 {
-    same_keys(one, other, drawing - 1)
-    counts_on(one, drawing - 1)
-    counts_on(other, drawing - 1)
-  }
+  if drawing > 0 { same_keys(one, other, drawing - 1) }
 }
 
 pub proof fn later_keys(first: Trail, next: Trail, both: Trail, drawing: Size) {
@@ -46,7 +41,6 @@ pub proof fn later_keys(first: Trail, next: Trail, both: Trail, drawing: Size) {
   decreases drawing
 
   counts_on(next, drawing - 1)
-  counts_on(both, first.moves.size + drawing - 1)
   if drawing > 1 {
     later_keys(first, next, both, drawing - 1)
   } else {
