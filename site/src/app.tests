@@ -4,6 +4,7 @@ import ./rules/clips { Clip }
 import ./rules/fixtures { clip, right }
 import ./rules/samples
 import ./rules/sketchbook { Pose }
+import ./views/steps
 
 with test_tabs
 
@@ -183,6 +184,16 @@ test "a hundred poses can be browsed, and routed for a whole minute" {
   tab.click("Step back")
   tab.click("Draw next")
   expect tab.texts(css(".score")) == ["9,900 of 9,900 pairs are connected."]
+}
+
+test "a hundred poses can be routed through twenty beats, over a whole minute" {
+  set_time_limit(3m)
+  tab = open_large_sketchbook(100)
+  tab.click("Beats")
+  for i in 1..=20 { steps.add_beat(tab, "Pose number {37 * i % 100}", 72 * i) }
+  tab.click("Add to trail, through the beats")
+  expect tab.texts(total) == ["1,440 frames · 120.0 s"]
+  expect Set.of(steps.statuses(tab)) == Set.of(["Hit"])
 }
 
 test "a button that's only an icon says what it does" {

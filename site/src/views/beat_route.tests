@@ -110,3 +110,9 @@ test "a route isn't added if it would miss, after a change that this tab hadn't 
   expect tab.is_visible("Your sketchbook has changed, so that route no longer fits.")
   expect strip(tab) == "1–2" and route(tab) == ["Step off", "Speed up"]
 }
+
+test "clicking and typing at random among the beats never breaks the page" {
+  set_time_limit(3m)
+  tab = open_beats([("High kick", 6), ("Wave", 12), ("Stand", 24)])
+  tab.run_random_steps(60)
+}

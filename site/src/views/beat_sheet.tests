@@ -129,3 +129,14 @@ test "the Tab key gets to the last of twenty beats" {
 
   expect tab.is_focused(role(:button, "Remove Run on 1440"))
 }
+
+test "two tabs can't both put a beat on one frame, even if one hasn't heard of the other's" {
+  tab = open_beats([])
+  var theirs = samples.example()
+  expect theirs.save_beat(none, Beat { frame: 7, pose: 3 }) is none
+  tab.store(:unsent, "sketchbook", json.encode(theirs), is_heard: false)
+  wait(100ms)
+  add_beat(tab, "Wave", 7)
+  expect tab.texts(role(:alert)) == ["There's already a beat on frame 7."]
+  expect listed_beats(tab) == ["7 Crouch, either way"]
+}

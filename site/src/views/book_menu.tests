@@ -88,3 +88,19 @@ test "a sketchbook that the browser kept before there were holds opens the same 
   tab.reload()
   expect steps.strip(tab) == "1, 6, 11, 15, 18, 30, 37" and steps.unticked_poses(tab) == []
 }
+
+test "a file keeps the holds, the beats and the ticks" {
+  set_time_limit(2m)
+  tab = steps.open_beats([("Run", 18), ("Wave", 48)], is_cleared: false)
+  steps.type_hold(tab, "Wave", 6, "4")
+  choose(tab, "Save a copy to a file")
+  phone = open_tab("/", browser: "phone")
+  choose(phone, "Start a blank sketchbook")
+  phone.click("Replace")
+  open_text(phone, tab.downloads()[0].body)
+  phone.click("Replace")
+  phone.click("Beats")
+  expect steps.strip(phone) == "1, 6–10, 15, 19, 22, 34, 41"
+  expect steps.listed_beats(phone) == ["18 Run, either way", "48 Wave, either way"]
+  expect steps.unticked_poses(phone) == ["Stride", "Run", "Jump"]
+}

@@ -52,6 +52,8 @@ pub view HelpDialog() {
           <li>"Each clip starts in the pose where the last one ended, facing the same way."</li>
           <li>"A clip plays reversed or mirrored only if you've said that it can."</li>
           <li>"The pose at a join is one frame, so clips of 5 and 4 frames last 8 together."</li>
+          <li>"To hold a drawing, type its extra frames in the box beside it on the trail."</li>
+          <li>"A beat is hit when a clip ends on its frame, in its pose. A hold doesn't count."</li>
         </ul>
         <shortcuts.Sheet commands={while_animating}/>
         <button class="primary" on.click={@is_open = false}>"Got it"</button>
