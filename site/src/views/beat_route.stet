@@ -77,5 +77,9 @@ fn why_not(asked: Shot, beat: Beat, offers: [BeatFrame]) -> Text {
   together = if previous > asked.first_frame { " together with the beats before it" } else { "" }
   problem = "There's no route. {words.beat_name(beat)} can't be hit{together}."
   if not offers.is_empty() { return problem }
+  if next == previous + 2 {
+    return "{problem} No frame would do, as there's no room to move it."
+  }
+
   "{problem} No frame from {previous + 1} to {next - 1} would do."
 }

@@ -86,6 +86,14 @@ test "the first beat that can't be hit is named, with the frames that would do" 
   expect tab.has_text(verdict, "No frame from 7 to 23 would do.")
 }
 
+test "a frame is offered only between the beats on either side" {
+  tab = open_beats([("High kick", 6), ("Wave", 12), ("Stand", 15)])
+  expect tab.has_text(verdict, "No frame from 7 to 14 would do.") and tab.count(offers) == 0
+  add_beat(tab, "Run", 7)
+  add_beat(tab, "Run", 8)
+  expect tab.has_text(verdict, "No frame would do, as there's no room to move it.")
+}
+
 test "a route goes on from a held drawing, and one Undo brings back a pose with its beat" {
   tab = open_beats([("Run", 18), ("Hero landing", 31), ("Wave", 48)], is_cleared: false)
   type_hold(tab, "Stand", 37, "4")
