@@ -62,6 +62,13 @@ pub spec fn Trail.key_frame(self, drawing: Int) -> Int {
   1 + @moves[..drawing].sum(move => move.added_frames()) + @held_before(drawing)
 }
 
+// The frame on which a key drawing's hold ends, and the next clip starts.
+pub spec fn Trail.last_frame(self, drawing: Size) -> Int {
+  require drawing <= @moves.size
+
+  @key_frame(drawing) + @hold_at(drawing)
+}
+
 pub spec fn Trail.held_before(self, drawing: Int) -> Int {
   require drawing >= 0
 
@@ -119,6 +126,70 @@ fn padded(take holds: List<Size>, size: Size) -> List<Size> {
 
   if holds.size < size { holds.grow_by(size - holds.size, 0) }
   holds
+}
+
+// Whether a key drawing can take the place of a later one. They're the same pose, and they face the
+// same way unless no clip has to start from the later one.
+pub spec fn Trail.can_hold_until(self, drawing: Size, later: Size) -> Bool {
+  drawing < later <= @moves.size
+    and @stance_at(later).pose == @stance_at(drawing).pose
+    and (later == @moves.size or @stance_at(later).facing == @stance_at(drawing).facing)
+}
+
+// The next key drawing that this one can be held until.
+pub fn Trail.next_return(self, drawing: Size) -> Size? {
+  claim if result is some(later) { @can_hold_until(drawing, later) }
+  claim every other: Size {
+    if @can_hold_until(drawing, other) { result is some(later) and later <= other }
+  }
+
+  if drawing >= @moves.size { return none }
+  held = @stance_at(drawing)
+  for later in drawing + 1..@moves.size {
+    if @stance_at(later) == held { return later }
+  }
+
+  if @end().pose == held.pose { @moves.size } else { none }
+}
+
+// This trail with a hold in place of the clips from a key drawing to its next return, if it has
+// one.
+pub fn Trail.held_until_return(self, drawing: Size) -> Trail? {
+  claim (result is none) == (@next_return(drawing) is none)
+  claim if result is some(held) and @next_return(drawing) is some(later) {
+    held.is_held_from(self, drawing, later)
+  }
+
+  // It's exactly as long as it was, and every clip that remains plays on the same frames.
+  claim if result is some(held) { held.length() == @length() }
+  claim if result is some(held) and @next_return(drawing) is some(later) {
+    every i, move in held.moves {
+      was = if i < drawing { i } else { i + later - drawing }
+      move == @moves[was]
+        and held.last_frame(i) == @last_frame(was)
+        and held.key_frame(i + 1) == @key_frame(was + 1)
+    }
+  }
+
+  later = try @next_return(drawing)
+  keys = @key_frames()
+  var holds = padded(@holds, later + 1)
+  holds[later] += keys[later] - keys[drawing]
+  holds.remove_range(drawing, later)
+  Trail { start: @start, moves: @moves[..drawing] + @moves[later..], holds }
+}
+
+// Whether it's the other without the clips between two key drawings, which have become one that
+// spans them both. No other hold has changed.
+pub spec fn Trail.is_held_from(self, other: Trail, drawing: Size, later: Size) -> Bool {
+  drawing < later <= other.moves.size
+    and @start == other.start
+    and @moves == other.moves[..drawing] + other.moves[later..]
+    and @hold_at(drawing) == other.last_frame(later) - other.key_frame(drawing)
+    and (every i in 0..drawing { @hold_at(i) == other.hold_at(i) })
+    and every i in drawing + 1..@moves.size + 1 {
+      @hold_at(i) == other.hold_at(i + later - drawing)
+    }
 }
 
 // This trail and then the other, or none if the other doesn't start where this one ends.

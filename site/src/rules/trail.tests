@@ -1,3 +1,4 @@
+import random
 import ./fixtures { as_drawn, clip, left, right }
 
 test "a shared pose counts as one frame" {
@@ -51,4 +52,63 @@ test "a saved hold is read only if it's on a drawing, and isn't negative" {
   expect json.try_decode<Trail>(saved) == round_trip([0, 0, 1200])
   expect json.try_decode<Trail>(saved.replace("1200", "-1")) is none
   expect json.try_decode<Trail>(saved.replace("1200", "0,1")) is none
+}
+
+// A trail through these stances, whose clips have 3, 4, 5… frames.
+fn through(stances: [Stance]) -> Trail {
+  var trail = Trail(stances[0])
+  for i in 1..stances.size {
+    trail.add(as_drawn(clip(i, stances[i - 1], stances[i], i + 2)))
+  }
+
+  trail
+}
+
+test "a drawing that's held until it returns takes in its own holds, and those between" {
+  held = round_trip([2, 999, 3]).held_until_return(0) else panic("it returns")
+  expect held.moves.is_empty() and held.holds == [1015] and held.frames() == 1016
+  for drawing in 1..=3 { expect round_trip([]).held_until_return(drawing) is none }
+}
+
+test "a drawing isn't held until one that faces the other way, if a clip starts from that" {
+  expect through([right(1), left(1), left(2)]).next_return(0) is none
+  expect through([right(1), left(1), right(1), right(1)]).next_return(0) == 2
+  expect through([right(1), left(1)]).held_until_return(0)?.end() == right(1)
+}
+
+// What each frame shows: a key drawing, or else a clip's id and how far through it is.
+type Shown = drawing(Stance) | between(Int, Int)
+
+fn plain_frames(trail: Trail) -> List<Shown> {
+  var frames = List.filled(1 + trail.hold_at(0), Shown.drawing(trail.start))
+  for i, move in trail.moves {
+    for step in 2..move.clip.frames { frames.push(:between(move.clip.id, step)) }
+    frames.grow_by(1 + trail.hold_at(i + 1), :drawing(move.end()))
+  }
+
+  frames
+}
+
+test "holding until a return stills just those frames" (seed: u64) {
+  var dice = random.new(seed)
+  stances = List.filled_by(1 + dice.below(9), _ => [right(1), left(1), right(2)][dice.below(3)])
+  var trail = through(stances)
+  for drawing in 0..dice.below(stances.size + 1) { trail.set_hold(drawing, dice.below(3)) }
+
+  for drawing, stance in stances {
+    returns = List.filled_by(stances.size, i => i).filter(i => {
+      i > drawing
+        and stances[i].pose == stance.pose
+        and (stances[i] == stance or i == stances.size - 1)
+    })
+
+    expected = returns.first().map(later => {
+      var frames = plain_frames(trail)
+      first = plain_frames(trail.up_to(drawing)).size - 1
+      frames[first..plain_frames(trail.up_to(later)).size].fill(:drawing(stance))
+      frames
+    })
+
+    expect trail.held_until_return(drawing).map(plain_frames) == expected
+  }
 }
