@@ -264,6 +264,48 @@ pub fn Sketchbook.set_hold(edit self, drawing: Size, frames: Size) -> ignorable 
   @trail.set_hold(drawing, frames)
 }
 
+// What a hold took the place of: some clips, and the beats that they hit.
+pub data TakenOut { clips: Int, hit_beats: Int }
+
+// Holds a key drawing until its next return, whether or not its pose is ticked. It does nothing
+// unless that holds this stance until this frame, which another tab's change may have prevented.
+pub fn Sketchbook.hold_until(edit self, drawing: Size, stance: Stance, frame: Int) -> TakenOut? {
+  spec before = old @trail
+  claim (result is not none)
+    == (before.next_return(drawing) is some(later)
+      and before.stance_at(drawing) == stance
+      and before.last_frame(later) == frame)
+  claim if result is none { @trail == before } else { before.held_until_return(drawing) == @trail }
+  claim identical(@poses, old @poses) and identical(@clips, old @clips)
+
+  claim if result is some(taken) {
+    taken.clips == before.moves.size - @trail.moves.size
+      and taken.hit_beats == @beats.values().count(beat => {
+        lands(before, beat.frame, beat.goal()) and not lands(@trail, beat.frame, beat.goal())
+      })
+  }
+
+  // It costs her no beat outside the hold, and no beat comes to be hit.
+  claim if result is not none {
+    every _, beat in @beats {
+      lands(@trail, beat.frame, beat.goal())
+        == (lands(before, beat.frame, beat.goal())
+          and not (before.key_frame(drawing) < beat.frame <= frame))
+    }
+  }
+
+  held = try @trail.held_until_return(drawing)
+  if held.stance_at(drawing) != stance or held.up_to(drawing).frames() != frame { return none }
+  taken = TakenOut {
+    clips: @trail.moves.size - held.moves.size,
+    hit_beats: @beats.values()
+      .count(beat => { beat.status(@trail) == :hit and beat.status(held) == :missed }),
+  }
+
+  @trail = held
+  taken
+}
+
 pub type BeatRefusal = frame_taken | pose_gone
 
 // Adds a beat, in place of the one that was `opened` if that's still there.

@@ -139,3 +139,20 @@ test "a saved beat is read only if it has a pose, and a frame of its own" {
     expect json.try_decode<Sketchbook>(broken) is none
   }
 }
+
+test "holding until a frame counts the clips that go, and only the beats that they hit" {
+  var book = example()
+  for (frame, pose) in [(5, 2), (7, 2), (9, 1), (12, 3), (20, 1)] {
+    expect book.save_beat(none, Beat { frame, pose }) is none
+  }
+
+  expect book.hold_until(0, right(1), 9) == TakenOut { clips: 2, hit_beats: 2 }
+  expect book.trail.key_frames() == [1, 12] and book.beats.keys() == [5, 7, 9, 12, 20]
+}
+
+test "holding until a frame does nothing for another stance, frame or drawing" {
+  var book = example()
+  expect book.hold_until(0, left(1), 9) is none and book.hold_until(0, right(1), 10) is none
+  expect book.hold_until(1, right(2), 9) is none and book.hold_until(4, right(1), 9) is none
+  expect book == example()
+}
