@@ -129,6 +129,22 @@ pub fn cut_trail(clip_count: Size) { set_trail(newest().trail.up_to(clip_count))
 pub fn clear_trail() { start_at(newest().trail.start) }
 pub fn set_hold(drawing: Size, frames: Size) { change(it => it.set_hold(drawing, frames)) }
 
+pub fn hold_until(drawing: Size, stance: Stance, frame: Int) {
+  taken = change(it => it.hold_until(drawing, stance, frame)) else {
+    toasts.show("Your sketchbook has changed, so that hold no longer fits.", kind: :warning)
+    return
+  }
+
+  clip_count = taken.clips.with_noun("clip", "clips")
+  message = "Took out {clip_count}, and held {name_of(stance.pose)} until frame {frame}."
+  if taken.hit_beats == 0 {
+    toasts.show(message)
+  } else {
+    missed = taken.hit_beats.with_noun("beat is", "beats are")
+    toasts.show("{message} {missed} now missed.", kind: :warning, duration: 8s)
+  }
+}
+
 // Only a trail with no clips can be turned round, and it keeps its hold.
 pub fn turn_to(stance: Stance) { set_trail(Trail(stance).with_holds_of(newest().trail)) }
 

@@ -60,7 +60,17 @@ test "a clip isn't said to be saved when its pose has gone, unknown to this tab"
   expect tab.is_visible("One of these poses has been deleted. Choose another.")
 }
 
-type Step = undo | redo | step_back | cut | pick | delete_pose | delete_clip | edit_clip
+test "nothing is held until a frame that another tab has moved, unknown to this one" {
+  tab = open_tab("/")
+  var theirs = stored(tab)
+  theirs.set_hold(1, 2)
+  save_elsewhere(tab, theirs)
+  tab.click("Hold until frame 11")
+  expect tab.is_visible("Your sketchbook has changed, so that hold no longer fits.")
+  expect stored(tab) == theirs and tab.is_visible("Hold until frame 13")
+}
+
+type Step = undo | redo | step_back | cut | hold | pick | delete_pose | delete_clip | edit_clip
 
 fn take_step(tab: BrowserTab, step: Step) {
   match step {
@@ -68,6 +78,7 @@ fn take_step(tab: BrowserTab, step: Step) {
     :redo => tab.press("ctrl+shift+z")
     :step_back => tab.click("Step back")
     :cut => tab.click("Cut the trail after frame 6")
+    :hold => tab.click("Hold until frame 11")
     :pick => tab.click("Go to Jump by Spring")
     :delete_pose => for target in ["Poses", "Delete Nap"] { tab.click(target) }
     :delete_clip => for target in ["Clips", "Delete Trip"] { tab.click(target) }

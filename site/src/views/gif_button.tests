@@ -41,3 +41,11 @@ test "a GIF has the held frames" {
   wait(1s)
   expect delays_in(tab.downloads()[0].body).size == 46
 }
+
+test "a GIF is as long as it was, after clips have given way to a hold" {
+  tab = open_tab("/")
+  tab.click("Hold until frame 11")
+  tab.click("Save GIF")
+  wait(1s)
+  expect delays_in(tab.downloads()[0].body).size == 36
+}

@@ -16,6 +16,10 @@ li { display: flex; flex: none; align-items: center; margin: 0; }
 .hold input { width: 2.3rem; height: 1.6rem; min-height: 0; padding: 0; color: var(--muted-foreground); font-size: 0.8rem; text-align: center; }
 .held input { border-color: var(--blue-pencil); color: inherit; font-weight: 700; }
 
+/* It hangs below its drawing, so that it doesn't spread the strip out. */
+.hold-until { position: absolute; top: calc(100% + 0.3rem); left: 0; height: 1.5rem; min-height: 0; padding: 0 0.45rem; font-size: 0.72rem; white-space: nowrap; }
+ol:has(.hold-until) { padding-bottom: 2.3rem; }
+
 .cut { position: absolute; top: -0.35rem; left: 3.6rem; z-index: 1; width: 1.5rem; height: 1.5rem; min-width: 0; min-height: 0; padding: 0.25rem; border-radius: 50%; }
 
 @media (hover: hover) {

@@ -113,6 +113,12 @@ view KeyDrawing(stance: Stance, clip_count: Size) {
         on.change={enter_hold(clip_count, value)}
       />
     </label>
+    if studio.trail.next_return(clip_count) is some(later) and @key_frames.get(later) is some(key) {
+      until = key + studio.trail.hold_at(later)
+      <button class="small hold-until" on.click={studio.hold_until(clip_count, stance, until)}>
+        "Hold until frame {until}"
+      </button>
+    }
     if clip_count < studio.trail.moves.size {
       <button
         class="icon cut"

@@ -1,5 +1,5 @@
-import test_tabs { css, open_tab, wait }
-import ./steps { open_with_holds, strip, type_hold }
+import test_tabs { BrowserTab, css, open_tab, wait }
+import ./steps { open_beats, open_with_holds, statuses, strip, type_hold }
 
 with test_tabs
 
@@ -138,4 +138,114 @@ test "typing a hold doesn't scroll the strip away from it" {
   type_hold(tab, "Wave", 6, "4")
   wait(1s)
   expect 0.0 < tab.bounding_box("Extra frames to hold Wave on frame 6").x < 360.0
+}
+
+// Each drawing that has a "Hold until" button, by its frames, with what the button says.
+fn offers(tab: BrowserTab) -> List<Text> {
+  var found = List<Text>()
+  for i, frames in tab.texts(css(".frame-number")) {
+    for label in tab.texts(css("#strip li:nth-child({i + 1}) .hold-until")) {
+      found.push("{frames}: {label}")
+    }
+  }
+
+  found
+}
+
+test "a drawing whose pose comes up again can be held until then" {
+  tab = open_tab("/")
+  expect offers(tab) == ["1: Hold until frame 11", "11: Hold until frame 37"]
+  tab.click("Hold until frame 11")
+  expect tab.is_visible("Took out 2 clips, and held Stand until frame 11.")
+  if each(false, true) { tab.reload() }
+  expect strip(tab) == "1–11, 15, 18, 30, 37"
+  expect tab.value("Extra frames to hold Stand on frame 1") == "10"
+  expect tab.texts(css(".total, .trail .badge")) == ["37 frames · 3.1 s", "Loops every 36 frames"]
+
+  var pictures = List<(Text?, Text?)>()
+  for frame in reverse 1..=12 {
+    tab.type("Frame", "{frame}")
+    pictures.push((tab.attribute(css(".actor .near"), "d"), tab.attribute(css(".floor"), "d")))
+  }
+
+  expect pictures[1..].all(picture => picture == pictures[1]) and pictures[0] != pictures[1]
+}
+
+test "a drawing can be held on to the end, and each press is one step for Undo" {
+  tab = open_tab("/")
+  tab.click("Hold until frame 11")
+  tab.click("Hold until frame 37")
+  expect tab.is_visible("Took out 4 clips, and held Stand until frame 37.")
+  expect strip(tab) == "1–37" and tab.count(loops) == 0 and offers(tab) == []
+  tab.click("Undo")
+  expect strip(tab) == "1–11, 15, 18, 30, 37"
+  tab.click("Undo")
+  expect strip(tab) == "1, 6, 11, 15, 18, 30, 37" and tab.is_disabled("Undo")
+}
+
+test "holding until a frame takes in the holds on the way, and can be typed over" {
+  tab = open_tab("/")
+  type_hold(tab, "Stand", 1, "2")
+  type_hold(tab, "Wave", 8, "4")
+  type_hold(tab, "Stand", 17, "3")
+  expect strip(tab) == "1–3, 8–12, 17–20, 24, 27, 39, 46"
+  expect offers(tab)[0] == "1–3: Hold until frame 20"
+  tab.click("Hold until frame 20")
+  expect strip(tab) == "1–20, 24, 27, 39, 46"
+  expect tab.value("Extra frames to hold Stand on frame 1") == "19"
+  type_hold(tab, "Stand", 1, "1")
+  expect strip(tab) == "1–2, 6, 9, 21, 28"
+}
+
+test "holding until a frame says how many beats are now missed" {
+  wanted = [("Wave", 6), ("Stand", 11), ("Run", 18), ("Run", 20), ("Wave", 48)]
+  tab = open_beats(wanted, is_cleared: false)
+  expect statuses(tab) == ["Hit", "Hit", "Hit", "Missed", "Ahead"]
+  tab.click("Hold until frame 11")
+  expect statuses(tab) == ["Missed", "Missed", "Hit", "Missed", "Ahead"]
+  expect tab.is_visible("Took out 2 clips, and held Stand until frame 11. 2 beats are now missed.")
+  tab.click("Undo")
+  expect statuses(tab) == ["Hit", "Hit", "Hit", "Missed", "Ahead"]
+  tab.click("Hold until frame 37")
+  expect statuses(tab) == ["Hit", "Hit", "Missed", "Missed", "Ahead"]
+  expect tab.is_visible("Took out 4 clips, and held Stand until frame 37. 1 beat is now missed.")
+}
+
+test "a pose that isn't ticked can be held until a frame, one return at a time" {
+  tab = open_tab("/")
+  tab.click("Clear")
+  for way in [
+    "Stride by Step off", "Run by Speed up", "Run by Bound", "Run by Bound", "Stand by Skid",
+  ] {
+    tab.click("Go to {way}")
+  }
+
+  expect strip(tab) == "1, 5, 8, 14, 20, 25"
+  expect offers(tab)
+    == ["1: Hold until frame 25", "8: Hold until frame 14", "14: Hold until frame 20"]
+  tab.click("Hold until frame 14")
+  expect tab.is_visible("Took out 1 clip, and held Run until frame 14.")
+  expect strip(tab) == "1, 5, 8–14, 20, 25" and offers(tab)[1] == "8–14: Hold until frame 20"
+}
+
+test "holding until a frame can go past 999" {
+  tab = open_tab("/")
+  type_hold(tab, "Wave", 6, "999")
+  tab.click("Hold until frame 1010")
+  tab.reload()
+  expect strip(tab) == "1–1010, 1014, 1017, 1029, 1036"
+  expect tab.value("Extra frames to hold Stand on frame 1") == "1009"
+  expect tab.texts(css(".total")) == ["1,036 frames · 86.3 s"]
+}
+
+test "a turn gives way to a hold only if the clips after it still join up" {
+  tab = open_tab("/")
+  for target in ["Clear", "Go to Stand by Turn"] { tab.click(target) }
+  expect offers(tab) == ["1: Hold until frame 4"]
+  tab.click("Go to Crouch by Duck (mirrored)")
+  expect offers(tab) == []
+  tab.click("Go to Wave by Duck (reversed and mirrored) → Turn (reversed) → Say hi")
+  expect offers(tab) == ["1: Hold until frame 13", "4: Hold until frame 10"]
+  tab.click("Hold until frame 13")
+  expect strip(tab) == "1–13, 18" and tab.is_visible("You're at Wave, facing right")
 }
