@@ -26,9 +26,16 @@ fn move_playing(trail: Trail, key_frames: [Int], frame: Int) -> Int? {
 live seconds = F64(studio.trail.frames()) / F64(player.frame_rate)
 
 pub view TrailStrip() {
+  var shown: Trail? = none
+
   task show_newest {
-    // A hold that's being typed has to stay in sight.
-    restart on studio.trail.moves
+    restart on studio.trail
+
+    // A hold that's being typed, pressed or undone has to stay in sight.
+    if replace(edit @shown, studio.trail) is some(before) {
+      if before.moves == studio.trail.moves { return }
+      if is_held_version(studio.trail, before) or is_held_version(before, studio.trail) { return }
+    }
 
     // This is past the end of any strip, so the browser stops at the newest clip.
     Window.scroll("strip", 10_000_000, 0)
@@ -59,6 +66,15 @@ pub view TrailStrip() {
       }
     </ol>
   </section>
+}
+
+// Whether one press of "Hold until" makes the first trail from the other.
+fn is_held_version(held: Trail, other: Trail) -> Bool {
+  for drawing, hold in held.holds {
+    if hold != other.hold_at(drawing) { return other.held_until_return(drawing) == held }
+  }
+
+  false
 }
 
 view TrailButtons() {
@@ -94,6 +110,7 @@ view KeyDrawing(stance: Stance, clip_count: Size) {
 
   <div class="key">
     <button
+      id="key-{clip_count}"
       class="plain paper"
       aria-label="Show frame {frame}: {studio.describe(stance)}"
       data-tip={studio.describe(stance)}
@@ -115,7 +132,11 @@ view KeyDrawing(stance: Stance, clip_count: Size) {
     </label>
     if studio.trail.next_return(clip_count) is some(later) and @key_frames.get(later) is some(key) {
       until = key + studio.trail.hold_at(later)
-      <button class="small hold-until" on.click={studio.hold_until(clip_count, stance, until)}>
+      // A double click would go on to press the next offer, which appears in the same place.
+      <button
+        class="small hold-until"
+        on.click={if event.click_count < 2 { hold_until(clip_count, stance, until) }}
+      >
         "Hold until frame {until}"
       </button>
     }
@@ -130,6 +151,13 @@ view KeyDrawing(stance: Stance, clip_count: Size) {
       </button>
     }
   </div>
+}
+
+fn hold_until(drawing: Size, stance: Stance, frame: Int) {
+  studio.hold_until(drawing, stance, frame)
+
+  // The button goes if there's nothing more to hold until.
+  if studio.trail.next_return(drawing) is none { Window.focus("key-{drawing}") }
 }
 
 fn enter_hold(drawing: Size, typed: Str) {

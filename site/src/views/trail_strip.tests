@@ -249,3 +249,45 @@ test "a turn gives way to a hold only if the clips after it still join up" {
   tab.click("Hold until frame 13")
   expect strip(tab) == "1–13, 18" and tab.is_visible("You're at Wave, facing right")
 }
+
+test "holding until a frame works by keyboard, and the focus stays with that drawing" {
+  tab = open_tab("/")
+  tab.focus("Extra frames to hold Stand on frame 1")
+  for key in ["tab", "enter"] { tab.press(key) }
+  expect strip(tab) == "1–11, 15, 18, 30, 37" and tab.is_focused("Hold until frame 37")
+  tab.press("space")
+  expect strip(tab) == "1–37" and tab.is_focused("Show frame 1: Stand, facing right")
+}
+
+test "a double click holds a drawing until just its next return" {
+  tab = open_tab("/")
+  tab.double_click("Hold until frame 11")
+  expect strip(tab) == "1–11, 15, 18, 30, 37"
+}
+
+test "on a phone, a held drawing stays in sight, though a new clip is still scrolled to" {
+  tab = test_tabs.open_blank_tab()
+  tab.add_touch_screen()
+  tab.resize(360, 740)
+  tab.visit("/")
+  tab.tap("Hold until frame 11")
+  for key in ["ctrl+z", "ctrl+shift+z", "ctrl+z"] {
+    wait(1s)
+    expect 0.0 < tab.bounding_box("Show frame 1: Stand, facing right").x < 360.0
+    tab.press(key)
+  }
+
+  expect not tab.overflows_horizontally(css("html"))
+  tab.tap("Go to Wave by Say hi")
+  wait(1s)
+  expect 0.0 < tab.bounding_box("Show frame 42: Wave, facing right").x < 360.0
+}
+
+test "a hold that's typed but not yet entered counts when the button is tapped" {
+  tab = test_tabs.open_blank_tab()
+  tab.add_touch_screen()
+  tab.visit("/")
+  tab.type("Extra frames to hold Wave on frame 6", "4")
+  tab.tap(css("#strip li:first-child .hold-until"))
+  expect strip(tab) == "1–15, 19, 22, 34, 41"
+}
