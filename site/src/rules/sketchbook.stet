@@ -296,6 +296,16 @@ pub fn Sketchbook.hold_until(edit self, drawing: Size, stance: Stance, frame: In
 
   held = try @trail.held_until_return(drawing)
   if held.stance_at(drawing) != stance or held.up_to(drawing).frames() != frame { return none }
+  prove every _, beat in @beats {
+    lands(held, beat.frame, beat.goal())
+      == (lands(@trail, beat.frame, beat.goal())
+        and not (@trail.key_frame(drawing) < beat.frame <= frame))
+  } by {
+    if @trail.next_return(drawing) is some(later) {
+      beats.lands_when_held(held, @trail, drawing, later, beat.frame, beat.goal())
+    }
+  }
+
   taken = TakenOut {
     clips: @trail.moves.size - held.moves.size,
     hit_beats: @beats.values()

@@ -176,7 +176,9 @@ pub fn Trail.held_until_return(self, drawing: Size) -> Trail? {
   var holds = padded(@holds, later + 1)
   holds[later] += keys[later] - keys[drawing]
   holds.remove_range(drawing, later)
-  Trail { start: @start, moves: @moves[..drawing] + @moves[later..], holds }
+  stilled = Trail { start: @start, moves: @moves[..drawing] + @moves[later..], holds }
+  proof holding_shifts_nothing(stilled, self, drawing, later)
+  stilled
 }
 
 // Whether it's the other without the clips between two key drawings, which have become one that

@@ -53,7 +53,9 @@ pub view HelpDialog() {
           <li>"A clip plays reversed or mirrored only if you've said that it can."</li>
           <li>"The pose at a join is one frame, so clips of 5 and 4 frames last 8 together."</li>
           <li>"To hold a drawing, type its extra frames in the box beside it on the trail."</li>
-          <li>"If its pose comes up again, “Hold until” holds it in place of the clips between."</li>
+          <li>
+            "If its pose comes up again, “Hold until” holds it in place of the clips between."
+          </li>
           <li>"A beat is hit when a clip ends on its frame, in its pose. A hold doesn't count."</li>
         </ul>
         <shortcuts.Sheet commands={while_animating}/>

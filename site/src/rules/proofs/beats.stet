@@ -60,3 +60,51 @@ pub proof fn lands_when_joined(first: Trail, next: Trail, both: Trail, frame: In
     }
   }
 }
+
+// A hold that takes the place of some clips loses their landings, and no others.
+pub proof fn lands_when_held(
+  held: Trail,
+  other: Trail,
+  drawing: Size,
+  later: Size,
+  frame: Int,
+  goal: Goal,
+) {
+  require held.is_held_from(other, drawing, later)
+
+  spec is_outside = frame <= other.key_frame(drawing) or frame > other.last_frame(later)
+  claim lands(held, frame, goal) == (lands(other, frame, goal) and is_outside)
+
+  prove every i, move in held.moves {
+    if held.key_frame(i + 1) == frame and goal.accepts(move.end()) {
+      lands(other, frame, goal) and is_outside
+    }
+  } by {
+    if i < drawing {
+      trail.same_keys(held, other, i + 1)
+      if i + 1 < drawing { trail.keys_are_in_order(other, i + 1, drawing) }
+      prove move == other.moves[i]
+    } else {
+      trail.keys_after_a_hold(held, other, drawing, later, i + 1)
+      trail.keys_are_in_order(other, later, i + 1 + later - drawing)
+      prove move == other.moves[i + later - drawing]
+    }
+  }
+
+  prove every i, move in other.moves {
+    if other.key_frame(i + 1) == frame and goal.accepts(move.end()) and is_outside {
+      lands(held, frame, goal)
+    }
+  } by {
+    if i < drawing {
+      trail.same_keys(held, other, i + 1)
+      prove move == held.moves[i]
+    } else if i < later {
+      trail.keys_are_in_order(other, drawing, i + 1)
+      if i + 1 < later { trail.keys_are_in_order(other, i + 1, later) }
+    } else {
+      trail.keys_after_a_hold(held, other, drawing, later, i + 1 - (later - drawing))
+      prove move == held.moves[i - (later - drawing)]
+    }
+  }
+}

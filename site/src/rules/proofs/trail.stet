@@ -48,3 +48,49 @@ pub proof fn later_keys(first: Trail, next: Trail, both: Trail, drawing: Size) {
     counts_on(first, first.moves.size)
   }
 }
+
+// Each drawing after the held one starts where it did, and each from the held one on ends there.
+pub proof fn keys_after_a_hold(held: Trail, other: Trail, drawing: Size, later: Size, at: Size) {
+  require held.is_held_from(other, drawing, later) and drawing <= at <= held.moves.size
+  claim held.last_frame(at) == other.last_frame(at + later - drawing)
+  claim held.key_frame(at)
+    == other.key_frame(if at == drawing { drawing } else { at + later - drawing })
+  decreases at
+
+  if at == drawing {
+    same_keys(held, other, drawing)
+  } else {
+    keys_after_a_hold(held, other, drawing, later, at - 1)
+    counts_on(held, at - 1)
+    counts_on(other, at - 1 + later - drawing)
+  }
+}
+
+pub proof fn holding_shifts_nothing(held: Trail, other: Trail, drawing: Size, later: Size) {
+  require held.is_held_from(other, drawing, later)
+  claim held.length() == other.length()
+  claim every i, move in held.moves {
+    was = if i < drawing { i } else { i + later - drawing }
+    move == other.moves[was]
+      and held.last_frame(i) == other.last_frame(was)
+      and held.key_frame(i + 1) == other.key_frame(was + 1)
+  }
+
+  keys_after_a_hold(held, other, drawing, later, held.moves.size)
+  counts_on(held, held.moves.size)
+  counts_on(other, other.moves.size)
+  prove every i, move in held.moves {
+    was = if i < drawing { i } else { i + later - drawing }
+    move == other.moves[was]
+      and held.last_frame(i) == other.last_frame(was)
+      and held.key_frame(i + 1) == other.key_frame(was + 1)
+  } by {
+    if i < drawing {
+      same_keys(held, other, i)
+      same_keys(held, other, i + 1)
+    } else {
+      keys_after_a_hold(held, other, drawing, later, i)
+      keys_after_a_hold(held, other, drawing, later, i + 1)
+    }
+  }
+}
