@@ -83,11 +83,9 @@ pub proof fn lands_when_held(
     if i < drawing {
       trail.same_keys(held, other, i + 1)
       if i + 1 < drawing { trail.keys_are_in_order(other, i + 1, drawing) }
-      prove move == other.moves[i]
     } else {
       trail.keys_after_a_hold(held, other, drawing, later, i + 1)
       trail.keys_are_in_order(other, later, i + 1 + later - drawing)
-      prove move == other.moves[i + later - drawing]
     }
   }
 
@@ -98,13 +96,8 @@ pub proof fn lands_when_held(
   } by {
     if i < drawing {
       trail.same_keys(held, other, i + 1)
-      prove move == held.moves[i]
-    } else if i < later {
-      trail.keys_are_in_order(other, drawing, i + 1)
-      if i + 1 < later { trail.keys_are_in_order(other, i + 1, later) }
-    } else {
+    } else if i >= later {
       trail.keys_after_a_hold(held, other, drawing, later, i + 1 - (later - drawing))
-      prove move == held.moves[i - (later - drawing)]
     }
   }
 }

@@ -61,8 +61,6 @@ pub proof fn keys_after_a_hold(held: Trail, other: Trail, drawing: Size, later: 
     same_keys(held, other, drawing)
   } else {
     keys_after_a_hold(held, other, drawing, later, at - 1)
-    counts_on(held, at - 1)
-    counts_on(other, at - 1 + later - drawing)
   }
 }
 
@@ -77,7 +75,6 @@ pub proof fn holding_shifts_nothing(held: Trail, other: Trail, drawing: Size, la
   }
 
   keys_after_a_hold(held, other, drawing, later, held.moves.size)
-  counts_on(held, held.moves.size)
   counts_on(other, other.moves.size)
   prove every i, move in held.moves {
     was = if i < drawing { i } else { i + later - drawing }
@@ -87,10 +84,8 @@ pub proof fn holding_shifts_nothing(held: Trail, other: Trail, drawing: Size, la
   } by {
     if i < drawing {
       same_keys(held, other, i)
-      same_keys(held, other, i + 1)
     } else {
       keys_after_a_hold(held, other, drawing, later, i)
-      keys_after_a_hold(held, other, drawing, later, i + 1)
     }
   }
 }
