@@ -196,6 +196,21 @@ test "a hundred poses can be routed through twenty beats, over a whole minute" {
   expect Set.of(steps.statuses(tab)) == Set.of(["Hit"])
 }
 
+test "a whole minute of clips keeps its length and its ending when some give way to a hold" {
+  set_time_limit(3m)
+  tab = open_large_sketchbook(100)
+  tab.type("Frames", "1440")
+  tab.click("Replace trail")
+  before = tab.texts(css(".frame-number"))
+  offer = css("#strip li:has(.hold-until):not(li:has(.hold-until) ~ li) .hold-until")
+  until = tab.texts(offer)[0].strip_prefix("Hold until frame ") else panic("it names a frame")
+  tab.click(offer)
+  after = tab.texts(css(".frame-number"))
+  held = after.find_where(frames => frames.ends_with("–{until}")) else panic("nothing is held")
+  expect before.starts_with(after[..held]) and before.ends_with(after[held + 1..])
+  expect after.size < before.size and tab.texts(total) == ["1,440 frames · 120.0 s"]
+}
+
 test "a button that's only an icon says what it does" {
   tab = open_tab("/")
   tab.hover("Onion skin")
