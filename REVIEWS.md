@@ -1,5 +1,53 @@
 # Reviews
 
+## 2027-01-09, a second look after "Hold until frame N"
+
+**Two bugs found.** Neither loses work.
+
+### Bugs, worst first
+
+1. **Save GIF all but stops while she's in another tab.**
+   - Input: in the example, type 240 under Timed route's Frames, press Replace trail, press Save GIF,
+     and at once switch to another browser tab.
+   - Right answer: the GIF is saved in seconds, as it is when she watches, which takes 1.6. Looking
+     at something else is the usual way to wait for an export, and nothing says that she has to stay.
+   - What it did: after 12 minutes there was no file, and the button said "Drawing… 31%". It finished
+     within a second of her coming back. A trail of 1,440 frames, which takes 9 seconds in front, was
+     at 5% after 12 minutes. Even the opening trail's 36 frames took 34 seconds.
+2. **Half of the Shoulders dot turns the head instead.**
+   - Input: under Poses, edit Stand. With a mouse, press on the middle or the upper half of the blue
+     dot at her shoulders, and drag 30 pixels to the right.
+   - Right answer: she leans forward, as she does from the dot's lower half. The editor says "Drag the
+     blue joints", this one is in plain sight, and it's the only one that bends her back.
+   - What it did: her back stayed straight, and her head swung 80° to 90°, to face the floor. In all 14 of the
+     example's poses, only 53% or 54% of that dot takes hold of the shoulders. A touch on its middle
+     did bend her back.
+
+### What was tried
+
+All of it was on the released page, in Chromium, and nothing else went wrong.
+
+- 90 random sketchbooks, against a new model of what the last review left out: the wheel's cards and
+  their frame counts, "Out of reach", dead ends and rescues, the nearest lengths, and where editing a
+  clip cuts the trail.
+- About 23,000 random clicks, keys and entries across two tabs, at a laptop's and a phone's width,
+  looking for a panic, or a strip or a player that disagreed with what was saved.
+- Dragging joints by mouse and by touch, and off the sheet. Shortcuts behind an open editor. A hold
+  that's typed and then left by pressing each of 12 buttons. Double clicks and taps on Delete.
+- A hidden tab, Back after another tab's change, plain HTTP, blocked storage, an unreadable
+  sketchbook, opening one file twice, Undo's 100 steps, the pace at each frame rate, and dark mode.
+
+### For the owner to decide
+
+1. **A typed hold isn't kept until she presses Enter or leaves the box.** Type 12 beside the first
+   drawing. The strip doesn't change, and a reload drops the 12 without asking.
+2. **Escape can stop working on "Throw away your changes?"** Move a joint, and press Escape again and
+   again. The question opens, closes and opens, and then Escape no longer closes it. "Keep editing"
+   still does, and the drawing is kept.
+3. **In a dark high-contrast theme, the figures on the wheel and the strip are nearly invisible,** as
+   their paper turns black and the pencil stays dark. This was seen with Chromium's emulation of
+   forced colors. The player is fine.
+
 ## 2027-01-09, after "Hold until frame N"
 
 **No bug found.**
