@@ -62,14 +62,18 @@ class Browser:
     def evaluate(self, script):
         return self.call("Runtime.evaluate", expression=script).get("result", {}).get("value")
 
-    def on_element(self, selector, action=""):
-        """Waits for the element, and runs `action` with it as `it`."""
-        script = f"{{ let it = document.querySelector({selector!r}); if (it) {{ {action} }} !!it }}"
+    def wait_until(self, script):
         deadline = time.monotonic() + 20
         while not self.evaluate(script):
             if time.monotonic() > deadline:
-                sys.exit(f"the page doesn't show {selector}")
+                sys.exit(f"this never came true: {script}")
             time.sleep(0.1)
+
+    def on_element(self, selector, action=""):
+        """Waits for the element, and runs `action` with it as `it`."""
+        self.wait_until(
+            f"{{ let it = document.querySelector({selector!r}); if (it) {{ {action} }} !!it }}"
+        )
 
 
 @contextlib.contextmanager
