@@ -1,5 +1,8 @@
 #!/usr/bin/env python3
-"""Saves a GIF behind another tab. A page test can hide a tab, but doesn't slow its timers."""
+"""A GIF comes about as soon, and is the same file, whenever she looks away or comes back.
+
+A page test can hide a tab, but doesn't slow its timers as a real browser does.
+"""
 import pathlib
 import sys
 import tempfile
@@ -22,6 +25,18 @@ def hide(browser):
     browser.wait_until("document.hidden")
 
 
+def show(browser):
+    browser.call("Page.bringToFront")
+    browser.wait_until("!document.hidden")
+
+
+def see_progress(browser):
+    """Sees the percentage go up, which it couldn't if the page were too busy to answer."""
+    percent = rf"document.querySelector({GIF_BUTTON!r}).innerText.match(/(\d+)%/)?.[1]"
+    browser.wait_until(percent)
+    browser.wait_until(f"{percent} > {browser.evaluate(percent)}")
+
+
 def take_download(folder, seconds):
     file = folder / "animation.gif"
     deadline = time.monotonic() + seconds
@@ -35,8 +50,23 @@ def take_download(folder, seconds):
     return saved
 
 
-def press_save(browser):
+def save_gif(browser, folder, seconds, meanwhile):
+    show(browser)
+
+    # The page is slowed for these steps, so that it's still drawing when they're over.
+    browser.call("Emulation.setCPUThrottlingRate", rate=8)
     browser.on_element(f"{GIF_BUTTON}:enabled", "it.click()")
+    for step in meanwhile:
+        step(browser)
+    browser.call("Emulation.setCPUThrottlingRate", rate=1)
+    return take_download(folder, seconds)
+
+
+# A trail's frames, the seconds that its GIF may take, and each way for her to spend them.
+CASES = [
+    (240, 15, [[], [hide]]),
+    (1440, 60, [[hide], [see_progress, hide, show, see_progress, hide]]),
+]
 
 
 def main():
@@ -46,12 +76,11 @@ def main():
             folder = pathlib.Path(profile, "downloads")
             browser.call("Browser.setDownloadBehavior", behavior="allow", downloadPath=str(folder))
 
-            replace_trail(browser, 240)
-            press_save(browser)
-            in_front = take_download(folder, 15)
-            press_save(browser)
-            hide(browser)
-            assert take_download(folder, 15) == in_front
+            for frames, seconds, ways in CASES:
+                show(browser)
+                replace_trail(browser, frames)
+                files = {save_gif(browser, folder, seconds, meanwhile) for meanwhile in ways}
+                assert len(files) == 1, f"the GIFs of {frames} frames differ"
 
 
 main()
