@@ -20,6 +20,11 @@ def replace_trail(browser, frames):
     browser.wait_until(f"document.querySelector('.total').innerText.startsWith('{frames:,} frames')")
 
 
+def clear_trail(browser):
+    browser.on_element(".trail header button:nth-last-child(2)", "it.click()")
+    browser.on_element("#strip .hint")
+
+
 def hide(browser):
     browser.call("Target.createTarget", url="about:blank")
     browser.wait_until("document.hidden")
@@ -65,7 +70,7 @@ def save_gif(browser, folder, seconds, meanwhile):
 # A trail's frames, the seconds that its GIF may take, and each way for her to spend them.
 CASES = [
     (240, 15, [[], [hide]]),
-    (1440, 60, [[hide], [see_progress, hide, show, see_progress, hide]]),
+    (1440, 60, [[hide], [see_progress, hide, show, clear_trail, see_progress, hide]]),
 ]
 
 

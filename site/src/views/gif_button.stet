@@ -32,7 +32,10 @@ action save_gif() {
   var movie = Gif(raster.width, raster.height, raster.palette)
   for i, frame in frames {
     @percent_done = 100 * i / frames.size
-    await sleep(1ms)
+
+    // This lets the page draw and take input. Any longer sleep is a timer, which a browser slows to
+    // a crawl in a hidden tab.
+    await sleep(0s)
     movie.add_frame(raster.painted(frame, headroom), delay(i, rate))
   }
 
