@@ -1,14 +1,19 @@
+import json
+import random
 import test_tabs { BrowserTab, css, open_tab }
 import ../rules/samples
+import ../rules/sketchbook { Pose, Sketchbook }
 
 with test_tabs
 
 const sheet = css(".sheet svg")
 const stand = samples.example().poses[0].figure
 
-fn edit_stand() -> BrowserTab {
+fn open_editor(drawn: Figure) -> BrowserTab {
+  book = Sketchbook(Pose { id: 0, name: "Bow", figure: drawn })
   tab = open_tab("/")
-  for target in ["Poses", "Edit Stand"] { tab.click(target) }
+  tab.store(:unsent, "sketchbook", json.encode(book))
+  for target in ["Poses", "Edit Bow"] { tab.click(target) }
   tab
 }
 
@@ -24,7 +29,7 @@ fn drag_right(tab: BrowserTab, from: Point, pixels: F64) {
 }
 
 test "the top, the middle and the bottom of the Shoulders dot all lean her forward" {
-  tab = edit_stand()
+  tab = open_editor(stand)
   for y in [-5.0, 0.0, 5.0] {
     drag_right(tab, stand.skeleton().tip(:spine) + Point { y }, 30.0)
     expect -30 < bend_of(tab, :spine) < -15 and bend_of(tab, :neck) == 0
@@ -33,4 +38,60 @@ test "the top, the middle and the bottom of the Shoulders dot all lean her forwa
 
   drag_right(tab, stand.skeleton().tip(:neck), 30.0)
   expect Bone.all.filter(bone => bend_of(tab, bone) != stand.bends[Int(bone)]) == [:neck]
+}
+
+fn joint_that(tab: BrowserTab, condition: Literal) -> Text? {
+  dot = css(".joint{condition}")
+  if tab.count(dot) == 0 { none } else { tab.name_of(dot) }
+}
+
+type Pointer = mouse | finger
+
+// Drags from a point, and gives the joint that was held on the way.
+fn joint_taken(tab: BrowserTab, pointer: Pointer, from: Point, by: Point = Point {}) -> Text? {
+  to = from + by
+  if pointer == :mouse {
+    tab.point_at(sheet, from.x, from.y)
+    tab.pointer_down()
+    if to != from { tab.point_at(sheet, to.x, to.y) }
+  } else {
+    tab.finger_down(sheet, from.x, from.y)
+    if to != from { tab.finger_move(sheet, to.x, to.y) }
+  }
+
+  taken = joint_that(tab, ".held")
+  if pointer == :mouse { tab.pointer_up() } else { tab.finger_up() }
+  taken
+}
+
+test "a drag from the middle of any dot in the example turns that joint" {
+  set_time_limit(5m)
+  drawn = samples.example().poses[each(0..14)].figure
+  tab = open_editor(drawn)
+  for pointer in Pointer.all {
+    for bone in Bone.all {
+      sideways = figure.toward(drawn.skeleton().direction(bone) + 90.0, 15.0)
+      expect joint_taken(tab, pointer, drawn.skeleton().tip(bone), by: sideways) == bone.tip
+      expect bend_of(tab, bone) != drawn.bends[Int(bone)]
+      tab.click("Reset")
+    }
+  }
+}
+
+test "a press anywhere on a random figure's dots takes the joint whose middle is nearest" {
+  set_time_limit(5m)
+  var dice = random.new(u64(each(0..10))), drawn = Figure {}
+  for bone in Bone.all { drawn.turn(bone, dice.below(360)) }
+  tab = open_editor(drawn)
+  skeleton = drawn.skeleton()
+  for press in 0..20 {
+    (bone, pointer) = (Bone.all[press / 2], Pointer.all[press % 2])
+    at = skeleton.tip(bone) + figure.toward(F64(dice.below(360)), F64(dice.below(11)))
+    name = joint_taken(tab, pointer, at)
+    gaps = Bone.all.map(other => (skeleton.tip(other) - at).length())
+
+    // A dot is drawn to the nearest tenth.
+    expect Bone.all.find_where(other => other.tip == name) is some(taken)
+      and gaps.all(gap => gaps[taken] < gap + 0.3)
+  }
 }
