@@ -1,6 +1,7 @@
 // A figure whose joints can be dragged, or turned with the arrow keys.
 import ../art/drawing { around_hips, hip_height, Drawing }
 import ../art/figure { Bone, Figure, Point }
+import ../art/joints { Dots, Spot }
 import ./sketch { StickFigure }
 
 // The hips stay still while a joint is dragged, and it's the floor that moves to meet the feet.
@@ -11,13 +12,30 @@ const degrees_a_key = 5
 // `original` is drawn faintly underneath, as on a light table.
 pub view FigureEditor(edit figure: Figure, original: Figure) {
   var held: (Int, Bone)? = none
+  var pointer_at = Point {}
   live skeleton = @figure.skeleton()
+  live dots = Dots(@figure)
+
+  // Dots overlap, so the browser only says whether the pointer is on one, and this says which.
+  live nearest = @dots.nearest(Spot.at(@pointer_at))
+
+  fn take_hold(event: PointerEvent) {
+    @pointer_at = place_of(event)
+    if event.button == 0 and not event.target_is_self { @held = (event.id, @nearest) }
+  }
+
+  // This waits until the browser has focused the dot that's on top. Getting in ahead of that would
+  // draw the keyboard's focus ring.
+  fn give_focus(bone: Bone) {
+    await sleep(0s)
+    Window.focus("joint-{bone.name}")
+  }
 
   fn drag(event: PointerEvent) {
+    @pointer_at = place_of(event)
     (pointer, bone) = @held else return
     if pointer != event.id { return }
-    at = corner + Point { x: event.x, y: event.y } * (side / event.width)
-    direction = (at - @skeleton.base(bone)).direction()
+    direction = (@pointer_at - @skeleton.base(bone)).direction()
     @figure.aim(bone, direction)
   }
 
@@ -37,19 +55,25 @@ pub view FigureEditor(edit figure: Figure, original: Figure) {
       viewBox="{corner.x} {corner.y} {side} {side}"
       role="group"
       aria-label="The figure's joints"
+      on.pointerdown={take_hold(event)}
       on.pointermove={drag(event)}
       on.pointerup={@held = none}
       on.pointercancel={@held = none}
     >
-      <path class="floor" d="M{corner.x} {(hip_height(@figure) + 4.0).to_fixed(1)}h{side}"/>
-      <StickFigure class="onion" opacity="0.3" drawing={around_hips(original.skeleton())}/>
-      <StickFigure drawing={around_hips(@skeleton)}/>
+      // A press goes through these, so its target is either a dot or the paper itself.
+      <g pointer-events="none">
+        <path class="floor" d="M{corner.x} {(hip_height(@figure) + 4.0).to_fixed(1)}h{side}"/>
+        <StickFigure class="onion" opacity="0.3" drawing={around_hips(original.skeleton())}/>
+        <StickFigure drawing={around_hips(@skeleton)}/>
+      </g>
       for bone in Bone.all {
         <circle
+          id="joint-{bone.name}"
           class="joint"
+          class.nearest={@nearest == bone}
           class.held={@held?.1 == bone}
-          cx={@skeleton.tip(bone).x.to_fixed(1)}
-          cy={@skeleton.tip(bone).y.to_fixed(1)}
+          cx={@dots.middle(bone).point().x.to_fixed(1)}
+          cy={@dots.middle(bone).point().y.to_fixed(1)}
           r={if bone == :neck { 19.0 } else { 6.5 }}
           tabindex="0"
           role="slider"
@@ -57,11 +81,14 @@ pub view FigureEditor(edit figure: Figure, original: Figure) {
           aria-valuemin={bone.least}
           aria-valuemax={bone.least + 359}
           aria-valuenow={@figure.bends[Int(bone)]}
-          on.pointerdown={if event.button == 0 { @held = (event.id, bone) }}
-          on.pointermove={}
+          on.mousedown={await give_focus(@nearest)}
           on.keydown={press(bone, event)}
         />
       }
     </svg>
   </div>
+}
+
+fn place_of(event: PointerEvent) -> Point {
+  corner + Point { x: event.x, y: event.y } * (side / event.width)
 }

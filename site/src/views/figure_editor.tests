@@ -95,3 +95,44 @@ test "a press anywhere on a random figure's dots takes the joint whose middle is
       and gaps.all(gap => gaps[taken] < gap + 0.3)
   }
 }
+
+test "the near limb is taken when it lies on the far one" {
+  tab = open_editor(Figure {})
+  for bone in [Bone.near_upper_arm, :near_forearm, :near_thigh, :near_shin] {
+    for pointer in Pointer.all {
+      expect joint_taken(tab, pointer, Figure {}.skeleton().tip(bone)) == bone.tip
+    }
+  }
+}
+
+test "a dot is caught from just outside it, and blank paper, the floor and a shin take nothing" {
+  tab = open_editor(stand)
+  for pointer in Pointer.all {
+    reach = if pointer == :finger { 14.0 } else { 11.0 }
+    beside_hand = stand.skeleton().tip(:near_forearm) + Point { x: reach }
+    expect joint_taken(tab, pointer, beside_hand) == "Near hand"
+    for (x, y) in [(90.0, -90.0), (90.0, hip_height(stand) + 4.0)] {
+      expect joint_taken(tab, pointer, Point { x, y }, by: Point { x: 20.0 }) is none
+    }
+  }
+
+  // A finger is wide enough to catch the knee from here.
+  mid_shin = (stand.skeleton().base(:near_shin) + stand.skeleton().tip(:near_shin)) * 0.5
+  expect joint_taken(tab, :mouse, mid_shin) is none and tab.is_disabled("Reset")
+}
+
+test "the joint that a press takes is the one that lights up, and that the keys then turn" {
+  lit = css(".sheet svg:has(.joint:hover) .nearest")
+  shoulders = stand.skeleton().tip(:spine) + Point { y: -3.0 }
+  tab = open_editor(stand)
+  tab.point_at(sheet, shoulders.x, shoulders.y)
+  expect tab.name_of(lit) == "Shoulders"
+  tab.point_at(sheet, 90.0, -90.0)
+  expect tab.count(lit) == 0
+
+  tab.type("Name", "Lean")
+  expect joint_taken(tab, each(Pointer.all), shoulders) == "Shoulders"
+  expect joint_that(tab, ":focus-visible") is none
+  tab.press("left")
+  expect bend_of(tab, :spine) == -5 and bend_of(tab, :neck) == 0
+}
