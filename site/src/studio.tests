@@ -1,6 +1,7 @@
 import json
-import test_tabs { BrowserTab, open_tab, wait }
+import test_tabs { BrowserTab, css, open_tab, wait }
 import ./rules/fixtures { clip, trail_of }
+import ./views/steps { open_beats, statuses, strip, type_hold }
 
 with test_tabs
 
@@ -145,4 +146,42 @@ test "an id never names anything else, however its pose or clip went" {
   (next_pose_id, next_clip_id) =
     make_both(if is_in_other_tab { open_tab("/") } else { tab }, "Shrug")
   expect next_pose_id != pose_id and next_clip_id != clip_id
+}
+
+// What the page has said since this was last asked.
+fn take_messages(tab: BrowserTab) -> List<Text> {
+  said = tab.texts(css("[data-kind]"))
+  for _ in said { tab.click(css("[data-kind]:last-child button")) }
+  said
+}
+
+fn edit_clip(tab: BrowserTab, name: Str, field: Str, typed: Str) {
+  for target in ["Clips", "Edit {name}"] { tab.click(target) }
+  tab.type(field, typed)
+  for target in ["Save clip", "Animate"] { tab.click(target) }
+}
+
+fn open_three_hits() -> BrowserTab {
+  open_beats([("Wave", 6), ("Run", 18), ("Hero landing", 30)], is_cleared: false)
+}
+
+test "retiming a clip says how many beats are now missed, if any are" {
+  tab = open_three_hits()
+  edit_clip(tab, "Speed up", "Frame count", "5")
+  expect strip(tab) == "1, 6, 11, 15, 19, 31, 38"
+  expect take_messages(tab) == ["Saved Speed up. 2 beats are now missed."]
+  tab.click("Undo")
+  expect statuses(tab) == ["Hit", "Hit", "Hit"]
+  edit_clip(tab, "Rise", "Frame count", "9")
+  expect statuses(tab) == ["Hit", "Hit", "Hit"] and take_messages(tab) == ["Saved Rise."]
+}
+
+test "a typed hold says so too, but not of a beat that was missed already, or is now ahead" {
+  tab = open_three_hits()
+  type_hold(tab, "Run", 18, "2")
+  expect strip(tab) == "1, 6, 11, 15, 18–20, 32, 39"
+  expect take_messages(tab) == ["1 beat is now missed."]
+  type_hold(tab, "Run", 18, "3")
+  tab.click("Cut the trail after frame 15")
+  expect statuses(tab) == ["Hit", "Ahead", "Ahead"] and take_messages(tab) == []
 }
