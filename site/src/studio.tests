@@ -150,7 +150,7 @@ test "an id never names anything else, however its pose or clip went" {
 
 // What the page has said since this was last asked.
 fn take_messages(tab: BrowserTab) -> List<Text> {
-  said = tab.texts(css("[data-kind]"))
+  said = tab.texts(css("[data-kind]")).map(toast => toast.replace(" ×", ""))
   for _ in said { tab.click(css("[data-kind]:last-child button")) }
   said
 }
@@ -184,4 +184,82 @@ test "a typed hold says so too, but not of a beat that was missed already, or is
   type_hold(tab, "Run", 18, "3")
   tab.click("Cut the trail after frame 15")
   expect statuses(tab) == ["Hit", "Ahead", "Ahead"] and take_messages(tab) == []
+}
+
+// Each kind of change, and whether the page has to tell of the beats that it costs.
+table Change    | is_told: Bool {
+  retime_clip   | true
+  redirect_clip | true
+  delete_clip   | true
+  delete_pose   | true
+  type_hold     | true
+  hold_until    | true
+  replace_trail | true
+  add_route     | true
+  cut           | true
+  change_beat   | false
+  open_file     | false
+  other_tab     | false
+}
+
+fn make(tab: BrowserTab, kind: Change) {
+  var delayed = stored(tab)
+  delayed.set_hold(0, 1)
+  match kind {
+    :retime_clip => edit_clip(tab, "Say hi", "Frame count", "5")
+    :redirect_clip => edit_clip(tab, "Speed up", "To", "Jump")
+    :delete_clip => for target in ["Clips", "Delete Speed up"] { tab.click(target) }
+    :delete_pose => for target in ["Poses", "Delete Run"] { tab.click(target) }
+    :type_hold => type_hold(tab, "Stand", 11, "3")
+    :hold_until => tab.click("Hold until frame 11")
+    :replace_trail => tab.click("Replace trail")
+    :add_route => tab.click(css(".finder .primary"))
+    :cut => tab.click("Cut the trail after frame 11")
+    :change_beat => {
+      tab.click("Change Run on 18")
+      tab.type("Pose", "Nap")
+      tab.click("Save beat")
+    }
+    :open_file => {
+      tab.add_file("delayed.json", "application/json", json.encode(delayed).bytes)
+      tab.click("Sketchbook")
+      tab.type(css("input[type=file]"), "delayed.json")
+      tab.click("Replace")
+    }
+    :other_tab => save_elsewhere(tab, delayed, is_heard: true)
+  }
+}
+
+// The number in each sentence that the page has said about missed beats.
+fn take_missed_counts(tab: BrowserTab) -> List<Int?> {
+  sentences = take_messages(tab).join(" ")
+  sentences.split('.')
+    .list()
+    .filter(it => it.contains("missed"))
+    .map(it => it.trim().cut(' ').0.to_int())
+}
+
+test "whatever she changes, the page tells once of just the beats that went from Hit to Missed" {
+  set_time_limit(2m)
+  kind = each(Change.all)
+  var before = samples.example()
+
+  // There's a beat on each key drawing, one that's missed and one that's ahead.
+  for (frame, pose) in [(6, 6), (11, 0), (15, 1), (18, 2), (30, 5), (37, 0), (20, 2), (38, 6)] {
+    expect before.save_beat(none, Beat { frame, pose }) is none
+  }
+
+  tab = open_tab("/")
+  save_elsewhere(tab, before, is_heard: true)
+  tab.click("Beats")
+  make(tab, kind)
+  after = stored(tab)
+  lost = after.beats.count((frame, beat) => {
+    before.beats[frame].status(before.trail) == :hit and beat.status(after.trail) == :missed
+  })
+
+  expect after != before and (kind.is_told or lost > 0)
+  expect take_missed_counts(tab) == if kind.is_told and lost > 0 { [some(lost)] } else { [] }
+  for step in [Step.undo, :redo] { take_step(tab, step) }
+  expect take_messages(tab) == [] and stored(tab) == after
 }
