@@ -100,6 +100,21 @@ fn change<R: Owned>(make_change: pure fn(edit Sketchbook) -> R) -> ignorable R {
   answer
 }
 
+// Also gives how many beats went from Hit to Missed. They're counted inside the change, so that
+// none of another tab's are.
+fn change_and_count<R: Owned>(make_change: pure fn(edit Sketchbook) -> R) -> (R, Int) {
+  change(it => {
+    before = copy it.trail
+    answer = make_change(edit it)
+    (answer, it.beats_missed_since(before))
+  })
+}
+
+fn change_trail(make_change: pure fn(edit Sketchbook) -> Bool) {
+  (_, missed) = change_and_count(make_change)
+  if missed > 0 { warn(now_missed(missed)) }
+}
+
 pub fn undo_change() {
   var restored = newest()
   if @history.undo(edit restored) { restore(restored) }
@@ -115,7 +130,7 @@ fn restore(book: Sketchbook) { @saved.change(it => it = copy book) }
 
 pub fn replace_book(book: Sketchbook) { change(it => it = copy book) }
 
-pub fn extend_trail(route: Trail) { change(it => it.extend_trail(route)) }
+pub fn extend_trail(route: Trail) { change_trail(it => it.extend_trail(route)) }
 
 pub fn extend_through_beats(route: Trail) {
   if not change(it => it.extend_through_beats(route)) {
@@ -123,11 +138,11 @@ pub fn extend_through_beats(route: Trail) {
   }
 }
 
-pub fn set_trail(route: Trail) { change(it => it.set_trail(route)) }
+pub fn set_trail(route: Trail) { change_trail(it => it.set_trail(route)) }
 pub fn start_at(stance: Stance) { set_trail(Trail(stance)) }
 pub fn cut_trail(clip_count: Size) { set_trail(newest().trail.up_to(clip_count)) }
 pub fn clear_trail() { start_at(newest().trail.start) }
-pub fn set_hold(drawing: Size, frames: Size) { change(it => it.set_hold(drawing, frames)) }
+pub fn set_hold(drawing: Size, frames: Size) { change_trail(it => it.set_hold(drawing, frames)) }
 
 pub fn hold_until(drawing: Size, stance: Stance, frame: Int) {
   taken = change(it => it.hold_until(drawing, stance, frame)) else {
@@ -136,13 +151,10 @@ pub fn hold_until(drawing: Size, stance: Stance, frame: Int) {
   }
 
   clip_count = taken.clips.with_noun("clip", "clips")
-  message = "Took out {clip_count}, and held {name_of(stance.pose)} until frame {frame}."
-  if taken.hit_beats == 0 {
-    toasts.show(message)
-  } else {
-    missed = taken.hit_beats.with_noun("beat is", "beats are")
-    toasts.show("{message} {missed} now missed.", kind: :warning, duration: 8s)
-  }
+  tell(
+    "Took out {clip_count}, and held {name_of(stance.pose)} until frame {frame}.",
+    taken.hit_beats,
+  )
 }
 
 // Only a trail with no clips can be turned round, and it keeps its hold.
@@ -180,33 +192,39 @@ pub fn delete_pose(id: Int) {
   }
 
   message = "Deleted {name_of(id)}{along_with}.{beats_too}"
-  if change(it => it.remove_pose(id)) { tell(message, before.trail) }
+  (is_deleted, missed) = change_and_count(it => it.remove_pose(id))
+  if is_deleted { tell(message, missed, is_cut: is_cut_since(before)) }
 }
 
 // Returns false if either of the clip's poses has gone. A new clip is given its id here.
 pub fn save_clip(opened: Clip?, clip: Clip) -> Bool {
   before = newest()
   lot = draw_lot()
-  if change(it => it.save_clip(opened, clip, lot)) is none { return false }
-  tell("Saved {clip.name}.", before.trail)
+  (id, missed) = change_and_count(it => it.save_clip(opened, clip, lot))
+  if id is none { return false }
+  tell("Saved {clip.name}.", missed, is_cut: is_cut_since(before))
   true
 }
 
 pub fn delete_clip(clip: Clip) {
   before = newest()
-  change(it => it.remove_clip(clip.id))
-  tell("Deleted {clip.name}.", before.trail)
+  (_, missed) = change_and_count(it => it.remove_clip(clip.id))
+  tell("Deleted {clip.name}.", missed, is_cut: is_cut_since(before))
 }
 
-// This follows a change that may have cut the trail, which shouldn't happen unnoticed.
-fn tell(message: Str, trail_before: Trail) {
-  if @trail.moves.size < trail_before.moves.size {
-    toasts.show(
-      "{message} Your trail no longer joined up, so it now stops at frame {@trail.frames()}.",
-      kind: :warning,
-      duration: 8s,
-    )
-  } else {
-    toasts.show(message)
+fn is_cut_since(before: Sketchbook) -> Bool { @trail.moves.size < before.trail.moves.size }
+
+// Says what was done, and what it cost her, which shouldn't go unnoticed.
+fn tell(done: Str, missed: Int, is_cut: Bool = false) {
+  var message: Text = done
+  if is_cut {
+    message += " Your trail no longer joined up, so it now stops at frame {@trail.frames()}."
   }
+
+  if missed > 0 { message += " {now_missed(missed)}" }
+  if is_cut or missed > 0 { warn(message) } else { toasts.show(message) }
 }
+
+fn now_missed(count: Int) -> Text { "{count.with_noun("beat is", "beats are")} now missed." }
+
+fn warn(message: Str) { toasts.show(message, kind: :warning, duration: 8s) }

@@ -263,3 +263,21 @@ test "whatever she changes, the page tells once of just the beats that went from
   for step in [Step.undo, :redo] { take_step(tab, step) }
   expect take_messages(tab) == [] and stored(tab) == after
 }
+
+test "one message tells of both a cut and a missed beat" {
+  tab = open_three_hits()
+  edit_clip(tab, "Speed up", "To", "Jump")
+  cut = "Your trail no longer joined up, so it now stops at frame 18."
+  expect take_messages(tab) == ["Saved Speed up. {cut} 1 beat is now missed."]
+  expect statuses(tab) == ["Hit", "Missed", "Ahead"]
+}
+
+test "a beat that another tab has cost her isn't counted, though this one hadn't heard" {
+  tab = open_three_hits()
+  var theirs = stored(tab)
+  theirs.set_hold(4, 2)
+  save_elsewhere(tab, theirs)
+  type_hold(tab, "Stride", 15, "1")
+  expect statuses(tab) == ["Hit", "Missed", "Missed"]
+  expect take_messages(tab) == ["1 beat is now missed."]
+}

@@ -306,14 +306,19 @@ pub fn Sketchbook.hold_until(edit self, drawing: Size, stance: Stance, frame: In
     }
   }
 
-  taken = TakenOut {
-    clips: @trail.moves.size - held.moves.size,
-    hit_beats: @beats.values()
-      .count(beat => { beat.status(@trail) == :hit and beat.status(held) == :missed }),
-  }
+  was = replace(edit @trail, held)
+  TakenOut { clips: was.moves.size - @trail.moves.size, hit_beats: @beats_missed_since(was) }
+}
 
-  @trail = held
-  taken
+// How many beats were Hit with that trail, and are Missed with this one. Ahead isn't Missed.
+pub fn Sketchbook.beats_missed_since(self, before: Trail) -> Int {
+  claim result == @beats.values().count(beat => {
+    lands(before, beat.frame, beat.goal())
+      and not lands(@trail, beat.frame, beat.goal())
+      and beat.frame <= @trail.length()
+  })
+
+  @beats.values().count(beat => beat.status(before) == :hit and beat.status(@trail) == :missed)
 }
 
 pub type BeatRefusal = frame_taken | pose_gone
