@@ -1,7 +1,7 @@
-import ../rules/clips { Motion, all_moves }
+import ../rules/clips { Motion, Spin, all_moves }
 import ../rules/fixtures { as_drawn, clip, left, right }
 import ../rules/samples
-import ./figure { Figure }
+import ./figure { Bone, Figure }
 
 fn looks_like(a: Drawing, b: Drawing) -> Bool {
   (ours, theirs) = (points_of(a), points_of(b))
@@ -24,7 +24,7 @@ test "every way to play a clip starts and ends on its poses, and stays above the
   motion: Motion,
   turns: Bool,
 ) {
-  poses = Map.of([(0, first), (1, second)], ((id, figure)) => (id, Pose { id, name: "", figure }))
+  poses = two_poses(first, second)
   plain = clip(1, right(0), if turns { left(1) } else { right(1) }, 5)
   for move in all_moves([Clip { ..plain, motion, can_reverse: true, can_mirror: true }]) {
     for (step, stance) in [(0, move.start()), (4, move.end())] {
@@ -42,7 +42,7 @@ test "a reversed clip is its own frames backward, and a mirrored one is their re
   motion: Motion,
   turns: Bool,
 ) {
-  poses = Map.of([(0, first), (1, second)], ((id, figure)) => (id, Pose { id, name: "", figure }))
+  poses = two_poses(first, second)
   plain = clip(1, right(0), if turns { left(1) } else { right(1) }, 6)
   drawn = frames_of_clip(Clip { ..plain, motion }, poses).map(frame => copy frame.drawing)
   for move in all_moves([Clip { ..plain, motion, can_reverse: true, can_mirror: true }]) {
@@ -94,4 +94,58 @@ test "a held frame is its key frame again, and the rest are as they were" {
     + plain[36..].repeat(3)
   expect frames_of(held, book.poses) == expected
   expect cycle_length(held) == 47 and cycle_length(held.up_to(0)) == 3
+}
+
+fn two_poses(first: Figure, second: Figure) -> Map<Int, Pose> {
+  Map.of([(0, first), (1, second)], ((id, figure)) => (id, Pose { id, name: "", figure }))
+}
+
+fn direction_of(stroke: Stroke, piece: Size) -> F64 {
+  (stroke[piece + 1] - stroke[piece]).direction()
+}
+
+// The angle at each joint, in the order of Bone, measured from the strokes.
+fn angles_in(drawn: Drawing) -> List<F64> {
+  back = direction_of(drawn.near[0], 0)
+  var angles: List<F64> = [back, direction_of(drawn.near[0], 1) - back]
+  for limb in drawn.far + drawn.near[1..] {
+    angles += [direction_of(limb, 0) - back, direction_of(limb, 1) - direction_of(limb, 0)]
+  }
+
+  angles
+}
+
+// How many degrees a joint is seen to turn, by following it from each frame to the next.
+fn seen_turn(frames: [Frame], bone: Bone) -> Int {
+  angles = frames.map(frame => angles_in(frame.drawing)[Int(bone)])
+  var turn = 0.0
+  for i in 1..angles.size {
+    turn += (angles[i] - angles[i - 1] + 180.0).floor_mod(360.0) - 180.0
+  }
+
+  turn.round().to_int_clamped()
+}
+
+test "an arm turns just 5 degrees between poses that are 5 apart, however the clip is played" {
+  (spin, circle) = each((Spin.no_spin, 0), (Spin.forward, 360))
+  var first = copy samples.example().poses[0].figure
+  for _ in 0..28 { first.turn(:near_upper_arm, -5) }
+  var second = copy first
+  second.turn(:near_upper_arm, -5)
+  plain = Clip { ..clip(1, right(0), right(1), 9), motion: Motion { spin } }
+  for move in all_moves([Clip { ..plain, can_reverse: true, can_mirror: true }]) {
+    frames = film_of(move, two_poses(first, second))
+    for count in 1..9 {
+      expect seen_turn(frames[..count], :near_upper_arm).abs() <= 5
+    }
+
+    expect seen_turn(frames, :near_upper_arm).abs() == 5
+    expect seen_turn(frames, :spine).abs() == circle
+  }
+}
+
+test "into Handstand, the far arm goes the short way from High kick, and the long way from Stand" {
+  poses = samples.example().poses
+  expect seen_turn(frames_of_clip(clip(1, right(7), right(8), 9), poses), :far_upper_arm) == -67
+  expect seen_turn(frames_of_clip(clip(1, right(0), right(8), 9), poses), :far_upper_arm) == 224
 }
