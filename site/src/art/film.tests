@@ -149,3 +149,32 @@ test "into Handstand, the far arm goes the short way from High kick, and the lon
   expect seen_turn(frames_of_clip(clip(1, right(7), right(8), 9), poses), :far_upper_arm) == -67
   expect seen_turn(frames_of_clip(clip(1, right(0), right(8), 9), poses), :far_upper_arm) == 224
 }
+
+test "no joint turns more than 270 degrees, a somersault aside, and smaller turns aren't changed" (
+  first: Figure,
+  second: Figure,
+  motion: Motion,
+) {
+  drawn = Clip { ..clip(1, right(0), right(1), 20), motion }
+  frames = frames_of_clip(drawn, two_poses(first, second))
+  for bone in Bone.all {
+    circle = if bone == :spine { [0, -360, 360][Int(motion.spin)] } else { 0 }
+    turn = seen_turn(frames, bone) - circle
+    apart = second.bends[Int(bone)] - first.bends[Int(bone)]
+    expect if apart.abs() <= 270 { turn == apart } else { turn.abs() <= 180 }
+  }
+}
+
+test "each of the example's clips turns its joints straight from one bend to the other" {
+  book = samples.example()
+  for _, drawn in book.clips {
+    (from, to) = (book.poses[drawn.from.pose].figure, book.poses[drawn.to.pose].figure)
+    frames =
+      frames_of_clip(Clip { ..drawn, to: right(drawn.to.pose), motion: Motion {} }, book.poses)
+    for i, bone in Bone.all {
+      expect seen_turn(frames, bone) == to.bends[i] - from.bends[i]
+    }
+
+    if drawn.name == "Trip" { expect seen_turn(frames, :near_upper_arm) == 210 }
+  }
+}
