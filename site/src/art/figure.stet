@@ -15,7 +15,7 @@ pub fn Point.length(self) -> F64 { @x.hypot(@y) }
 
 // `tip` names the joint at a bone's far end. `rest` is its direction from its parent's when the
 // figure stands straight. Its bend is kept in the 360 degrees from `least`, which decides the way
-// round that it swings between two poses, so that an arm goes up by the front.
+// round that it usually swings between two poses, so that an arm goes up by the front.
 pub table Bone   | tip: Str     | length: F64 | rest: Int | least: Int {
   spine          | "Shoulders"  | 50.0        | 180       | -225
   neck           | "Head"       | 19.0        | 0         | -180
@@ -85,9 +85,24 @@ pub fn Figure.with_limbs_swapped(self) -> Figure {
   swapped
 }
 
+const longest_turn = 270
+
+// How far a joint turns in a clip from this figure to the other. Two drawings can't say which way
+// round she meant, so a turn of nearly a full circle goes the short way instead.
+fn Figure.turn_to(self, other: Figure, bone: Bone) -> Int {
+  spec apart = other.bends[Int(bone)] - @bends[Int(bone)]
+  claim if apart.abs() <= 270 { result == apart } else { result.abs() <= 180 }
+
+  // No joint windmills, and each arrives at the other drawing.
+  claim result.abs() <= 270 and (result - apart) % 360 == 0
+
+  turn = other.bends[Int(bone)] - @bends[Int(bone)]
+  if turn.abs() <= longest_turn { turn } else { (turn + 180).floor_mod(360) - 180 }
+}
+
 // How far all the joints have to turn to get from one figure to the other.
 pub fn Figure.distance_to(self, other: Figure) -> Int {
-  Bone.all.sum(bone => (@bends[Int(bone)] - other.bends[Int(bone)]).abs())
+  Bone.all.sum(bone => @turn_to(other, bone).abs())
 }
 
 // A figure's bends as fractions, so that it can be between two poses.
@@ -95,9 +110,13 @@ pub type Skeleton { bends: List<F64> }
 
 pub fn Figure.skeleton(self) -> Skeleton { Skeleton { bends: @bends.map(bend => F64(bend)) } }
 
-// The skeleton that's a `share` of the way to another, with all of it turned by `spin` degrees.
-pub fn Skeleton.blended(self, other: Skeleton, share: F64, spin: F64) -> Skeleton {
-  var bends = List.filled_by(@bends.size, i => mix(@bends[i], other.bends[i], share))
+// The skeleton that's a `share` of the way to another figure, and all turned by `spin` degrees.
+pub fn Figure.blended(self, other: Figure, share: F64, spin: F64) -> Skeleton {
+  var bends = Bone.all.map(bone => {
+    start = @bends[Int(bone)]
+    mix(F64(start), F64(start + @turn_to(other, bone)), share)
+  })
+
   bends[Int(Bone.spine)] += spin
   Skeleton { bends }
 }

@@ -24,7 +24,7 @@ test "bending the back carries the head, and leaves the feet" {
 test "an arm goes overhead by the front" {
   var raised = Figure {}
   raised.aim(:near_upper_arm, -160.0)
-  halfway = Figure {}.skeleton().blended(raised.skeleton(), 0.5, 0.0)
+  halfway = Figure {}.blended(raised, 0.5, 0.0)
   expect halfway.tip(:near_upper_arm).x > 27.0
 }
 
@@ -33,4 +33,18 @@ test "a bone points where it's aimed" (start: Figure, bone: Bone, direction: Ben
   figure.aim(bone, F64(direction))
   wanted = figure.skeleton().base(bone) + toward(F64(direction), bone.length)
   expect is_at(figure.skeleton().tip(bone), wanted.x, wanted.y)
+}
+
+test "a turn of 270 degrees stays, and one of 271 goes the short way" {
+  (apart, turn) = each((270, 270), (271, -89), (-270, -270), (-271, 89), (360, 0))
+  expect Figure {}.turn_to(Figure { bends: [apart; 10] }, :neck) == turn
+}
+
+test "figures that are one press of a key apart count as alike, all the way round" {
+  var figure = Figure {}
+  for _ in 0..72 {
+    before = copy figure
+    figure.turn(:near_upper_arm, -5)
+    expect before.distance_to(figure) == 5
+  }
 }

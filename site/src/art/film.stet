@@ -128,7 +128,7 @@ fn drawing_at(move: Move, step: Int, poses: Map<Int, Pose>) -> Drawing {
 fn in_between(clip: Clip, time: F64, poses: Map<Int, Pose>) -> Drawing {
   (from, to) = (poses[clip.from.pose].figure, poses[clip.to.pose].figure)
   share = eased(time)
-  body = around_hips(from.skeleton().blended(to.skeleton(), share, spin_degrees(clip) * share))
+  body = around_hips(from.blended(to, share, spin_degrees(clip) * share))
   arc = F64(clip.motion.hop) * 4.0 * time * (1.0 - time)
 
   // A limb that swings low lifts the body, so nothing goes through the floor.
