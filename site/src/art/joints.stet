@@ -4,9 +4,13 @@ import ./figure { Bone, Figure, Point }
 // A place to the nearest tenth, which is how finely a dot is drawn. Whole numbers make a tie exact.
 pub data Spot { x_tenths: Int, y_tenths: Int }
 
-pub fn Spot.at(point: Point) -> Spot { Spot { x_tenths: tenths(point.x), y_tenths: tenths(point.y) } }
+pub fn Spot.at(point: Point) -> Spot {
+  Spot { x_tenths: tenths(point.x), y_tenths: tenths(point.y) }
+}
 
-fn tenths(length: F64) -> Int { (length * 10.0).round().to_int() else panic("it's near the sheet") }
+fn tenths(length: F64) -> Int {
+  (length * 10.0).round().to_int() else panic("it's near the sheet")
+}
 
 pub fn Spot.point(self) -> Point { Point { x: F64(@x_tenths) / 10.0, y: F64(@y_tenths) / 10.0 } }
 
@@ -38,10 +42,13 @@ pub fn Dots.nearest(self, pressed: Spot) -> Bone {
   }
 
   // Pressing the middle of a dot takes that joint, unless another lies exactly on it.
-  claim every bone: Bone { if @middle(bone) == pressed { @middle(result) == pressed } }
+  claim every bone: Bone {
+    if @middle(bone) == pressed { @middle(result) == pressed }
+  }
 
   // The near limbs are the last Bones, and `min_by` keeps the first that ties.
-  Bone.all.reversed().min_by(bone => squared_gap(@middle(bone), pressed)) else panic("there are bones")
+  Bone.all.reversed().min_by(bone => squared_gap(@middle(bone), pressed))
+    else panic("there are bones")
 }
 
 spec fn is_near(bone: Bone) -> Bool {

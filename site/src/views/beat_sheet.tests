@@ -140,3 +140,15 @@ test "two tabs can't both put a beat on one frame, even if one hasn't heard of t
   expect tab.texts(role(:alert)) == ["There's already a beat on frame 7."]
   expect listed_beats(tab) == ["7 Crouch, either way"]
 }
+
+test "a beat's frame may have a comma that marks the thousands, and no other" {
+  tab = open_beats([])
+  for typed in ["1,441", "1,44", "14,40", "4,8", ",48", "1,440"] {
+    tab.type("On frame", typed)
+    tab.click("Add beat")
+    expect tab.is_visible("A beat's frame is a whole number, from 2 to 1,440.")
+      == (typed != "1,440")
+  }
+
+  expect listed_beats(tab) == ["1440 Stand, either way"]
+}

@@ -222,3 +222,17 @@ test "allowing holds changes no route that needs none" {
   tab.click("Allow holds")
   expect route_in(tab, ".finder") == unheld
 }
+
+test "a route's length may have a comma that marks the thousands, and no other" {
+  set_time_limit(2m)
+  tab = open_tab("/")
+  tab.type("Frames", "1200")
+  plain = tab.texts(css(".finder"))
+  for typed in ["1,441", "1,44", "14,40", "4,8", ",48"] {
+    tab.type("Frames", typed)
+    expect tab.is_visible("Enter a whole number of frames, from 1 to 1440.")
+  }
+
+  tab.type("Frames", "1,200")
+  expect tab.is_visible("Replace trail") and tab.texts(css(".finder")) == plain
+}
