@@ -7,6 +7,7 @@ import ../rules/clips { Facing }
 import ../rules/timing { max_route_frames }
 import ../studio
 import ./beat_route { BeatRoute }
+import ./numbers { read_whole }
 import ./tool { Tool }
 import ./words
 
@@ -90,7 +91,7 @@ fn save() {
   }
 }
 
-fn read_frame(typed: Str) -> BeatFrame? { BeatFrame.of(try typed.trim().to_int()) }
+fn read_frame(typed: Str) -> BeatFrame? { BeatFrame.of(try read_whole(typed)) }
 
 data Row { frame: Int, pose: Text, facing: Text }
 Row is fields.Fields

@@ -5,6 +5,7 @@ import ../player
 import ../rules/clips { Clip, ClipFrames, Facing, Motion, Spin, Stance }
 import ../studio
 import ./editor_dialog { EditorDialog }
+import ./numbers { read_whole }
 import ./stage { Stage }
 
 // A new clip's id means nothing until it's saved.
@@ -79,7 +80,7 @@ view ClipForm(original: Clip, is_new: Bool) {
   </EditorDialog>
 }
 
-fn read_frames(typed: Str) -> ClipFrames? { ClipFrames.of(try typed.trim().to_int()) }
+fn read_frames(typed: Str) -> ClipFrames? { ClipFrames.of(try read_whole(typed)) }
 
 view StanceFields(label: Str, edit stance: Stance) {
   <div class="stance">

@@ -5,6 +5,7 @@ import ../rules/shot { Shot }
 import ../rules/timing { Goal, Request, RouteFrames }
 import ../rules/trail { Trail }
 import ../studio
+import ./numbers { read_whole }
 import ./route_steps { RouteSteps }
 import ./words
 
@@ -26,7 +27,7 @@ live goal: Goal = match (@end_pose, @end_facing) {
 live request = request_for(@typed_frames, studio.here, @goal)
 
 fn request_for(typed: Str, start: Stance, goal: Goal) -> Request? {
-  Request { start, goal, frames: try RouteFrames.of(try typed.trim().to_int()) }
+  Request { start, goal, frames: try RouteFrames.of(try read_whole(typed)) }
 }
 
 pub view RouteFinder() {

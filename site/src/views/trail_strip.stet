@@ -6,6 +6,7 @@ import ../rules/clips { Stance }
 import ../rules/trail { Trail }
 import ../studio
 import ./gif_button { GifButton }
+import ./numbers { read_whole }
 import ./sketch { Thumbnail }
 import ./words { MoveName }
 
@@ -171,4 +172,4 @@ fn enter_hold(drawing: Size, typed: Str) {
   }
 }
 
-fn read_hold(typed: Str) -> TypedHold? { TypedHold.of(try typed.trim().to_int()) }
+fn read_hold(typed: Str) -> TypedHold? { TypedHold.of(try read_whole(typed)) }
