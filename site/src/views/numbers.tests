@@ -12,4 +12,4 @@ test "a comma anywhere else is refused" (number: u32) {
   }
 }
 
-expect read_whole("0,048") is none
+expect read_whole("0,048") is none and read_whole("+1,440") == 1440
