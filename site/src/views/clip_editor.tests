@@ -119,3 +119,40 @@ test "a clip isn't joined to a pose that another tab has drawn since its own was
   tab.click("Save clip")
   expect tab.is_visible("One of these poses has been deleted. Choose another.")
 }
+
+// The near arm is the second of the actor's near strokes, and starts at her shoulder.
+fn arm_points_up_and_back(tab: test_tabs.BrowserTab, panel: Literal) -> Bool {
+  path = tab.attribute(css("{panel} .actor .near"), "d") else return false
+  arm = path.split('M').list()[2].replace("L", " ")
+  [shoulder_x, shoulder_y, elbow_x, elbow_y, ..] =
+    arm.words().list().filter_map(it => it.to_float()) else return false
+  elbow_x < shoulder_x - 20.0 and elbow_y < shoulder_y - 15.0
+}
+
+test "an arm doesn't windmill between two poses that look alike, in the preview or the player" {
+  set_time_limit(2m)
+  tab = open_tab("/")
+  for target in ["Pause", "Poses"] { tab.click(target) }
+  for (traced, name, presses) in [("Stand", "Reach", 28), ("Reach", "Stretch", 1)] {
+    tab.click("Trace a new pose from {traced}")
+    for _ in 0..presses { tab.press_in("Near elbow", "left") }
+    tab.type("Name", name)
+    tab.click("Save pose")
+  }
+
+  for target in ["Start a new trail at Reach", "Clips", "New clip"] { tab.click(target) }
+  for (field, typed) in [("From", "Reach"), ("To", "Stretch"), ("Frame count", "9")] {
+    tab.type(field, typed)
+  }
+
+  for frame in 1..=9 {
+    expect test_tabs.becomes_true(2s, () => tab.texts(css("dialog .counter")) == ["{frame} / 9"])
+    expect arm_points_up_and_back(tab, "dialog")
+  }
+
+  for target in ["Save clip", "Animate", "Go to Stretch by Reach to Stretch"] { tab.click(target) }
+  for frame in 1..=9 {
+    tab.type("Frame", "{frame}")
+    expect arm_points_up_and_back(tab, ".player")
+  }
+}
