@@ -1,5 +1,8 @@
 # Reviews
 
+Nothing in the two reviews of 2027-01-09 is still open. Both bugs are fixed, as are the lost beats
+and the arm that swung the long way. The owner chose to leave the other things as they are.
+
 ## 2027-01-09, a second look after "Hold until frame N"
 
 **Two bugs found.** Neither loses work.
