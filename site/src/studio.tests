@@ -281,3 +281,16 @@ test "a beat that another tab has cost her isn't counted, though this one hadn't
   expect statuses(tab) == ["Hit", "Missed", "Missed"]
   expect take_messages(tab) == ["1 beat is now missed."]
 }
+
+test "deleting the trail's first pose starts it afresh, and one Undo brings everything back" {
+  tab = open_beats([("Wave", 6), ("Stand", 11), ("Run", 18)], is_cleared: false)
+  badge = css(".planners [role=tab] .badge")
+  expect tab.texts(badge) == ["3"]
+  for target in ["Poses", "Delete Stand", "Animate"] { tab.click(target) }
+  cut = "Your trail no longer joined up, so it now stops at frame 1."
+  expect take_messages(tab) == ["Deleted Stand and its 8 clips. Its 1 beat went too. {cut}"]
+  expect strip(tab) == "1" and tab.is_visible("Show frame 1: Stride, facing right")
+  expect tab.texts(badge) == ["2"] and statuses(tab) == ["Ahead", "Ahead"]
+  tab.click("Undo")
+  expect strip(tab) == "1, 6, 11, 15, 18, 30, 37" and statuses(tab) == ["Hit", "Hit", "Hit"]
+}

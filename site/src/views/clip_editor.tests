@@ -156,3 +156,17 @@ test "an arm doesn't windmill between two poses that look alike, in the preview 
     expect arm_points_up_and_back(tab, ".player")
   }
 }
+
+test "a clip whose name is blanked is named for its poses, and keeps its place and its ticks" {
+  tab = open_tab("/")
+  for target in ["Clips", "Edit Duck"] { tab.click(target) }
+  tab.type("Name", "   ")
+  tab.type("Frame count", "1,000")
+  tab.click("Save clip")
+  expect tab.is_visible("A clip has from 2 to 999 frames, counting both of its poses.")
+  tab.type("Frame count", " 12 ")
+  tab.click("Save clip")
+  expect tab.is_visible("Saved Stand to Crouch.")
+  expect tab.texts(css("tbody tr:nth-child(2) td"))[..6]
+    == ["Stand to Crouch", "Stand, facing right", "Crouch, facing right", "12", "Yes", "Yes"]
+}

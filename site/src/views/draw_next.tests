@@ -211,3 +211,17 @@ test "whatever changes, the map shows the card that she's on, or the best if tha
   expect tab.has_text(css(".legend.red"), "{ends[0]} → {ends[1]} would add")
   expect tab.count(css("{expected}.shown")) == 1
 }
+
+test "the map shortens a name only if it has more than 13 letters" {
+  tab = open_tab("/")
+  tab.click("Poses")
+  for (name, renamed) in [("Wave", "A very big wave"), ("Sit", "Sit and think")] {
+    tab.click("Edit {name}")
+    tab.type("Name", renamed)
+    tab.click("Save pose")
+  }
+
+  tab.click("Draw next")
+  names = tab.texts(css(".overview text"))
+  expect names.has("A very big w…") and names.has("Sit and think")
+}

@@ -1,4 +1,4 @@
-import test_tabs { open_tab, wait }
+import test_tabs { css, open_tab, wait }
 import ./steps { open_with_holds }
 
 with test_tabs
@@ -48,4 +48,17 @@ test "a GIF is as long as it was, after clips have given way to a hold" {
   tab.click("Save GIF")
   wait(1s)
   expect delays_in(tab.downloads()[0].body).size == 36
+}
+
+test "at 24 frames a second, a GIF's delays vary so that it keeps the pace" {
+  tab = open_tab("/")
+  tab.type("Frame rate", "24")
+  expect tab.texts(css(".total")) == ["37 frames · 1.5 s"]
+  tab.click("Save GIF")
+  wait(1s)
+  expect tab.is_visible(
+    "Saved a GIF of 36 frames. The loop's last frame is also its first, so it's there once."
+  )
+  delays = delays_in(tab.downloads()[0].body)
+  expect delays[..6] == [4, 4, 4, 4, 4, 5] and delays.sum() == 150
 }

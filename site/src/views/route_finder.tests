@@ -236,3 +236,11 @@ test "a route's length may have a comma that marks the thousands, and no other" 
   tab.type("Frames", "1,200")
   expect tab.is_visible("Replace trail") and tab.texts(css(".finder")) == plain
 }
+
+test "a route of one clip has no sum to show" {
+  tab = open_tab("/")
+  tab.type("Frames", "6")
+  tab.type("Ending on", "Wave")
+  expect tab.texts(verdict) == ["Exactly 6 frames, ending on Wave, facing right."]
+  expect tab.texts(outcome) == ["If added, your trail would end on frame 42."]
+}

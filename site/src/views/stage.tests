@@ -68,3 +68,13 @@ test "the floor slides back as she steps forward" {
   tab.type("Frame", "12")
   expect first_floor_mark(tab) == at_rest - 7.5
 }
+
+test "with motion reduced, the page opens paused, and shows the pose that's picked" {
+  tab = test_tabs.open_blank_tab()
+  tab.set_reduced_motion(true)
+  tab.visit("/")
+  wait(1s)
+  expect tab.texts(counter) == ["1 / 37"] and tab.is_visible("Play")
+  tab.click("Go to Wave by Say hi")
+  expect tab.texts(counter) == ["42 / 42"]
+}
