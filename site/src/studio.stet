@@ -3,13 +3,13 @@
 import router
 import storage
 import extra/undo { History }
-import widgets/toasts
 import ./art/figure { Figure }
+import ./messages
 import ./rules/beats { Beat }
 import ./rules/clips { Clip, Stance, all_moves }
 import ./rules/connections { Connections }
 import ./rules/samples
-import ./rules/sketchbook { BeatRefusal, Pose, Sketchbook }
+import ./rules/sketchbook { BeatRefusal, Cost, Pose, Sketchbook }
 import ./rules/trail { Trail }
 import ./set_aside
 
@@ -93,26 +93,22 @@ fn newest() -> Sketchbook {
   @book
 }
 
-fn change<R: Owned>(make_change: pure fn(edit Sketchbook) -> R) -> ignorable R {
+data Changed<R> { answer: R, cost: Cost }
+
+// Every change is made through this. One that can cut the trail or cost her a beat then passes its
+// cost to `messages`.
+fn change<R: Owned>(make_change: pure fn(edit Sketchbook) -> R) -> ignorable Changed<R> {
   before = newest()
-  answer = @saved.change(make_change)
-  if @book != before { @history.record(before) }
-  answer
-}
 
-// Also gives how many beats went from Hit to Missed. They're counted inside the change, so that
-// none of another tab's are.
-fn change_and_count<R: Owned>(make_change: pure fn(edit Sketchbook) -> R) -> (R, Int) {
-  change(it => {
-    before = copy it.trail
+  // The cost is counted inside the change, so that none of it is another tab's doing.
+  changed = @saved.change(it => {
+    earlier = copy it.trail
     answer = make_change(edit it)
-    (answer, it.beats_missed_since(before))
+    Changed { answer, cost: it.cost_since(earlier) }
   })
-}
 
-fn change_trail(make_change: pure fn(edit Sketchbook) -> Bool) {
-  (_, missed) = change_and_count(make_change)
-  if missed > 0 { warn(now_missed(missed)) }
+  if @book != before { @history.record(before) }
+  changed
 }
 
 pub fn undo_change() {
@@ -128,33 +124,37 @@ pub fn redo_change() {
 // The slot's `set` would overwrite what another tab has saved since a save of this one's failed.
 fn restore(book: Sketchbook) { @saved.change(it => it = copy book) }
 
+// The beats are replaced too, so there's nothing to say of them.
 pub fn replace_book(book: Sketchbook) { change(it => it = copy book) }
 
-pub fn extend_trail(route: Trail) { change_trail(it => it.extend_trail(route)) }
-
-pub fn extend_through_beats(route: Trail) {
-  if not change(it => it.extend_through_beats(route)) {
-    toasts.show("Your sketchbook has changed, so that route no longer fits.", kind: :warning)
-  }
+pub fn extend_trail(route: Trail) {
+  messages.changed_trail(change(it => it.extend_trail(route)).cost)
 }
 
-pub fn set_trail(route: Trail) { change_trail(it => it.set_trail(route)) }
+// This route is added only if it costs no beat.
+pub fn extend_through_beats(route: Trail) {
+  if not change(it => it.extend_through_beats(route)).answer { messages.no_longer_fits("route") }
+}
+
+pub fn set_trail(route: Trail) {
+  messages.changed_trail(change(it => it.set_trail(route)).cost)
+}
+
 pub fn start_at(stance: Stance) { set_trail(Trail(stance)) }
 pub fn cut_trail(clip_count: Size) { set_trail(newest().trail.up_to(clip_count)) }
 pub fn clear_trail() { start_at(newest().trail.start) }
-pub fn set_hold(drawing: Size, frames: Size) { change_trail(it => it.set_hold(drawing, frames)) }
+
+pub fn set_hold(drawing: Size, frames: Size) {
+  messages.changed_trail(change(it => it.set_hold(drawing, frames)).cost)
+}
 
 pub fn hold_until(drawing: Size, stance: Stance, frame: Int) {
-  taken = change(it => it.hold_until(drawing, stance, frame)) else {
-    toasts.show("Your sketchbook has changed, so that hold no longer fits.", kind: :warning)
-    return
+  changed = change(it => it.hold_until(drawing, stance, frame))
+  if changed.answer {
+    messages.held_until(name_of(stance.pose), frame, changed.cost)
+  } else {
+    messages.no_longer_fits("hold")
   }
-
-  clip_count = taken.clips.with_noun("clip", "clips")
-  tell(
-    "Took out {clip_count}, and held {name_of(stance.pose)} until frame {frame}.",
-    taken.hit_beats,
-  )
 }
 
 // Only a trail with no clips can be turned round, and it keeps its hold.
@@ -167,7 +167,7 @@ pub fn step_back() {
 
 // `opened` is the beat that's being changed, or none for a new one.
 pub fn save_beat(opened: Beat?, beat: Beat) -> BeatRefusal? {
-  change(it => it.save_beat(opened, beat))
+  change(it => it.save_beat(opened, beat)).answer
 }
 
 pub fn remove_beat(beat: Beat) { change(it => it.remove_beat(beat)) }
@@ -182,49 +182,25 @@ pub fn save_pose(opened: Pose?, name: Str, figure: Figure, can_hold: Bool) {
 
 pub fn delete_pose(id: Int) {
   before = newest()
+  name = name_of(id)
   clip_count = before.clips.count((_, clip) => clip.touches(id))
-  along_with = if clip_count == 0 { "" } else { " and its {clip_count.with_noun("clip", "clips")}" }
   beat_count = before.beats.count((_, beat) => beat.pose == id)
-  beats_too = if beat_count == 0 {
-    ""
-  } else {
-    " Its {beat_count.with_noun("beat", "beats")} went too."
+  changed = change(it => it.remove_pose(id))
+  if changed.answer {
+    messages.deleted_pose(name, clip_count, beat_count, changed.cost, @trail)
   }
-
-  message = "Deleted {name_of(id)}{along_with}.{beats_too}"
-  (is_deleted, missed) = change_and_count(it => it.remove_pose(id))
-  if is_deleted { tell(message, missed, is_cut: is_cut_since(before)) }
 }
 
 // Returns false if either of the clip's poses has gone. A new clip is given its id here.
 pub fn save_clip(opened: Clip?, clip: Clip) -> Bool {
-  before = newest()
   lot = draw_lot()
-  (id, missed) = change_and_count(it => it.save_clip(opened, clip, lot))
-  if id is none { return false }
-  tell("Saved {clip.name}.", missed, is_cut: is_cut_since(before))
+  changed = change(it => it.save_clip(opened, clip, lot))
+  if changed.answer is none { return false }
+  messages.saved_clip(clip.name, changed.cost, @trail)
   true
 }
 
 pub fn delete_clip(clip: Clip) {
-  before = newest()
-  (_, missed) = change_and_count(it => it.remove_clip(clip.id))
-  tell("Deleted {clip.name}.", missed, is_cut: is_cut_since(before))
+  changed = change(it => it.remove_clip(clip.id))
+  messages.deleted_clip(clip.name, changed.cost, @trail)
 }
-
-fn is_cut_since(before: Sketchbook) -> Bool { @trail.moves.size < before.trail.moves.size }
-
-// Says what was done, and what it cost her, which shouldn't go unnoticed.
-fn tell(done: Str, missed: Int, is_cut: Bool = false) {
-  var message: Text = done
-  if is_cut {
-    message += " Your trail no longer joined up, so it now stops at frame {@trail.frames()}."
-  }
-
-  if missed > 0 { message += " {now_missed(missed)}" }
-  if is_cut or missed > 0 { warn(message) } else { toasts.show(message) }
-}
-
-fn now_missed(count: Int) -> Text { "{count.with_noun("beat is", "beats are")} now missed." }
-
-fn warn(message: Str) { toasts.show(message, kind: :warning, duration: 8s) }

@@ -264,29 +264,28 @@ pub fn Sketchbook.set_hold(edit self, drawing: Size, frames: Size) -> ignorable 
   @trail.set_hold(drawing, frames)
 }
 
-// What a hold took the place of: some clips, and the beats that they hit.
-pub data TakenOut { clips: Int, hit_beats: Int }
-
 // Holds a key drawing until its next return, whether or not its pose is ticked. It does nothing
 // unless that holds this stance until this frame, which another tab's change may have prevented.
-pub fn Sketchbook.hold_until(edit self, drawing: Size, stance: Stance, frame: Int) -> TakenOut? {
+pub fn Sketchbook.hold_until(edit self, drawing: Size, stance: Stance, frame: Int) -> Bool {
   spec before = old @trail
-  claim (result is not none)
+  claim result
     == (before.next_return(drawing) is some(later)
       and before.stance_at(drawing) == stance
       and before.last_frame(later) == frame)
-  claim if result is none { @trail == before } else { before.held_until_return(drawing) == @trail }
+  claim if result { before.held_until_return(drawing) == @trail } else { @trail == before }
   claim identical(@poses, old @poses) and identical(@clips, old @clips)
 
-  claim if result is some(taken) {
-    taken.clips == before.moves.size - @trail.moves.size
-      and taken.hit_beats == @beats.values().count(beat => {
+  // Its cost counts every clip that went, and every beat that's no longer hit.
+  claim if result {
+    cost = @cost_since(before)
+    cost.lost_clips == before.moves.size - @trail.moves.size
+      and cost.missed_beats == @beats.values().count(beat => {
         lands(before, beat.frame, beat.goal()) and not lands(@trail, beat.frame, beat.goal())
       })
   }
 
   // It costs her no beat outside the hold, and no beat comes to be hit.
-  claim if result is not none {
+  claim if result {
     every _, beat in @beats {
       lands(@trail, beat.frame, beat.goal())
         == (lands(before, beat.frame, beat.goal())
@@ -294,8 +293,8 @@ pub fn Sketchbook.hold_until(edit self, drawing: Size, stance: Stance, frame: In
     }
   }
 
-  held = try @trail.held_until_return(drawing)
-  if held.stance_at(drawing) != stance or held.up_to(drawing).frames() != frame { return none }
+  held = @trail.held_until_return(drawing) else return false
+  if held.stance_at(drawing) != stance or held.up_to(drawing).frames() != frame { return false }
   prove every _, beat in @beats {
     lands(held, beat.frame, beat.goal())
       == (lands(@trail, beat.frame, beat.goal())
@@ -306,19 +305,30 @@ pub fn Sketchbook.hold_until(edit self, drawing: Size, stance: Stance, frame: In
     }
   }
 
-  was = replace(edit @trail, held)
-  TakenOut { clips: was.moves.size - @trail.moves.size, hit_beats: @beats_missed_since(was) }
+  @trail = held
+  true
 }
 
-// How many beats were Hit with that trail, and are Missed with this one. Ahead isn't Missed.
-pub fn Sketchbook.beats_missed_since(self, before: Trail) -> Int {
-  claim result == @beats.values().count(beat => {
+// What a change cost her: how many fewer clips the trail has, and how many beats went from Hit to
+// Missed. A beat that's now Ahead isn't Missed.
+pub data Cost { lost_clips: Int, missed_beats: Int }
+
+// `before` is the trail as it was before the change.
+pub fn Sketchbook.cost_since(self, before: Trail) -> Cost {
+  claim result.lost_clips == max(before.moves.size - @trail.moves.size, 0)
+  claim result.missed_beats == @beats.values().count(beat => {
     lands(before, beat.frame, beat.goal())
       and not lands(@trail, beat.frame, beat.goal())
       and beat.frame <= @trail.length()
   })
 
-  @beats.values().count(beat => beat.status(before) == :hit and beat.status(@trail) == :missed)
+  // Many changes leave the trail alone, and then the beats needn't be gone through.
+  if before == @trail { return Cost { lost_clips: 0, missed_beats: 0 } }
+  Cost {
+    lost_clips: max(before.moves.size - @trail.moves.size, 0),
+    missed_beats: @beats.values()
+      .count(beat => beat.status(before) == :hit and beat.status(@trail) == :missed),
+  }
 }
 
 pub type BeatRefusal = frame_taken | pose_gone

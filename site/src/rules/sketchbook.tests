@@ -146,13 +146,14 @@ test "holding until a frame counts the clips that go, and only the beats that th
     expect book.save_beat(none, Beat { frame, pose }) is none
   }
 
-  expect book.hold_until(0, right(1), 9) == TakenOut { clips: 2, hit_beats: 2 }
+  expect book.hold_until(0, right(1), 9)
+  expect book.cost_since(example().trail) == Cost { lost_clips: 2, missed_beats: 2 }
   expect book.trail.key_frames() == [1, 12] and book.beats.keys() == [5, 7, 9, 12, 20]
 }
 
 test "holding until a frame does nothing for another stance, frame or drawing" {
   var book = example()
-  expect book.hold_until(0, left(1), 9) is none and book.hold_until(0, right(1), 10) is none
-  expect book.hold_until(1, right(2), 9) is none and book.hold_until(4, right(1), 9) is none
+  expect not book.hold_until(0, left(1), 9) and not book.hold_until(0, right(1), 10)
+  expect not book.hold_until(1, right(2), 9) and not book.hold_until(4, right(1), 9)
   expect book == example()
 }
