@@ -5,7 +5,9 @@ import widgets/dialog
 import widgets/tabs
 import widgets/toasts
 import widgets/tooltips
-import ./studio
+import ./state/history
+import ./state/saving
+import ./state/studio
 import ./views/beat_sheet { BeatSheet }
 import ./views/book_menu { BookMenu, UnreadableButton }
 import ./views/clip_editor { ClipEditor }
@@ -42,7 +44,7 @@ var planner = Planner.wheel
 view Page() {
   <div class="app" on.keydown={help.press(event, @screen == :animate)}>
     <Masthead/>
-    if studio.is_unreadable {
+    if saving.is_unreadable {
       <div class="alert warning unreadable" role="alert">
         <p>
           "The sketchbook that's saved in this browser couldn't be read, so this isn't your latest work."
@@ -92,13 +94,13 @@ view Masthead() {
       <Tool
         icon={icons.undo_2}
         label="Undo"
-        disabled={not studio.can_undo}
+        disabled={not history.can_undo}
         on.click={studio.undo_change()}
       />
       <Tool
         icon={icons.redo_2}
         label="Redo"
-        disabled={not studio.can_redo}
+        disabled={not history.can_redo}
         on.click={studio.redo_change()}
       />
       <Tool icon={icons.circle_question_mark} label="Help" on.click={help.open()}/>

@@ -4,7 +4,7 @@ import ../rules/beats { Beat, BeatFrame }
 import ../rules/shot { Shot }
 import ../rules/timing { RouteFrames }
 import ../rules/trail { Trail }
-import ../studio
+import ../state/studio
 import ./route_steps { RouteSteps }
 import ./words
 

@@ -5,7 +5,7 @@ import extra/data_table
 import ../rules/beats { Beat, BeatFrame, Status }
 import ../rules/clips { Facing }
 import ../rules/timing { max_route_frames }
-import ../studio
+import ../state/studio
 import ./beat_route { BeatRoute }
 import ./numbers { read_whole }
 import ./tool { Tool }

@@ -8,7 +8,8 @@ import widgets/menus
 import widgets/toasts
 import ../rules/samples
 import ../rules/sketchbook { Sketchbook }
-import ../studio
+import ../state/saving
+import ../state/studio
 
 pub view BookMenu() {
   <menus.Popover class="ghost" aria-label="Sketchbook" popup_label="Sketchbook">
@@ -21,7 +22,7 @@ pub view BookMenu() {
       <button class="ghost" on.click={download()}>
         <Icon name={icons.download}/>"Save a copy to a file"
       </button>
-      if studio.has_unreadable_text { <UnreadableButton class="ghost"/> }
+      if saving.has_unreadable_text { <UnreadableButton class="ghost"/> }
       <uploads.FileButton
         class="ghost"
         accept=".json"
@@ -53,7 +54,7 @@ pub view UnreadableButton(...button) {
 
 fn download_unreadable() {
   menus.close_popover()
-  if studio.unreadable_text() is some(text) {
+  if saving.unreadable_text() is some(text) {
     Files.download(File([text], "unreadable-sketchbook.json"))
   } else {
     toasts.show("This browser no longer has an unreadable sketchbook.")

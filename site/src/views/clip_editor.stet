@@ -1,9 +1,9 @@
 // The dialog in which two poses are linked by a clip.
 import unicode
 import ../art/film
-import ../player
+import ../state/player
 import ../rules/clips { Clip, ClipFrames, Facing, Motion, Spin, Stance }
-import ../studio
+import ../state/studio
 import ./editor_dialog { EditorDialog }
 import ./numbers { read_whole }
 import ./stage { Stage }

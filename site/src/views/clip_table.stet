@@ -3,7 +3,7 @@ import fields
 import icons { Icon }
 import extra/data_table { DataTable }
 import ../rules/clips { Clip, Stance }
-import ../studio
+import ../state/studio
 import ./clip_editor
 import ./sketch { Thumbnail }
 import ./tool { Tool }

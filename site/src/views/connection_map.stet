@@ -1,6 +1,6 @@
 // A grid with a dot for each pair of drawings that's connected.
 import ../art/drawing { posed }
-import ../studio
+import ../state/studio
 import ./sketch { StickFigure }
 
 const cell = 20

@@ -3,7 +3,7 @@ import icons { Icon }
 import ../rules/advice { Idea }
 import ../rules/clips { Stance }
 import ../rules/connections { DeadEnd }
-import ../studio
+import ../state/studio
 import ./clip_editor
 import ./connection_map { ConnectionMap }
 import ./sketch { Thumbnail }

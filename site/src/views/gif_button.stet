@@ -4,8 +4,8 @@ import widgets/toasts
 import ../art/film
 import ../art/gif { Gif }
 import ../art/raster
-import ../player
-import ../studio
+import ../state/player
+import ../state/studio
 import ./words
 
 var percent_done = 0

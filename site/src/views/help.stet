@@ -1,8 +1,8 @@
 // The keyboard's shortcuts, and the dialog that explains the page.
 import widgets/dialog
 import widgets/shortcuts { Command }
-import ../player
-import ../studio
+import ../state/player
+import ../state/studio
 
 type Shortcut = play | previous_frame | next_frame | step_back | undo | redo | help
 

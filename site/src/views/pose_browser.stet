@@ -7,7 +7,7 @@ import ../art/wheel { Card, Surroundings, Wheel }
 import ../rules/advice { Rescue }
 import ../rules/clips { Stance }
 import ../rules/trail { Trail }
-import ../studio
+import ../state/studio
 import ./clip_editor
 import ./sketch { Thumbnail }
 import ./words { MoveName }

@@ -2,7 +2,7 @@
 import unicode
 import ../art/figure { Figure }
 import ../rules/sketchbook { Pose }
-import ../studio
+import ../state/studio
 import ./editor_dialog { EditorDialog }
 import ./figure_editor { FigureEditor }
 

@@ -2,7 +2,7 @@
 import icons { Icon }
 import ../rules/clips { Stance }
 import ../rules/sketchbook { Pose }
-import ../studio
+import ../state/studio
 import ./pose_editor
 import ./sketch { Thumbnail }
 import ./tool { Tool }

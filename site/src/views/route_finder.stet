@@ -4,7 +4,7 @@ import ../rules/clips { Facing, Stance }
 import ../rules/shot { Shot }
 import ../rules/timing { Goal, Request, RouteFrames }
 import ../rules/trail { Trail }
-import ../studio
+import ../state/studio
 import ./numbers { read_whole }
 import ./route_steps { RouteSteps }
 import ./words

@@ -1,6 +1,6 @@
 // A route's clips and holds, in order.
 import ../rules/trail { Trail }
-import ../studio
+import ../state/studio
 import ./words { MoveName }
 
 pub view RouteSteps(route: Trail) {

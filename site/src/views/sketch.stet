@@ -2,7 +2,7 @@
 import ../art/drawing { Drawing, head_radius, posed }
 import ../art/svg
 import ../rules/clips { Stance }
-import ../studio
+import ../state/studio
 
 // It goes inside an <svg>. A class on it can change the pencil, by setting `color`.
 pub view StickFigure(drawing: Drawing, ...g) {

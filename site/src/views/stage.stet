@@ -3,7 +3,7 @@ import icons { Icon }
 import ../art/figure { Point }
 import ../art/film { Frame, floor_depth }
 import ../art/svg
-import ../player
+import ../state/player
 import ./sketch { StickFigure }
 
 const onion_skins = 2

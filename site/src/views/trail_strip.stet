@@ -1,10 +1,10 @@
 // The trail as a strip of key drawings, with the clips between them.
 import icons { Icon }
 import widgets/toasts
-import ../player
+import ../state/player
 import ../rules/clips { Stance }
 import ../rules/trail { Trail }
-import ../studio
+import ../state/studio
 import ./gif_button { GifButton }
 import ./numbers { read_whole }
 import ./sketch { Thumbnail }

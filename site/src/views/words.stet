@@ -4,7 +4,7 @@ import ../art/film
 import ../rules/beats { Beat }
 import ../rules/clips { Move }
 import ../rules/trail { Trail }
-import ../studio
+import ../state/studio
 
 pub fn frames(count: Int) -> Text { count.with_noun("frame", "frames") }
 

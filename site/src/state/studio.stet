@@ -1,67 +1,16 @@
-// The open sketchbook, which is saved in the browser. Other files read it here, and change it only
-// through these functions, each of which is one step for Undo.
-import router
-import storage
-import extra/undo { History }
-import ./art/figure { Figure }
+// The open sketchbook. The views read it here, and change it only through these functions, each of
+// which is one step for Undo.
+import ../art/figure { Figure }
+import ../rules/beats { Beat }
+import ../rules/clips { Clip, Stance, all_moves }
+import ../rules/connections { Connections }
+import ../rules/sketchbook { BeatRefusal, Cost, Pose, Sketchbook }
+import ../rules/trail { Trail }
+import ./history
 import ./messages
-import ./rules/beats { Beat }
-import ./rules/clips { Clip, Stance, all_moves }
-import ./rules/connections { Connections }
-import ./rules/samples
-import ./rules/sketchbook { BeatRefusal, Cost, Pose, Sketchbook }
-import ./rules/trail { Trail }
-import ./set_aside
+import ./saving { newest }
 
-const undo_steps = 100
-
-var history = History<Sketchbook>.new(max_steps: undo_steps)
-var has_set_aside = set_aside.has_any()
-
-// Earlier versions of the page saved here. It's only read, and stands in until the first change.
-live saved_earlier = storage.slot("sketchbook", samples.example())
-
-// This is the area that outlasts a killed browser.
-live saved = storage.slot(
-  "sketchbook",
-  @saved_earlier.value,
-  area: :unsent,
-  on.outside_change: hear_other_tab(),
-)
-
-// Undo starts afresh, since it would otherwise erase the other tab's change.
-fn hear_other_tab() {
-  @history.clear()
-  @has_set_aside = set_aside.has_any()
-}
-
-// While the browser refuses to save, this tab has the only copy of her latest work.
-task guard_unsaved_work {
-  run while @saved.has_failed
-
-  await router.ask_before_leaving("Your latest changes couldn't be saved. Leave anyway?")
-}
-
-pub live book = @saved.value
-
-pub live is_unreadable =
-  @saved.is_unreadable or @saved.found is none and @saved_earlier.is_unreadable
-
-pub live has_unreadable_text =
-  @saved.is_unreadable or @saved_earlier.is_unreadable or @has_set_aside
-
-// The latest saved sketchbook that couldn't be read, exactly as it was stored.
-pub fn unreadable_text() -> Text? {
-  @saved.read_again()
-  if @saved.is_unreadable { return Storage.get(:unsent, "sketchbook") }
-  if set_aside.latest(:unsent) is some(text) { return text }
-  if @saved_earlier.is_unreadable { return Storage.get(:local, "sketchbook") }
-  set_aside.latest(:local)
-}
-
-pub live can_undo = @history.can_undo()
-pub live can_redo = @history.can_redo()
-
+pub live book = saving.book
 pub live poses = @book.poses
 pub live clips = @book.clips
 pub live trail = @book.trail
@@ -82,17 +31,6 @@ pub fn figure_of(pose: Int) -> Figure { @poses.get(pose)?.figure else Figure {} 
 
 pub fn describe(stance: Stance) -> Text { "{name_of(stance.pose)}, facing {stance.facing.name}" }
 
-// This tab may not have heard of another's latest save, so every change starts from here.
-fn newest() -> Sketchbook {
-  @saved.read_again()
-  if @saved.is_unreadable and Storage.get(:unsent, "sketchbook") is some(text) {
-    set_aside.make_latest(text)
-    @has_set_aside = set_aside.has_any()
-  }
-
-  @book
-}
-
 data Changed<R> { answer: R, cost: Cost }
 
 // Every change is made through this. One that can cut the trail or cost her a beat then passes its
@@ -101,28 +39,23 @@ fn change<R: Owned>(make_change: pure fn(edit Sketchbook) -> R) -> ignorable Cha
   before = newest()
 
   // The cost is counted inside the change, so that none of it is another tab's doing.
-  changed = @saved.change(it => {
+  changed = saving.save_change(it => {
     earlier = copy it.trail
     answer = make_change(edit it)
     Changed { answer, cost: it.cost_since(earlier) }
   })
 
-  if @book != before { @history.record(before) }
+  if @book != before { history.record(before) }
   changed
 }
 
 pub fn undo_change() {
-  var restored = newest()
-  if @history.undo(edit restored) { restore(restored) }
+  if history.back_from(newest()) is some(book) { saving.restore(book) }
 }
 
 pub fn redo_change() {
-  var restored = newest()
-  if @history.redo(edit restored) { restore(restored) }
+  if history.forward_from(newest()) is some(book) { saving.restore(book) }
 }
-
-// The slot's `set` would overwrite what another tab has saved since a save of this one's failed.
-fn restore(book: Sketchbook) { @saved.change(it => it = copy book) }
 
 // The beats are replaced too, so there's nothing to say of them.
 pub fn replace_book(book: Sketchbook) { change(it => it = copy book) }

@@ -1,28 +1,28 @@
 // What the page says after a change to the sketchbook. What it cost her shouldn't go unnoticed, so
 // that's a warning, and stays for longer.
 import widgets/toasts
-import ./rules/sketchbook { Cost }
-import ./rules/trail { Trail }
+import ../rules/sketchbook { Cost }
+import ../rules/trail { Trail }
 
 // She can see what she did to the trail, but not what that did to her beats.
-pub fn changed_trail(cost: Cost) {
+internal fn changed_trail(cost: Cost) {
   if cost.missed_beats > 0 { warn(now_missed(cost)) }
 }
 
-pub fn held_until(pose_name: Str, frame: Int, cost: Cost) {
+internal fn held_until(pose_name: Str, frame: Int, cost: Cost) {
   clips = cost.lost_clips.with_noun("clip", "clips")
   tell("Took out {clips}, and held {pose_name} until frame {frame}.", cost)
 }
 
-pub fn saved_clip(name: Str, cost: Cost, trail: Trail) {
+internal fn saved_clip(name: Str, cost: Cost, trail: Trail) {
   tell_of_any_cut("Saved {name}.", cost, trail)
 }
 
-pub fn deleted_clip(name: Str, cost: Cost, trail: Trail) {
+internal fn deleted_clip(name: Str, cost: Cost, trail: Trail) {
   tell_of_any_cut("Deleted {name}.", cost, trail)
 }
 
-pub fn deleted_pose(name: Str, clip_count: Int, beat_count: Int, cost: Cost, trail: Trail) {
+internal fn deleted_pose(name: Str, clip_count: Int, beat_count: Int, cost: Cost, trail: Trail) {
   var done = "Deleted {name}"
   done += if clip_count == 0 { "." } else { " and its {clip_count.with_noun("clip", "clips")}." }
   if beat_count > 0 {
@@ -33,7 +33,7 @@ pub fn deleted_pose(name: Str, clip_count: Int, beat_count: Int, cost: Cost, tra
 }
 
 // Another tab has changed the sketchbook since this route or hold was offered.
-pub fn no_longer_fits(offer: Str) {
+internal fn no_longer_fits(offer: Str) {
   toasts.show("Your sketchbook has changed, so that {offer} no longer fits.", kind: :warning)
 }
 

@@ -1,6 +1,6 @@
 // Plays the trail.
-import ./art/film
-import ./rules/trail { Trail }
+import ../art/film
+import ../rules/trail { Trail }
 import ./studio
 
 pub const frame_rates = [6, 12, 24]

@@ -1,6 +1,6 @@
 import json
 import test_tabs { BrowserTab, css, open_blank_tab, open_tab, wait }
-import ./rules/samples
+import ../rules/samples
 
 with test_tabs
 
@@ -28,8 +28,8 @@ fn load_with(tab: BrowserTab, saved: Str) {
 test "a sketchbook that was cut short is offered in the warning, and from then on in the menu" {
   tab = open_tab("/")
   tab.click("Go to Wave by Say hi")
-  saved = tab.stored(:unsent, "sketchbook") else panic("nothing was saved")
-  cut = saved.first_bytes(saved.size - 1)
+  whole = tab.stored(:unsent, "sketchbook") else panic("nothing was whole")
+  cut = whole.first_bytes(whole.size - 1)
   load_with(tab, cut)
   expect download(tab, in_warning) == cut and offered_in_menu(tab) == cut
   tab.click("Go to Crouch by Duck")

@@ -1,7 +1,8 @@
 import json
 import test_tabs { BrowserTab, css, open_tab, wait }
-import ./rules/fixtures { clip, trail_of }
-import ./views/steps { open_beats, statuses, strip, type_hold }
+import ../rules/fixtures { clip, trail_of }
+import ../rules/samples
+import ../views/steps { open_beats, statuses, strip, type_hold }
 
 with test_tabs
 
