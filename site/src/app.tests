@@ -1,10 +1,12 @@
 import json
-import test_tabs { css, open_blank_tab, open_tab, wait }
+import test_tabs { css, open_tab, wait }
 import ./rules/clips { Clip }
 import ./rules/fixtures { clip, right }
 import ./rules/samples
 import ./rules/sketchbook { Pose }
-import ./views/steps
+import ./views/steps {
+  open_after_earlier_version, open_with, reload_with, storage_key, stored_text,
+}
 
 with test_tabs
 
@@ -74,21 +76,12 @@ test "two tabs take turns on one trail, and neither can undo the other's work" {
 test "a saved sketchbook that breaks a rule is set aside, and not lost" {
   tab = open_tab("/")
   tab.click("Go to Wave by Say hi")
-  saved = tab.stored(:unsent, "sketchbook") else panic("nothing was saved")
-  broken = saved.replace(`"is_mirrored":false`, `"is_mirrored":true`)
-  tab.store(:unsent, "sketchbook", broken)
-  tab.reload()
+  broken = stored_text(tab).replace(`"is_mirrored":false`, `"is_mirrored":true`)
+  reload_with(tab, broken)
   expect tab.has_text(css(".alert"), "couldn't be read")
     and tab.texts(total) == ["37 frames · 3.1 s"]
   tab.click("Clear")
   expect tab.stored(:unsent, "sketchbook.unread") == broken
-}
-
-fn open_after_earlier_version(saved: Str) -> test_tabs.BrowserTab {
-  tab = open_blank_tab()
-  tab.store(:local, "sketchbook", saved)
-  tab.visit("/")
-  tab
 }
 
 test "a sketchbook that an earlier version saved is carried on with" {
@@ -103,7 +96,7 @@ test "what an earlier version saved is left alone if it can't be read" {
   tab = open_after_earlier_version("[1, 2]")
   expect tab.has_text(css(".alert"), "couldn't be read")
   tab.click("Clear")
-  expect tab.count(css(".alert")) == 0 and tab.stored(:local, "sketchbook") == "[1, 2]"
+  expect tab.count(css(".alert")) == 0 and tab.stored(:local, storage_key) == "[1, 2]"
 }
 
 test "the page goes on working when the browser has no room to save" {
@@ -169,9 +162,7 @@ fn open_large_sketchbook(size: Int) -> test_tabs.BrowserTab {
     book.put_clip(Clip { ..link, can_reverse: true, can_mirror: true })
   }
 
-  tab = open_tab("/")
-  tab.store(:unsent, "sketchbook", json.encode(book))
-  tab
+  open_with(book)
 }
 
 test "a hundred poses can be browsed, and routed for a whole minute" {

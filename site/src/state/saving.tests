@@ -1,6 +1,6 @@
-import json
-import test_tabs { BrowserTab, css, open_blank_tab, open_tab, wait }
+import test_tabs { BrowserTab, css, open_tab, wait }
 import ../rules/samples
+import ../views/steps { open_after_earlier_version, reload_with, save_elsewhere, stored_text }
 
 with test_tabs
 
@@ -20,17 +20,12 @@ fn offered_in_menu(tab: BrowserTab) -> Text? {
   none
 }
 
-fn load_with(tab: BrowserTab, saved: Str) {
-  tab.store(:unsent, "sketchbook", saved)
-  tab.reload()
-}
-
 test "a sketchbook that was cut short is offered in the warning, and from then on in the menu" {
   tab = open_tab("/")
   tab.click("Go to Wave by Say hi")
-  whole = tab.stored(:unsent, "sketchbook") else panic("nothing was whole")
+  whole = stored_text(tab)
   cut = whole.first_bytes(whole.size - 1)
-  load_with(tab, cut)
+  reload_with(tab, cut)
   expect download(tab, in_warning) == cut and offered_in_menu(tab) == cut
   tab.click("Go to Crouch by Duck")
   expect not tab.is_visible(in_warning) and offered_in_menu(tab) == cut
@@ -51,7 +46,7 @@ test "the latest is offered, whatever it holds, and even if it was kept once bef
   set_time_limit(2m)
   tab = open_tab("/")
   for text in ["first", "", " Plié 💃\r\n", "first", "first", "last"] {
-    load_with(tab, text)
+    reload_with(tab, text)
     expect download(tab, in_warning) == text and offered_in_menu(tab) == text
     tab.click("Clear")
     tab.reload()
@@ -71,21 +66,19 @@ test "the eleventh that was kept is later than the ninth" {
 }
 
 test "what an earlier version saved or kept is offered, until there's a later one" {
-  tab = open_blank_tab()
-  tab.store(:local, each("sketchbook", "sketchbook.unread"), "earlier")
-  tab.visit("/")
+  tab = open_after_earlier_version("earlier", key: each("sketchbook", "sketchbook.unread"))
   expect offered_in_menu(tab) == "earlier"
   tab.click("Clear")
   tab.reload()
   expect offered_in_menu(tab) == "earlier"
-  load_with(tab, "later")
+  reload_with(tab, "later")
   tab.click("Clear")
   expect offered_in_menu(tab) == "later"
 }
 
 test "it's offered while there's no room to copy it, and after Undo has saved over it" {
   tab = open_tab("/")
-  load_with(tab, "broken")
+  reload_with(tab, "broken")
   tab.set_storage_full(true)
   tab.click("Clear")
   expect download(tab, in_warning) == "broken" and offered_in_menu(tab) == "broken"
@@ -96,7 +89,7 @@ test "it's offered while there's no room to copy it, and after Undo has saved ov
 
 test "a tab goes on offering it after another has saved over it" {
   (first, second) = (open_tab("/"), open_tab("/"))
-  load_with(first, "broken")
+  reload_with(first, "broken")
   first.click("Clear")
   wait(100ms)
   expect not second.is_visible(in_warning) and offered_in_menu(second) == "broken"
@@ -104,8 +97,8 @@ test "a tab goes on offering it after another has saved over it" {
 
 test "a tab that's behind doesn't download the good sketchbook that has taken its place" {
   tab = open_tab("/")
-  load_with(tab, "broken")
+  reload_with(tab, "broken")
   tab.store(:unsent, "sketchbook.unread", "broken", is_heard: false)
-  tab.store(:unsent, "sketchbook", json.encode(samples.blank()), is_heard: false)
+  save_elsewhere(tab, samples.blank())
   expect download(tab, in_warning) == "broken" and offered_in_menu(tab) == "broken"
 }

@@ -1,20 +1,10 @@
 import json
-import test_tabs { BrowserTab, css, open_tab, wait }
+import test_tabs { BrowserTab, css, open_tab }
 import ../rules/fixtures { clip, trail_of }
 import ../rules/samples
-import ../views/steps { open_beats, statuses, strip, type_hold }
+import ../views/steps { open_beats, open_with, save_elsewhere, statuses, stored, strip, type_hold }
 
 with test_tabs
-
-fn stored(tab: BrowserTab) -> Sketchbook {
-  json.decode<Sketchbook>(tab.stored(:unsent, "sketchbook") else return samples.example())
-}
-
-// A tab that's busy or asleep may not have heard of another's save by the time that she acts.
-fn save_elsewhere(tab: BrowserTab, theirs: Sketchbook, is_heard: Bool = false) {
-  tab.store(:unsent, "sketchbook", json.encode(theirs), is_heard: is_heard)
-  wait(100ms)
-}
 
 fn with_bow(take theirs: Sketchbook) -> Sketchbook {
   theirs.add_pose("Bow", Figure {}, 99)
@@ -162,9 +152,7 @@ fn edit_clip(tab: BrowserTab, name: Str, field: Str, typed: Str) {
   for target in ["Save clip", "Animate"] { tab.click(target) }
 }
 
-fn open_three_hits() -> BrowserTab {
-  open_beats([("Wave", 6), ("Run", 18), ("Hero landing", 30)], is_cleared: false)
-}
+fn open_three_hits() -> BrowserTab { open_beats([("Wave", 6), ("Run", 18), ("Hero landing", 30)]) }
 
 test "retiming a clip says how many beats are now missed, if any are" {
   tab = open_three_hits()
@@ -250,8 +238,7 @@ test "whatever she changes, the page tells once of just the beats that went from
     expect before.save_beat(none, Beat { frame, pose }) is none
   }
 
-  tab = open_tab("/")
-  save_elsewhere(tab, before, is_heard: true)
+  tab = open_with(before)
   tab.click("Beats")
   make(tab, kind)
   after = stored(tab)
@@ -284,7 +271,7 @@ test "a beat that another tab has cost her isn't counted, though this one hadn't
 }
 
 test "deleting the trail's first pose starts it afresh, and one Undo brings everything back" {
-  tab = open_beats([("Wave", 6), ("Stand", 11), ("Run", 18)], is_cleared: false)
+  tab = open_beats([("Wave", 6), ("Stand", 11), ("Run", 18)])
   badge = css(".planners [role=tab] .badge")
   expect tab.texts(badge) == ["3"]
   for target in ["Poses", "Delete Stand", "Animate"] { tab.click(target) }

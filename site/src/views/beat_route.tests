@@ -1,7 +1,8 @@
-import json
-import test_tabs { BrowserTab, css, wait }
-import ../rules/sketchbook { Sketchbook }
-import ./steps { add_beat, listed_beats, open_beats, route_in, statuses, strip, type_hold }
+import test_tabs { BrowserTab, css }
+import ./steps {
+  add_beat, listed_beats, open_beats, open_beats_after_clear, route_in, save_elsewhere, statuses,
+  stored, strip, type_hold,
+}
 
 with test_tabs
 
@@ -19,7 +20,7 @@ fn change_beat(tab: BrowserTab, name: Str, field: Str, typed: Str) {
 
 test "however it's shuffled, a route holds the least, and then hits every beat" {
   set_time_limit(2m)
-  tab = open_beats([("High kick", 24), ("Hero landing", 48), ("Wave", 72)])
+  tab = open_beats_after_clear([("High kick", 24), ("Hero landing", 48), ("Wave", 72)])
   var seen = Set<List<Text>>()
   for _ in 0..8 {
     tab.click("Shuffle the beats' route")
@@ -42,7 +43,7 @@ test "however it's shuffled, a route holds the least, and then hits every beat" 
 }
 
 test "a later beat changes the way to an earlier one" {
-  tab = open_beats([("Crouch", 7)])
+  tab = open_beats_after_clear([("Crouch", 7)])
   expect route(tab) == ["Turn", "Duck (mirrored)"]
   expect tab.texts(verdict) == ["It holds no frames in all, and ends on frame 7."]
   add_beat(tab, "Wave", 15)
@@ -55,13 +56,13 @@ test "a later beat changes the way to an earlier one" {
 }
 
 test "a route keeps to a beat's facing" {
-  tab = open_beats([("Crouch", 7)])
+  tab = open_beats_after_clear([("Crouch", 7)])
   change_beat(tab, "Crouch on 7", "Facing on the beat", "right")
   expect route(tab) == ["Hold Stand for 3", "Duck"]
 }
 
 test "a pose that can't be held is held only by hand" {
-  tab = open_beats([("Run", 9)])
+  tab = open_beats_after_clear([("Run", 9)])
   expect route(tab) == ["Hold Stand for 1", "Step off", "Speed up"]
   for target in ["Poses", "Edit Stand", "Can be held", "Save pose", "Animate"] { tab.click(target) }
   expect tab.texts(verdict) == ["There's no route. Run on 9 can't be hit."]
@@ -73,7 +74,7 @@ test "a pose that can't be held is held only by hand" {
 }
 
 test "the first beat that can't be hit is named, with the frames that would do" {
-  tab = open_beats([("High kick", 6), ("Wave", 12), ("Stand", 24)])
+  tab = open_beats_after_clear([("High kick", 6), ("Wave", 12), ("Stand", 24)])
   expect tab.texts(verdict)
     == ["There's no route. Wave on 12 can't be hit together with the beats before it."]
   expect tab.texts(offers) == ["Move it to frame 15"]
@@ -87,7 +88,7 @@ test "the first beat that can't be hit is named, with the frames that would do" 
 }
 
 test "a frame is offered only between the beats on either side" {
-  tab = open_beats([("High kick", 6), ("Wave", 12), ("Stand", 15)])
+  tab = open_beats_after_clear([("High kick", 6), ("Wave", 12), ("Stand", 15)])
   expect tab.has_text(verdict, "No frame from 7 to 14 would do.") and tab.count(offers) == 0
   add_beat(tab, "Run", 7)
   add_beat(tab, "Run", 8)
@@ -95,7 +96,7 @@ test "a frame is offered only between the beats on either side" {
 }
 
 test "a route goes on from a held drawing, and one Undo brings back a pose with its beat" {
-  tab = open_beats([("Run", 18), ("Hero landing", 31), ("Wave", 48)], is_cleared: false)
+  tab = open_beats([("Run", 18), ("Hero landing", 31), ("Wave", 48)])
   type_hold(tab, "Stand", 37, "4")
   expect strip(tab).ends_with("30, 37–41") and route(tab) == ["Hold Stand for 2", "Say hi"]
   tab.click(add_to_trail)
@@ -109,11 +110,10 @@ test "a route goes on from a held drawing, and one Undo brings back a pose with 
 }
 
 test "a route isn't added if it would miss, after a change that this tab hadn't heard of" {
-  tab = open_beats([("Run", 9)])
-  var theirs = json.decode<Sketchbook>(tab.stored(:unsent, "sketchbook") else "")
+  tab = open_beats_after_clear([("Run", 9)])
+  var theirs = stored(tab)
   theirs.set_hold(0, 1)
-  tab.store(:unsent, "sketchbook", json.encode(theirs), is_heard: false)
-  wait(100ms)
+  save_elsewhere(tab, theirs)
   tab.click(add_to_trail)
   expect tab.is_visible("Your sketchbook has changed, so that route no longer fits.")
   expect strip(tab) == "1–2" and route(tab) == ["Step off", "Speed up"]
@@ -121,6 +121,6 @@ test "a route isn't added if it would miss, after a change that this tab hadn't 
 
 test "clicking and typing at random among the beats never breaks the page" {
   set_time_limit(3m)
-  tab = open_beats([("High kick", 6), ("Wave", 12), ("Stand", 24)])
+  tab = open_beats_after_clear([("High kick", 6), ("Wave", 12), ("Stand", 24)])
   tab.run_random_steps(60)
 }

@@ -1,13 +1,15 @@
-import json
-import test_tabs { css, open_tab, role, wait }
+import test_tabs { css, role, wait }
 import ../rules/samples
 import ../rules/sketchbook { Pose }
-import ./steps { add_beat, listed_beats, open_beats, statuses, strip, type_hold }
+import ./steps {
+  add_beat, listed_beats, open_beats, open_beats_after_clear, open_with, save_elsewhere, statuses,
+  type_hold,
+}
 
 with test_tabs
 
 test "beats are listed in frame order, and each says how the trail meets it" {
-  tab = open_beats([("Wave", 48), ("Run", 18), ("Hero landing", 31)], is_cleared: false)
+  tab = open_beats([("Wave", 48), ("Run", 18), ("Hero landing", 31)])
   expect listed_beats(tab)
     == ["18 Run, either way", "31 Hero landing, either way", "48 Wave, either way"]
   expect statuses(tab) == ["Hit", "Missed", "Ahead"]
@@ -22,7 +24,7 @@ test "beats are listed in frame order, and each says how the trail meets it" {
 }
 
 test "a beat can be changed and removed, which Undo and a reload both cover" {
-  tab = open_beats([("Run", 18), ("Wave", 48)], is_cleared: false)
+  tab = open_beats([("Run", 18), ("Wave", 48)])
   tab.click("Change Run on 18")
   tab.type("Facing on the beat", "left")
   tab.click("Save beat")
@@ -40,7 +42,7 @@ test "a beat can be changed and removed, which Undo and a reload both cover" {
 }
 
 test "a second beat on a frame is refused, whether it's added or moved there" {
-  tab = open_beats([("Crouch", 7), ("Wave", 15), ("Sit", 7)])
+  tab = open_beats_after_clear([("Crouch", 7), ("Wave", 15), ("Sit", 7)])
   expect tab.texts(role(:alert)) == ["There's already a beat on frame 7."]
   tab.click("Change Wave on 15")
   tab.type("On frame", "7")
@@ -52,7 +54,7 @@ test "a second beat on a frame is refused, whether it's added or moved there" {
 }
 
 test "a beat's frame is from 2 to 1,440" {
-  tab = open_beats([("Run", 2), ("Run", 1440)])
+  tab = open_beats_after_clear([("Run", 2), ("Run", 1440)])
   for typed in ["", "1", "1441", "-7", "2.5", "soon"] {
     tab.type("On frame", typed)
     tab.click("Add beat")
@@ -63,7 +65,7 @@ test "a beat's frame is from 2 to 1,440" {
 }
 
 test "the keys add one beat after another, and change one" {
-  tab = open_beats([])
+  tab = open_beats_after_clear([])
   for frame in ["9", "20"] {
     tab.type("On frame", frame)
     tab.press("enter")
@@ -78,7 +80,7 @@ test "the keys add one beat after another, and change one" {
 }
 
 test "deleting a pose removes its beats, and says so" {
-  tab = open_beats([("Run", 18), ("Nap", 30), ("Nap", 40)])
+  tab = open_beats_after_clear([("Run", 18), ("Nap", 30), ("Nap", 40)])
   for target in ["Change Nap on 30", "Poses", "Delete Nap", "Animate"] { tab.click(target) }
   expect tab.is_visible("Deleted Nap and its 1 clip. Its 2 beats went too.")
   expect listed_beats(tab) == ["18 Run, either way"] and tab.is_visible("Add beat")
@@ -91,8 +93,7 @@ fn open_twenty_beats() -> test_tabs.BrowserTab {
     expect book.save_beat(none, Beat { frame: 72 * i, pose: [6, 5, 2][i % 3] }) is none
   }
 
-  tab = open_tab("/")
-  tab.store(:unsent, "sketchbook", json.encode(book))
+  tab = open_with(book)
   tab.click("Beats")
   tab
 }
@@ -131,18 +132,17 @@ test "the Tab key gets to the last of twenty beats" {
 }
 
 test "two tabs can't both put a beat on one frame, even if one hasn't heard of the other's" {
-  tab = open_beats([])
+  tab = open_beats_after_clear([])
   var theirs = samples.example()
   expect theirs.save_beat(none, Beat { frame: 7, pose: 3 }) is none
-  tab.store(:unsent, "sketchbook", json.encode(theirs), is_heard: false)
-  wait(100ms)
+  save_elsewhere(tab, theirs)
   add_beat(tab, "Wave", 7)
   expect tab.texts(role(:alert)) == ["There's already a beat on frame 7."]
   expect listed_beats(tab) == ["7 Crouch, either way"]
 }
 
 test "a beat's frame may have a comma that marks the thousands, and no other" {
-  tab = open_beats([])
+  tab = open_beats_after_clear([])
   for typed in ["1,441", "1,44", "14,40", "4,8", ",48", "1,440"] {
     tab.type("On frame", typed)
     tab.click("Add beat")

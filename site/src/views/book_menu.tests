@@ -84,14 +84,13 @@ test "an old file opens with its trail, no beats, and every pose ticked" {
 
 test "a sketchbook that the browser kept before there were holds opens the same way" {
   tab = open_tab("/")
-  tab.store(:unsent, "sketchbook", before_beats.utf8_lossy())
-  tab.reload()
+  steps.reload_with(tab, before_beats.utf8_lossy())
   expect steps.strip(tab) == "1, 6, 11, 15, 18, 30, 37" and steps.unticked_poses(tab) == []
 }
 
 test "a file keeps the holds, the beats and the ticks" {
   set_time_limit(2m)
-  tab = steps.open_beats([("Run", 18), ("Wave", 48)], is_cleared: false)
+  tab = steps.open_beats([("Run", 18), ("Wave", 48)])
   steps.type_hold(tab, "Wave", 6, "4")
   choose(tab, "Save a copy to a file")
   phone = open_tab("/", browser: "phone")

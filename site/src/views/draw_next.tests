@@ -1,9 +1,9 @@
-import json
 import test_tabs { css, open_tab, wait }
 import ../rules/clips { Clip }
 import ../rules/fixtures { clip, larger_sketchbook, left, right, suggested }
 import ../rules/samples
 import ../rules/sketchbook { Pose, Sketchbook }
+import ./steps { open_with }
 
 with test_tabs
 
@@ -27,8 +27,8 @@ fn open_advice_on(poses: [Int], drawn: [Clip]) -> test_tabs.BrowserTab {
   var book = Sketchbook(copies[0])
   for pose in copies { book.put_pose(pose) }
   for one in drawn { book.put_clip(one) }
-  tab = open_advice()
-  tab.store(:unsent, "sketchbook", json.encode(book))
+  tab = open_with(book)
+  tab.click("Draw next")
   tab
 }
 

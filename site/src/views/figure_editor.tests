@@ -1,24 +1,18 @@
-import json
 import random
-import test_tabs { BrowserTab, css, open_tab }
+import test_tabs { BrowserTab, css }
 import ../rules/samples
 import ../rules/sketchbook { Pose, Sketchbook }
+import ./steps { bend_of, open_with }
 
 with test_tabs
 
 const sheet = css(".sheet svg")
 const stand = samples.example().poses[0].figure
 
-fn open_editor(drawn: Figure) -> BrowserTab {
-  book = Sketchbook(Pose { id: 0, name: "Bow", figure: drawn })
-  tab = open_tab("/")
-  tab.store(:unsent, "sketchbook", json.encode(book))
+fn open_editor_on(drawn: Figure) -> BrowserTab {
+  tab = open_with(Sketchbook(Pose { id: 0, name: "Bow", figure: drawn }))
   for target in ["Poses", "Edit Bow"] { tab.click(target) }
   tab
-}
-
-fn bend_of(tab: BrowserTab, bone: Bone) -> Int {
-  tab.attribute(bone.tip, "aria-valuenow")?.to_int() else panic("a bend is a number")
 }
 
 fn drag_right(tab: BrowserTab, from: Point, pixels: F64) {
@@ -29,15 +23,15 @@ fn drag_right(tab: BrowserTab, from: Point, pixels: F64) {
 }
 
 test "the top, the middle and the bottom of the Shoulders dot all lean her forward" {
-  tab = open_editor(stand)
+  tab = open_editor_on(stand)
   for y in [-5.0, 0.0, 5.0] {
     drag_right(tab, stand.skeleton().tip(:spine) + Point { y }, 30.0)
-    expect -30 < bend_of(tab, :spine) < -15 and bend_of(tab, :neck) == 0
+    expect -30 < bend_of(tab, "Shoulders") < -15 and bend_of(tab, "Head") == 0
     tab.click("Reset")
   }
 
   drag_right(tab, stand.skeleton().tip(:neck), 30.0)
-  expect Bone.all.filter(bone => bend_of(tab, bone) != stand.bends[Int(bone)]) == [:neck]
+  expect Bone.all.filter(bone => bend_of(tab, bone.tip) != stand.bends[Int(bone)]) == [:neck]
 }
 
 fn joint_that(tab: BrowserTab, condition: Literal) -> Text? {
@@ -67,12 +61,12 @@ fn joint_taken(tab: BrowserTab, pointer: Pointer, from: Point, by: Point = Point
 test "a drag from the middle of any dot in the example turns that joint" {
   set_time_limit(5m)
   drawn = samples.example().poses[each(0..14)].figure
-  tab = open_editor(drawn)
+  tab = open_editor_on(drawn)
   for pointer in Pointer.all {
     for bone in Bone.all {
       sideways = figure.toward(drawn.skeleton().direction(bone) + 90.0, 15.0)
       expect joint_taken(tab, pointer, drawn.skeleton().tip(bone), by: sideways) == bone.tip
-      expect bend_of(tab, bone) != drawn.bends[Int(bone)]
+      expect bend_of(tab, bone.tip) != drawn.bends[Int(bone)]
       tab.click("Reset")
     }
   }
@@ -82,7 +76,7 @@ test "a press anywhere on a random figure's dots takes the joint whose middle is
   set_time_limit(5m)
   var dice = random.new(u64(each(0..10))), drawn = Figure {}
   for bone in Bone.all { drawn.turn(bone, dice.below(360)) }
-  tab = open_editor(drawn)
+  tab = open_editor_on(drawn)
   skeleton = drawn.skeleton()
   for press in 0..20 {
     (bone, pointer) = (Bone.all[press / 2], Pointer.all[press % 2])
@@ -97,7 +91,7 @@ test "a press anywhere on a random figure's dots takes the joint whose middle is
 }
 
 test "the near limb is taken when it lies on the far one" {
-  tab = open_editor(Figure {})
+  tab = open_editor_on(Figure {})
   for bone in [Bone.near_upper_arm, :near_forearm, :near_thigh, :near_shin] {
     for pointer in Pointer.all {
       expect joint_taken(tab, pointer, Figure {}.skeleton().tip(bone)) == bone.tip
@@ -106,7 +100,7 @@ test "the near limb is taken when it lies on the far one" {
 }
 
 test "a dot is caught from just outside it, and blank paper, the floor and a shin take nothing" {
-  tab = open_editor(stand)
+  tab = open_editor_on(stand)
   for pointer in Pointer.all {
     reach = if pointer == :finger { 14.0 } else { 11.0 }
     beside_hand = stand.skeleton().tip(:near_forearm) + Point { x: reach }
@@ -124,7 +118,7 @@ test "a dot is caught from just outside it, and blank paper, the floor and a shi
 test "the joint that a press takes is the one that lights up, and that the keys then turn" {
   lit = css(".sheet svg:has(.joint:hover) .nearest")
   shoulders = stand.skeleton().tip(:spine) + Point { y: -3.0 }
-  tab = open_editor(stand)
+  tab = open_editor_on(stand)
   tab.point_at(sheet, shoulders.x, shoulders.y)
   expect tab.name_of(lit) == "Shoulders"
   tab.point_at(sheet, 90.0, -90.0)
@@ -134,5 +128,5 @@ test "the joint that a press takes is the one that lights up, and that the keys 
   expect joint_taken(tab, each(Pointer.all), shoulders) == "Shoulders"
   expect joint_that(tab, ":focus-visible") is none
   tab.press("left")
-  expect bend_of(tab, :spine) == -5 and bend_of(tab, :neck) == 0
+  expect bend_of(tab, "Shoulders") == -5 and bend_of(tab, "Head") == 0
 }

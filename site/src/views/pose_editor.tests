@@ -1,69 +1,65 @@
 import test_tabs { css, open_tab, wait }
 import ../art/figure { Bone }
-import ./steps
+import ./steps { bend_of }
 
 with test_tabs
 
 const joints = css(".sheet svg")
 
-fn open_editor(button: Str) -> test_tabs.BrowserTab {
+fn open_poses_and_click(button: Str) -> test_tabs.BrowserTab {
   tab = open_tab("/")
   tab.click("Poses")
   tab.click(button)
   tab
 }
 
-fn bend_of(tab: test_tabs.BrowserTab, joint: Str) -> Text {
-  tab.attribute(joint, "aria-valuenow") else "missing"
-}
-
 test "a dragged elbow follows the pointer until it's let go, and the pose is saved" {
-  tab = open_editor("New pose")
+  tab = open_poses_and_click("New pose")
   tab.hover("Near elbow")
   tab.pointer_down()
   tab.point_at(joints, 100.0, -50.0)
   tab.pointer_up()
   tab.point_at(joints, 0.0, -110.0)
-  expect bend_of(tab, "Near elbow") == "90"
+  expect bend_of(tab, "Near elbow") == 90
   tab.type("Name", " Point ")
   tab.click("Save pose")
   tab.reload()
   tab.click("Poses")
   tab.click("Edit Point")
-  expect bend_of(tab, "Near elbow") == "90"
+  expect bend_of(tab, "Near elbow") == 90
 }
 
 test "the arrow keys turn a joint, which can be swapped to the far side and reset" {
-  tab = open_editor("Edit Stand")
+  tab = open_poses_and_click("Edit Stand")
   tab.press_in("Near knee", "right")
-  expect bend_of(tab, "Near knee") == "15" and bend_of(tab, "Far knee") == "-9"
+  expect bend_of(tab, "Near knee") == 15 and bend_of(tab, "Far knee") == -9
   tab.click("Swap near and far limbs")
-  expect bend_of(tab, "Near knee") == "-9" and bend_of(tab, "Far knee") == "15"
+  expect bend_of(tab, "Near knee") == -9 and bend_of(tab, "Far knee") == 15
   tab.click("Reset")
-  expect bend_of(tab, "Near knee") == "10"
+  expect bend_of(tab, "Near knee") == 10
 }
 
 test "the keys can straighten a back that's 6 degrees off, as the pointer can" {
-  tab = open_editor("Edit Stride")
-  expect bend_of(tab, "Shoulders") == "-6"
+  tab = open_poses_and_click("Edit Stride")
+  expect bend_of(tab, "Shoulders") == -6
   tab.press_in("Shoulders", "right")
   tab.press("shift+right")
-  expect bend_of(tab, "Shoulders") == "0"
+  expect bend_of(tab, "Shoulders") == 0
 }
 
 test "the keys turn every joint by a single degree either way, so they reach any angle" {
-  tab = open_editor("Edit Stand")
+  tab = open_poses_and_click("Edit Stand")
   for bone in Bone.all {
     for (key, turn) in [("right", 1), ("up", 1), ("left", -1), ("down", -1)] {
-      before = bend_of(tab, bone.tip).to_int() else panic("a bend is a number")
+      before = bend_of(tab, bone.tip)
       tab.press_in(bone.tip, "shift+{key}")
-      expect bend_of(tab, bone.tip) == "{before + turn}"
+      expect bend_of(tab, bone.tip) == before + turn
     }
   }
 }
 
 test "a pose needs a name of its own" {
-  tab = open_editor("Trace a new pose from Wave")
+  tab = open_poses_and_click("Trace a new pose from Wave")
   tab.click("Save pose")
   expect tab.is_visible("Give the pose a name.")
   tab.type("Name", "high KICK ")
@@ -75,7 +71,7 @@ test "a pose needs a name of its own" {
 }
 
 test "Escape asks before it throws away work, and not otherwise" {
-  tab = open_editor("Edit Sit")
+  tab = open_poses_and_click("Edit Sit")
   tab.press("escape")
   expect not tab.is_visible("Save pose")
   tab.click("Edit Sit")
@@ -89,7 +85,7 @@ test "Escape asks before it throws away work, and not otherwise" {
 }
 
 test "a redrawn pose changes the animation, and keeps the trail" {
-  tab = open_editor("Edit Stand")
+  tab = open_poses_and_click("Edit Stand")
   tab.type("Off the ground", "40")
   tab.click("Save pose")
   tab.click("Animate")
@@ -98,7 +94,7 @@ test "a redrawn pose changes the animation, and keeps the trail" {
 }
 
 test "deleting a pose takes its clips, says that the trail was cut, and can be undone" {
-  tab = open_editor("Delete Run")
+  tab = open_poses_and_click("Delete Run")
   expect tab.is_visible(
     "Deleted Run and its 5 clips. Your trail no longer joined up, so it now stops at frame 15."
   )
@@ -107,13 +103,13 @@ test "deleting a pose takes its clips, says that the trail was cut, and can be u
 }
 
 test "a trail can start at any pose" {
-  tab = open_editor("Start a new trail at Disco up")
+  tab = open_poses_and_click("Start a new trail at Disco up")
   expect tab.is_visible("You're at Disco up, facing right") and tab.count(css(".beyond")) == 0
 }
 
 test "a pose that's being edited doesn't replace one that another tab has drawn in its place" {
-  tab = open_editor("Edit Disco down")
-  other = open_editor("Delete Disco down")
+  tab = open_poses_and_click("Edit Disco down")
+  other = open_poses_and_click("Delete Disco down")
   other.click("New pose")
   other.type("Name", "Bow")
   other.click("Save pose")
@@ -123,8 +119,8 @@ test "a pose that's being edited doesn't replace one that another tab has drawn 
 }
 
 test "two tabs that redraw one pose keep both drawings" {
-  tab = open_editor("Edit Sit")
-  other = open_editor("Edit Sit")
+  tab = open_poses_and_click("Edit Sit")
+  other = open_poses_and_click("Edit Sit")
   other.type("Off the ground", "40")
   other.click("Save pose")
   wait(100ms)
@@ -137,14 +133,14 @@ test "two tabs that redraw one pose keep both drawings" {
 }
 
 test "the example can hold all its poses but three, and a new pose starts ticked" {
-  tab = open_editor("Trace a new pose from Run")
+  tab = open_poses_and_click("Trace a new pose from Run")
   expect tab.is_checked("Can be held")
   tab.click("Cancel")
   expect steps.unticked_poses(tab) == ["Stride", "Run", "Jump"]
 }
 
 test "the tick is saved with its pose, and Undo covers it" {
-  tab = open_editor("New pose")
+  tab = open_poses_and_click("New pose")
   tab.type("Name", "Bow")
   for target in ["Can be held", "Save pose", "Edit Run", "Can be held", "Save pose"] {
     tab.click(target)
@@ -157,7 +153,7 @@ test "the tick is saved with its pose, and Undo covers it" {
 }
 
 test "Escape asks before it throws away a changed tick" {
-  tab = open_editor("Edit Stand")
+  tab = open_poses_and_click("Edit Stand")
   tab.click("Can be held")
   tab.press("escape")
   expect tab.is_visible("Throw away your changes?")

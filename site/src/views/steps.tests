@@ -1,5 +1,46 @@
 // Steps that several files of page tests share.
-import test_tabs { BrowserTab, css }
+import json
+import test_tabs { BrowserTab, css, wait }
+import ../rules/samples
+import ../rules/sketchbook { Sketchbook }
+
+// It's spelled apart from the page's own, since changing that would lose what people have saved.
+pub const storage_key = "sketchbook"
+
+pub fn stored_text(tab: BrowserTab) -> Text {
+  tab.stored(:unsent, storage_key) else panic("nothing was saved")
+}
+
+// Until her first change nothing is stored, and she has the example.
+pub fn stored(tab: BrowserTab) -> Sketchbook {
+  json.decode<Sketchbook>(tab.stored(:unsent, storage_key) else return samples.example())
+}
+
+// Loads the page again, with this text as the saved sketchbook.
+pub fn reload_with(tab: BrowserTab, text: Str) {
+  tab.store(:unsent, storage_key, text)
+  tab.reload()
+}
+
+// A tab that's busy or asleep may not have heard of another's save by the time that she acts.
+pub fn save_elsewhere(tab: BrowserTab, theirs: Sketchbook, is_heard: Bool = false) {
+  tab.store(:unsent, storage_key, json.encode(theirs), is_heard: is_heard)
+  wait(100ms)
+}
+
+pub fn open_with(book: Sketchbook) -> BrowserTab {
+  tab = test_tabs.open_tab("/")
+  save_elsewhere(tab, book, is_heard: true)
+  tab
+}
+
+// Opens the page in a browser where an earlier version of it left this text under this key.
+pub fn open_after_earlier_version(text: Str, key: Str = storage_key) -> BrowserTab {
+  tab = test_tabs.open_blank_tab()
+  tab.store(:local, key, text)
+  tab.visit("/")
+  tab
+}
 
 pub fn type_hold(tab: BrowserTab, pose: Str, frame: Int, typed: Str) {
   tab.type("Extra frames to hold {pose} on frame {frame}", typed)
@@ -14,6 +55,10 @@ pub fn open_with_holds() -> BrowserTab {
   type_hold(tab, "Wave", 6, "4")
   type_hold(tab, "Hero landing", 34, "6")
   tab
+}
+
+pub fn bend_of(tab: BrowserTab, joint: Str) -> Int {
+  tab.attribute(joint, "aria-valuenow")?.to_int() else panic("a bend is a number")
 }
 
 // Opens each pose, and lists those that can't be held.
@@ -33,12 +78,22 @@ pub fn add_beat(tab: BrowserTab, pose: Str, frame: Int) {
   tab.click("Add beat")
 }
 
-// The example's Beats, with these added to face either way.
-pub fn open_beats(wanted: [(Str, Int)], is_cleared: Bool = true) -> BrowserTab {
-  tab = test_tabs.open_tab("/")
-  if is_cleared { tab.click("Clear") }
+// Goes to Beats, and adds these to face either way.
+fn add_beats(tab: BrowserTab, wanted: [(Str, Int)]) {
   tab.click("Beats")
   for (pose, frame) in wanted { add_beat(tab, pose, frame) }
+}
+
+pub fn open_beats(wanted: [(Str, Int)]) -> BrowserTab {
+  tab = test_tabs.open_tab("/")
+  add_beats(tab, wanted)
+  tab
+}
+
+pub fn open_beats_after_clear(wanted: [(Str, Int)]) -> BrowserTab {
+  tab = test_tabs.open_tab("/")
+  tab.click("Clear")
+  add_beats(tab, wanted)
   tab
 }
 

@@ -199,7 +199,7 @@ test "holding until a frame takes in the holds on the way, and can be typed over
 
 test "holding until a frame says how many beats are now missed" {
   wanted = [("Wave", 6), ("Stand", 11), ("Run", 18), ("Run", 20), ("Wave", 48)]
-  tab = open_beats(wanted, is_cleared: false)
+  tab = open_beats(wanted)
   expect statuses(tab) == ["Hit", "Hit", "Hit", "Missed", "Ahead"]
   tab.click("Hold until frame 11")
   expect statuses(tab) == ["Missed", "Missed", "Hit", "Missed", "Ahead"]
