@@ -1,7 +1,9 @@
 import ../rules/clips { Motion, Spin, all_moves }
-import ../rules/fixtures { as_drawn, clip, left, right }
+import ../rules/fixtures { as_drawn, clip, example_id, example_pose, left, right, trail_of }
 import ../rules/samples
 import ./figure { Bone, Figure }
+
+const stand = right(example_id("Stand"))
 
 fn looks_like(a: Drawing, b: Drawing) -> Bool {
   (ours, theirs) = (points_of(a), points_of(b))
@@ -10,12 +12,6 @@ fn looks_like(a: Drawing, b: Drawing) -> Bool {
 
 fn points_of(drawn: Drawing) -> List<Point> {
   (drawn.far + drawn.near).flat_map(stroke => copy stroke) + [drawn.head, drawn.eye]
-}
-
-fn film_of(move: Move, poses: Map<Int, Pose>) -> List<Frame> {
-  var trail = Trail(move.start())
-  trail.add(move)
-  frames_of(trail, poses)
 }
 
 test "every way to play a clip starts and ends on its poses, and stays above the floor" (
@@ -32,7 +28,7 @@ test "every way to play a clip starts and ends on its poses, and stays above the
       expect looks_like(drawing_at(move, step, poses), drawn)
     }
 
-    expect film_of(move, poses).all(frame => frame.drawing.bounds().bottom < 0.001)
+    expect frames_of(trail_of(move), poses).all(frame => frame.drawing.bounds().bottom < 0.001)
   }
 }
 
@@ -46,7 +42,7 @@ test "a reversed clip is its own frames backward, and a mirrored one is their re
   plain = clip(1, right(0), if turns { left(1) } else { right(1) }, 6)
   drawn = frames_of_clip(Clip { ..plain, motion }, poses).map(frame => copy frame.drawing)
   for move in all_moves([Clip { ..plain, motion, can_reverse: true, can_mirror: true }]) {
-    for at, frame in film_of(move, poses) {
+    for at, frame in frames_of(trail_of(move), poses) {
       original = points_of(drawn[if move.is_reversed { 5 - at } else { at }])
       for i, point in points_of(frame.drawing) {
         x = if move.is_mirrored { -original[i].x } else { original[i].x }
@@ -58,7 +54,7 @@ test "a reversed clip is its own frames backward, and a mirrored one is their re
 
 test "a clip travels the way that it faces, and back when it's reversed" {
   step = Clip {
-    ..clip(1, right(0), right(1), 4),
+    ..clip(1, stand, right(example_id("Stride")), 4),
     motion: Motion { travel: 30 },
     can_reverse: true,
     can_mirror: true,
@@ -66,17 +62,17 @@ test "a clip travels the way that it faces, and back when it's reversed" {
 
   poses = samples.example().poses
   paths = all_moves([step])
-    .map(move => film_of(move, poses).map(frame => frame.x.round().to_int_clamped()))
+    .map(move => frames_of(trail_of(move), poses).map(frame => frame.x.round().to_int_clamped()))
   expect paths == [[0, 10, 20, 30], [0, -10, -20, -30], [0, -10, -20, -30], [0, 10, 20, 30]]
 }
 
 test "the pose at a join is played once, and so is the one that closes a loop" {
   poses = samples.example().poses
-  var trail = Trail(right(0))
-  trail.add(as_drawn(clip(1, right(0), right(3), 3)))
+  crouching = right(example_id("Crouch"))
+  var trail = trail_of(as_drawn(clip(1, stand, crouching, 3)))
   expect cycle_length(trail) == 3
-  trail.add(as_drawn(clip(2, right(3), right(0), 4)))
-  crouch = posed(poses[3].figure)
+  trail.add(as_drawn(clip(2, crouching, stand, 4)))
+  crouch = posed(poses[crouching.pose].figure)
   expect frames_of(trail, poses).map(frame => looks_like(frame.drawing, crouch))
     == [false, false, true, false, false, false]
   expect cycle_length(trail) == 5
@@ -128,13 +124,13 @@ fn seen_turn(frames: [Frame], bone: Bone) -> Int {
 
 test "an arm turns just 5 degrees between poses that are 5 apart, however the clip is played" {
   (spin, circle) = each((Spin.no_spin, 0), (Spin.forward, 360))
-  var first = copy samples.example().poses[0].figure
+  var first = example_pose("Stand").figure
   for _ in 0..28 { first.turn(:near_upper_arm, -5) }
   var second = copy first
   second.turn(:near_upper_arm, -5)
   plain = Clip { ..clip(1, right(0), right(1), 9), motion: Motion { spin } }
   for move in all_moves([Clip { ..plain, can_reverse: true, can_mirror: true }]) {
-    frames = film_of(move, two_poses(first, second))
+    frames = frames_of(trail_of(move), two_poses(first, second))
     for count in 1..9 {
       expect seen_turn(frames[..count], :near_upper_arm).abs() <= 5
     }
@@ -146,8 +142,10 @@ test "an arm turns just 5 degrees between poses that are 5 apart, however the cl
 
 test "into Handstand, the far arm goes the short way from High kick, and the long way from Stand" {
   poses = samples.example().poses
-  expect seen_turn(frames_of_clip(clip(1, right(7), right(8), 9), poses), :far_upper_arm) == -67
-  expect seen_turn(frames_of_clip(clip(1, right(0), right(8), 9), poses), :far_upper_arm) == 224
+  for (name, turn) in [("High kick", -67), ("Stand", 224)] {
+    tip_up = clip(1, right(example_id(name)), right(example_id("Handstand")), 9)
+    expect seen_turn(frames_of_clip(tip_up, poses), :far_upper_arm) == turn
+  }
 }
 
 test "no joint turns more than 270 degrees, a somersault aside, and smaller turns aren't changed" (

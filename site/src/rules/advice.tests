@@ -1,8 +1,8 @@
 import ../art/figure { Figure }
 import ./clips { Clip, all_moves }
 import ./fixtures {
-  Sketch, clip, clips_of, four_poses, larger_sketchbook, left, plain_pairs, plain_reach, right,
-  stances_of, suggested,
+  Sketch, clip, clips_of, connections_of, four_poses, larger_sketchbook, left, plain_pairs,
+  plain_reach, right, stances_of, suggested,
 }
 
 // Poses with close ids look alike.
@@ -11,8 +11,6 @@ fn named(ids: [Int]) -> Map<Int, Pose> {
 }
 
 const poses = named(four_poses)
-
-fn connections_of(drawn: [Clip]) -> Connections { Connections(four_poses, all_moves(drawn)) }
 
 fn gain(drawn: [Clip], from: Stance, to: Stance) -> Int {
   plain_pairs(drawn + [suggested(from, to)]).size - plain_pairs(drawn).size

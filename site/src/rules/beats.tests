@@ -1,8 +1,8 @@
-import ./fixtures { clip, left, right, trail_of }
+import ./fixtures { as_drawn, clip, left, right, trail_of }
 
 test "a beat is hit only as a clip ends, in its pose and facing" {
   // It holds pose 1 until frame 3, and then pose 2 from frame 7 to 9.
-  var trail = trail_of(clip(1, right(1), left(2), 5))
+  var trail = trail_of(as_drawn(clip(1, right(1), left(2), 5)))
   trail.set_hold(0, 2)
   trail.set_hold(1, 2)
   statuses = [6, 7, 8, 9, 10].map(frame => Beat { frame, pose: 2 }.status(trail))

@@ -1,10 +1,8 @@
 import ./clips { Clip, all_moves }
 import ./fixtures {
-  Sketch, clip, clips_of, four_poses, larger_sketchbook, left, plain_pairs, plain_reach, plain_walk,
-  right, stances_of,
+  Sketch, clip, clips_of, connections_of, larger_sketchbook, left, plain_pairs, plain_reach,
+  plain_walk, right, stances_of,
 }
-
-fn connections_of(drawn: [Clip]) -> Connections { Connections(four_poses, all_moves(drawn)) }
 
 test "drawings aren't connected through a pose that's entered and left facing different ways" {
   known = connections_of([clip(1, right(1), right(2), 3), clip(2, left(2), left(3), 3)])

@@ -1,10 +1,20 @@
-// Small sets of clips for the rules' tests.
+// Poses, clips and plain models that several files of tests share.
 import random
-import ./clips { Clip, ClipFrames, Facing, Move, Stance }
+import ./clips { Clip, ClipFrames, Facing, Move, Stance, all_moves }
+import ./connections { Connections }
+import ./samples
+import ./sketchbook { Pose }
 import ./trail { Trail }
 
 pub fn right(pose: Int) -> Stance { Stance { pose, facing: :right } }
 pub fn left(pose: Int) -> Stance { Stance { pose, facing: :left } }
+
+pub fn example_pose(name: Str) -> Pose {
+  samples.example().poses.values().first_where(pose => pose.name == name)
+    else panic("the example has no such pose")
+}
+
+pub fn example_id(name: Str) -> Int { example_pose(name).id }
 
 pub fn clip(id: Int, from: Stance, to: Stance, frames: ClipFrames) -> Clip {
   Clip { id, name: "Clip {id}", from, to, frames }
@@ -17,11 +27,14 @@ pub fn suggested(from: Stance, to: Stance) -> Clip {
 
 pub fn as_drawn(played: Clip) -> Move { played.played() else panic("any clip plays as drawn") }
 
-pub fn trail_of(played: Clip) -> Trail {
-  var trail = Trail(played.from)
-  trail.add(as_drawn(played))
+pub fn trail_of(move: Move) -> Trail {
+  var trail = Trail(move.start())
+  trail.add(move)
   trail
 }
+
+// Out takes 5 frames and back takes 4, so each round trip adds 7.
+pub const shuttle = all_moves([clip(1, right(1), right(2), 5), clip(2, right(2), right(1), 4)])
 
 // A generated clip among four poses, which are few enough that clips often meet.
 pub type FewPoses = Int where 1 <= it <= 4
@@ -49,6 +62,8 @@ pub fn clips_of(sketches: [Sketch]) -> List<Clip> {
 }
 
 pub const four_poses: List<Int> = [1, 2, 3, 4]
+
+pub fn connections_of(drawn: [Clip]) -> Connections { Connections(four_poses, all_moves(drawn)) }
 
 // Five to twelve poses, whose ids have gaps and are in no order, with up to twice as many clips.
 pub fn larger_sketchbook(seed: u64) -> (List<Int>, List<Clip>) {

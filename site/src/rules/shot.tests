@@ -1,10 +1,7 @@
 import ./beats { Beat }
 import ./clips { Clip, all_moves }
-import ./fixtures { clip, left, plain_ways, right }
+import ./fixtures { clip, example_id, left, plain_ways, right, shuttle }
 import ./samples
-
-// Out takes 5 frames and back takes 4.
-const shuttle = all_moves([clip(1, right(1), right(2), 5), clip(2, right(2), right(1), 4)])
 
 fn shot_of(
   moves: [Move],
@@ -151,8 +148,8 @@ test "the search agrees with trying every route" {
 test "in the example, holds reach Wave at every length from 6, where clips alone reach 44" {
   book = samples.example()
   moves = all_moves(book.clips.values())
-  requests =
-    List.filled_by(95, i => Request { start: right(0), goal: :either_way(6), frames: i + 2 })
+  (start, goal) = (right(example_id("Stand")), Goal.either_way(example_id("Wave")))
+  requests = List.filled_by(95, i => Request { start, goal, frames: i + 2 })
   expect requests.count(request => timing.find_route(moves, request) is not none) == 44
   for request in requests {
     route = find_held_route(moves, book.holdable_poses(), request)

@@ -1,5 +1,5 @@
 import ./clips { all_moves }
-import ./fixtures { clip, left, right, trail_of }
+import ./fixtures { as_drawn, clip, left, right, trail_of }
 
 const there = Clip { ..clip(1, right(1), right(2), 5), can_reverse: true }
 const onward = clip(2, right(1), right(3), 4)
@@ -43,7 +43,7 @@ test "a trail isn't picked up again after the move that no longer fits" {
   hop = clip(4, right(3), right(3), 3)
   for drawn in [bounce, hop] {
     book.put_clip(drawn)
-    expect book.extend_trail(trail_of(drawn))
+    expect book.extend_trail(trail_of(as_drawn(drawn)))
   }
 
   book.put_clip(Clip { ..bounce, from: left(3) })

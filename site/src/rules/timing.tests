@@ -1,8 +1,5 @@
 import ./clips { Clip, all_moves }
-import ./fixtures { Sketch, clip, clips_of, left, plain_ways, right }
-
-// Out takes 5 frames and back takes 4, so each round trip adds 7.
-const shuttle = all_moves([clip(1, right(1), right(2), 5), clip(2, right(2), right(1), 4)])
+import ./fixtures { Sketch, clip, clips_of, left, plain_ways, right, shuttle }
 
 fn clip_ids(moves: [Move], goal: Goal, frames: RouteFrames, variation: u64 = 0) -> List<Int>? {
   route = try find_route(moves, Request { start: right(1), goal, frames }, variation: variation)

@@ -1,6 +1,6 @@
 import json
 import test_tabs { BrowserTab, css, open_tab }
-import ../rules/fixtures { clip, trail_of }
+import ../rules/fixtures { as_drawn, clip, example_id, trail_of }
 import ../rules/samples
 import ../views/steps { open_beats, open_with, save_elsewhere, statuses, stored, strip, type_hold }
 
@@ -46,7 +46,7 @@ test "a clip isn't said to be saved when its pose has gone, unknown to this tab"
   tab = open_tab("/")
   tab.click("Add a clip to Disco up")
   var theirs = stored(tab)
-  theirs.remove_pose(12)
+  theirs.remove_pose(example_id("Disco up"))
   save_elsewhere(tab, theirs)
   tab.click("Save clip")
   expect tab.is_visible("One of these poses has been deleted. Choose another.")
@@ -90,7 +90,7 @@ fn outcome_of(step: Step, is_heard: Bool) -> Sketchbook {
   // The other tab draws a pose, and a clip that it adds to the trail.
   var theirs = with_bow(stored(tab))
   bob = clip(99, theirs.trail.end(), theirs.trail.end(), 3)
-  expect theirs.put_clip(bob) and theirs.extend_trail(trail_of(bob))
+  expect theirs.put_clip(bob) and theirs.extend_trail(trail_of(as_drawn(bob)))
   save_elsewhere(tab, theirs, is_heard: is_heard)
 
   take_step(tab, step)
@@ -234,8 +234,11 @@ test "whatever she changes, the page tells once of just the beats that went from
   var before = samples.example()
 
   // There's a beat on each key drawing, one that's missed and one that's ahead.
-  for (frame, pose) in [(6, 6), (11, 0), (15, 1), (18, 2), (30, 5), (37, 0), (20, 2), (38, 6)] {
-    expect before.save_beat(none, Beat { frame, pose }) is none
+  for (name, frame) in [
+    ("Wave", 6), ("Stand", 11), ("Stride", 15), ("Run", 18), ("Hero landing", 30), ("Stand", 37),
+    ("Run", 20), ("Wave", 38),
+  ] {
+    expect before.save_beat(none, Beat { frame, pose: example_id(name) }) is none
   }
 
   tab = open_with(before)

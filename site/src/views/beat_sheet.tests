@@ -1,4 +1,5 @@
 import test_tabs { css, role, wait }
+import ../rules/fixtures { example_id, example_pose }
 import ../rules/samples
 import ../rules/sketchbook { Pose }
 import ./steps {
@@ -88,9 +89,10 @@ test "deleting a pose removes its beats, and says so" {
 
 fn open_twenty_beats() -> test_tabs.BrowserTab {
   var book = samples.example()
-  book.put_pose(Pose { ..book.poses[5], name: "W".repeat(40) })
+  book.put_pose(Pose { ..example_pose("Hero landing"), name: "W".repeat(40) })
   for i in 1..=20 {
-    expect book.save_beat(none, Beat { frame: 72 * i, pose: [6, 5, 2][i % 3] }) is none
+    name = ["Wave", "Hero landing", "Run"][i % 3]
+    expect book.save_beat(none, Beat { frame: 72 * i, pose: example_id(name) }) is none
   }
 
   tab = open_with(book)
@@ -134,7 +136,7 @@ test "the Tab key gets to the last of twenty beats" {
 test "two tabs can't both put a beat on one frame, even if one hasn't heard of the other's" {
   tab = open_beats_after_clear([])
   var theirs = samples.example()
-  expect theirs.save_beat(none, Beat { frame: 7, pose: 3 }) is none
+  expect theirs.save_beat(none, Beat { frame: 7, pose: example_id("Crouch") }) is none
   save_elsewhere(tab, theirs)
   add_beat(tab, "Wave", 7)
   expect tab.texts(role(:alert)) == ["There's already a beat on frame 7."]

@@ -1,6 +1,6 @@
 import test_tabs { css, open_tab, wait }
 import ../rules/clips { Clip }
-import ../rules/fixtures { clip, larger_sketchbook, left, right, suggested }
+import ../rules/fixtures { clip, example_id, larger_sketchbook, left, right, suggested }
 import ../rules/samples
 import ../rules/sketchbook { Pose, Sketchbook }
 import ./steps { open_with }
@@ -13,11 +13,10 @@ fn open_advice() -> test_tabs.BrowserTab {
   tab
 }
 
-// These are their ids in the example.
-const stand = 0
-const run = 2
-const wave = 6
-const sit = 9
+const stand = example_id("Stand")
+const run = example_id("Run")
+const wave = example_id("Wave")
+const sit = example_id("Sit")
 
 const fork: List<Clip> = [clip(1, right(stand), right(run), 4), clip(2, left(stand), left(sit), 4)]
 

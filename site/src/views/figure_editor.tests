@@ -1,5 +1,6 @@
 import random
 import test_tabs { BrowserTab, css }
+import ../rules/fixtures { example_pose }
 import ../rules/samples
 import ../rules/sketchbook { Pose, Sketchbook }
 import ./steps { bend_of, open_with }
@@ -7,7 +8,7 @@ import ./steps { bend_of, open_with }
 with test_tabs
 
 const sheet = css(".sheet svg")
-const stand = samples.example().poses[0].figure
+const stand = example_pose("Stand").figure
 
 fn open_editor_on(drawn: Figure) -> BrowserTab {
   tab = open_with(Sketchbook(Pose { id: 0, name: "Bow", figure: drawn }))
@@ -60,7 +61,7 @@ fn joint_taken(tab: BrowserTab, pointer: Pointer, from: Point, by: Point = Point
 
 test "a drag from the middle of any dot in the example turns that joint" {
   set_time_limit(5m)
-  drawn = samples.example().poses[each(0..14)].figure
+  drawn = each(samples.example().poses.values()).figure
   tab = open_editor_on(drawn)
   for pointer in Pointer.all {
     for bone in Bone.all {
