@@ -1,7 +1,10 @@
 #!/usr/bin/env python3
 """A GIF comes about as soon, and is the same file, whenever she looks away or comes back.
 
-A page test can hide a tab, but doesn't slow its timers as a real browser does.
+It also has the trail as it was when it was asked for, even if she clears that meanwhile.
+
+A page test can hide a tab, but doesn't slow its timers as a real browser does, and can't take a
+step until the GIF is finished.
 """
 import pathlib
 import sys
@@ -67,7 +70,8 @@ def save_gif(browser, folder, seconds, meanwhile):
     return take_download(folder, seconds)
 
 
-# A trail's frames, the seconds that its GIF may take, and each way for her to spend them.
+# A trail's frames, the seconds that its GIF may take, and each way for her to spend them. Seeing
+# progress after clear_trail shows that the GIF was still being drawn then.
 CASES = [
     (240, 15, [[], [hide]]),
     (1440, 60, [[hide], [see_progress, hide, show, clear_trail, see_progress, hide]]),

@@ -24,15 +24,18 @@ test "a loop's GIF has its shared pose once, and keeps the frame rate" {
   expect delays.size == 36 and delays.sum() == 300
 }
 
-test "a GIF has the trail as it was when it was asked for" {
+// In a page test the GIF is finished within the click, so it's test/hidden_tab.py that changes the
+// trail while one is being drawn.
+test "a GIF of a trail that's no loop has every frame, and an empty trail offers none" {
   tab = open_tab("/")
   tab.click("Cut the trail after frame 6")
   tab.type("Frame rate", "6")
   tab.click("Save GIF")
-  tab.click("Clear")
   wait(1s)
   expect delays_in(tab.downloads()[0].body) == [16, 17, 17, 16, 17, 17]
-  expect tab.is_visible("Saved a GIF of 6 frames.") and tab.is_disabled("Save GIF")
+  expect tab.is_visible("Saved a GIF of 6 frames.") and tab.is_enabled("Save GIF")
+  tab.click("Clear")
+  expect tab.is_disabled("Save GIF")
 }
 
 test "a GIF has the held frames" {
