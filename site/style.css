@@ -65,6 +65,12 @@ dialog.editor { width: min(52rem, 100vw - 1rem); max-width: none; background: va
 dialog.editor form { max-width: none; }
 .editor-columns { display: grid; grid-template-columns: repeat(auto-fit, minmax(min(18rem, 100%), 1fr)); align-items: start; gap: 1.25rem; }
 
+/* A row that asks for a frame, a pose and a facing, as a timed route and a beat both do. */
+.goal-fields { display: flex; gap: 0.5rem; }
+.goal-fields label { flex: 0 0 5.6rem; min-width: 0; gap: 0.1rem; font-size: 0.8rem; }
+.goal-fields label:first-child { flex-basis: 4.4rem; }
+.goal-fields label:nth-child(2) { flex: 1 1 6rem; }
+
 .clipped { min-width: 0; overflow: hidden; text-overflow: ellipsis; white-space: nowrap; }
 
 .move-name { display: inline-flex; align-items: center; gap: 0.2em; max-width: 100%; overflow-wrap: anywhere; }

@@ -1,7 +1,7 @@
 // A beat asks for a pose on one frame of the trail.
 import json { Json }
 import ./clips { Facing, Stance }
-import ./timing { Goal, max_route_frames }
+import ./goal { Goal, max_route_frames }
 import ./trail { Trail }
 
 part proofs/beats
@@ -24,7 +24,7 @@ pub fn Beat.goal(self) -> Goal {
       == (stance.pose == @pose and (@facing is none or @facing == stance.facing))
   }
 
-  if @facing is some(facing) { :at(Stance { pose: @pose, facing }) } else { :either_way(@pose) }
+  Goal.on(@pose, @facing)
 }
 
 pub fn Beat.status(self, trail: Trail) -> Status {

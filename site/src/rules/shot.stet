@@ -2,7 +2,8 @@
 import random
 import ./beats { lands }
 import ./clips { Facing, Move, Stance }
-import ./timing { Goal, Request, RouteFrames, max_route_frames }
+import ./goal { Goal, RouteFrames, max_route_frames }
+import ./timing { Request }
 import ./trail { Trail }
 
 part proofs/shot

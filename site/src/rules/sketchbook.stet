@@ -4,9 +4,9 @@ import json { Json }
 import ./beats { Beat, lands }
 import ./clips { Clip, Move, Stance, all_moves }
 import ./connections { are_among }
+import ./goal { Goal, RouteFrames }
 import ../art/figure { Figure }
 import ./shot { Shot }
-import ./timing { Goal, RouteFrames }
 import ./trail { Trail }
 
 // `can_hold` is leave for a route to hold the pose. She can hold any pose by hand.

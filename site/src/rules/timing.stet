@@ -1,27 +1,10 @@
 // Finds a route that lasts exactly as many frames as were asked for.
 import random
 import ./clips { Move, Stance }
+import ./goal { Goal, RouteFrames, max_route_frames }
 import ./trail { Trail }
 
-// A minute at 24 frames a second.
-pub const max_route_frames = 1440
-
-pub type RouteFrames = Int where 1 <= it <= max_route_frames
-
-// Where a route has to end.
-pub type Goal = anywhere | either_way(pose: Int) | at(Stance)
-
 pub data Request { start: Stance, goal: Goal, frames: RouteFrames }
-
-pub fn Goal.accepts(self, stance: Stance) -> Bool {
-  claim result == (self == :anywhere or self == :either_way(stance.pose) or self == :at(stance))
-
-  match self {
-    :anywhere => true
-    :either_way(pose) => stance.pose == pose
-    :at(wanted) => stance == wanted
-  }
-}
 
 pub spec fn Request.is_met_by(self, route: Trail, moves: [Move]) -> Bool {
   route.start == @start

@@ -1,8 +1,8 @@
 // The route through the beats that are ahead, or else the beat that's in its way.
 import icons { Icon }
 import ../rules/beats { Beat, BeatFrame }
+import ../rules/goal { RouteFrames }
 import ../rules/shot { Shot }
-import ../rules/timing { RouteFrames }
 import ../rules/trail { Trail }
 import ../state/studio
 import ./route_steps { RouteSteps }

@@ -3,10 +3,7 @@
 .halves > :global(*) { flex: 1 1 15rem; min-width: 0; }
 .halves > .sheet { flex: 1 1 26rem; display: grid; grid-template-columns: minmax(0, 1fr); align-content: start; gap: 0.6rem; }
 
-form { display: flex; flex-flow: row wrap; align-items: end; gap: 0.5rem; max-width: none; }
-form label { flex: 0 0 5.6rem; min-width: 0; gap: 0.1rem; font-size: 0.8rem; }
-form label:first-child { flex-basis: 4.4rem; }
-form label:nth-child(2) { flex: 1 1 6rem; }
+form { flex-flow: row wrap; align-items: end; max-width: none; }
 form button { align-self: end; }
 form .alert { flex-basis: 100%; }
 

@@ -4,9 +4,10 @@ import icons
 import extra/data_table
 import ../rules/beats { Beat, BeatFrame, Status }
 import ../rules/clips { Facing }
-import ../rules/timing { max_route_frames }
+import ../rules/goal { max_route_frames }
 import ../state/studio
 import ./beat_route { BeatRoute }
+import ./facing_field { FacingField }
 import ./numbers { read_whole }
 import ./tool { Tool }
 import ./words
@@ -38,7 +39,7 @@ pub view BeatSheet() {
 }
 
 view BeatForm() {
-  <form on.submit={save()} on.input={@problem = none}>
+  <form class="goal-fields" on.submit={save()} on.input={@problem = none}>
     <label>"On frame" <input id="beat-frame" inputmode="numeric" value={edit @typed_frame}/></label>
     <label>
       "Pose"
@@ -46,13 +47,7 @@ view BeatForm() {
         for pose in studio.poses.values() { <option value={pose.id}>{pose.name}</option> }
       </select>
     </label>
-    <label>
-      "Facing"
-      <select aria-label="Facing on the beat" value={edit @chosen_facing}>
-        <option value="">"either"</option>
-        for facing in Facing.all { <option value={facing.name}>{facing.name}</option> }
-      </select>
-    </label>
+    <FacingField aria-label="Facing on the beat" facing={edit @chosen_facing}/>
     <button>
       if @opened is none { "Add beat" } else { "Save beat" }
     </button>

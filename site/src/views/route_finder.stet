@@ -1,10 +1,12 @@
 // Asks for a route of an exact length from the current pose, and shows what was found.
 import icons { Icon }
 import ../rules/clips { Facing, Stance }
+import ../rules/goal { Goal, RouteFrames, max_route_frames }
 import ../rules/shot { Shot }
-import ../rules/timing { Goal, Request, RouteFrames }
+import ../rules/timing { Request }
 import ../rules/trail { Trail }
 import ../state/studio
+import ./facing_field { FacingField }
 import ./numbers { read_whole }
 import ./route_steps { RouteSteps }
 import ./words
@@ -18,13 +20,8 @@ var variation: u64 = 0
 // The chosen pose may have been deleted since.
 live end_pose = studio.poses.keys().first_where(id => id == @chosen_pose)
 
-live goal: Goal = match (@end_pose, @end_facing) {
-  (none, _) => :anywhere
-  (some(pose), none) => :either_way(pose)
-  (some(pose), some(facing)) => :at(Stance { pose, facing })
-}
-
-live request = request_for(@typed_frames, studio.here, @goal)
+live ending: Goal = if @end_pose is some(pose) { Goal.on(pose, @end_facing) } else { :anywhere }
+live request = request_for(@typed_frames, studio.here, @ending)
 
 fn request_for(typed: Str, start: Stance, goal: Goal) -> Request? {
   Request { start, goal, frames: try RouteFrames.of(try read_whole(typed)) }
@@ -36,7 +33,7 @@ pub view RouteFinder() {
       <h2>"Timed route"</h2>
       <p class="clipped">"from {studio.describe(studio.here)}"</p>
     </header>
-    <div class="fields">
+    <div class="goal-fields">
       <label>"Frames" <input inputmode="numeric" value={edit @typed_frames}/></label>
       <label>
         "Ending on"
@@ -45,21 +42,13 @@ pub view RouteFinder() {
           for pose in studio.poses.values() { <option value={pose.id}>{pose.name}</option> }
         </select>
       </label>
-      if @end_pose is not none {
-        <label>
-          "Facing"
-          <select value={edit @end_facing}>
-            <option value="">"either"</option>
-            for facing in Facing.all { <option value={facing.name}>{facing.name}</option> }
-          </select>
-        </label>
-      }
+      if @end_pose is not none { <FacingField facing={edit @end_facing}/> }
     </div>
     <label class="holds"><input type="checkbox" checked={edit @allows_holds}/>"Allow holds"</label>
     if @request is some(request) {
       <Answer request={request}/>
     } else {
-      <p class="verdict">"Enter a whole number of frames, from 1 to {timing.max_route_frames}."</p>
+      <p class="verdict">"Enter a whole number of frames, from 1 to {max_route_frames}."</p>
     }
   </section>
 }
@@ -137,5 +126,5 @@ fn why_not(request: Request, other_lengths: [Int]) -> Text {
     return "No clip starts here, so there's no route of any length."
   }
 
-  "No route of up to {words.frames(timing.max_route_frames)} leads there from here."
+  "No route of up to {words.frames(max_route_frames)} leads there from here."
 }
