@@ -3,6 +3,8 @@ import ./clips { Move, Stance }
 import ./trail { Trail }
 import ./walks { leads_to }
 
+part proofs/reach
+
 // The trail with the fewest frames to each stance that can be reached, including `start` itself.
 pub fn quickest_trails(moves: [Move], start: Stance) -> Map<Stance, Trail> {
   // Each trail really leads there.
@@ -74,21 +76,4 @@ pub spec fn are_trails_from(start: Stance, moves: [Move], found: Map<Stance, Tra
 
 pub spec fn is_reached_within(found: Map<Stance, Trail>, end: Stance, frames: Int) -> Bool {
   found.get(end) is some(trail) and trail.length() <= frames
-}
-
-spec fn offer_no_shortcut(moves: [Move], found: Map<Stance, Trail>) -> Bool {
-  every move in moves {
-    if found.get(move.start()) is some(before) {
-      is_reached_within(found, move.end(), before.length() + move.added_frames())
-    }
-  }
-}
-
-proof fn none_is_quicker(moves: [Move], found: Map<Stance, Trail>, other: Trail, count: Size) {
-  require is_reached_within(found, other.start, 1) and offer_no_shortcut(moves, found)
-  require other.is_made_of(moves) and count <= other.moves.size
-  claim is_reached_within(found, other.stance_at(count), other.key_frame(count))
-  decreases count
-
-  if count > 0 { none_is_quicker(moves, found, other, count - 1) }
 }

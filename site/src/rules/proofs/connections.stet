@@ -76,7 +76,6 @@ proof fn stays_among(moves: [Move], poses: [Int], from: Stance, pose: Int) {
   require are_among(moves, poses) and poses.has(from.pose)
   claim if leads_to_pose(moves, from, pose) { poses.has(pose) }
 
-  // No single move leaves the poses, so no walk does.
   // No move leaves these poses, so no walk does.
   prove every to: Stance {
     if leads_to(moves, from, to) { poses.has(to.pose) }
