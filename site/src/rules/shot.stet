@@ -3,7 +3,6 @@ import random
 import ./beats { lands }
 import ./clips { Facing, Move, Stance }
 import ./goal { Goal, RouteFrames, max_route_frames }
-import ./timing { Request }
 import ./trail { Trail }
 
 part proofs/shot
@@ -116,59 +115,6 @@ pub fn Shot.nearest_frames(self, cue: RouteFrames) -> (RouteFrames?, RouteFrames
   }
 
   (earlier, none)
-}
-
-// A timed route is a shot with one cue, on its last frame.
-pub fn Shot.timed(moves: [Move], holdable: [Int], request: Request) -> Shot {
-  claim result.start == request.start and result.first_frame == 1
-  claim result.moves == moves and result.holdable == holdable
-  claim every frame: RouteFrames {
-    result.cues.get(frame) == if frame == request.frames { some(request.goal) } else { none }
-  }
-
-  var cues = Map<RouteFrames, Goal>()
-  cues[request.frames] = request.goal
-  Shot { start: request.start, moves, holdable, cues }
-}
-
-// A timed route that may hold these poses.
-pub fn find_held_route(
-  moves: [Move],
-  holdable: [Int],
-  request: Request,
-  variation: u64 = 0,
-) -> Trail? {
-  claim if result is some(route) { request.is_met_with_holds(route, moves, holdable) }
-
-  // It gives up only if there's no such route at all, and no other holds fewer frames.
-  claim every other: Trail {
-    if request.is_met_with_holds(other, moves, holdable) {
-      result is some(route) and route.holds.sum() <= other.holds.sum()
-    }
-  }
-
-  // If no hold is needed, allowing them doesn't change the route.
-  if timing.find_route(moves, request, variation: variation) is some(route) { return route }
-  prove every other: Trail {
-    if request.is_met_with_holds(other, moves, holdable) {
-      if request.frames == 1 {
-        request.is_met_by(other, moves)
-      } else {
-        lands(other, request.frames, request.goal)
-      }
-    }
-  } by {
-    beats.lands_at_the_end(other, request.goal)
-  }
-
-  if request.frames == 1 { return none }
-  match Shot.timed(moves, holdable, request).search(variation: variation) {
-    :found(route) => {
-      proof beats.lands_at_the_end(route, request.goal)
-      route
-    }
-    :blocked(_) => none
-  }
 }
 
 // It's the first frame if no cue comes between that and this one.

@@ -1,7 +1,6 @@
 import ./beats { Beat }
 import ./clips { Clip, all_moves }
-import ./fixtures { clip, example_id, left, plain_ways, right, shuttle }
-import ./samples
+import ./fixtures { clip, left, plain_ways, right, shuttle }
 
 fn shot_of(
   moves: [Move],
@@ -143,16 +142,4 @@ test "the search agrees with trying every route" {
   set_time_limit(2m)
   routes = List.filled_by(600, seed => agrees_with_trying_everything(seed)).count(it => it)
   expect 100 < routes < 500
-}
-
-test "in the example, holds reach Wave at every length from 6, where clips alone reach 44" {
-  book = samples.example()
-  moves = all_moves(book.clips.values())
-  (start, goal) = (right(example_id("Stand")), Goal.either_way(example_id("Wave")))
-  requests = List.filled_by(95, i => Request { start, goal, frames: i + 2 })
-  expect requests.count(request => timing.find_route(moves, request) is not none) == 44
-  for request in requests {
-    route = find_held_route(moves, book.holdable_poses(), request)
-    expect route?.frames() == if request.frames < 6 { none } else { some(Int(request.frames)) }
-  }
 }

@@ -1,44 +1,84 @@
 // Finds a route that lasts exactly as many frames as were asked for.
 import random
+import ./beats { lands }
 import ./clips { Move, Stance }
 import ./goal { Goal, RouteFrames, max_route_frames }
+import ./shot { Shot }
 import ./trail { Trail }
 
 part proofs/timing
 
-pub data Request { start: Stance, goal: Goal, frames: RouteFrames }
+// `holdable` has the poses that the route may hold. Without "Allow holds" there are none.
+pub data Request { start: Stance, goal: Goal, frames: RouteFrames, holdable: List<Int> = [] }
 
 pub spec fn Request.is_met_by(self, route: Trail, moves: [Move]) -> Bool {
-  route.start == @start
-    and route.length() == @frames
-    and @goal.accepts(route.end())
-    and route.is_made_of(moves)
-    and route.holds.sum() == 0
+  route.length() == @frames and @allows(route, moves)
 }
 
-// With holds, it still has to end as a clip ends.
-pub spec fn Request.is_met_with_holds(self, route: Trail, moves: [Move], holdable: [Int]) -> Bool {
+// All that's asked of a route but its length. Whatever it holds, it has to end as a clip ends.
+pub spec fn Request.allows(self, route: Trail, moves: [Move]) -> Bool {
   route.start == @start
-    and route.length() == @frames
     and @goal.accepts(route.end())
     and route.is_made_of(moves)
-    and route.holds_only(holdable)
+    and route.holds_only(@holdable)
     and route.hold_at(route.moves.size) == 0
 }
 
 // Each `variation` makes its own choices wherever several clips would fit.
 pub fn find_route(moves: [Move], request: Request, variation: u64 = 0) -> Trail? {
   claim if result is some(route) { request.is_met_by(route, moves) }
+  claim if result is some(route) and request.holdable.is_empty() { route.holds.sum() == 0 }
 
-  // It gives up only if there's no such route at all.
+  // It gives up only if there's no such route at all, and no other holds fewer frames.
+  claim every other: Trail {
+    if request.is_met_by(other, moves) {
+      result is some(route) and route.holds.sum() <= other.holds.sum()
+    }
+  }
+
+  // If no hold is needed, allowing them doesn't change the route.
+  if find_unheld_route(moves, request, variation) is some(route) { return route }
+  prove every other: Trail {
+    if request.is_met_by(other, moves) {
+      not request.holdable.is_empty() and lands(other, request.frames, request.goal)
+    }
+  } by {
+    holds_nothing(other)
+    beats.lands_at_the_end(other, request.goal)
+  }
+
+  if request.holdable.is_empty() or request.frames == 1 { return none }
+  match request.as_shot(moves).search(variation: variation) {
+    :found(route) => {
+      proof beats.lands_at_the_end(route, request.goal)
+      route
+    }
+    :blocked(_) => none
+  }
+}
+
+// The search through the beats can hold, and a timed route is a shot with one cue, on its last
+// frame.
+fn Request.as_shot(self, moves: [Move]) -> Shot {
+  claim is_shot_for(result, self, moves)
+
+  var cues = Map<RouteFrames, Goal>()
+  cues[@frames] = @goal
+  Shot { start: @start, moves, holdable: @holdable, cues }
+}
+
+fn find_unheld_route(moves: [Move], request: Request, variation: u64) -> Trail? {
+  claim if result is some(route) { request.is_met_by(route, moves) and route.holds.sum() == 0 }
   claim if result is none {
-    every route: Trail { not request.is_met_by(route, moves) }
+    every route: Trail { not request.is_met_by(route, moves) or route.holds.sum() > 0 }
   }
 
   countdown = Countdown(moves, request.goal, request.frames - 1)
   if not countdown.can_finish(request.start, request.frames - 1) {
-    prove every route: Trail { not request.is_met_by(route, moves) } by {
-      if request.is_met_by(route, moves) { covers_route(countdown, moves, route, 0) }
+    prove every route: Trail { not request.is_met_by(route, moves) or route.holds.sum() > 0 } by {
+      if request.is_met_by(route, moves) and route.holds.sum() == 0 {
+        covers_route(countdown, moves, route, 0)
+      }
     }
 
     return none
@@ -75,13 +115,7 @@ fn least_used(take options: List<Move>, route: Trail, edit dice: random.Rng) -> 
 pub spec fn Request.has_route_of(self, frames: Int, moves: [Move]) -> Bool {
   opaque
 
-  any route: Trail {
-    route.start == @start
-      and route.length() == frames
-      and @goal.accepts(route.end())
-      and route.is_made_of(moves)
-      and route.holds.sum() == 0
-  }
+  any route: Trail { route.length() == frames and @allows(route, moves) }
 }
 
 // The closest lengths below and above the one that was asked for that do have a route.
@@ -97,6 +131,24 @@ pub fn nearest_lengths(moves: [Move], request: Request) -> (Int?, Int?) {
   // No other length between them has one. Where either is none, that goes for the whole side.
   claim every frames in (result.0 else 0) + 1..(result.1 else max_route_frames + 1) {
     frames == request.frames or not request.has_route_of(frames, moves)
+  }
+
+  if not request.holdable.is_empty() {
+    shot = request.as_shot(moves)
+    proof stays_put(moves, request)
+    prove every frames in 2..max_route_frames + 1 {
+      shot.could_hit(request.frames, frames) == request.has_route_of(frames, moves)
+    } by {
+      shot_knows_every_length(shot, moves, request, frames)
+    }
+
+    // A shot has to play a clip, so it doesn't know that staying put lasts one frame.
+    (earlier, later) = shot.nearest_frames(request.frames)
+    if earlier is none and request.frames > 1 and request.goal.accepts(request.start) {
+      return (1, later)
+    }
+
+    return (earlier, later)
   }
 
   countdown = Countdown(moves, request.goal, max_route_frames - 1)

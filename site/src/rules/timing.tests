@@ -1,5 +1,6 @@
 import ./clips { Clip, all_moves }
-import ./fixtures { Sketch, clip, clips_of, left, plain_ways, right, shuttle }
+import ./fixtures { Sketch, clip, clips_of, example_id, left, plain_ways, right, shuttle }
+import ./samples
 
 fn clip_ids(moves: [Move], goal: Goal, frames: RouteFrames, variation: u64 = 0) -> List<Int>? {
   route = try find_route(moves, Request { start: right(1), goal, frames }, variation: variation)
@@ -78,4 +79,23 @@ test "a route is found just when a plain walk finds one" (sketches: List<Sketch>
       }
     }
   }
+}
+
+test "in the example, holds reach Wave at every length from 6, where clips alone reach 44" {
+  book = samples.example()
+  moves = all_moves(book.clips.values())
+  (start, goal) = (right(example_id("Stand")), Goal.either_way(example_id("Wave")))
+  requests = List.filled_by(95, i => Request { start, goal, frames: i + 2 })
+  expect requests.count(request => find_route(moves, request) is not none) == 44
+  for request in requests {
+    route = find_route(moves, Request { ..request, holdable: book.holdable_poses() })
+    expect route?.frames() == if request.frames < 6 { none } else { some(Int(request.frames)) }
+  }
+}
+
+test "the nearest lengths count on holds, if the request allows any" {
+  request = Request { start: right(1), goal: :at(right(1)), frames: 9, holdable: [2] }
+  expect nearest_lengths(shuttle, Request { ..request, holdable: [] }) == (some(8), some(15))
+  expect nearest_lengths(shuttle, request) == (some(8), some(10))
+  expect nearest_lengths(shuttle, Request { ..request, frames: 4 }) == (some(1), some(8))
 }

@@ -2,7 +2,6 @@
 import icons { Icon }
 import ../rules/clips { Facing, Stance }
 import ../rules/goal { Goal, RouteFrames, max_route_frames }
-import ../rules/shot { Shot }
 import ../rules/timing { Request }
 import ../rules/trail { Trail }
 import ../state/studio
@@ -21,10 +20,12 @@ var variation: u64 = 0
 live end_pose = studio.poses.keys().first_where(id => id == @chosen_pose)
 
 live ending: Goal = if @end_pose is some(pose) { Goal.on(pose, @end_facing) } else { :anywhere }
-live request = request_for(@typed_frames, studio.here, @ending)
+live holdable: List<Int> = if @allows_holds { studio.holdable } else { [] }
+live request = request_for(@typed_frames)
 
-fn request_for(typed: Str, start: Stance, goal: Goal) -> Request? {
-  Request { start, goal, frames: try RouteFrames.of(try read_whole(typed)) }
+fn request_for(typed: Str) -> Request? {
+  frames = try RouteFrames.of(try read_whole(typed))
+  Request { start: studio.here, goal: @ending, frames, holdable: @holdable }
 }
 
 pub view RouteFinder() {
@@ -54,11 +55,7 @@ pub view RouteFinder() {
 }
 
 view Answer(request: Request) {
-  live found = if @allows_holds {
-    shot.find_held_route(studio.moves, studio.holdable, request, variation: @variation)
-  } else {
-    timing.find_route(studio.moves, request, variation: @variation)
-  }
+  live found = timing.find_route(studio.moves, request, variation: @variation)
 
   if @found is some(route) { <FoundRoute route={route}/> } else { <NoRoute request={request}/> }
 }
@@ -97,7 +94,7 @@ fn sum_of(route: Trail) -> Text {
 }
 
 view NoRoute(request: Request) {
-  live nearest = nearest_lengths(request)
+  live nearest = timing.nearest_lengths(studio.moves, request)
   live lengths = [@nearest.0, @nearest.1].filter_map(length => length).filter(length => length > 1)
 
   <p class="verdict">{why_not(request, @lengths)}</p>
@@ -108,13 +105,6 @@ view NoRoute(request: Request) {
       </button>
     }
   </footer>
-}
-
-fn nearest_lengths(request: Request) -> (Int?, Int?) {
-  if not @allows_holds { return timing.nearest_lengths(studio.moves, request) }
-  (shorter, longer) =
-    Shot.timed(studio.moves, studio.holdable, request).nearest_frames(request.frames)
-  (shorter, longer)
 }
 
 fn why_not(request: Request, other_lengths: [Int]) -> Text {

@@ -31,21 +31,18 @@ proof fn covers_route(countdown: Countdown, moves: [Move], route: Trail, done: S
 
 proof fn knows_every_length(countdown: Countdown, moves: [Move], request: Request, frames: Int) {
   require countdown.is_exact(moves) and countdown.goal == request.goal
+  require request.holdable.is_empty()
   require 1 <= frames <= countdown.starts.size and frames <= max_route_frames
   claim countdown.can_finish(request.start, frames - 1) == request.has_route_of(frames, moves)
 
   if countdown.can_finish(request.start, frames - 1) {
     completes_route(countdown, moves, request, Trail(request.start), frames)
   } else {
-    prove every route: Trail {
-      if route.start == request.start
-          and route.length() == frames
-          and route.is_made_of(moves)
-          and route.holds.sum() == 0 {
-        not request.goal.accepts(route.end())
+    prove every route: Trail { route.length() != frames or not request.allows(route, moves) } by {
+      holds_nothing(route)
+      if route.length() == frames and request.allows(route, moves) {
+        covers_route(countdown, moves, route, 0)
       }
-    } by {
-      if request.goal.accepts(route.end()) { covers_route(countdown, moves, route, 0) }
     }
   }
 }
@@ -70,4 +67,63 @@ proof fn completes_route(
       is some(next) {
     completes_route(countdown, moves, request, begun.then(next), frames)
   }
+}
+
+proof fn holds_nothing(route: Trail) { claim route.holds_only([]) == (route.holds.sum() == 0) }
+
+proof fn stays_put(moves: [Move], request: Request) {
+  claim request.has_route_of(1, moves) == request.goal.accepts(request.start)
+
+  if request.goal.accepts(request.start) { prove request.allows(Trail(request.start), moves) }
+}
+
+spec fn is_shot_for(shot: Shot, request: Request, moves: [Move]) -> Bool {
+  shot.start == request.start
+    and shot.first_frame == 1
+    and shot.moves == moves
+    and shot.holdable == request.holdable
+    and every frame: RouteFrames {
+      shot.cues.get(frame) == if frame == request.frames { some(request.goal) } else { none }
+    }
+}
+
+proof fn shot_knows_every_length(shot: Shot, moves: [Move], request: Request, frames: Int) {
+  require is_shot_for(shot, request, moves) and 2 <= frames <= max_route_frames
+  claim shot.could_hit(request.frames, frames) == request.has_route_of(frames, moves)
+
+  prove every route: Trail {
+    if route.length() == frames and request.allows(route, moves) {
+      shot.could_hit(request.frames, frames)
+    }
+  } by {
+    beats.lands_at_the_end(route, request.goal)
+  }
+
+  prove every route: Trail {
+    every at, move in route.moves {
+      if shot.allows(route)
+          and route.key_frame(at + 1) == frames
+          and request.goal.accepts(move.end()) {
+        request.has_route_of(frames, moves)
+      }
+    }
+  } by {
+    if shot.allows(route) and request.goal.accepts(move.end()) {
+      stops_after(route, at, moves, request)
+    }
+  }
+}
+
+// A shot's route may go on past the clip that hits its cue, and a timed route stops there.
+proof fn stops_after(route: Trail, at: Size, moves: [Move], request: Request) {
+  require route.start == request.start
+    and route.is_made_of(moves)
+    and route.holds_only(request.holdable)
+  require at < route.moves.size and request.goal.accepts(route.moves[at].end())
+  claim request.has_route_of(route.key_frame(at + 1), moves)
+
+  stopped = route.up_to(at + 1).with_holds_of(route.up_to(at))
+  trail.same_keys(stopped, route, at + 1)
+  trail.counts_on(stopped, at + 1)
+  prove request.allows(stopped, moves)
 }
