@@ -1,4 +1,4 @@
-// The pencil strokes for a figure. The floor is at y = 0.
+// A Drawing is the pencil strokes for a figure. The floor is at y = 0.
 import ../rules/clips { Facing }
 import ./figure { Bone, Figure, Point, Skeleton, toward }
 

@@ -87,13 +87,13 @@ pub fn Figure.with_limbs_swapped(self) -> Figure {
 
 const longest_turn = 270
 
-// How far a joint turns in a clip from this figure to the other. Two drawings can't say which way
+// How far a joint turns in a clip from this figure to the other. Two figures can't say which way
 // round she meant, so a turn of nearly a full circle goes the short way instead.
 fn Figure.turn_to(self, other: Figure, bone: Bone) -> Int {
   spec apart = other.bends[Int(bone)] - @bends[Int(bone)]
   claim if apart.abs() <= 270 { result == apart } else { result.abs() <= 180 }
 
-  // No joint windmills, and each arrives at the other drawing.
+  // No joint windmills, and each arrives at the other figure.
   claim result.abs() <= 270 and (result - apart) % 360 == 0
 
   turn = other.bends[Int(bone)] - @bends[Int(bone)]

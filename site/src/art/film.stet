@@ -19,13 +19,13 @@ pub fn frames_of(trail: Trail, poses: Map<Int, Pose>) -> List<Frame> {
 
   // Each key drawing is on the frame that the strip gives for it, facing the way that the trail
   // does. Its held frames are the same drawing in the same place.
-  claim every count in 0..trail.moves.size + 1 { shows_key(result, trail, count, poses) }
+  claim every position in 0..trail.moves.size + 1 { shows_key(result, trail, position, poses) }
 
   opening = Frame { drawing: key_drawing(trail.start, poses), x: 0.0 }
   var frames = List.filled(1 + trail.hold_at(0), opening)
   for at, move in trail.moves {
     invariant frames.size == trail.key_frame(at) + trail.hold_at(at)
-    invariant every count in 0..at + 1 { shows_key(frames, trail, count, poses) }
+    invariant every position in 0..at + 1 { shows_key(frames, trail, position, poses) }
 
     start_x = frames[frames.size - 1].x
     last = move.added_frames()
@@ -42,7 +42,7 @@ pub fn frames_of(trail: Trail, poses: Map<Int, Pose>) -> List<Frame> {
 
     frames.grow_by(1 + trail.hold_at(at + 1), arrived)
     proof counts_on(trail, at)
-    prove every count in 0..at + 1 { shows_key(frames, trail, count, poses) }
+    prove every position in 0..at + 1 { shows_key(frames, trail, position, poses) }
     prove shows_key(frames, trail, at + 1, poses)
   }
 
@@ -57,16 +57,21 @@ fn key_drawing(stance: Stance, poses: Map<Int, Pose>) -> Drawing {
 }
 
 // Whether a key drawing is on its frame, and stays just the same for as long as it's held.
-pub spec fn shows_key(frames: [Frame], trail: Trail, drawing: Size, poses: Map<Int, Pose>) -> Bool {
-  require drawing <= trail.moves.size
+pub spec fn shows_key(
+  frames: [Frame],
+  trail: Trail,
+  position: Size,
+  poses: Map<Int, Pose>,
+) -> Bool {
+  require position <= trail.moves.size
 
-  first = trail.key_frame(drawing) - 1
-  stance = trail.stance_at(drawing)
+  first = trail.key_frame(position) - 1
+  stance = trail.stance_at(position)
   0 <= first
-    and first + trail.hold_at(drawing) < frames.size
+    and first + trail.hold_at(position) < frames.size
     and poses.get(stance.pose) is some(pose)
     and identical(frames[first].drawing, posed(pose.figure, facing: stance.facing))
-    and every held in first..first + trail.hold_at(drawing) + 1 {
+    and every held in first..first + trail.hold_at(position) + 1 {
       identical(frames[held], frames[first])
     }
 }

@@ -81,7 +81,7 @@ test "the pose at a join is played once, and so is the one that closes a loop" {
 test "a held frame is its key frame again, and the rest are as they were" {
   book = samples.example()
   var held = copy book.trail
-  for (drawing, frames) in [(0, 2), (5, 6), (6, 3)] { held.set_hold(Size(drawing), Size(frames)) }
+  for (position, frames) in [(0, 2), (5, 6), (6, 3)] { held.set_hold(Size(position), Size(frames)) }
   plain = frames_of(book.trail, book.poses)
   expected = plain[..1].repeat(2)
     + plain[..30]

@@ -11,7 +11,7 @@ pub data Surroundings {
   here: Stance,
   // There's one for each way to play a clip from here.
   next: List<Trail>,
-  // There's one for each other drawing in reach, with the quickest first.
+  // There's one for each other pose in reach, with the quickest first.
   farther: List<Trail>,
 }
 
@@ -21,7 +21,7 @@ pub fn Surroundings.new(moves: [Move], here: Stance) -> Surroundings {
     route.start == here and route.is_made_of(moves)
   }
 
-  // Each clip that starts here is offered, and a drawing is out of reach only if nothing leads to
+  // Each clip that starts here is offered, and a pose is out of reach only if nothing leads to
   // it.
   claim every move in moves {
     move.start() != here or result.next.any(route => route.moves == [move])
@@ -80,8 +80,8 @@ pub fn Surroundings.has(self, pose: Int) -> Bool {
 
 pub type Ring = center | inner | outer
 
-// `at` is in percent of the wheel's width and height. A card's `id` is its drawing and a number
-// that tells repeats apart, so a drawing keeps its card, and glides, as the wheel changes.
+// `at` is in percent of the wheel's width and height. A card's `id` is its pose and a number
+// that tells repeats apart, so a pose keeps its card, and glides, as the wheel changes.
 pub data Card { key id: (Int, Int), route: Trail, ring: Ring, at: Point }
 
 // The routes in `left_over` didn't fit on their rings. The `spare_spots` are on the inner ring.

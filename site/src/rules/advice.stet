@@ -7,7 +7,7 @@ import ./walks
 
 part proofs/advice
 
-// A clip that could be drawn, and how many more pairs of drawings it would connect.
+// A clip that could be drawn, and how many more pairs of poses it would connect.
 pub data Idea { from: Stance, to: Stance, new_pairs: Int }
 
 // The clips that would connect the most pairs, with the best first. Where several would connect the
@@ -29,7 +29,7 @@ pub fn best_ideas(known: Connections, poses: Map<Int, Pose>, count: Size) -> Lis
     every to in known.stances { leave_out_fairly(known, result, count, from, to) }
   }
 
-  // She's told that there's nothing to draw only when every drawing leads to every other.
+  // She's told that there's nothing to draw only when every pose leads to every other.
   claim if count > 0 and result.is_empty() {
     every from in known.poses {
       every to in known.poses { are_connected(known.moves, from, to) }
@@ -127,7 +127,7 @@ fn ideas_from(known: Connections, ahead: Forecast, from: Stance) -> List<Idea> {
   found
 }
 
-// A clip is suggested facing the way that more drawings lead to, so that it's mostly played as
+// A clip is suggested facing the way that more poses lead to, so that it's mostly played as
 // drawn.
 fn usual_stance(known: Connections, pose: Int) -> Stance {
   claim result.pose == pose
@@ -187,10 +187,10 @@ fn effort(from: Stance, to: Stance, poses: Map<Int, Pose>) -> (Bool, Int) {
   (from.facing != to.facing, poses[from.pose].figure.distance_to(poses[to.pose].figure))
 }
 
-// Where a new clip out of a dead end could go, and how many other drawings it would put in reach.
+// Where a new clip out of a dead end could go, and how many other poses it would put in reach.
 pub data Rescue { to: Stance, opens: Int }
 
-// How many other drawings would be in reach of a dead end, given a clip from there to this stance.
+// How many other poses would be in reach of a dead end, given a clip from there to this stance.
 // If she can then get to the dead end's other facing, she can play the clip mirrored too.
 pub spec fn opened(known: Connections, stuck: Stance, to: Stance) -> Int {
   if walks.leads_to(known.moves, stuck, stuck.mirrored())
@@ -201,7 +201,7 @@ pub spec fn opened(known: Connections, stuck: Stance, to: Stance) -> Int {
   }
 }
 
-// That's what really happens when the clip is added and the drawings in reach are counted.
+// That's what really happens when the clip is added and the poses in reach are counted.
 pub proof fn opening_is_real(known: Connections, way_out: Clip, more: [Move]) {
   spec stuck = way_out.from
 
@@ -218,7 +218,7 @@ pub proof fn opening_is_real(known: Connections, way_out: Clip, more: [Move]) {
   }
 }
 
-// The ways out that open up the most drawings, with the best first and one for each drawing.
+// The ways out that open up the most poses, with the best first and one for each pose.
 // Turning round on the spot is one of them, if there are clips for the other facing.
 pub fn rescues(
   known: Connections,
@@ -237,12 +237,12 @@ pub fn rescues(
     opens == 0 or leave_no_room_for(result, count, to, opens)
   }
 
-  // She's never left without a way out while there's another drawing to go to.
+  // She's never left without a way out while there's another pose to go to.
   claim if count > 0 and known.poses.any(pose => pose != stuck.pose) { result.size > 0 }
 
   var options = ways_out(known, stuck)
   options.sort_by(option => (-option.opens, effort(stuck, option.to, poses)))
-  best_for_each_drawing(options, count)
+  best_for_each_pose(options, count)
 }
 
 spec fn is_way_out(known: Connections, stuck: Stance, rescue: Rescue) -> Bool {
@@ -257,7 +257,7 @@ spec fn are_best_first(rescues: [Rescue]) -> Bool {
   }
 }
 
-// Whether one that's as good goes to the same drawing, or the list is full of ones that are as
+// Whether one that's as good goes to the same pose, or the list is full of ones that are as
 // good.
 spec fn leave_no_room_for(chosen: [Rescue], count: Int, to: Stance, opens: Int) -> Bool {
   chosen.any(rescue => rescue.to.pose == to.pose and rescue.opens >= opens)
@@ -297,7 +297,7 @@ fn count_opened(known: Connections, stuck: Stance, to: Stance) -> Int {
   }
 }
 
-fn best_for_each_drawing(options: [Rescue], count: Size) -> List<Rescue> {
+fn best_for_each_pose(options: [Rescue], count: Size) -> List<Rescue> {
   proved require are_best_first(options)
   claim are_best_of(result, options, count)
 

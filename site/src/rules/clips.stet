@@ -5,7 +5,7 @@ pub const max_clip_frames = 999
 
 pub type Facing = right | left
 
-// A drawing, named by its id, and the way that it faces. Two clips join only at equal stances.
+// A pose, named by its id, and the way that it faces. Two clips join only at equal stances.
 pub data Stance is Json { pose: Int, facing: Facing }
 
 // A clip's frames include its first pose and its last, so it has at least two.

@@ -1,5 +1,6 @@
-// Which drawings lead to which. One is connected to another if some trail starts on the first and
-// ends on the second, facing either way. A pair has a direction, so there and back are two pairs.
+// Which poses lead to which, though the page's own words call them drawings. One is connected to
+// another if some trail starts on the first and ends on the second, facing either way. A pair has a
+// direction, so there and back are two pairs.
 import ./clips { Clip, Move, Stance }
 import ./reach
 import ./walks { leads_to }
@@ -32,10 +33,10 @@ pub type Connections {
   pub readonly moves: ProofOnly<List<Move>>,
   // The stances that each stance leads to.
   reached: Map<Stance, Set<Stance>>,
-  // The drawings that each stance leads to, and those that lead to it. Both include its own.
+  // The poses that each stance leads to, and those that lead to it. Both include its own.
   targets: Map<Stance, Set<Int>>,
   sources: Map<Stance, Set<Int>>,
-  // The drawings that each drawing leads to, whichever way it starts out facing.
+  // The poses that each pose leads to, whichever way it starts out facing.
   onward: Map<Int, Set<Int>>,
 }
   claim @poses.all_distinct(pose => pose) and are_among(@moves, @poses)
@@ -168,7 +169,7 @@ pub spec fn is_new_pair(moves: [Move], from: Stance, to: Stance, source: Int, ta
       and is_new_target(moves, source, to.mirrored(), target)
 }
 
-// Whether some trail from this drawing could play that clip this way round.
+// Whether some trail from this pose could play that clip this way round.
 pub spec fn plays(moves: [Move], source: Int, from: Stance, to: Stance) -> Bool {
   either_way(source, start => walks.gets_to_play(moves, start, from, to))
 }
@@ -232,7 +233,7 @@ pub fn Connections.new_pairs(self, from: Stance, to: Stance) -> List<(Int, Int)>
   pairs
 }
 
-// The drawings to which that clip would connect `source` for the first time.
+// The poses to which that clip would connect `source` for the first time.
 fn Connections.gained_by(self, source: Int, from: Stance, to: Stance) -> List<Int> {
   proved require @poses.has(source) and @poses.has(to.pose)
   claim result.size == @poses.count(target => is_new_pair(@moves, from, to, source, target))
@@ -269,7 +270,7 @@ pub spec fn is_new_target(moves: [Move], source: Int, to: Stance, target: Int) -
   leads_to_pose(moves, to, target) and not are_connected(moves, source, target)
 }
 
-// The drawings that `source` would be connected to for the first time, if it led to this stance.
+// The poses that `source` would be connected to for the first time, if it led to this stance.
 pub fn Connections.new_targets(self, source: Int, to: Stance) -> List<Int> {
   proved require @poses.has(source) and @poses.has(to.pose)
   claim result == @poses.filter(target => is_new_target(@moves, source, to, target))
@@ -310,7 +311,7 @@ pub fn Connections.new_onward(self, source: Int, pose: Int) -> List<Int> {
   @poses.filter(target => onward.has(target) and not already.has(target))
 }
 
-// How many drawings this stance leads to, besides `pose`.
+// How many poses this stance leads to, besides `pose`.
 pub fn Connections.targets_besides(self, stance: Stance, pose: Int) -> Int {
   proved require @poses.has(stance.pose)
   claim result == @poses.count(other => other != pose and leads_to_pose(@moves, stance, other))
@@ -321,7 +322,7 @@ pub fn Connections.targets_besides(self, stance: Stance, pose: Int) -> Int {
   if targets.has(pose) { targets.size - 1 } else { targets.size }
 }
 
-// The same for a drawing, whichever way it starts out facing.
+// The same for a pose, whichever way it starts out facing.
 pub fn Connections.onward_besides(self, from: Int, pose: Int) -> Int {
   proved require @poses.has(from)
   claim result == @poses.count(other => other != pose and are_connected(@moves, from, other))
@@ -338,7 +339,7 @@ pub spec fn leads_nowhere(moves: [Move], stance: Stance) -> Bool {
   }
 }
 
-// Whether no clips lead from here to any other drawing.
+// Whether no clips lead from here to any other pose.
 pub fn Connections.is_stuck(self, stance: Stance) -> Bool {
   require @poses.has(stance.pose)
   claim result == leads_nowhere(@moves, stance)
@@ -346,7 +347,7 @@ pub fn Connections.is_stuck(self, stance: Stance) -> Bool {
   @targets_besides(stance, stance.pose) == 0
 }
 
-// Whether some other drawing leads here.
+// Whether some other pose leads here.
 fn Connections.is_arrived_at(self, stance: Stance) -> Bool {
   claim result == has_way_in(self, stance)
 
@@ -359,8 +360,8 @@ spec fn has_way_in(known: Connections, stance: Stance) -> Bool {
   }
 }
 
-// A drawing that's stuck facing just one way is a dead end only if a trail can get to it that way,
-// from another drawing or by turning on the spot.
+// A pose that's stuck facing just one way is a dead end only if a trail can get to it that way,
+// from another pose or by turning on the spot.
 pub spec fn Connections.is_dead_end(self, stance: Stance) -> Bool {
   leads_nowhere(@moves, stance)
     and (leads_nowhere(@moves, stance.mirrored())
@@ -368,7 +369,7 @@ pub spec fn Connections.is_dead_end(self, stance: Stance) -> Bool {
       or leads_to(@moves, stance.mirrored(), stance))
 }
 
-// A dead end is listed once for its drawing. `is_both_ways` says that it's stuck facing either way.
+// A dead end is listed once for its pose. `is_both_ways` says that it's stuck facing either way.
 pub data DeadEnd { key stance: Stance, is_both_ways: Bool }
 
 pub fn Connections.dead_ends(self) -> List<DeadEnd> {
@@ -409,7 +410,7 @@ pub fn Connections.dead_ends(self) -> List<DeadEnd> {
   found
 }
 
-// It's listed facing a way in which a trail can arrive from another drawing, if there is one.
+// It's listed facing a way in which a trail can arrive from another pose, if there is one.
 spec fn describes(known: Connections, listed: DeadEnd) -> Bool {
   other_way = listed.stance.mirrored()
   known.is_dead_end(listed.stance)

@@ -7,9 +7,9 @@ import ./connections {
 
 part proofs/forecast
 
-// Each of these lists has an item for each drawing, in order.
+// Each of these lists has an item for each pose, in order.
 pub type Forecast {
-  // Whether the drawing leads to this stance.
+  // Whether the pose leads to this stance.
   arrives: Map<Stance, List<Bool>>,
   // What it would be connected to for the first time, if it led to this stance.
   gains: Map<Stance, List<List<Int>>>,
@@ -52,8 +52,8 @@ pub spec fn Forecast.is_for(self, known: Connections) -> Bool {
   }
 }
 
-// A clip's effect has a row for each drawing, of those that it would be connected to for the first
-// time. The rows are borrowed, so this takes just one step for each drawing.
+// A clip's effect has a row for each pose, of those that it would be connected to for the first
+// time. The rows are borrowed, so this takes just one step for each pose.
 pub fn Forecast.effect(self, known: Connections, from: Stance, to: Stance) -> List<[Int]> {
   proved require @is_for(known) and known.poses.has(from.pose) and known.poses.has(to.pose)
   claim is_effect(known, from, to, result)

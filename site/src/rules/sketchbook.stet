@@ -70,7 +70,7 @@ pub fn Sketchbook.save_pose(
   claim @poses[result].can_hold == can_hold
   claim if opened is some(pose) and (old @poses).get(pose.id) == pose { result == pose.id }
 
-  // Nothing is overwritten but the very drawing that she was looking at.
+  // Nothing is overwritten but the very pose that she was looking at.
   claim every id, pose in old @poses { pose == opened or @poses.get(id) == pose }
   claim identical(@clips, old @clips) and @trail == old @trail
 
@@ -161,7 +161,7 @@ pub fn Sketchbook.remove_pose(edit self, id: Int) -> ignorable Bool {
   claim result == any other, _ in old @poses { other != id }
   claim if result { not @poses.has(id) } else { identical(self, old self) }
 
-  // No other drawing is lost, and nor is any clip between other drawings.
+  // No other pose is lost, and nor is any clip between other poses.
   claim every other, pose in old @poses { other == id or @poses.get(other) == pose }
   claim every clip_id, clip in old @clips { clip.touches(id) or @clips.get(clip_id) == clip }
   claim every other, _ in @poses { (old @poses).has(other) }
@@ -251,28 +251,28 @@ pub fn Sketchbook.extend_trail(edit self, route: Trail) -> ignorable Bool {
 }
 
 // She may hold any key drawing by hand. Returns false, and does nothing, if there's no such one.
-pub fn Sketchbook.set_hold(edit self, drawing: Size, frames: Size) -> ignorable Bool {
-  claim result == (drawing <= @trail.moves.size)
-  claim if result { @trail.hold_at(drawing) == frames } else { @trail == old @trail }
+pub fn Sketchbook.set_hold(edit self, position: Size, frames: Size) -> ignorable Bool {
+  claim result == (position <= @trail.moves.size)
+  claim if result { @trail.hold_at(position) == frames } else { @trail == old @trail }
   claim every other: Size {
-    other == drawing or @trail.hold_at(other) == (old @trail).hold_at(other)
+    other == position or @trail.hold_at(other) == (old @trail).hold_at(other)
   }
 
   claim @trail.start == old @trail.start and @trail.moves == old @trail.moves
   claim identical(@poses, old @poses) and identical(@clips, old @clips)
 
-  @trail.set_hold(drawing, frames)
+  @trail.set_hold(position, frames)
 }
 
 // Holds a key drawing until its next return, whether or not its pose is ticked. It does nothing
 // unless that holds this stance until this frame, which another tab's change may have prevented.
-pub fn Sketchbook.hold_until(edit self, drawing: Size, stance: Stance, frame: Int) -> Bool {
+pub fn Sketchbook.hold_until(edit self, position: Size, stance: Stance, frame: Int) -> Bool {
   spec before = old @trail
   claim result
-    == (before.next_return(drawing) is some(later)
-      and before.stance_at(drawing) == stance
+    == (before.next_return(position) is some(later)
+      and before.stance_at(position) == stance
       and before.last_frame(later) == frame)
-  claim if result { before.held_until_return(drawing) == @trail } else { @trail == before }
+  claim if result { before.held_until_return(position) == @trail } else { @trail == before }
   claim identical(@poses, old @poses) and identical(@clips, old @clips)
 
   // Its cost counts every clip that went, and every beat that's no longer hit.
@@ -289,19 +289,19 @@ pub fn Sketchbook.hold_until(edit self, drawing: Size, stance: Stance, frame: In
     every _, beat in @beats {
       lands(@trail, beat.frame, beat.goal())
         == (lands(before, beat.frame, beat.goal())
-          and not (before.key_frame(drawing) < beat.frame <= frame))
+          and not (before.key_frame(position) < beat.frame <= frame))
     }
   }
 
-  held = @trail.held_until_return(drawing) else return false
-  if held.stance_at(drawing) != stance or held.up_to(drawing).frames() != frame { return false }
+  held = @trail.held_until_return(position) else return false
+  if held.stance_at(position) != stance or held.up_to(position).frames() != frame { return false }
   prove every _, beat in @beats {
     lands(held, beat.frame, beat.goal())
       == (lands(@trail, beat.frame, beat.goal())
-        and not (@trail.key_frame(drawing) < beat.frame <= frame))
+        and not (@trail.key_frame(position) < beat.frame <= frame))
   } by {
-    if @trail.next_return(drawing) is some(later) {
-      beats.lands_when_held(held, @trail, drawing, later, beat.frame, beat.goal())
+    if @trail.next_return(position) is some(later) {
+      beats.lands_when_held(held, @trail, position, later, beat.frame, beat.goal())
     }
   }
 
@@ -461,7 +461,7 @@ pub proof fn moves_suit_the_sketchbook(book: Sketchbook, route: Trail) {
 }
 
 // Whether `after` makes the same moves as `before`, up to the first that no longer fits these
-// clips, and has the same holds on the drawings that remain.
+// clips, and has the same holds on the key drawings that remain.
 pub spec fn is_replay(after: Trail, before: Trail, clips: Map<Int, Clip>) -> Bool {
   after.start == before.start
     and begins_with(before, after)

@@ -102,7 +102,7 @@ test "a file that has the greatest id can still be added to" {
 
 test "a changed clip leaves the holds on the drawings that remain" {
   var book = example()
-  for drawing in 0..=3 { book.set_hold(drawing, drawing + 1) }
+  for position in 0..=3 { book.set_hold(position, position + 1) }
   book.put_clip(Clip { ..there, frames: 10 })
   expect book.trail.holds == [1, 2, 3, 4]
   book.put_clip(Clip { ..there, can_reverse: false })

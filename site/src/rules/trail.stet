@@ -4,7 +4,8 @@ import ./clips { Move, Stance }
 
 part proofs/trail
 
-// Its key drawings are numbered from 0, so drawing n is the one that it comes to after n clips.
+// A key drawing is a pose where it comes in the trail: at the start, or as a clip ends. Its
+// `position` is the number of clips before it.
 pub type Trail {
   pub readonly start: Stance,
   pub readonly moves: List<Move>,
@@ -27,14 +28,14 @@ pub fn Trail.end(self) -> Stance {
   if @moves.last() is some(last) { last.end() } else { @start }
 }
 
-pub fn Trail.stance_at(self, drawing: Size) -> Stance {
-  require drawing <= @moves.size
+pub fn Trail.stance_at(self, position: Size) -> Stance {
+  require position <= @moves.size
 
-  if drawing == 0 { @start } else { @moves[drawing - 1].end() }
+  if position == 0 { @start } else { @moves[position - 1].end() }
 }
 
-pub fn Trail.hold_at(self, drawing: Size) -> Size {
-  if drawing < @holds.size { @holds[drawing] } else { 0 }
+pub fn Trail.hold_at(self, position: Size) -> Size {
+  if position < @holds.size { @holds[position] } else { 0 }
 }
 
 pub fn Trail.held_frames(self) -> Int {
@@ -56,30 +57,30 @@ pub fn Trail.frames(self) -> Int {
 pub spec fn Trail.length(self) -> Int { 1 + @moves.sum(move => move.added_frames()) + @holds.sum() }
 
 // The frame, counted from 1, on which a key drawing first shows. Its own hold comes after that.
-pub spec fn Trail.key_frame(self, drawing: Int) -> Int {
-  require 0 <= drawing <= @moves.size
+pub spec fn Trail.key_frame(self, position: Int) -> Int {
+  require 0 <= position <= @moves.size
 
-  1 + @moves[..drawing].sum(move => move.added_frames()) + @held_before(drawing)
+  1 + @moves[..position].sum(move => move.added_frames()) + @held_before(position)
 }
 
 // The frame on which a key drawing's hold ends, and the next clip starts.
-pub spec fn Trail.last_frame(self, drawing: Size) -> Int {
-  require drawing <= @moves.size
+pub spec fn Trail.last_frame(self, position: Size) -> Int {
+  require position <= @moves.size
 
-  @key_frame(drawing) + @hold_at(drawing)
+  @key_frame(position) + @hold_at(position)
 }
 
-pub spec fn Trail.held_before(self, drawing: Int) -> Int {
-  require drawing >= 0
+pub spec fn Trail.held_before(self, position: Int) -> Int {
+  require position >= 0
 
-  @holds[..min(drawing, @holds.size)].sum()
+  @holds[..min(position, @holds.size)].sum()
 }
 
 // The frame on which it starts, and then the one on which each clip ends.
 pub fn Trail.key_frames(self) -> List<Int> {
   claim result.size == @moves.size + 1
-  claim every count, frame in result { frame == @key_frame(count) }
-  claim every count, frame in result { frame + @hold_at(count) == @up_to(count).frames() }
+  claim every position, frame in result { frame == @key_frame(position) }
+  claim every position, frame in result { frame + @hold_at(position) == @up_to(position).frames() }
 
   var keys: List<Int> = [1]
   for i, move in @moves { keys.push(keys[i] + @hold_at(i) + move.added_frames()) }
@@ -101,22 +102,22 @@ pub fn Trail.add(edit self, move: Move) -> ignorable Bool {
 }
 
 // Returns false, and changes nothing, if there's no such key drawing.
-pub fn Trail.set_hold(edit self, drawing: Size, frames: Size) -> ignorable Bool {
-  claim result == (drawing <= @moves.size)
+pub fn Trail.set_hold(edit self, position: Size, frames: Size) -> ignorable Bool {
+  claim result == (position <= @moves.size)
   claim @start == old @start and @moves == old @moves
-  claim if result { @hold_at(drawing) == frames } else { self == old self }
+  claim if result { @hold_at(position) == frames } else { self == old self }
   claim every other: Size {
-    other == drawing or @hold_at(other) == (old self).hold_at(other)
+    other == position or @hold_at(other) == (old self).hold_at(other)
   }
 
   claim if result {
-    @holds.sum() == old @holds.sum() + frames - (old self).hold_at(drawing)
+    @holds.sum() == old @holds.sum() + frames - (old self).hold_at(position)
   }
 
-  if drawing > @moves.size { return false }
-  if frames == @hold_at(drawing) { return true }
-  @holds = padded(@holds, drawing + 1)
-  @holds[drawing] = frames
+  if position > @moves.size { return false }
+  if frames == @hold_at(position) { return true }
+  @holds = padded(@holds, position + 1)
+  @holds[position] = frames
   true
 }
 
@@ -130,22 +131,22 @@ fn padded(take holds: List<Size>, size: Size) -> List<Size> {
 
 // Whether a key drawing can take the place of a later one. They're the same pose, and they face the
 // same way unless no clip has to start from the later one.
-pub spec fn Trail.can_hold_until(self, drawing: Size, later: Size) -> Bool {
-  drawing < later <= @moves.size
-    and @stance_at(later).pose == @stance_at(drawing).pose
-    and (later == @moves.size or @stance_at(later).facing == @stance_at(drawing).facing)
+pub spec fn Trail.can_hold_until(self, position: Size, later: Size) -> Bool {
+  position < later <= @moves.size
+    and @stance_at(later).pose == @stance_at(position).pose
+    and (later == @moves.size or @stance_at(later).facing == @stance_at(position).facing)
 }
 
 // The next key drawing that this one can be held until.
-pub fn Trail.next_return(self, drawing: Size) -> Size? {
-  claim if result is some(later) { @can_hold_until(drawing, later) }
+pub fn Trail.next_return(self, position: Size) -> Size? {
+  claim if result is some(later) { @can_hold_until(position, later) }
   claim every other: Size {
-    if @can_hold_until(drawing, other) { result is some(later) and later <= other }
+    if @can_hold_until(position, other) { result is some(later) and later <= other }
   }
 
-  if drawing >= @moves.size { return none }
-  held = @stance_at(drawing)
-  for later in drawing + 1..@moves.size {
+  if position >= @moves.size { return none }
+  held = @stance_at(position)
+  for later in position + 1..@moves.size {
     if @stance_at(later) == held { return later }
   }
 
@@ -154,43 +155,43 @@ pub fn Trail.next_return(self, drawing: Size) -> Size? {
 
 // This trail with a hold in place of the clips from a key drawing to its next return, if it has
 // one.
-pub fn Trail.held_until_return(self, drawing: Size) -> Trail? {
-  claim (result is none) == (@next_return(drawing) is none)
-  claim if result is some(held) and @next_return(drawing) is some(later) {
-    held.is_held_from(self, drawing, later)
+pub fn Trail.held_until_return(self, position: Size) -> Trail? {
+  claim (result is none) == (@next_return(position) is none)
+  claim if result is some(held) and @next_return(position) is some(later) {
+    held.is_held_from(self, position, later)
   }
 
   // It's exactly as long as it was, and every clip that remains plays on the same frames.
   claim if result is some(held) { held.length() == @length() }
-  claim if result is some(held) and @next_return(drawing) is some(later) {
+  claim if result is some(held) and @next_return(position) is some(later) {
     every i, move in held.moves {
-      was = if i < drawing { i } else { i + later - drawing }
+      was = if i < position { i } else { i + later - position }
       move == @moves[was]
         and held.last_frame(i) == @last_frame(was)
         and held.key_frame(i + 1) == @key_frame(was + 1)
     }
   }
 
-  later = try @next_return(drawing)
+  later = try @next_return(position)
   keys = @key_frames()
   var holds = padded(@holds, later + 1)
-  holds[later] += keys[later] - keys[drawing]
-  holds.remove_range(drawing, later)
-  stilled = Trail { start: @start, moves: @moves[..drawing] + @moves[later..], holds }
-  proof holding_shifts_nothing(stilled, self, drawing, later)
+  holds[later] += keys[later] - keys[position]
+  holds.remove_range(position, later)
+  stilled = Trail { start: @start, moves: @moves[..position] + @moves[later..], holds }
+  proof holding_shifts_nothing(stilled, self, position, later)
   stilled
 }
 
 // Whether it's the other without the clips between two key drawings, which have become one that
 // spans them both. No other hold has changed.
-pub spec fn Trail.is_held_from(self, other: Trail, drawing: Size, later: Size) -> Bool {
-  drawing < later <= other.moves.size
+pub spec fn Trail.is_held_from(self, other: Trail, position: Size, later: Size) -> Bool {
+  position < later <= other.moves.size
     and @start == other.start
-    and @moves == other.moves[..drawing] + other.moves[later..]
-    and @hold_at(drawing) == other.last_frame(later) - other.key_frame(drawing)
-    and (every i in 0..drawing { @hold_at(i) == other.hold_at(i) })
-    and every i in drawing + 1..@moves.size + 1 {
-      @hold_at(i) == other.hold_at(i + later - drawing)
+    and @moves == other.moves[..position] + other.moves[later..]
+    and @hold_at(position) == other.last_frame(later) - other.key_frame(position)
+    and (every i in 0..position { @hold_at(i) == other.hold_at(i) })
+    and every i in position + 1..@moves.size + 1 {
+      @hold_at(i) == other.hold_at(i + later - position)
     }
 }
 
@@ -206,7 +207,7 @@ pub fn Trail.followed_by(self, next: Trail) -> Trail? {
 
   // Nothing that was there is shifted.
   claim if result is some(both) {
-    every drawing in 0..@moves.size + 1 { both.key_frame(drawing) == @key_frame(drawing) }
+    every position in 0..@moves.size + 1 { both.key_frame(position) == @key_frame(position) }
   }
 
   if next.start != @end() { return none }
@@ -222,7 +223,7 @@ pub spec fn Trail.is_join_of(self, first: Trail, next: Trail) -> Bool {
   }
 }
 
-// Whether it's the other with more at the end, which may begin by holding the other's last drawing.
+// Whether it's the other with more at the end, which may begin with a hold.
 pub spec fn Trail.goes_on_from(self, other: Trail) -> Bool {
   other.moves.size <= @moves.size
     and every i, move in other.moves { @moves[i] == move and @hold_at(i) == other.hold_at(i) }
@@ -249,18 +250,18 @@ pub fn Trail.frames_with(self, next: Trail) -> Int {
   @frames() + next.frames() - 1
 }
 
-// The trail as far as its first `count` clips, with the holds on the drawings that remain.
-pub fn Trail.up_to(self, count: Size) -> Trail {
-  claim result.start == @start and result.moves == @moves[..min(count, @moves.size)]
-  claim result.holds == @holds[..min(count + 1, @holds.size)]
+// The trail as far as the key drawing at this position, with the holds on those that remain.
+pub fn Trail.up_to(self, position: Size) -> Trail {
+  claim result.start == @start and result.moves == @moves[..min(position, @moves.size)]
+  claim result.holds == @holds[..min(position + 1, @holds.size)]
   claim every i: Size {
-    result.hold_at(i) == if i <= count { @hold_at(i) } else { 0 }
+    result.hold_at(i) == if i <= position { @hold_at(i) } else { 0 }
   }
 
   Trail {
     start: @start,
-    moves: @moves[..min(count, @moves.size)],
-    holds: @holds[..min(Int(count) + 1, @holds.size)],
+    moves: @moves[..min(position, @moves.size)],
+    holds: @holds[..min(Int(position) + 1, @holds.size)],
   }
 }
 
@@ -282,8 +283,8 @@ pub spec fn Trail.is_made_of(self, allowed: [Move]) -> Bool {
 }
 
 pub spec fn Trail.holds_only(self, poses: [Int]) -> Bool {
-  every drawing in 0..@moves.size + 1 {
-    @hold_at(drawing) == 0 or poses.has(@stance_at(drawing).pose)
+  every position in 0..@moves.size + 1 {
+    @hold_at(position) == 0 or poses.has(@stance_at(position).pose)
   }
 }
 

@@ -30,7 +30,7 @@ fn round_trip(holds: [Size]) -> Trail {
   var trail = Trail(right(1))
   trail.add(as_drawn(clip(1, right(1), right(2), 5)))
   trail.add(as_drawn(clip(2, right(2), right(1), 8)))
-  for drawing, frames in holds { expect trail.set_hold(drawing, frames) }
+  for position, frames in holds { expect trail.set_hold(position, frames) }
   trail
 }
 
@@ -43,7 +43,7 @@ test "a hold makes the trail longer, and the later key frames later" {
 
 test "holds that meet add up, even past 999" {
   both = round_trip([1, 0, 999]).followed_by(round_trip([5, 2])) else panic("they join")
-  expect [0, 1, 2, 3, 4].map(drawing => both.hold_at(Size(drawing))) == [1, 0, 1004, 2, 0]
+  expect [0, 1, 2, 3, 4].map(position => both.hold_at(Size(position))) == [1, 0, 1004, 2, 0]
   expect round_trip([]).followed_by(round_trip([0, 2]))?.key_frames() == [1, 5, 12, 16, 25]
 }
 
@@ -67,7 +67,7 @@ fn through(stances: [Stance]) -> Trail {
 test "a drawing that's held until it returns takes in its own holds, and those between" {
   held = round_trip([2, 999, 3]).held_until_return(0) else panic("it returns")
   expect held.moves.is_empty() and held.holds == [1015] and held.frames() == 1016
-  for drawing in 1..=3 { expect round_trip([]).held_until_return(drawing) is none }
+  for position in 1..=3 { expect round_trip([]).held_until_return(position) is none }
 }
 
 test "a drawing isn't held until one that faces the other way, if a clip starts from that" {
@@ -77,13 +77,13 @@ test "a drawing isn't held until one that faces the other way, if a clip starts 
 }
 
 // What each frame shows: a key drawing, or else a clip's id and how far through it is.
-type Shown = drawing(Stance) | between(Int, Int)
+type Shown = key_drawing(Stance) | between(Int, Int)
 
 fn plain_frames(trail: Trail) -> List<Shown> {
-  var frames = List.filled(1 + trail.hold_at(0), Shown.drawing(trail.start))
+  var frames = List.filled(1 + trail.hold_at(0), Shown.key_drawing(trail.start))
   for i, move in trail.moves {
     for step in 2..move.clip.frames { frames.push(:between(move.clip.id, step)) }
-    frames.grow_by(1 + trail.hold_at(i + 1), :drawing(move.end()))
+    frames.grow_by(1 + trail.hold_at(i + 1), :key_drawing(move.end()))
   }
 
   frames
@@ -93,22 +93,22 @@ test "holding until a return stills just those frames" (seed: u64) {
   var dice = random.new(seed)
   stances = List.filled_by(1 + dice.below(9), _ => [right(1), left(1), right(2)][dice.below(3)])
   var trail = through(stances)
-  for drawing in 0..dice.below(stances.size + 1) { trail.set_hold(drawing, dice.below(3)) }
+  for position in 0..dice.below(stances.size + 1) { trail.set_hold(position, dice.below(3)) }
 
-  for drawing, stance in stances {
+  for position, stance in stances {
     returns = List.filled_by(stances.size, i => i).filter(i => {
-      i > drawing
+      i > position
         and stances[i].pose == stance.pose
         and (stances[i] == stance or i == stances.size - 1)
     })
 
     expected = returns.first().map(later => {
       var frames = plain_frames(trail)
-      first = plain_frames(trail.up_to(drawing)).size - 1
-      frames[first..plain_frames(trail.up_to(later)).size].fill(:drawing(stance))
+      first = plain_frames(trail.up_to(position)).size - 1
+      frames[first..plain_frames(trail.up_to(later)).size].fill(:key_drawing(stance))
       frames
     })
 
-    expect trail.held_until_return(drawing).map(plain_frames) == expected
+    expect trail.held_until_return(position).map(plain_frames) == expected
   }
 }

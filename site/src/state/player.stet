@@ -52,7 +52,7 @@ task follow_trail {
   }
 }
 
-// What's added may begin by holding the drawing that was last, so that hold isn't compared.
+// What's added may begin by holding the key drawing that was last, so that hold isn't compared.
 fn goes_on_from(trail: Trail, before: Trail) -> Bool {
   trail.start == before.start
     and trail.moves.starts_with(before.moves)

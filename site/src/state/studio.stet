@@ -74,15 +74,15 @@ pub fn set_trail(route: Trail) {
 }
 
 pub fn start_at(stance: Stance) { set_trail(Trail(stance)) }
-pub fn cut_trail(clip_count: Size) { set_trail(newest().trail.up_to(clip_count)) }
+pub fn cut_trail(position: Size) { set_trail(newest().trail.up_to(position)) }
 pub fn clear_trail() { start_at(newest().trail.start) }
 
-pub fn set_hold(drawing: Size, frames: Size) {
-  messages.changed_trail(change(it => it.set_hold(drawing, frames)).cost)
+pub fn set_hold(position: Size, frames: Size) {
+  messages.changed_trail(change(it => it.set_hold(position, frames)).cost)
 }
 
-pub fn hold_until(drawing: Size, stance: Stance, frame: Int) {
-  changed = change(it => it.hold_until(drawing, stance, frame))
+pub fn hold_until(position: Size, stance: Stance, frame: Int) {
+  changed = change(it => it.hold_until(position, stance, frame))
   if changed.answer {
     messages.held_until(name_of(stance.pose), frame, changed.cost)
   } else {
@@ -94,8 +94,8 @@ pub fn hold_until(drawing: Size, stance: Stance, frame: Int) {
 pub fn turn_to(stance: Stance) { set_trail(Trail(stance).with_holds_of(newest().trail)) }
 
 pub fn step_back() {
-  clip_count = newest().trail.moves.size
-  if clip_count > 0 { cut_trail(clip_count - 1) }
+  last = newest().trail.moves.size
+  if last > 0 { cut_trail(last - 1) }
 }
 
 // `opened` is the beat that's being changed, or none for a new one.

@@ -1,4 +1,4 @@
-// A grid with a dot for each pair of drawings that's connected.
+// A grid with a dot for each pair of poses that's connected.
 import ../art/drawing { posed }
 import ../state/studio
 import ./sketch { StickFigure }

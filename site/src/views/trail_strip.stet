@@ -16,7 +16,7 @@ type TypedHold = Int where 0 <= it <= max_typed_hold
 
 live key_frames = studio.trail.key_frames()
 
-// The position of the move that's being played. There's none on the opening frame, or in a hold.
+// The index of the move that's being played. There's none on the opening frame, or in a hold.
 live playing = move_playing(studio.trail, @key_frames, player.index + 1)
 
 fn move_playing(trail: Trail, key_frames: [Int], frame: Int) -> Int? {
@@ -52,14 +52,14 @@ pub view TrailStrip() {
       <TrailButtons/>
     </header>
     <ol id="strip">
-      <li><KeyDrawing stance={studio.trail.start} clip_count={0}/></li>
+      <li><KeyDrawing stance={studio.trail.start} position={0}/></li>
       for i, move in studio.trail.moves key i {
         <li>
           <div class="span" class.playing={i == @playing}>
             <MoveName move={move}/>
             <small>{words.frames(move.clip.frames)}</small>
           </div>
-          <KeyDrawing stance={move.end()} clip_count={i + 1}/>
+          <KeyDrawing stance={move.end()} position={i + 1}/>
         </li>
       }
       if studio.trail.moves.is_empty() {
@@ -71,8 +71,8 @@ pub view TrailStrip() {
 
 // Whether one press of "Hold until" makes the first trail from the other.
 fn is_held_version(held: Trail, other: Trail) -> Bool {
-  for drawing, hold in held.holds {
-    if hold != other.hold_at(drawing) { return other.held_until_return(drawing) == held }
+  for position, hold in held.holds {
+    if hold != other.hold_at(position) { return other.held_until_return(position) == held }
   }
 
   false
@@ -104,14 +104,13 @@ view TrailButtons() {
   </div>
 }
 
-// The drawing that the trail has come to after `clip_count` clips.
-view KeyDrawing(stance: Stance, clip_count: Size) {
-  frame = @key_frames.get(clip_count) else return
-  hold = studio.trail.hold_at(clip_count)
+view KeyDrawing(stance: Stance, position: Size) {
+  frame = @key_frames.get(position) else return
+  hold = studio.trail.hold_at(position)
 
   <div class="key">
     <button
-      id="key-{clip_count}"
+      id="key-{position}"
       class="plain paper"
       aria-label="Show frame {frame}: {studio.describe(stance)}"
       data-tip={studio.describe(stance)}
@@ -128,25 +127,25 @@ view KeyDrawing(stance: Stance, clip_count: Size) {
         inputmode="numeric"
         aria-label="Extra frames to hold {studio.name_of(stance.pose)} on frame {frame}"
         value="{hold}"
-        on.change={enter_hold(clip_count, value)}
+        on.change={enter_hold(position, value)}
       />
     </label>
-    if studio.trail.next_return(clip_count) is some(later) and @key_frames.get(later) is some(key) {
+    if studio.trail.next_return(position) is some(later) and @key_frames.get(later) is some(key) {
       until = key + studio.trail.hold_at(later)
       // A double click would go on to press the next offer, which appears in the same place.
       <button
         class="small hold-until"
-        on.click={if event.click_count < 2 { hold_until(clip_count, stance, until) }}
+        on.click={if event.click_count < 2 { hold_until(position, stance, until) }}
       >
         "Hold until frame {until}"
       </button>
     }
-    if clip_count < studio.trail.moves.size {
+    if position < studio.trail.moves.size {
       <button
         class="icon cut"
         aria-label="Cut the trail after frame {frame + hold}"
         data-tip="Cut the trail here"
-        on.click={studio.cut_trail(clip_count)}
+        on.click={studio.cut_trail(position)}
       >
         <Icon name={icons.scissors}/>
       </button>
@@ -154,16 +153,16 @@ view KeyDrawing(stance: Stance, clip_count: Size) {
   </div>
 }
 
-fn hold_until(drawing: Size, stance: Stance, frame: Int) {
-  studio.hold_until(drawing, stance, frame)
+fn hold_until(position: Size, stance: Stance, frame: Int) {
+  studio.hold_until(position, stance, frame)
 
   // The button goes if there's nothing more to hold until.
-  if studio.trail.next_return(drawing) is none { Window.focus("key-{drawing}") }
+  if studio.trail.next_return(position) is none { Window.focus("key-{position}") }
 }
 
-fn enter_hold(drawing: Size, typed: Str) {
+fn enter_hold(position: Size, typed: Str) {
   if read_hold(typed) is some(frames) {
-    studio.set_hold(drawing, frames)
+    studio.set_hold(position, frames)
   } else {
     toasts.show(
       "A hold is a whole number of extra frames, from 0 to {max_typed_hold}.",

@@ -2,15 +2,15 @@
 part of beats
 
 // No clip lands in a hold, or in the middle of another.
-pub proof fn lands_on_a_key(route: Trail, drawing: Size, frame: Int, goal: Goal) {
-  require lands(route, frame, goal) and drawing <= route.moves.size
-  claim if frame == route.key_frame(drawing) { goal.accepts(route.stance_at(drawing)) }
-  claim if frame > route.key_frame(drawing) {
-    drawing < route.moves.size and frame >= route.key_frame(drawing + 1)
+pub proof fn lands_on_a_key(route: Trail, position: Size, frame: Int, goal: Goal) {
+  require lands(route, frame, goal) and position <= route.moves.size
+  claim if frame == route.key_frame(position) { goal.accepts(route.stance_at(position)) }
+  claim if frame > route.key_frame(position) {
+    position < route.moves.size and frame >= route.key_frame(position + 1)
   }
 
-  prove every i in 0..drawing { route.key_frame(i) < route.key_frame(drawing) } by {
-    trail.keys_are_in_order(route, i, drawing)
+  prove every i in 0..position { route.key_frame(i) < route.key_frame(position) } by {
+    trail.keys_are_in_order(route, i, position)
   }
 }
 
@@ -20,7 +20,7 @@ pub proof fn lands_at_the_end(route: Trail, goal: Goal) {
     == (route.moves.size > 0 and route.hold_at(route.moves.size) == 0 and goal.accepts(route.end()))
 }
 
-// Going on from a trail, even by holding its last drawing, shifts nothing in it.
+// Going on from a trail, even by holding its last key drawing, shifts nothing in it.
 pub proof fn lands_as_before(before: Trail, after: Trail, frame: Int, goal: Goal) {
   require after.goes_on_from(before) and lands(before, frame, goal)
   claim lands(after, frame, goal)
@@ -65,14 +65,14 @@ pub proof fn lands_when_joined(first: Trail, next: Trail, both: Trail, frame: In
 pub proof fn lands_when_held(
   held: Trail,
   other: Trail,
-  drawing: Size,
+  position: Size,
   later: Size,
   frame: Int,
   goal: Goal,
 ) {
-  require held.is_held_from(other, drawing, later)
+  require held.is_held_from(other, position, later)
 
-  spec is_outside = frame <= other.key_frame(drawing) or frame > other.last_frame(later)
+  spec is_outside = frame <= other.key_frame(position) or frame > other.last_frame(later)
   claim lands(held, frame, goal) == (lands(other, frame, goal) and is_outside)
 
   prove every i, move in held.moves {
@@ -80,12 +80,12 @@ pub proof fn lands_when_held(
       lands(other, frame, goal) and is_outside
     }
   } by {
-    if i < drawing {
+    if i < position {
       trail.same_keys(held, other, i + 1)
-      if i + 1 < drawing { trail.keys_are_in_order(other, i + 1, drawing) }
+      if i + 1 < position { trail.keys_are_in_order(other, i + 1, position) }
     } else {
-      trail.keys_after_a_hold(held, other, drawing, later, i + 1)
-      trail.keys_are_in_order(other, later, i + 1 + later - drawing)
+      trail.keys_after_a_hold(held, other, position, later, i + 1)
+      trail.keys_are_in_order(other, later, i + 1 + later - position)
     }
   }
 
@@ -94,10 +94,10 @@ pub proof fn lands_when_held(
       lands(held, frame, goal)
     }
   } by {
-    if i < drawing {
+    if i < position {
       trail.same_keys(held, other, i + 1)
     } else if i >= later {
-      trail.keys_after_a_hold(held, other, drawing, later, i + 1 - (later - drawing))
+      trail.keys_after_a_hold(held, other, position, later, i + 1 - (later - position))
     }
   }
 }

@@ -32,7 +32,7 @@ spec fn is_pose_gain(known: Connections, source: Int, pose: Int, row: [Int]) -> 
   )
 }
 
-// What a drawing gains depends only on which ways round it can play the clip.
+// What a pose gains depends only on which ways round it can play the clip.
 proof fn row_by_ways_played(
   known: Connections,
   from: Stance,

@@ -9,11 +9,11 @@ spec fn offer_no_shortcut(moves: [Move], found: Map<Stance, Trail>) -> Bool {
   }
 }
 
-proof fn none_is_quicker(moves: [Move], found: Map<Stance, Trail>, other: Trail, count: Size) {
+proof fn none_is_quicker(moves: [Move], found: Map<Stance, Trail>, other: Trail, position: Size) {
   require is_reached_within(found, other.start, 1) and offer_no_shortcut(moves, found)
-  require other.is_made_of(moves) and count <= other.moves.size
-  claim is_reached_within(found, other.stance_at(count), other.key_frame(count))
-  decreases count
+  require other.is_made_of(moves) and position <= other.moves.size
+  claim is_reached_within(found, other.stance_at(position), other.key_frame(position))
+  decreases position
 
-  if count > 0 { none_is_quicker(moves, found, other, count - 1) }
+  if position > 0 { none_is_quicker(moves, found, other, position - 1) }
 }

@@ -75,50 +75,50 @@ proof fn still_meets(shot: Shot, limit: Int, before: Trail, after: Trail) {
   }
 }
 
-// The frame on which a route has held one of its drawings for this long.
-spec fn frame_of(shot: Shot, route: Trail, drawing: Size, held: Size) -> Int {
-  require drawing <= route.moves.size
+// The frame on which a route has held one of its key drawings for this long.
+spec fn frame_of(shot: Shot, route: Trail, position: Size, held: Size) -> Int {
+  require position <= route.moves.size
 
-  shot.first_frame - 1 + route.key_frame(drawing) + held
+  shot.first_frame - 1 + route.key_frame(position) + held
 }
 
-spec fn is_known(timetable: Timetable, route: Trail, drawing: Size, held: Size) -> Bool {
-  require drawing <= route.moves.size
+spec fn is_known(timetable: Timetable, route: Trail, position: Size, held: Size) -> Bool {
+  require position <= route.moves.size
 
-  timetable.rows.get(frame_of(timetable.shot, route, drawing, held)) is some(row)
-    and row.get(route.stance_at(drawing)) is some(known)
-    and known <= route.held_before(drawing) + held
+  timetable.rows.get(frame_of(timetable.shot, route, position, held)) is some(row)
+    and row.get(route.stance_at(position)) is some(known)
+    and known <= route.held_before(position) + held
 }
 
 // Wherever a route has got to, the timetable knows of one that gets there and holds no more.
-proof fn covers(timetable: Timetable, route: Trail, drawing: Size, held: Size) {
-  require drawing <= route.moves.size and held <= route.hold_at(drawing)
-  require frame_of(timetable.shot, route, drawing, held) < timetable.rows.size
+proof fn covers(timetable: Timetable, route: Trail, position: Size, held: Size) {
+  require position <= route.moves.size and held <= route.hold_at(position)
+  require frame_of(timetable.shot, route, position, held) < timetable.rows.size
   require timetable.shot.is_met_before(
-    min(frame_of(timetable.shot, route, drawing, held) + 1, timetable.until),
+    min(frame_of(timetable.shot, route, position, held) + 1, timetable.until),
     route,
   )
-  claim is_known(timetable, route, drawing, held)
-  decreases (drawing, held)
+  claim is_known(timetable, route, position, held)
+  decreases (position, held)
 
   shot = timetable.shot
-  trail.counts_on(route, drawing)
-  frame = frame_of(shot, route, drawing, held)
+  trail.counts_on(route, position)
+  frame = frame_of(shot, route, position, held)
   gate = shot.gate(frame, timetable.until)
-  if held > 0 or drawing > 0 {
+  if held > 0 or position > 0 {
     prove is_row(timetable.rows[frame], timetable.steps, gate, timetable.rows)
     if gate.goal is some(goal) {
-      beats.lands_on_a_key(route, drawing, frame - shot.first_frame + 1, goal)
+      beats.lands_on_a_key(route, position, frame - shot.first_frame + 1, goal)
     }
   }
 
   if held > 0 {
-    covers(timetable, route, drawing, held - 1)
-    step = holding(route.stance_at(drawing))
+    covers(timetable, route, position, held - 1)
+    step = holding(route.stance_at(position))
     prove timetable.steps.has(step)
-  } else if drawing > 0 {
-    covers(timetable, route, drawing - 1, route.hold_at(drawing - 1))
-    passes_gate(timetable, route, drawing - 1, gate)
+  } else if position > 0 {
+    covers(timetable, route, position - 1, route.hold_at(position - 1))
+    passes_gate(timetable, route, position - 1, gate)
   }
 }
 

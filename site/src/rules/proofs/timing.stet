@@ -17,16 +17,16 @@ spec fn Countdown.are_starts(self, starts: Set<Stance>, moves: [Move], frames_le
   misses_none and invents_none
 }
 
-// The countdown knows of what's left of any route, after its first `done` clips.
-proof fn covers_route(countdown: Countdown, moves: [Move], route: Trail, done: Size) {
-  require countdown.is_exact(moves) and route.is_made_of(moves) and done <= route.moves.size
+// The countdown knows of what's left of any route, from this position on.
+proof fn covers_route(countdown: Countdown, moves: [Move], route: Trail, position: Size) {
+  require countdown.is_exact(moves) and route.is_made_of(moves) and position <= route.moves.size
   require route.holds.sum() == 0
   require countdown.goal.accepts(route.end()) and route.length() <= countdown.starts.size
-  claim countdown.can_finish(route.stance_at(done), route.length() - route.key_frame(done))
-  decreases route.moves.size - done
+  claim countdown.can_finish(route.stance_at(position), route.length() - route.key_frame(position))
+  decreases route.moves.size - position
 
-  trail.counts_on(route, done)
-  if done < route.moves.size { covers_route(countdown, moves, route, done + 1) }
+  trail.counts_on(route, position)
+  if position < route.moves.size { covers_route(countdown, moves, route, position + 1) }
 }
 
 proof fn knows_every_length(countdown: Countdown, moves: [Move], request: Request, frames: Int) {
