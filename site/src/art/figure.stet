@@ -89,7 +89,7 @@ const longest_turn = 270
 
 // How far a joint turns in a clip from this figure to the other. Two figures can't say which way
 // round she meant, so a turn of nearly a full circle goes the short way instead.
-fn Figure.turn_to(self, other: Figure, bone: Bone) -> Int {
+fn Figure.degrees_to(self, other: Figure, bone: Bone) -> Int {
   spec apart = other.bends[Int(bone)] - @bends[Int(bone)]
   claim if apart.abs() <= 270 { result == apart } else { result.abs() <= 180 }
 
@@ -102,7 +102,7 @@ fn Figure.turn_to(self, other: Figure, bone: Bone) -> Int {
 
 // How far all the joints have to turn to get from one figure to the other.
 pub fn Figure.distance_to(self, other: Figure) -> Int {
-  Bone.all.sum(bone => @turn_to(other, bone).abs())
+  Bone.all.sum(bone => @degrees_to(other, bone).abs())
 }
 
 // A figure's bends as fractions, so that it can be between two poses.
@@ -114,7 +114,7 @@ pub fn Figure.skeleton(self) -> Skeleton { Skeleton { bends: @bends.map(bend => 
 pub fn Figure.blended(self, other: Figure, share: F64, spin: F64) -> Skeleton {
   var bends = Bone.all.map(bone => {
     start = @bends[Int(bone)]
-    mix(F64(start), F64(start + @turn_to(other, bone)), share)
+    mix(F64(start), F64(start + @degrees_to(other, bone)), share)
   })
 
   bends[Int(Bone.spine)] += spin

@@ -37,7 +37,7 @@ test "a bone points where it's aimed" (start: Figure, bone: Bone, direction: Ben
 
 test "a turn of 270 degrees stays, and one of 271 goes the short way" {
   (apart, turn) = each((270, 270), (271, -89), (-270, -270), (-271, 89), (360, 0))
-  expect Figure {}.turn_to(Figure { bends: [apart; 10] }, :neck) == turn
+  expect Figure {}.degrees_to(Figure { bends: [apart; 10] }, :neck) == turn
 }
 
 test "figures that are one press of a key apart count as alike, all the way round" {

@@ -7,8 +7,8 @@ import ./walks { leads_to }
 
 part proofs/connections
 
-spec fn either_way(pose: Int, holds: fn(Stance) -> Bool) -> Bool {
-  holds(Stance { pose, facing: :right }) or holds(Stance { pose, facing: :left })
+spec fn either_way(pose: Int, condition: fn(Stance) -> Bool) -> Bool {
+  condition(Stance { pose, facing: :right }) or condition(Stance { pose, facing: :left })
 }
 
 pub spec fn leads_to_pose(moves: [Move], from: Stance, pose: Int) -> Bool {
@@ -164,13 +164,13 @@ pub fn Connections.possible_pairs(self) -> Int {
 // Whether a suggested clip between these stances would connect this pair for the first time. Such a
 // clip is one-way, and can be mirrored.
 pub spec fn is_new_pair(moves: [Move], from: Stance, to: Stance, source: Int, target: Int) -> Bool {
-  plays(moves, source, from, to) and is_new_target(moves, source, to, target)
-    or plays(moves, source, from.mirrored(), to.mirrored())
+  could_play(moves, source, from, to) and is_new_target(moves, source, to, target)
+    or could_play(moves, source, from.mirrored(), to.mirrored())
       and is_new_target(moves, source, to.mirrored(), target)
 }
 
 // Whether some trail from this pose could play that clip this way round.
-pub spec fn plays(moves: [Move], source: Int, from: Stance, to: Stance) -> Bool {
+pub spec fn could_play(moves: [Move], source: Int, from: Stance, to: Stance) -> Bool {
   either_way(source, start => walks.gets_to_play(moves, start, from, to))
 }
 
@@ -261,7 +261,7 @@ fn Connections.would_connect(self, from: Stance, to: Stance, source: Int, target
 
 fn Connections.would_play(self, source: Int, from: Stance, to: Stance) -> Bool {
   proved require @poses.has(source)
-  claim result == plays(@moves, source, from, to)
+  claim result == could_play(@moves, source, from, to)
 
   @arrives(source, from) or @arrives(source, from.mirrored()) and @leads(to.mirrored(), from)
 }

@@ -2,7 +2,7 @@
 // share are worked out just once.
 import ./clips { Stance }
 import ./connections {
-  Connections, are_connected, is_new_pair, is_new_target, plays, pose_leads_to,
+  Connections, are_connected, could_play, is_new_pair, is_new_target, pose_leads_to,
 }
 
 part proofs/forecast
@@ -69,7 +69,7 @@ pub fn Forecast.effect(self, known: Connections, from: Stance, to: Stance) -> Li
   var rows = List<[Int]>()
   for at, source in known.poses {
     invariant rows.size == at
-      and every i, done in known.poses[..at] { is_row(known, from, to, done, rows[i]) }
+      and every i, done in known.poses[..at] { is_effect_row(known, from, to, done, rows[i]) }
 
     plays_plain = arrives[at] or arrives_mirrored[at] and mirrored_leads_on
     plays_mirrored = arrives_mirrored[at] or arrives[at] and plain_leads_on
@@ -80,10 +80,10 @@ pub fn Forecast.effect(self, known: Connections, from: Stance, to: Stance) -> Li
       (false, false) => []
     }
 
-    prove plays_plain == plays(known.moves, source, from, to)
-    prove plays_mirrored == plays(known.moves, source, from.mirrored(), to.mirrored())
+    prove plays_plain == could_play(known.moves, source, from, to)
+    prove plays_mirrored == could_play(known.moves, source, from.mirrored(), to.mirrored())
     proof row_by_ways_played(known, from, to, source, plain[at], mirrored[at], both[at])
-    prove is_row(known, from, to, source, row)
+    prove is_effect_row(known, from, to, source, row)
     rows.push(row)
   }
 
@@ -92,10 +92,16 @@ pub fn Forecast.effect(self, known: Connections, from: Stance, to: Stance) -> Li
 
 pub spec fn is_effect(known: Connections, from: Stance, to: Stance, rows: [[Int]]) -> Bool {
   rows.size == known.poses.size
-    and every at, source in known.poses { is_row(known, from, to, source, rows[at]) }
+    and every at, source in known.poses { is_effect_row(known, from, to, source, rows[at]) }
 }
 
-pub spec fn is_row(known: Connections, from: Stance, to: Stance, source: Int, row: [Int]) -> Bool {
+pub spec fn is_effect_row(
+  known: Connections,
+  from: Stance,
+  to: Stance,
+  source: Int,
+  row: [Int],
+) -> Bool {
   opaque
 
   row == known.poses.filter(target => is_new_pair(known.moves, from, to, source, target))

@@ -188,7 +188,7 @@ fn held_by(step: Step, gate: Gate, rows: [Row]) -> Int? {
 }
 
 fn row_for(steps: [Step], gate: Gate, rows: [Row]) -> Row {
-  claim is_row(result, steps, gate, rows)
+  claim is_timetable_row(result, steps, gate, rows)
 
   var row = Row()
   for step in steps {
@@ -202,7 +202,7 @@ fn row_for(steps: [Step], gate: Gate, rows: [Row]) -> Row {
 
 // It has a row for each frame, for the routes that hit the cues before `until`.
 type Timetable { shot: Shot, until: RouteFrames, steps: List<Step>, rows: List<Row> }
-  claim are_steps_of(@shot, @steps) and are_rows(@rows, @steps, @shot, @until)
+  claim are_steps_of(@shot, @steps) and are_timetable_rows(@rows, @steps, @shot, @until)
 
 fn Timetable.new(shot: Shot, until: RouteFrames, last_frame: RouteFrames) -> Timetable {
   require shot.first_frame <= last_frame
@@ -214,7 +214,7 @@ fn Timetable.new(shot: Shot, until: RouteFrames, last_frame: RouteFrames) -> Tim
   var rows = List.filled(shot.first_frame + 1, Row())
   rows[shot.first_frame][shot.start] = 0
   for frame in shot.first_frame + 1..last_frame + 1 {
-    invariant rows.size == frame and are_rows(rows, steps, shot, until)
+    invariant rows.size == frame and are_timetable_rows(rows, steps, shot, until)
 
     spec before = rows
     rows.push(row_for(steps, shot.gate(frame, until), rows))
@@ -293,7 +293,7 @@ fn Timetable.route_by(self, step: Step, frame: RouteFrames, edit dice: random.Rn
   var route = Trail(@shot.start)
   if started > @shot.first_frame {
     (gate, fewest) = (@shot.gate(started, @until), Int(@rows[started][step.from]))
-    prove is_row(@rows[started], @steps, gate, @rows)
+    prove is_timetable_row(@rows[started], @steps, gate, @rows)
     options = @steps.filter(it => it.to == step.from and held_by(it, gate, @rows) == fewest)
     route = @route_by(pick(options, edit dice), started, edit dice)
     prove if gate.goal is some(goal) { @shot.is_hit_by(route, started, goal) } by {

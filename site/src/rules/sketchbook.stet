@@ -202,7 +202,7 @@ pub fn Sketchbook.put_clip(edit self, clip: Clip) -> ignorable Bool {
   }
 
   claim identical(@poses, old @poses)
-  claim if not old @trail.plays(clip.id) { @trail == old @trail }
+  claim if not old @trail.uses_clip(clip.id) { @trail == old @trail }
   claim is_replay(@trail, old @trail, @clips)
 
   // Renaming or retiming a clip, or allowing more, never costs her any of the trail.
@@ -220,7 +220,7 @@ pub fn Sketchbook.remove_clip(edit self, id: Int) {
   claim not @clips.has(id)
   claim every other: Int { other == id or @clips.get(other) == (old @clips).get(other) }
   claim identical(@poses, old @poses)
-  claim if not old @trail.plays(id) { @trail == old @trail }
+  claim if not old @trail.uses_clip(id) { @trail == old @trail }
   claim is_replay(@trail, old @trail, @clips)
 
   @clips.retain((other, _) => other != id)

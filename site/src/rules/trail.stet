@@ -288,7 +288,7 @@ pub spec fn Trail.holds_only(self, poses: [Int]) -> Bool {
   }
 }
 
-pub spec fn Trail.plays(self, clip_id: Int) -> Bool {
+pub spec fn Trail.uses_clip(self, clip_id: Int) -> Bool {
   any move in @moves { move.clip.id == clip_id }
 }
 

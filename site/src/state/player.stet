@@ -45,7 +45,7 @@ task follow_trail {
   if before == studio.trail { return }
   @wanted_index = if not @is_playing {
     @frames.size - 1
-  } else if goes_on_from(studio.trail, before) {
+  } else if has_only_grown(studio.trail, before) {
     before.frames() - 1
   } else {
     0
@@ -53,7 +53,7 @@ task follow_trail {
 }
 
 // What's added may begin by holding the key drawing that was last, so that hold isn't compared.
-fn goes_on_from(trail: Trail, before: Trail) -> Bool {
+fn has_only_grown(trail: Trail, before: Trail) -> Bool {
   trail.start == before.start
     and trail.moves.starts_with(before.moves)
     and trail.key_frames().starts_with(before.key_frames())

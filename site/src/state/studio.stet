@@ -91,7 +91,7 @@ pub fn hold_until(position: Size, stance: Stance, frame: Int) {
 }
 
 // Only a trail with no clips can be turned round, and it keeps its hold.
-pub fn turn_to(stance: Stance) { set_trail(Trail(stance).with_holds_of(newest().trail)) }
+pub fn turn_round(stance: Stance) { set_trail(Trail(stance).with_holds_of(newest().trail)) }
 
 pub fn step_back() {
   last = newest().trail.moves.size

@@ -11,7 +11,7 @@ const degrees_a_key = 5
 
 // `original` is drawn faintly underneath, as on a light table.
 pub view FigureEditor(edit figure: Figure, original: Figure) {
-  var held: (Int, Bone)? = none
+  var dragged: (Int, Bone)? = none
   var pointer_at = Point {}
   live skeleton = @figure.skeleton()
   live dots = Dots(@figure)
@@ -19,9 +19,9 @@ pub view FigureEditor(edit figure: Figure, original: Figure) {
   // Dots overlap, so the browser only says whether the pointer is on one, and this says which.
   live nearest = @dots.nearest(Spot.at(@pointer_at))
 
-  fn take_hold(event: PointerEvent) {
+  fn start_drag(event: PointerEvent) {
     @pointer_at = place_of(event)
-    if event.button == 0 and not event.target_is_self { @held = (event.id, @nearest) }
+    if event.button == 0 and not event.target_is_self { @dragged = (event.id, @nearest) }
   }
 
   // This waits until the browser has focused the dot that's on top. Getting in ahead of that would
@@ -33,7 +33,7 @@ pub view FigureEditor(edit figure: Figure, original: Figure) {
 
   fn drag(event: PointerEvent) {
     @pointer_at = place_of(event)
-    (pointer, bone) = @held else return
+    (pointer, bone) = @dragged else return
     if pointer != event.id { return }
     direction = (@pointer_at - @skeleton.base(bone)).direction()
     @figure.aim(bone, direction)
@@ -55,10 +55,10 @@ pub view FigureEditor(edit figure: Figure, original: Figure) {
       viewBox="{corner.x} {corner.y} {side} {side}"
       role="group"
       aria-label="The figure's joints"
-      on.pointerdown={take_hold(event)}
+      on.pointerdown={start_drag(event)}
       on.pointermove={drag(event)}
-      on.pointerup={@held = none}
-      on.pointercancel={@held = none}
+      on.pointerup={@dragged = none}
+      on.pointercancel={@dragged = none}
     >
       // A press goes through these, so its target is either a dot or the paper itself.
       <g pointer-events="none">
@@ -71,7 +71,7 @@ pub view FigureEditor(edit figure: Figure, original: Figure) {
           id="joint-{bone.name}"
           class="joint"
           class.nearest={@nearest == bone}
-          class.held={@held?.1 == bone}
+          class.dragged={@dragged?.1 == bone}
           cx={@dots.middle(bone).point().x.to_fixed(1)}
           cy={@dots.middle(bone).point().y.to_fixed(1)}
           r={if bone == :neck { 19.0 } else { 6.5 }}

@@ -42,7 +42,7 @@ fn joint_that(tab: BrowserTab, condition: Literal) -> Text? {
 
 type Pointer = mouse | finger
 
-// Drags from a point, and gives the joint that was held on the way.
+// Drags from a point, and gives the joint that was dragged on the way.
 fn joint_taken(tab: BrowserTab, pointer: Pointer, from: Point, by: Point = Point {}) -> Text? {
   to = from + by
   if pointer == :mouse {
@@ -54,7 +54,7 @@ fn joint_taken(tab: BrowserTab, pointer: Pointer, from: Point, by: Point = Point
     if to != from { tab.finger_move(sheet, to.x, to.y) }
   }
 
-  taken = joint_that(tab, ".held")
+  taken = joint_that(tab, ".dragged")
   if pointer == :mouse { tab.pointer_up() } else { tab.finger_up() }
   taken
 }

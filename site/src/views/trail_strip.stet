@@ -81,7 +81,7 @@ fn is_held_version(held: Trail, other: Trail) -> Bool {
 view TrailButtons() {
   <div class="row end">
     if studio.trail.moves.is_empty() {
-      <button class="ghost small" on.click={studio.turn_to(studio.here.mirrored())}>
+      <button class="ghost small" on.click={studio.turn_round(studio.here.mirrored())}>
         <Icon name={icons.flip_vertical_2}/>
         "Start facing {studio.here.mirrored().facing.name}"
       </button>

@@ -42,14 +42,14 @@ proof fn row_by_ways_played(
   mirrored: [Int],
   both: [Int],
 ) {
-  spec plays_plain = plays(known.moves, source, from, to)
-  spec plays_mirrored = plays(known.moves, source, from.mirrored(), to.mirrored())
+  spec plays_plain = could_play(known.moves, source, from, to)
+  spec plays_mirrored = could_play(known.moves, source, from.mirrored(), to.mirrored())
 
   require is_gain(known, source, to, plain) and is_gain(known, source, to.mirrored(), mirrored)
   require is_pose_gain(known, source, to.pose, both)
 
-  claim if plays_plain and plays_mirrored { is_row(known, from, to, source, both) }
-  claim if plays_plain and not plays_mirrored { is_row(known, from, to, source, plain) }
-  claim if plays_mirrored and not plays_plain { is_row(known, from, to, source, mirrored) }
-  claim if not plays_plain and not plays_mirrored { is_row(known, from, to, source, []) }
+  claim if plays_plain and plays_mirrored { is_effect_row(known, from, to, source, both) }
+  claim if plays_plain and not plays_mirrored { is_effect_row(known, from, to, source, plain) }
+  claim if plays_mirrored and not plays_plain { is_effect_row(known, from, to, source, mirrored) }
+  claim if not plays_plain and not plays_mirrored { is_effect_row(known, from, to, source, []) }
 }

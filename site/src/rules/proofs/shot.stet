@@ -17,7 +17,7 @@ spec fn are_steps_of(shot: Shot, steps: [Step]) -> Bool {
     }
 }
 
-spec fn is_row(row: Row, steps: [Step], gate: Gate, rows: [Row]) -> Bool {
+spec fn is_timetable_row(row: Row, steps: [Step], gate: Gate, rows: [Row]) -> Bool {
   misses_none = every step in steps {
     if held_by(step, gate, rows) is some(held) { row.get(step.to) is some(known) and known <= held }
   }
@@ -31,27 +31,27 @@ spec fn is_row(row: Row, steps: [Step], gate: Gate, rows: [Row]) -> Bool {
   misses_none and invents_none
 }
 
-spec fn are_rows(rows: [Row], steps: [Step], shot: Shot, until: RouteFrames) -> Bool {
+spec fn are_timetable_rows(rows: [Row], steps: [Step], shot: Shot, until: RouteFrames) -> Bool {
   shot.first_frame < rows.size
     and rows[shot.first_frame].get(shot.start) == 0
     and (every stance, _ in rows[shot.first_frame] { stance == shot.start })
     and every frame in shot.first_frame + 1..rows.size {
-      is_row(rows[frame], steps, shot.gate(frame, until), rows)
+      is_timetable_row(rows[frame], steps, shot.gate(frame, until), rows)
     }
 }
 
 // A row depends only on those before it.
 proof fn one_more_row(before: [Row], rows: [Row], steps: [Step], shot: Shot, until: RouteFrames) {
-  require are_steps_of(shot, steps) and are_rows(before, steps, shot, until)
+  require are_steps_of(shot, steps) and are_timetable_rows(before, steps, shot, until)
   require rows.size == before.size + 1 and every i, row in before { identical(rows[i], row) }
-  require is_row(rows[before.size], steps, shot.gate(before.size, until), before)
-  claim are_rows(rows, steps, shot, until)
+  require is_timetable_row(rows[before.size], steps, shot.gate(before.size, until), before)
+  claim are_timetable_rows(rows, steps, shot, until)
 
   prove every frame in shot.first_frame + 1..rows.size {
-    is_row(rows[frame], steps, shot.gate(frame, until), rows)
+    is_timetable_row(rows[frame], steps, shot.gate(frame, until), rows)
   } by {
     gate = shot.gate(frame, until)
-    prove is_row(rows[frame], steps, gate, before)
+    prove is_timetable_row(rows[frame], steps, gate, before)
   }
 }
 
@@ -106,7 +106,7 @@ proof fn covers(timetable: Timetable, route: Trail, position: Size, held: Size) 
   frame = frame_of(shot, route, position, held)
   gate = shot.gate(frame, timetable.until)
   if held > 0 or position > 0 {
-    prove is_row(timetable.rows[frame], timetable.steps, gate, timetable.rows)
+    prove is_timetable_row(timetable.rows[frame], timetable.steps, gate, timetable.rows)
     if gate.goal is some(goal) {
       beats.lands_on_a_key(route, position, frame - shot.first_frame + 1, goal)
     }
