@@ -14,14 +14,9 @@ pub data Idea { from: Stance, to: Stance, new_pairs: Int }
 // very same pairs, only the easiest to draw is offered.
 pub fn best_ideas(known: Connections, poses: Map<Int, Pose>, count: Size) -> List<Idea> {
   claim every idea in result { is_true(known, idea) }
-  claim result.size <= count and every later in 0..result.size {
-    every earlier in 0..later { result[earlier].new_pairs >= result[later].new_pairs }
-  }
+  claim result.size <= count and are_in_order(result)
 
-  // No clip is offered twice, which would crowd out the next best.
-  claim result.all_distinct(idea => (idea.from, idea.to))
-
-  // Nor are two that would connect the very same pairs.
+  // No two would connect the very same pairs, so none is offered twice to crowd out the next best.
   claim differ_in_effect(known, result)
 
   // No better clip is passed over.
@@ -63,6 +58,12 @@ pub spec fn is_true(known: Connections, idea: Idea) -> Bool {
     and known.poses.has(idea.to.pose)
     and idea.new_pairs == known.gain(idea.from, idea.to)
     and idea.new_pairs > 0
+}
+
+spec fn are_in_order(ideas: [Idea]) -> Bool {
+  every later in 0..ideas.size {
+    every earlier in 0..later { ideas[earlier].new_pairs >= ideas[later].new_pairs }
+  }
 }
 
 // A clip is left out only if it connects nothing, if one that's offered connects the very same

@@ -68,18 +68,24 @@ pub fn Sketchbook.save_pose(
 ) -> ignorable Int {
   claim @poses.get(result) is some(saved) and saved.name == name and saved.figure == figure
   claim @poses[result].can_hold == can_hold
-  claim if opened is some(pose) and (old @poses).get(pose.id) == pose { result == pose.id }
+  claim if opened is some(pose) and (old @poses).get(pose.id) == pose {
+    result == pose.id
+  } else {
+    @poses.size == old @poses.size + 1
+  }
 
   // Nothing is overwritten but the very pose that she was looking at.
   claim every id, pose in old @poses { pose == opened or @poses.get(id) == pose }
   claim identical(@clips, old @clips) and @trail == old @trail
 
-  if opened is some(pose) and @poses.get(pose.id) == pose {
-    @put_pose(Pose { id: pose.id, name, figure, can_hold })
-    return pose.id
+  id = if opened is some(pose) and @poses.get(pose.id) == pose {
+    pose.id
+  } else {
+    unused_id(@poses, lot)
   }
 
-  @add_pose(name, figure, lot, can_hold: can_hold)
+  @put_pose(Pose { id, name, figure, can_hold })
+  id
 }
 
 // The same for a clip, whose own id is ignored. It's none if either of its poses is gone.
@@ -91,56 +97,24 @@ pub fn Sketchbook.save_clip(edit self, opened: Clip?, clip: Clip, lot: u32) -> i
     identical(self, old self)
   }
 
-  claim if result is some(id) and opened is some(was) and (old @clips).get(was.id) == was {
-    id == was.id
+  claim if result is some(id) {
+    if opened is some(was) and (old @clips).get(was.id) == was {
+      id == was.id
+    } else {
+      @clips.size == old @clips.size + 1 and @trail == old @trail
+    }
   }
 
   // Nothing is overwritten but the very clip that she was looking at.
   claim every id, other in old @clips { other == opened or @clips.get(id) == other }
   claim identical(@poses, old @poses) and is_replay(@trail, old @trail, @clips)
 
-  if opened is some(was) and @clips.get(was.id) == was {
-    return if @put_clip(Clip { ..clip, id: was.id }) { was.id } else { none }
-  }
-
-  @add_clip(clip, lot)
-}
-
-// Gives a new pose an id of its own, and returns that.
-pub fn Sketchbook.add_pose(
-  edit self,
-  name: Str,
-  figure: Figure,
-  lot: u32,
-  can_hold: Bool = true,
-) -> ignorable Int {
-  claim @poses.get(result) is some(added) and added.name == name and added.figure == figure
-  claim @poses[result].can_hold == can_hold
-
-  // It never takes the place of anything that she has made.
-  claim @poses.size == old @poses.size + 1
-  claim every id, pose in old @poses { @poses.get(id) == pose }
-  claim identical(@clips, old @clips) and @trail == old @trail
-
-  id = unused_id(@poses, lot)
-  @put_pose(Pose { id, name, figure, can_hold })
-  id
-}
-
-// Gives a new clip an id of its own, and returns that. It's none if either of its poses is gone.
-pub fn Sketchbook.add_clip(edit self, clip: Clip, lot: u32) -> ignorable Int? {
-  claim (result is not none) == (@poses.has(clip.from.pose) and @poses.has(clip.to.pose))
-  claim if result is some(id) {
-    @clips.get(id) == Clip { ..clip, id } and @clips.size == old @clips.size + 1
+  id = if opened is some(was) and @clips.get(was.id) == was {
+    was.id
   } else {
-    identical(self, old self)
+    unused_id(@clips, lot)
   }
 
-  // It never takes the place of anything that she has made.
-  claim every id, other in old @clips { @clips.get(id) == other }
-  claim identical(@poses, old @poses) and @trail == old @trail
-
-  id = unused_id(@clips, lot)
   if @put_clip(Clip { ..clip, id }) { id } else { none }
 }
 

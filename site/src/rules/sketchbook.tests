@@ -83,10 +83,10 @@ test "what's added after a deletion doesn't replace what's left" {
   var book = example()
   book.put_clip(clip(3, right(2), right(3), 4))
   book.remove_clip(gone)
-  book.add_clip(Clip { ..there, name: "New" }, lot)
+  book.save_clip(none, Clip { ..there, name: "New" }, lot)
   expect book.clips.size == 3 and book.clips.values().last()?.name == "New"
   book.remove_pose(gone)
-  book.add_pose("New", Figure {}, lot)
+  book.save_pose(none, "New", Figure {}, lot)
   expect book.poses.size == 3 and book.poses.values().last()?.name == "New"
 }
 
@@ -95,8 +95,8 @@ test "a file that has the greatest id can still be added to" {
   book.put_pose(Pose { id: Int.max_value(), name: "Last", figure: Figure {} })
   book.put_clip(Clip { ..there, id: Int.max_value() })
   var opened = json.decode<Sketchbook>(json.encode(book))
-  opened.add_pose("New", Figure {}, u32.max_value())
-  opened.add_clip(there, u32.max_value())
+  opened.save_pose(none, "New", Figure {}, u32.max_value())
+  opened.save_clip(none, there, u32.max_value())
   expect opened.poses.size == 5 and opened.clips.size == 4
 }
 

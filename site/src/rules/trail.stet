@@ -164,12 +164,7 @@ pub fn Trail.held_until_return(self, position: Size) -> Trail? {
   // It's exactly as long as it was, and every clip that remains plays on the same frames.
   claim if result is some(held) { held.length() == @length() }
   claim if result is some(held) and @next_return(position) is some(later) {
-    every i, move in held.moves {
-      was = if i < position { i } else { i + later - position }
-      move == @moves[was]
-        and held.last_frame(i) == @last_frame(was)
-        and held.key_frame(i + 1) == @key_frame(was + 1)
-    }
+    every i in 0..held.moves.size { held.keeps_clip_in_time(i, self, position, later) }
   }
 
   later = try @next_return(position)
@@ -193,6 +188,21 @@ pub spec fn Trail.is_held_from(self, other: Trail, position: Size, later: Size) 
     and every i in position + 1..@moves.size + 1 {
       @hold_at(i) == other.hold_at(i + later - position)
     }
+}
+
+// Whether its clip at this index is the other's, on the same frames, though the clips between two
+// key drawings have gone.
+pub spec fn Trail.keeps_clip_in_time(
+  self,
+  index: Size,
+  other: Trail,
+  position: Size,
+  later: Size,
+) -> Bool {
+  was = if index < position { index } else { index + later - position }
+  @moves[index] == other.moves[was]
+    and @last_frame(index) == other.last_frame(was)
+    and @key_frame(index + 1) == other.key_frame(was + 1)
 }
 
 // This trail and then the other, or none if the other doesn't start where this one ends.

@@ -7,7 +7,7 @@ import ../views/steps { open_beats, open_with, save_elsewhere, statuses, stored,
 with test_tabs
 
 fn with_bow(take theirs: Sketchbook) -> Sketchbook {
-  theirs.add_pose("Bow", Figure {}, 99)
+  theirs.save_pose(none, "Bow", Figure {}, 99)
   theirs
 }
 

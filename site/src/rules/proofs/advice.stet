@@ -1,12 +1,6 @@
 // The lemmas behind the claims in advice.stet.
 part of advice
 
-spec fn are_in_order(ideas: [Idea]) -> Bool {
-  every later in 0..ideas.size {
-    every earlier in 0..later { ideas[earlier].new_pairs >= ideas[later].new_pairs }
-  }
-}
-
 spec fn has_all_from(known: Connections, ideas: [Idea], from: Stance) -> Bool {
   every to in known.stances {
     known.gain(from, to) == 0 or any idea in ideas { idea.from == from and idea.to == to }

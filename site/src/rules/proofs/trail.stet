@@ -67,21 +67,11 @@ pub proof fn keys_after_a_hold(held: Trail, other: Trail, position: Size, later:
 pub proof fn holding_shifts_nothing(held: Trail, other: Trail, position: Size, later: Size) {
   require held.is_held_from(other, position, later)
   claim held.length() == other.length()
-  claim every i, move in held.moves {
-    was = if i < position { i } else { i + later - position }
-    move == other.moves[was]
-      and held.last_frame(i) == other.last_frame(was)
-      and held.key_frame(i + 1) == other.key_frame(was + 1)
-  }
+  claim every i in 0..held.moves.size { held.keeps_clip_in_time(i, other, position, later) }
 
   keys_after_a_hold(held, other, position, later, held.moves.size)
   counts_on(other, other.moves.size)
-  prove every i, move in held.moves {
-    was = if i < position { i } else { i + later - position }
-    move == other.moves[was]
-      and held.last_frame(i) == other.last_frame(was)
-      and held.key_frame(i + 1) == other.key_frame(was + 1)
-  } by {
+  prove every i in 0..held.moves.size { held.keeps_clip_in_time(i, other, position, later) } by {
     if i < position {
       same_keys(held, other, i)
     } else {
