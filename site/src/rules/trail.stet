@@ -282,7 +282,10 @@ pub fn Trail.with_holds_of(self, other: Trail) -> Trail {
 
 // What `add` makes, for proofs that have to build a trail.
 pub spec fn Trail.then(self, move: Move) -> Trail {
-  require move.start() == @end() and @moves.size < 1_000_000
+  require move.start() == @end()
+
+  // A proof's lists have no limit, but a Trail's do, so there has to be room for one more.
+  require @moves.size < Size.max_items()
 
   Trail { start: @start, moves: @moves + [move], holds: @holds }
 }

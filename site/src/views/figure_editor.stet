@@ -9,6 +9,10 @@ const corner = Point { x: -140.0, y: -120.0 }
 const side = 280.0
 const degrees_a_key = 5
 
+// The head's dot covers the whole head, so that she can drag it from anywhere.
+const head_dot_radius = 19.0
+const dot_radius = 6.5
+
 // `original` is drawn faintly underneath, as on a light table.
 pub view FigureEditor(edit figure: Figure, original: Figure) {
   var dragged: (Int, Bone)? = none
@@ -70,11 +74,12 @@ pub view FigureEditor(edit figure: Figure, original: Figure) {
         <circle
           id="joint-{bone.name}"
           class="joint"
+          class.on-head={bone == :neck}
           class.nearest={@nearest == bone}
           class.dragged={@dragged?.1 == bone}
           cx={@dots.middle(bone).point().x.to_fixed(1)}
           cy={@dots.middle(bone).point().y.to_fixed(1)}
-          r={if bone == :neck { 19.0 } else { 6.5 }}
+          r={if bone == :neck { head_dot_radius } else { dot_radius }}
           tabindex="0"
           role="slider"
           aria-label={bone.tip}

@@ -33,9 +33,9 @@ pub view TrailStrip() {
     restart on studio.trail
 
     // A hold that's being typed, pressed or undone has to stay in sight.
-    if replace(edit @shown, studio.trail) is some(before) {
-      if before.moves == studio.trail.moves { return }
-      if is_held_version(studio.trail, before) or is_held_version(before, studio.trail) { return }
+    if replace(edit @shown, studio.trail) is some(before)
+        and differ_by_a_hold(before, studio.trail) {
+      return
     }
 
     // This is past the end of any strip, so the browser stops at the newest clip.
@@ -69,7 +69,15 @@ pub view TrailStrip() {
   </section>
 }
 
-// Whether one press of "Hold until" makes the first trail from the other.
+// Undo, Redo and other tabs replace the trail without saying what they changed, so the strip has to
+// tell from the two trails. "Hold until" takes clips out, and Undo puts them back, and either would
+// look like new clips to scroll to. So this tries it on each trail, to see if it gives the other.
+fn differ_by_a_hold(before: Trail, after: Trail) -> Bool {
+  before.moves == after.moves or is_held_version(after, before) or is_held_version(before, after)
+}
+
+// Whether one press of "Hold until" makes the first trail from the other. A press changes no hold
+// before its own, so only the first one that differs needs trying.
 fn is_held_version(held: Trail, other: Trail) -> Bool {
   for position, hold in held.holds {
     if hold != other.hold_at(position) { return other.held_until_return(position) == held }
