@@ -39,7 +39,6 @@ proof fn knows_every_length(countdown: Countdown, moves: [Move], request: Reques
     completes_route(countdown, moves, request, Trail(request.start), frames)
   } else {
     prove every route: Trail { route.length() != frames or not request.allows(route, moves) } by {
-      holds_nothing(route)
       if route.length() == frames and request.allows(route, moves) {
         covers_route(countdown, moves, route, 0)
       }
@@ -69,8 +68,10 @@ proof fn completes_route(
   }
 }
 
+// Leave to hold no pose comes to the same as holding no frame.
 proof fn holds_nothing(route: Trail) { claim route.holds_only([]) == (route.holds.sum() == 0) }
 
+// The only route of one frame is the one with no clips.
 proof fn stays_put(moves: [Move], request: Request) {
   claim request.has_route_of(1, moves) == request.goal.accepts(request.start)
 
@@ -87,17 +88,10 @@ spec fn is_shot_for(shot: Shot, request: Request, moves: [Move]) -> Bool {
     }
 }
 
+// Its cue could be hit on just those frames that are the length of some timed route.
 proof fn shot_knows_every_length(shot: Shot, moves: [Move], request: Request, frames: Int) {
   require is_shot_for(shot, request, moves) and 2 <= frames <= max_route_frames
   claim shot.could_hit(request.frames, frames) == request.has_route_of(frames, moves)
-
-  prove every route: Trail {
-    if route.length() == frames and request.allows(route, moves) {
-      shot.could_hit(request.frames, frames)
-    }
-  } by {
-    beats.lands_at_the_end(route, request.goal)
-  }
 
   prove every route: Trail {
     every at, move in route.moves {
@@ -123,7 +117,5 @@ proof fn stops_after(route: Trail, at: Size, moves: [Move], request: Request) {
   claim request.has_route_of(route.key_frame(at + 1), moves)
 
   stopped = route.up_to(at + 1).with_holds_of(route.up_to(at))
-  trail.same_keys(stopped, route, at + 1)
-  trail.counts_on(stopped, at + 1)
   prove request.allows(stopped, moves)
 }
