@@ -12,6 +12,31 @@ with test_tabs
 
 const total = css(".total")
 
+test "the README's first animation comes out as it says" {
+  tab = open_tab("/")
+  if each(false, true) {
+    for target in ["Go to Stand by Turn", "Sketchbook", "Open the example", "Replace"] {
+      tab.click(target)
+    }
+  }
+
+  tab.click("Clear")
+  tab.type("Frames", "24")
+  tab.type("Ending on", "Nap")
+  expect tab.is_visible("No route lasts exactly 24 frames.")
+  expect tab.texts(css(".finder footer button")) == ["Try 19 frames", "Try 25 frames"]
+  tab.click("Allow holds")
+  expect steps.route_in(tab, ".finder")
+    == ["Hold Stand for 4", "Duck", "Sit down", "Hold Sit for 1", "Doze off"]
+  expect tab.texts(css(".route small")) == ["4", "6", "11"]
+  expect tab.is_visible("21 − 2 shared + 5 held = 24 frames, ending on Nap, facing right.")
+  tab.click("Add to trail")
+  expect tab.texts(total) == ["24 frames · 2.0 s"] and steps.strip(tab) == "1–5, 8, 13–14, 24"
+  tab.click("Save GIF")
+  wait(1s)
+  expect tab.is_visible("Saved a GIF of 24 frames.") and tab.downloads()[0].name == "animation.gif"
+}
+
 test "the trail is still there after a reload" {
   tab = open_tab("/")
   tab.click("Go to Wave by Say hi")
